@@ -1,0 +1,112 @@
+// The letters of a language. Everything after this module works on whole letters, by their ids, so
+// nothing there can take apart a letter that's written with several characters.
+//
+// A letter's text is kept decomposed (NFD), and never begins with a combining mark. Joining letters
+// therefore gives decomposed text, which can be compared byte for byte with a decomposed word.
+import unicode
+
+pub type LetterId = Size
+
+// An abstract letter is only found in underlying forms, and is never written as itself.
+pub data Letter { text: Text, is_abstract: Bool = false } where not text.is_empty()
+
+pub type Alphabet { pub readonly letters: List<Letter> = [] }
+
+pub table BadLetter | message: Str {
+  repeated          | "is declared twice"
+  zero              | "can't be a letter, since it stands for no letter"
+  reserved          | "can't be a letter, since . and + separate letters and parts"
+  bare_mark         | "can't be a letter, since it begins with a combining mark"
+}
+
+// `rest` is the end of a form, from the first character that doesn't begin a letter.
+pub data NotALetter { rest: Text }
+
+pub fn Alphabet.new() -> Alphabet { Alphabet {} }
+
+pub fn Alphabet.add(edit self, spelling: Str, is_abstract: Bool) {
+  require not spelling.is_empty()
+
+  text = unicode.nfd(spelling)
+  if text == "0" { fail BadLetter.zero }
+  if text.has('.') or text.has('+') { fail BadLetter.reserved }
+  if unicode.category(text.char_list()[0]).label.starts_with("M") { fail BadLetter.bare_mark }
+  if @find(text) is not none { fail BadLetter.repeated }
+  @letters.push(Letter { text, is_abstract })
+}
+
+pub fn Alphabet.find(self, spelling: Str) -> LetterId? {
+  text = unicode.nfd(spelling)
+  @letters.find_where(letter => letter.text == text)
+}
+
+// Splits a root or a suffix into letters, taking the longest at each point. A dot keeps two letters
+// apart, so `qh` is one letter and `q.h` is two.
+pub fn Alphabet.split_form(self, form: Str) -> List<LetterId> {
+  decomposed = unicode.nfd(form)
+  var ids = List<LetterId>()
+  for piece in decomposed.split('.') { ids.append(@split(piece)) }
+  ids
+}
+
+spec fn Alphabet.spelled(self, ids: [LetterId]) -> [u8] {
+  last = ids.last() else return []
+  letter = @letters.get(last) else return []
+  @spelled(ids[..ids.size - 1]) + letter.text.bytes
+}
+
+spec fn Alphabet.is_longest_at(self, id: LetterId, text: [u8], at: Int) -> Bool {
+  id < @letters.size
+    and 0 <= at <= text.size
+    and text[at..].starts_with(@letters[id].text)
+    and every other in @letters {
+      if text[at..].starts_with(other.text) { other.text.size <= @letters[id].text.size }
+    }
+}
+
+fn Alphabet.split(self, text: [u8]) -> List<LetterId> {
+  // The letters spell the whole text, and none of them is only the start of a longer one.
+  claim if succeeds { @spelled(result) == text }
+  claim if succeeds {
+    every i in 0..result.size { @is_longest_at(result[i], text, @spelled(result[..i]).size) }
+  }
+
+  var ids = List<LetterId>(), at = 0
+  while at < text.size {
+    invariant 0 <= at <= text.size and @spelled(ids) == text[..at]
+    invariant every i in 0..ids.size { @is_longest_at(ids[i], text, @spelled(ids[..i]).size) }
+
+    id = @longest_at(text, at) else fail NotALetter { rest: unicode.nfc(text[at..].utf8_lossy()) }
+    ids.push(id)
+    at += @letters[id].text.size
+  }
+
+  ids
+}
+
+fn Alphabet.longest_at(self, text: [u8], at: Size) -> LetterId? {
+  require at <= text.size
+  claim if result is some(id) { @is_longest_at(id, text, at) }
+  claim (result is none) == every letter in @letters { not text[at..].starts_with(letter.text) }
+
+  var longest: LetterId? = none, longest_size = 0
+  for id, letter in @letters {
+    invariant match longest {
+      some(best) => best < id
+        and @letters[best].text.size == longest_size
+        and text[at..].starts_with(@letters[best].text)
+      none => longest_size == 0
+    }
+
+    invariant every seen in @letters[..id] {
+      if text[at..].starts_with(seen.text) { seen.text.size <= longest_size }
+    }
+
+    if letter.text.size > longest_size and text[at..].starts_with(letter.text) {
+      longest = id
+      longest_size = letter.text.size
+    }
+  }
+
+  longest
+}
