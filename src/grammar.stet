@@ -26,3 +26,10 @@ fn read_alphabet(declarations: [Declaration]) -> Alphabet {
 
   letters
 }
+
+pub fn Grammar.summary(self) -> Text {
+  [
+    @alphabet.letters.size.with_noun("letter", "letters"),
+    @lexicon.parts.size.with_noun("root or suffix", "roots and suffixes"),
+  ].join(", ")
+}

@@ -1,0 +1,102 @@
+// The tokens of rules, patterns and pairs. A % makes the next character part of a name.
+import scan { Scanner }
+import ./rules { Operator }
+import ./source { Line, Mistake }
+
+// Half of a term. A name is that of a letter, a set or a pattern.
+pub type Side = anything | zero | boundary | name(Text)
+
+// Something like `u:a`, `u:`, `:a` or `u`. Only the last of those has no `written`.
+pub data Term { text: Text, line: Int, under: Side, written: Side? }
+
+type Kind = term(Term) | operator(Operator) | mark
+
+data Token { text: Text, line: Int, kind: Kind }
+
+const marks = ascii_set("[]()|*\\;_#=")
+const others = ascii_set(":+?%<>/")
+
+pub type Tokens { all: List<Token>, at: Size = 0, last_line: Int }
+
+pub fn Tokens.new(lines: [Line]) -> Tokens {
+  require not lines.is_empty()
+
+  var all = List<Token>()
+  for line in lines {
+    for word in line.words {
+      var input = scan.new(word)
+      while not input.is_at_end() {
+        start = input.offset()
+        kind = read_token(edit input, line)
+        all.push(Token { text: input.text_since(start), line: line.number, kind })
+      }
+    }
+  }
+
+  Tokens { all, last_line: lines[lines.size - 1].number }
+}
+
+fn read_token(edit input: Scanner, line: Line) -> Kind {
+  for operator in Operator.all.sorted_by(operator => -operator.sign.size) {
+    if input.eat(operator.sign) { return :operator(operator) }
+  }
+
+  if input.peek_byte() is some(byte) and marks.has(byte) {
+    _ = input.next()
+    return :mark
+  }
+
+  start = input.offset()
+  under = if input.eat("+") { Side.boundary } else { read_side(edit input, line) }
+  written: Side? = if input.eat(":") { read_side(edit input, line) } else { none }
+  text = input.text_since(start)
+  if text.is_empty() or text == ":" or input.peek() == ':' {
+    fail line.mistake("there's a stray sign. If it's part of a letter, write % before it")
+  }
+
+  :term(Term { text, line: line.number, under, written })
+}
+
+fn read_side(edit input: Scanner, line: Line) -> Side {
+  if input.eat("?") { return :anything }
+  var name = ""
+  while input.peek_byte() is some(byte) {
+    if not input.eat("%") and (marks.has(byte) or others.has(byte)) { break }
+    name.push_char(input.next() else fail line.mistake("expected a character after %"))
+  }
+
+  if name.is_empty() { :anything } else if name == "0" { :zero } else { :name(name) }
+}
+
+pub fn Tokens.is_at_end(self) -> Bool { @at == @all.size }
+
+pub fn Tokens.eat(edit self, mark: Str) -> Bool {
+  is_next = @all.get(@at) is some(token) and token.kind is :mark and token.text == mark
+  if is_next { @at += 1 }
+  is_next
+}
+
+pub fn Tokens.eat_term(edit self) -> Term? {
+  :term(term) = (try @all.get(@at)).kind else return none
+  @at += 1
+  term
+}
+
+pub fn Tokens.eat_operator(edit self) -> Operator? {
+  :operator(operator) = (try @all.get(@at)).kind else return none
+  @at += 1
+  operator
+}
+
+pub fn Tokens.expect_mark(edit self, mark: Str) {
+  if not @eat(mark) { fail @expected("`{mark}`") }
+}
+
+pub fn Tokens.expected(self, what: Str) -> Mistake {
+  token = @all.get(@at) else return Mistake { line: @last_line, message: "expected {what}" }
+  Mistake { line: token.line, message: "expected {what}, but found `{token.text}`" }
+}
+
+pub fn Term.mistake(self, problem: Str) -> Mistake {
+  Mistake { line: @line, message: "`{@text}` {problem}" }
+}
