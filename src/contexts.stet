@@ -7,6 +7,20 @@ pub type Pattern = one(BitSet) | sequence(List<Pattern>) | choice(List<Pattern>)
 
 pub data Context { left: Pattern, right: Pattern }
 
+// Returns the pairs that a pattern matches, if it's just a choice among single pairs.
+pub fn Pattern.single_pairs(self) -> BitSet? {
+  match self {
+    :one(members) => members
+    :sequence(items) => if items.size == 1 { items[0].single_pairs() } else { none }
+    :choice(options) => {
+      var members = BitSet()
+      for option in options { members.add_all(try option.single_pairs()) }
+      members
+    }
+    :repeated(_) => none
+  }
+}
+
 type Node = read(BitSet, Size) | fork(List<Size>) | done
 
 // How far matching has got: the nodes that it may be at, sorted so that equal sets compare equal.

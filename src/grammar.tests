@@ -48,3 +48,86 @@ test "a mistake in the letters or the word list is reported with its line" {
   expect mistake_in("optional class Case").starts_with("5: an optional class needs")
   expect read("letters a") fails source.Mistake { line: 1, .. }
 }
+
+// Says whether a row of pairs breaks a rule. The row is written as in "k:k +:0 a:i".
+fn allows(rule: Str, row: Str) -> Bool {
+  loaded = read("""
+    letters a i h ch
+    abstract A
+    set Vowel = a i
+    set Any = Vowel h ch A
+    pairs A:a A:0 a:i 0:h
+    pattern Silence = :0*
+    start end
+    rule tried
+      {rule}
+    """)
+  ids: List<Size> = "#:# {row} #:#".words().map(text => {
+    loaded.pairs.all.find_where(pair => pair.text(loaded.alphabet) == text) else panic("no pair")
+  })
+
+  loaded.rules[0].first_violation(ids) is none
+}
+
+test "a term matches a letter on either side, or on both" {
+  rows = ["a:a ch:ch", "a:i ch:ch", "A:a ch:ch", "i:i ch:ch", "A:0 ch:ch", "+:0 ch:ch", "ch:ch"]
+  for (left, expected) in [
+    ("a", "y------"),
+    ("a:", "yy-----"),
+    (":a", "y-y----"),
+    ("Vowel", "yy-y---"),
+    (":Vowel", "yyyy---"),
+    ("Any:", "yyyyy--"),
+    (":0", "----yy-"),
+    ("+", "-----y-"),
+    ("?", "yyyyyy-"),
+    ("#", "------y"),
+    (`\[a: | +]`, "--yyy--"),
+  ] {
+    found = rows.map(row => if allows("ch:ch => {left} _", row) { "y" } else { "-" }).join("")
+    expect (left, found[..]) == (left, expected)
+  }
+}
+
+test "contexts have choices, optional parts, repeats and named patterns" {
+  rule = "a:i => _ (h) [i | ch] #;\n  ch Silence _;"
+  expect allows(rule, each("a:i i:i", "a:i h:h ch:ch", "ch:ch a:i", "ch:ch A:0 +:0 a:i"))
+  expect not allows(rule, each("a:i", "a:i h:h h:h i:i", "a:i i:i a:a", "ch:ch A:a a:i"))
+}
+
+test "a rule about h doesn't see the h in ch" {
+  expect not allows("a:i => h _", "ch:ch a:i") and allows("a:i => h _", "h:h a:i")
+  expect allows("h:0 <= _", "ch:ch") and not allows("h:0 <= _", "h:h")
+}
+
+test "a rule brings its own pairs, unless it only forbids them" {
+  expect allows("Vowel:0 => _ h", "i:0 h:h")
+  expect mistake_in("rule r\n  a:i /<= _ k").starts_with("6: `a:i` matches no pair")
+}
+
+test "a mistake in a rule is reported with its line" {
+  expect mistake_in("rule r").starts_with("5: expected `rule NAME`")
+  expect mistake_in("rule r\n  a:i => _\nrule r\n  i:a => _") == "7: two rules have this name"
+  expect mistake_in("rule r\n  => _") == "6: expected a pair such as u:a, but found `=>`"
+  expect mistake_in("rule r\n  a:i _") == "6: expected =>, <=, <=> or /<=, but found `_`"
+  expect mistake_in("rule r\n  a:i => k") == "6: expected `_`"
+  expect mistake_in("rule r\n  a:i => k _\n  ch _") == "7: expected `;`, but found `_`"
+  expect mistake_in("rule r\n  a:i => [k _") == "6: expected `]`, but found `_`"
+  expect mistake_in("rule r\n  a:i => \\[k a] _").starts_with("6: expected single pairs after")
+  expect mistake_in("rule r\n  a:i => ka _").starts_with("6: `ka` has a name that isn't declared")
+  expect mistake_in("rule r\n  a:i => {"[".repeat(9999)}").starts_with("6: expected fewer brackets")
+  expect mistake_in("rule r\n  a: => _").starts_with("6: `a:` has to say what's written")
+}
+
+test "a mistake in a set, a pair or a pattern is reported with its line" {
+  expect mistake_in("set a = i") == "5: the name `a` is already taken"
+  expect mistake_in("set V a") == "5: expected `set NAME = ...`"
+  expect mistake_in("set V = a\n  e") == "6: `e` isn't a letter or an earlier set"
+  expect mistake_in("pairs 0:0") == "5: `0:0` needs a letter or a set before its colon"
+  expect mistake_in("pairs a:c") == "5: `a:c` needs a single letter, or 0, after its colon"
+  expect mistake_in("abstract A\npairs a:A") == "6: `a:A` would write an abstract letter"
+  expect mistake_in("abstract A").starts_with("5: no pair says how `A` is written")
+  expect mistake_in("abstract A\npairs A:0\npattern P = A").ends_with("add a colon")
+  expect mistake_in("pattern P = P").starts_with("5: `P` has a name that isn't declared")
+  expect mistake_in("pattern P = a ]") == "5: expected the end of the pattern, but found `]`"
+}

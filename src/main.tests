@@ -11,7 +11,8 @@ fn with_tool(scene: fn()) {
 
 test "check sums up a good grammar" with scenarios {
   with_tool(() => {
-    expect run_command("check tiny") == CommandResult { stdout: "2 letters, 1 root or suffix\n" }
+    expect run_command("check tiny")
+      == CommandResult { stdout: "2 letters, 1 root or suffix, 0 rules\n" }
   })
 }
 
