@@ -2,7 +2,7 @@
 import ./alphabet { Alphabet }
 import ./lexicon { Lexicon }
 import ./notation
-import ./pairs { Pairs }
+import ./pairs { PairId, Pairs }
 import ./rules { Rule }
 import ./source { Declaration }
 
@@ -58,4 +58,9 @@ pub fn Grammar.summary(self) -> Text {
     @lexicon.parts.size.with_noun("root or suffix", "roots and suffixes"),
     @rules.size.with_noun("rule", "rules"),
   ].join(", ")
+}
+
+// What a pair adds to the written word, decomposed as letters are.
+pub fn Grammar.written(self, pair: PairId) -> Str {
+  if @pairs.all[pair].written is some(letter) { @alphabet.letters[letter].text[..] } else { "" }
 }

@@ -146,3 +146,9 @@ fn split_form(form: Str, line: Line, letters: Alphabet) -> List<LetterId> {
     fail line.mistake("in `{form}`, no declared letter begins `{e.rest}`")
   }
 }
+
+pub fn Lexicon.forms(self, parts: [PartId]) -> Text { parts.map(id => @parts[id].form).join("+") }
+
+pub fn Lexicon.glosses(self, parts: [PartId]) -> Text {
+  parts.map(id => @parts[id].gloss).join("+")
+}

@@ -1,0 +1,149 @@
+// Takes written words apart, by walking the word list along the word while the rules watch.
+import unicode
+import ./alphabet { LetterId }
+import ./grammar { Grammar }
+import ./lattice { Move, Step }
+import ./lexicon { ClassId, Entry, PartId, end_class, start_class }
+import ./monitors { Monitors }
+import ./pairs { Under }
+
+// Each class is a tree of its forms, whose root has the class's own number.
+data Branch { children: List<(LetterId, Size)> = [], entries: List<Entry> = [] }
+
+// A boundary goes before a part only if some letters came before it.
+type Spot = before(class: ClassId, needs_boundary: Bool) | inside(branch: Size)
+
+// `offset` is how many bytes of the word have been matched.
+data Place { spot: Spot, offset: Size }
+
+type WordList { grammar: Grammar, branches: List<Branch> }
+
+pub type Analyzer { words: WordList, rules: Monitors, written_chars: Set<Char> }
+
+pub fn Analyzer.new(take loaded: Grammar) -> Analyzer {
+  written = loaded.alphabet.letters.filter(letter => not letter.is_abstract)
+  Analyzer {
+    written_chars: Set.of(written.flat_map(letter => letter.text.char_list())),
+    rules: Monitors(loaded.rules, loaded.pairs.all.size),
+    words: WordList(loaded),
+  }
+}
+
+fn WordList.new(take loaded: Grammar) -> WordList {
+  var branches = List.filled(loaded.lexicon.classes.size, Branch {})
+  for root, class in loaded.lexicon.classes {
+    for entry in class.entries {
+      var at: Size = root
+      for letter in loaded.lexicon.parts[entry.part].letters {
+        at = child_of(edit branches, at, letter)
+      }
+
+      branches[at].entries.push(entry)
+    }
+  }
+
+  WordList { grammar: loaded, branches }
+}
+
+fn child_of(edit branches: List<Branch>, parent: Size, letter: LetterId) -> Size {
+  if branches[parent].children.first_where(child => child.0 == letter) is some(known) {
+    return known.1
+  }
+
+  child = branches.size
+  branches.push(Branch {})
+  branches[parent].children.push((letter, child))
+  child
+}
+
+fn WordList.moves(self, word: [u8], place: Place) -> List<Move<Place>> {
+  var moves = List<Move<Place>>()
+  offset = place.offset
+  match place.spot {
+    :before(class, _) if class == end_class => {
+      if offset == word.size { moves.push(lattice.end_word()) }
+      @add_spellings(edit moves, word, offset, :nothing, place.spot)
+    }
+    :before(class, needs_boundary) => {
+      for next in @grammar.lexicon.classes[class].skips_to {
+        moves.push(Move { step: :pass, to: Place { spot: :before(next, needs_boundary), offset } })
+      }
+
+      // The entries at a root have no letters, so the rules never see them.
+      @add_entries(edit moves, class, needs_boundary, offset)
+      step: Step = if needs_boundary { :pair(pairs.boundary) } else { :pass }
+      moves.push(Move { step, to: Place { spot: :inside(class), offset } })
+    }
+    :inside(branch) => {
+      is_root = branch < @grammar.lexicon.classes.size
+      if not is_root { @add_entries(edit moves, branch, true, offset) }
+      for (letter, child) in @branches[branch].children {
+        @add_spellings(edit moves, word, offset, :letter(letter), :inside(child))
+      }
+
+      @add_spellings(edit moves, word, offset, :nothing, place.spot)
+    }
+  }
+
+  moves
+}
+
+fn WordList.add_entries(
+  self,
+  edit moves: List<Move<Place>>,
+  branch: Size,
+  needs_boundary: Bool,
+  offset: Size,
+) {
+  for entry in @branches[branch].entries {
+    for next in entry.next {
+      to = Place { spot: :before(next, needs_boundary), offset }
+      moves.push(Move { step: :part(entry.part), to })
+    }
+  }
+}
+
+// Adds a move for each way of writing `under` that the word has at `offset`. The word isn't split
+// into letters first, since two letters that meet may look like a third.
+fn WordList.add_spellings(
+  self,
+  edit moves: List<Move<Place>>,
+  word: [u8],
+  offset: Size,
+  under: Under,
+  spot: Spot,
+) {
+  for pair in @grammar.pairs.with_under(under) {
+    text = @grammar.written(pair)
+    if word[offset..].starts_with(text) {
+      moves.push(Move { step: :pair(pair), to: Place { spot, offset: offset + text.size } })
+    }
+  }
+}
+
+const apostrophes: List<Char> = ['\'', '’', 'ʼ', '‘']
+
+// A reader may type a capital, or whichever apostrophe their keyboard has. A character that the
+// alphabet has is never changed, so a generated word is read just as it was written.
+fn Analyzer.tidy(self, typed: Str) -> Text {
+  var word = ""
+  for c in unicode.nfd(typed).chars {
+    var choices: List<Char> = [c, unicode.lower_char(c)]
+    if apostrophes.has(c) { choices.extend(apostrophes) }
+    word.push_char(choices.first_where(choice => @written_chars.has(choice)) else c)
+  }
+
+  word
+}
+
+// Visits the parts of each reading that's within the limit. Returns true if there are others.
+pub fn Analyzer.each_reading<E>(
+  edit self,
+  typed: Str,
+  limit: Int,
+  visit: fn([PartId]) fails E,
+) -> Bool {
+  word = @tidy(typed)
+  first = Place { spot: :before(start_class, false), offset: 0 }
+  lattice.explore(first, edit @rules, place => @words.moves(word, place)).each_parts(limit, visit)
+}

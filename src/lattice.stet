@@ -1,0 +1,72 @@
+// The search that analysis and generation share. Each of them only says which steps are possible
+// from a place, and this module takes those that the rules allow.
+import ./lexicon { PartId }
+import ./monitors { Monitors, Standing, broken_count }
+import ./network { Network, Node }
+import ./pairs { PairId }
+
+pub type Step = pair(PairId) | part(PartId) | pass
+
+// This is the one definition of what the length limit counts.
+pub fn Step.length(self) -> u32 {
+  match self {
+    :pair(id) => if id == pairs.edge or id == pairs.boundary { 0 } else { 1 }
+    :part(_) => 1
+    :pass => 0
+  }
+}
+
+// `to` is none for the step that ends the word.
+pub data Move<Place> { step: Step, to: Place? }
+
+pub fn end_word<Place>() -> Move<Place> { Move { step: :pair(pairs.edge), to: none } }
+
+pub data Edge { from: Node, to: Node, step: Step }
+
+// Every walk from `network.start` to `network.finish` is a word that keeps the rules.
+pub data Lattice { node_count: Size, edges: List<Edge> }
+
+pub fn explore<Place: Key + Copy + Owned>(
+  first: Place,
+  edit rules: Monitors,
+  moves_from: fn(Place) -> List<Move<Place>>,
+) -> Lattice {
+  var nodes = Map<(Place, Standing), Node>(), pending = Deque<(Node, Place, Standing)>()
+  nodes[(first, rules.start())] = network.start
+  pending.push_back((network.start, first, rules.start()))
+  var lattice = Lattice { node_count: 2, edges: [] }
+  while pending.pop_front() is some((from, place, before)) {
+    for move in moves_from(place) {
+      standing = if move.step is :pair(id) { rules.advance(before, id) } else { copy before }
+      if broken_count(standing) > 0 { continue }
+      var to = network.finish
+      if move.to is some(next) {
+        to = nodes.get_or_insert((next, standing), lattice.node_count)
+        if to == lattice.node_count {
+          pending.push_back((to, next, standing))
+          lattice.node_count += 1
+        }
+      }
+
+      lattice.edges.push(Edge { from, to, step: move.step })
+    }
+  }
+
+  lattice
+}
+
+pub fn Lattice.labeled(self, labels_of: fn(Step) -> List<Int>) -> Network {
+  var net = Network(@node_count)
+  for edge in @edges {
+    net.link(edge.from, edge.to, edge.step.length(), labels_of(edge.step))
+  }
+
+  net
+}
+
+// Visits each different sequence of parts that's within the limit. Returns true if there are
+// others.
+pub fn Lattice.each_parts<E>(self, limit: Int, visit: fn([PartId]) fails E) -> Bool {
+  net = @labeled(step => if step is :part(id) { [id] } else { [] })
+  net.each_sequence(limit, labels => visit(labels.map(label => PartId(label))))
+}

@@ -1,0 +1,41 @@
+// Small grammars that the tests of several modules share.
+
+pub const english = """
+  letters a b c d e f h i l m o p s t x y ch sh ' é
+  set Hiss = s x ch sh
+  rule e after a hiss
+    0:e <=> [Hiss | y:i] + _ s #
+  rule y to i
+    y:i <=> [l | p] _ + (0:e) s #
+  rule no double s
+    s:s /<= s _
+  start Noun Verb
+  class Noun -> Number
+    cat    cat
+    fox    fox
+    dish   dish
+    fly    insect
+    café   cafe
+    cat's  of the cat -> end
+    boss   boss
+  class Number -> end
+    0      SG
+    s      PL
+  class Verb -> Person
+    fly    soar
+    hap    happen
+    mis    wrongly -> Verb
+  optional class Person -> end
+    s      3SG
+  """
+
+// The suffix has no letters and may follow itself, and any number of h's may be inserted.
+pub const endless = """
+  letters a h
+  pairs 0:h
+  start Root
+  class Root -> Again
+    a  root
+  optional class Again -> end
+    0  AGAIN -> Again
+  """
