@@ -16,20 +16,26 @@ type Spot = before(class: ClassId, needs_boundary: Bool) | inside(branch: Size)
 // `offset` is how many bytes of the word have been matched.
 data Place { spot: Spot, offset: Size }
 
-type WordList { grammar: Grammar, branches: List<Branch> }
+type WordList { grammar: read Grammar, branches: List<Branch> }
 
-pub type Analyzer { words: WordList, rules: Monitors, written_chars: Set<Char> }
+pub type Analyzer {
+  pub readonly grammar: read Grammar,
+  words: WordList,
+  rules: Monitors,
+  written_chars: Set<Char>,
+}
 
-pub fn Analyzer.new(take loaded: Grammar) -> Analyzer {
+pub fn Analyzer.new(loaded: Grammar) -> Analyzer {
   written = loaded.alphabet.letters.filter(letter => not letter.is_abstract)
   Analyzer {
+    grammar: loaded,
     written_chars: Set.of(written.flat_map(letter => letter.text.char_list())),
     rules: Monitors(loaded.rules, loaded.pairs.all.size),
     words: WordList(loaded),
   }
 }
 
-fn WordList.new(take loaded: Grammar) -> WordList {
+fn WordList.new(loaded: Grammar) -> WordList {
   var branches = List.filled(loaded.lexicon.classes.size, Branch {})
   for root, class in loaded.lexicon.classes {
     for entry in class.entries {

@@ -2,16 +2,28 @@
 import cli
 import io
 import system
+import unicode
+import ./analysis { Analyzer }
 import ./grammar { Grammar }
+import ./report
 import ./source { Mistake }
 
 // Builds words from roots and suffixes, and takes written words apart again.
 data Options { command: Command }
 
 type Command =
+  // take apart these words, or one on each line of input
+  | analyze(grammar: cli.File, words: List<Text>, Search)
   | check(grammar: cli.File)  // look for mistakes in a grammar
 
+data Search {
+  limit: Limit = 100,  // the most letters and parts that a reading may have
+}
+
+type Limit = Int where it >= 0, "can't be negative"
+
 Options is cli.Cli { command as "COMMAND" }
+Search is cli.Cli { limit as "--limit N" }
 
 data BadGrammar { file: Text, mistake: Mistake }
 
@@ -25,8 +37,31 @@ fn check(loaded: Grammar) -> u8 {
   0
 }
 
+// Answers each argument, or each line of standard input if there are none. Returns the exit code.
+fn answer_each(arguments: [Text], has_reading: fn(Str) -> Bool) -> u8 {
+  var failures = arguments.count(argument => not has_reading(unicode.trim(argument)))
+  if arguments.is_empty() {
+    io.each_stdin_line(line => {
+      text = line.utf8_lossy()
+      input = unicode.trim(text)
+      if not input.is_empty() and not has_reading(input) { failures += 1 }
+    })
+  }
+
+  if failures == 0 { 0 } else { 1 }
+}
+
+fn analyze(loaded: Grammar, words: [Text], limit: Limit) -> u8 {
+  var analyzer = Analyzer(loaded)
+  answer_each(
+    words,
+    word => report.analyze(edit analyzer, word, limit, line => Console.print(line)),
+  )
+}
+
 fn run(options: Options) -> u8 {
   match options.command {
+    :analyze(file, words, search) => analyze(load(file), words, search.limit)
     :check(file) => check(load(file))
   }
 }

@@ -1,8 +1,11 @@
 // These tests run the real main on a simulated machine.
 import server/scenarios { CommandResult, run_command }
+import ./samples
 
 fn with_tool(scene: fn()) {
   files: List<(Str, [u8])> = [
+    ("quechua", samples.quechua),
+    ("endless", samples.endless),
     ("tiny", "letters a k\nstart Root\nclass Root -> end\n  ka be\n"),
     ("bad", "letters a k\nstart Root\nclass Root -> end\n  ki be\n"),
   ]
@@ -26,5 +29,51 @@ test "a grammar that can't be used gives exit code 2" with scenarios {
     expect run_command("check missing")
       == CommandResult { exit_code: 2, stderr: "simi: missing: no such file or folder\n" }
     expect run_command("check").exit_code == 2
+  })
+}
+
+fn lines(all: [Str]) -> Text { all.join("\n") + "\n" }
+
+test "analyze finds a root under many suffixes, and gives every reading" with scenarios {
+  with_tool(() => {
+    expect run_command("analyze quechua yachachikamuchkarqankichikraqsi wasin Qollqeyoq")
+      == CommandResult {
+        stdout: lines([
+          "yachachikamuchkarqankichikraqsi\tyacha+chi+kU+mu+chka+rqa+nkichik+raq+sI"
+            + "\tknow+CAUS+REFL+HITHER+PROG+PST+2PL+STILL+HEARSAY",
+          "wasin\twasi+NIn\thouse+3.POSS",
+          "wasin\twasi+MI\thouse+WITNESS",
+          "Qollqeyoq\tqullqi+yuq\tmoney+HAVING",
+        ]),
+      }
+  })
+}
+
+test "analyze reads lines, and goes on after a word with no reading" with scenarios {
+  with_tool(() => {
+    expect run_command("analyze tiny", input: concat(["a\tb\r\n\n", [0xff], "\n ka "]))
+      == CommandResult {
+        exit_code: 1,
+        stdout: lines(["a\u{fffd}b: no reading", "\u{fffd}: no reading", "ka\tka\tbe"]),
+      }
+  })
+}
+
+test "analyze says when the limit hides readings" with scenarios {
+  with_tool(() => {
+    expect run_command("analyze endless a --limit 3") == CommandResult {
+      stdout: lines([
+        "a\ta\troot",
+        "a\ta+0\troot+AGAIN",
+        "a: other readings are longer than the limit of 3, which --limit can raise",
+      ]),
+    }
+
+    expect run_command("analyze tiny ka --limit 2") == CommandResult {
+      exit_code: 1,
+      stdout: "ka: every reading is longer than the limit of 2, which --limit can raise\n",
+    }
+
+    expect run_command("analyze tiny ka --limit=-1").exit_code == 2
   })
 }

@@ -1,5 +1,7 @@
 // Small grammars that the tests of several modules share.
 
+pub const quechua: Str = embed "../examples/quechua.grammar"
+
 pub const english = """
   letters a b c d e f h i l m o p s t x y ch sh ' é
   set Hiss = s x ch sh
