@@ -4,6 +4,7 @@ import io
 import system
 import unicode
 import ./analysis { Analyzer }
+import ./generation { Generator }
 import ./grammar { Grammar }
 import ./report
 import ./source { Mistake }
@@ -14,6 +15,8 @@ data Options { command: Command }
 type Command =
   // take apart these words, or one on each line of input
   | analyze(grammar: cli.File, words: List<Text>, Search)
+  // build words from parts such as wasi+PL+LOC, or from each line of input
+  | generate(grammar: cli.File, parts: List<Text>, Search)
   | check(grammar: cli.File)  // look for mistakes in a grammar
 
 data Search {
@@ -59,9 +62,18 @@ fn analyze(loaded: Grammar, words: [Text], limit: Limit) -> u8 {
   )
 }
 
+fn generate(loaded: Grammar, requests: [Text], limit: Limit) -> u8 {
+  var generator = Generator(loaded)
+  answer_each(
+    requests,
+    request => report.generate(edit generator, request, limit, line => Console.print(line)),
+  )
+}
+
 fn run(options: Options) -> u8 {
   match options.command {
     :analyze(file, words, search) => analyze(load(file), words, search.limit)
+    :generate(file, requests, search) => generate(load(file), requests, search.limit)
     :check(file) => check(load(file))
   }
 }

@@ -77,3 +77,15 @@ test "analyze says when the limit hides readings" with scenarios {
     expect run_command("analyze tiny ka --limit=-1").exit_code == 2
   })
 }
+
+test "every line that generate prints, analyze prints for the same word" with scenarios {
+  with_tool(() => {
+    generated = run_command("generate quechua", input: "qullqi+*+*\npuri+*+*+*\n*+3.POSS\n")
+    expect generated.exit_code == 0 and generated.stdout.lines().size > 2000
+    expect generated.stdout.contains("puriqhinachu\tpuri+q+hina+chu\twalk+AGENT+LIKE+QUESTION\n")
+    words = generated.stdout.lines().map(line => line.cut('\t').0).join("\n")
+    analyzed = run_command("analyze quechua", input: words)
+    expect analyzed.exit_code == 0
+    expect Set.of(analyzed.stdout.lines()).has_all(Set.of(generated.stdout.lines()))
+  })
+}

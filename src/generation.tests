@@ -1,0 +1,44 @@
+import ./samples { endless, english, quechua }
+
+fn words(text: Str, request: Str, limit: Int = 100) -> Text {
+  loaded = grammar.read(text)
+  var generator = Generator(loaded), found = List<Text>()
+  if generator.each_reading(request, limit, (word, _) => found.push(word)) { found.push("...") }
+  found.join(", ")
+}
+
+test "rules that depend on each other apply together" {
+  expect words(english, "fly+PL") == "flies" and words(english, "fox+PL") == "foxes"
+  expect words(quechua, "wasi+GEN+WITNESS") == "wasipmi"
+  expect words(quechua, "yawar+GEN+WITNESS") == "yawarpan"
+  expect words(quechua, "yawar+1SG.POSS+HEARSAY") == "yawarniysi"
+  expect words(quechua, "apa+ykU+kU+pU+mu+3") == "apaykukapamun"
+}
+
+test "a part is named by its form, its gloss or both" {
+  expect words(english, each("cafe+s", " cafe\u{301} + PL", "café=cafe+s=PL")) == "cafés"
+  expect words(english, "of  the cat") == "cat's" and words(english, "cat+0") == "cat"
+  expect words(english, "fly+s") == "flies, flies"
+}
+
+test "a star stands for any one part" {
+  expect words(english, "*+PL") == "cats, foxes, dishes, flies, cafés"
+  expect words(english, "mis+*") == "misfly, mishap"
+}
+
+test "parts that the classes or the rules refuse give no word" {
+  expect words(english, each("cat", "PL", "cat+3SG", "cat+PL+PL", "dog+PL", "boss+PL", "")) == ""
+}
+
+test "an optional rule gives every spelling" {
+  expect words(quechua, "money") == "qollqe, qollqi, qullqe, qullqi"
+}
+
+test "the limit ends an endless list of spellings" {
+  expect words(endless, "root", 4) == "a, ah, ahh, ha, hah, hha, ..."
+}
+
+test "two rows of letters that look the same are one word" {
+  text = "letters a l ll\nabstract L\npairs L:l L:ll L:0\nstart A\nclass A -> end\n  aLL x"
+  expect words(text, "x") == "a, al, all, alll, allll"
+}
