@@ -1,8 +1,9 @@
 // Takes written words apart, by walking the word list along the word while the rules watch.
 import unicode
 import ./alphabet { LetterId }
+import ./attempts { Attempt }
 import ./grammar { Grammar }
-import ./lattice { Move, Step }
+import ./lattice { Lattice, Move, Step }
 import ./lexicon { ClassId, Entry, PartId, end_class, start_class }
 import ./monitors { Monitors }
 import ./pairs { Under }
@@ -60,6 +61,11 @@ fn child_of(edit branches: List<Branch>, parent: Size, letter: LetterId) -> Size
   branches.push(Branch {})
   branches[parent].children.push((letter, child))
   child
+}
+
+fn WordList.explore(self, word: [u8], edit rules: Monitors) -> Lattice<Place> {
+  first = Place { spot: :before(start_class, false), offset: 0 }
+  lattice.explore(first, edit rules, place => @moves(word, place))
 }
 
 fn WordList.moves(self, word: [u8], place: Place) -> List<Move<Place>> {
@@ -149,7 +155,11 @@ pub fn Analyzer.each_reading<E>(
   limit: Int,
   visit: fn([PartId]) fails E,
 ) -> Bool {
-  word = @tidy(typed)
-  first = Place { spot: :before(start_class, false), offset: 0 }
-  lattice.explore(first, edit @rules, place => @words.moves(word, place)).each_parts(limit, visit)
+  @words.explore(@tidy(typed), edit @rules).each_parts(limit, visit)
+}
+
+// Returns none if no sequence of parts could spell the word, even without the rules.
+pub fn Analyzer.nearest_attempt(edit self, typed: Str) -> Attempt? {
+  var no_rules = Monitors.without_rules()
+  attempts.nearest(@words.explore(@tidy(typed), edit no_rules), edit @rules)
 }

@@ -1,6 +1,7 @@
 // Builds written words from parts. A request such as `wasi+PL+*` names each part by its form, its
 // gloss or `form=gloss`, and * stands for any one part.
 import unicode
+import ./attempts { Attempt }
 import ./grammar { Grammar }
 import ./lattice { Lattice, Move, Step }
 import ./lexicon { ClassId, PartId, end_class, start_class }
@@ -108,7 +109,7 @@ fn moves(loaded: Grammar, items: [Item], at: Size) -> List<Move<Size>> {
   all
 }
 
-fn spellings(loaded: Grammar, edit rules: Monitors, parts: [PartId]) -> Lattice {
+fn spellings(loaded: Grammar, edit rules: Monitors, parts: [PartId]) -> Lattice<Size> {
   items = underlying(loaded, parts)
   lattice.explore<Size>(0, edit rules, at => moves(loaded, items, at))
 }
@@ -141,4 +142,17 @@ pub fn Generator.each_reading<E>(
   })
 
   has_longer
+}
+
+// Returns none if the classes allow no parts with these names.
+pub fn Generator.nearest_attempt(edit self, request: Str) -> Attempt? {
+  var best: Attempt? = none, no_rules = Monitors.without_rules()
+  @index.each_candidate(split_request(request), parts => {
+    attempt = attempts.nearest(spellings(@grammar, edit no_rules, parts), edit @rules)
+      else panic("every letter has a pair")
+    is_nearer = if best is some(known) { attempt.score < known.score } else { true }
+    if is_nearer { best = attempt }
+  })
+
+  best
 }

@@ -16,6 +16,10 @@ pub fn Step.length(self) -> u32 {
   }
 }
 
+pub fn Step.standing_after(self, before: Standing, edit rules: Monitors) -> Standing {
+  if self is :pair(id) { rules.advance(before, id) } else { before }
+}
+
 // `to` is none for the step that ends the word.
 pub data Move<Place> { step: Step, to: Place? }
 
@@ -23,28 +27,29 @@ pub fn end_word<Place>() -> Move<Place> { Move { step: :pair(pairs.edge), to: no
 
 pub data Edge { from: Node, to: Node, step: Step }
 
-// Every walk from `network.start` to `network.finish` is a word that keeps the rules.
-pub data Lattice { node_count: Size, edges: List<Edge> }
+// Every walk from `network.start` to `network.finish` is a word that keeps the rules. Each node has
+// a place, apart from the finish.
+pub data Lattice<Place> { places: List<Place?>, edges: List<Edge> }
 
 pub fn explore<Place: Key + Copy + Owned>(
   first: Place,
   edit rules: Monitors,
   moves_from: fn(Place) -> List<Move<Place>>,
-) -> Lattice {
+) -> Lattice<Place> {
   var nodes = Map<(Place, Standing), Node>(), pending = Deque<(Node, Place, Standing)>()
   nodes[(first, rules.start())] = network.start
   pending.push_back((network.start, first, rules.start()))
-  var lattice = Lattice { node_count: 2, edges: [] }
+  var lattice = Lattice<Place> { places: [first, none], edges: [] }
   while pending.pop_front() is some((from, place, before)) {
     for move in moves_from(place) {
-      standing = if move.step is :pair(id) { rules.advance(before, id) } else { copy before }
+      standing = move.step.standing_after(before, edit rules)
       if broken_count(standing) > 0 { continue }
       var to = network.finish
       if move.to is some(next) {
-        to = nodes.get_or_insert((next, standing), lattice.node_count)
-        if to == lattice.node_count {
+        to = nodes.get_or_insert((next, standing), lattice.places.size)
+        if to == lattice.places.size {
           pending.push_back((to, next, standing))
-          lattice.node_count += 1
+          lattice.places.push(next)
         }
       }
 
@@ -56,7 +61,7 @@ pub fn explore<Place: Key + Copy + Owned>(
 }
 
 pub fn Lattice.labeled(self, labels_of: fn(Step) -> List<Int>) -> Network {
-  var net = Network(@node_count)
+  var net = Network(@places.size)
   for edge in @edges {
     net.link(edge.from, edge.to, edge.step.length(), labels_of(edge.step))
   }
@@ -66,7 +71,7 @@ pub fn Lattice.labeled(self, labels_of: fn(Step) -> List<Int>) -> Network {
 
 // Visits each different sequence of parts that's within the limit. Returns true if there are
 // others.
-pub fn Lattice.each_parts<E>(self, limit: Int, visit: fn([PartId]) fails E) -> Bool {
+pub fn Lattice.each_parts<Place, E>(self, limit: Int, visit: fn([PartId]) fails E) -> Bool {
   net = @labeled(step => if step is :part(id) { [id] } else { [] })
   net.each_sequence(limit, labels => visit(labels.map(label => PartId(label))))
 }

@@ -96,6 +96,8 @@ pub fn Monitors.new(all: [Rule], pair_count: Size) -> Monitors {
   Monitors { all: all.map(rule => Monitor(rule, pair_count)) }
 }
 
+pub fn Monitors.without_rules() -> Monitors { Monitors { all: [] } }
+
 // The standing after the word's first edge. Its last edge is passed to `advance`, as any pair is.
 pub fn Monitors.start(self) -> Standing { List.filled(@all.size, first) }
 

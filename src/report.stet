@@ -1,26 +1,75 @@
 // What's printed for each word. A reading is one line, with tabs between the word, its parts and
 // their glosses. No other line has a tab.
 import printf
+import unicode
 import ./analysis { Analyzer }
+import ./attempts { Attempt }
 import ./generation { Generator }
 import ./grammar { Grammar }
 import ./lexicon { PartId }
+import ./pairs { PairId, Under }
+import ./rules { Fault, Rule }
 
 fn reading_line(loaded: Grammar, word: Str, parts: [PartId]) -> Text {
   "{word}\t{loaded.lexicon.forms(parts)}\t{loaded.lexicon.glosses(parts)}"
 }
 
-// Says why there were no readings, or that there are more. Returns true if there were any.
-fn conclude(input: Str, count: Int, has_longer: Bool, limit: Int, print: fn(Str)) -> Bool {
-  shown = printf.replace_control_chars(input)
-  if has_longer {
-    others = if count == 0 { "every reading is" } else { "other readings are" }
-    print("{shown}: {others} longer than the limit of {limit}, which --limit can raise")
-  } else if count == 0 {
-    print("{shown}: no reading")
+fn limit_line(input: Str, count: Int, limit: Int) -> Text {
+  others = if count == 0 { "every reading is" } else { "other readings are" }
+  "{printable(input)}: {others} longer than the limit of {limit}, which --limit can raise"
+}
+
+fn printable(input: Str) -> Text { printf.replace_control_chars(input) }
+
+fn glossed(loaded: Grammar, parts: [PartId]) -> Text {
+  "{loaded.lexicon.forms(parts)} ({loaded.lexicon.glosses(parts)})"
+}
+
+// Lines up the attempt's two levels, marks where it goes wrong, and names the rules.
+fn attempt_lines(loaded: Grammar, attempt: Attempt) -> List<Text> {
+  blockages = attempt.blockages(loaded.rules)
+  var upper = "  underlying ", lower = "  written    ", marks = "             "
+  for column, id in attempt.row {
+    under = loaded.pairs.all[id].under_text(loaded.alphabet)
+    written = loaded.pairs.all[id].written_text(loaded.alphabet)
+    is_marked = blockages.any(blockage => blockage.violation.column == column)
+    width = max(unicode.display_width(under), unicode.display_width(written))
+    upper += " " + unicode.pad_end(under, width)
+    lower += " " + unicode.pad_end(written, width)
+    marks += " " + unicode.pad_end(if is_marked { "^" } else { "" }, width)
   }
 
-  count > 0
+  var lines: List<Text> = [
+    "  nearest attempt: {glossed(loaded, attempt.parts)}",
+    upper,
+    lower,
+    marks.trim_end(),
+  ]
+  for blockage in blockages {
+    rule = loaded.rules[blockage.rule]
+    pair = attempt.row[blockage.violation.column]
+    reason = fault_text(loaded, rule, pair, blockage.violation.fault)
+    lines.push("  blocked by rule \"{rule.name}\" (line {rule.line}): {reason}")
+  }
+
+  lines
+}
+
+fn fault_text(loaded: Grammar, rule: Rule, id: PairId, fault: Fault) -> Text {
+  pair = loaded.pairs.all[id]
+  found = pair.text(loaded.alphabet)
+  match fault {
+    :outside_context => "{found} is outside the rule's context"
+    :banned_in_context if rule.operator.forbids => "{found} is forbidden here"
+    :banned_in_context => "{found} has to be {wanted(loaded, rule, pair.under)} here"
+    :missing_insertion => "{wanted(loaded, rule, :nothing)} is missing before {found}"
+  }
+}
+
+// The pairs that a rule asks for, for one underlying letter.
+fn wanted(loaded: Grammar, rule: Rule, under: Under) -> Text {
+  ids = loaded.pairs.with_under(under).filter(id => rule.center.has(id))
+  ids.map(id => loaded.pairs.all[id].text(loaded.alphabet)).join(" or ")
 }
 
 // Returns true if a reading was printed.
@@ -32,7 +81,16 @@ pub fn analyze(edit analyzer: Analyzer, word: Str, limit: Int, print: fn(Str)) -
     count += 1
   })
 
-  conclude(word, count, has_longer, limit, print)
+  if has_longer {
+    print(limit_line(word, count, limit))
+  } else if count == 0 {
+    print("{printable(word)}: no reading")
+    if analyzer.nearest_attempt(word) is some(attempt) {
+      for line in attempt_lines(loaded, attempt) { print(line) }
+    }
+  }
+
+  count > 0
 }
 
 // Returns true if a reading was printed.
@@ -44,5 +102,14 @@ pub fn generate(edit generator: Generator, request: Str, limit: Int, print: fn(S
     count += 1
   })
 
-  conclude(request, count, has_longer, limit, print)
+  if has_longer {
+    print(limit_line(request, count, limit))
+  } else if count == 0 {
+    print("{printable(request)}: no reading")
+    if generator.nearest_attempt(request) is some(attempt) {
+      for line in attempt_lines(loaded, attempt) { print(line) }
+    }
+  }
+
+  count > 0
 }

@@ -1,0 +1,53 @@
+import ./samples { english, quechua }
+
+fn analyzed(text: Str, word: Str) -> Text {
+  loaded = grammar.read(text)
+  var analyzer = Analyzer(loaded), lines = List<Text>()
+  _ = analyze(edit analyzer, word, 100, line => lines.push(line))
+  lines.join("\n")
+}
+
+fn generated(text: Str, request: Str) -> Text {
+  loaded = grammar.read(text)
+  var generator = Generator(loaded), lines = List<Text>()
+  _ = generate(edit generator, request, 100, line => lines.push(line))
+  lines.join("\n")
+}
+
+test "a blocked word is shown on both levels, with the rule and the place" {
+  expect analyzed(quechua, "llamk'akumun") == """
+    llamk'akumun: no reading
+      nearest attempt: llamk'a+kU+mu+n (work+REFL+HITHER+3)
+      underlying  # ll a m k' a + k U + m u + n #
+      written     # ll a m k' a 0 k u 0 m u 0 n #
+                                    ^
+      blocked by rule "u is lowered before mu, pu and chi" (line 34): U:u has to be U:a here
+    """
+}
+
+test "every rule that the nearest attempt breaks is named, from left to right" {
+  expect analyzed(quechua, "wasiniy") == """
+    wasiniy: no reading
+      nearest attempt: wasi+NIy (house+1SG.POSS)
+      underlying  # w a s i + N I y #
+      written     # w a s i 0 n i y #
+                              ^ ^
+      blocked by rule "ni joins a consonant to a possessor" (line 22): N:n is outside the rule's context
+      blocked by rule "a short suffix keeps its vowel after a consonant" (line 26): I:i is outside the rule's context
+    """
+}
+
+test "a missing insertion is named" {
+  expect analyzed(english, "dishs").ends_with("(line 3): 0:e is missing before s:s")
+}
+
+test "parts that can't be written at all are explained in the same way" {
+  expect generated(english, "boss+SG") == """
+    boss+SG: no reading
+      nearest attempt: boss+0 (boss+SG)
+      underlying  # b o s s #
+      written     # b o s s #
+                          ^
+      blocked by rule "no double s" (line 7): s:s is forbidden here
+    """
+}
