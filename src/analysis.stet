@@ -3,9 +3,10 @@ import unicode
 import ./alphabet { LetterId }
 import ./attempts { Attempt }
 import ./grammar { Grammar }
-import ./lattice { Lattice, Move, Step }
+import ./lattice { Lattice, Move, Position, Step }
 import ./lexicon { ClassId, Entry, PartId, end_class, start_class }
-import ./monitors { Monitors }
+import ./monitors { Monitors, broken_count }
+import ./network
 import ./pairs { Under }
 
 // Each class is a tree of its forms, whose root has the class's own number.
@@ -162,4 +163,28 @@ pub fn Analyzer.each_reading<E>(
 pub fn Analyzer.nearest_attempt(edit self, typed: Str) -> Attempt? {
   var no_rules = Monitors.without_rules()
   attempts.nearest(@words.explore(@tidy(typed), edit no_rules), edit @rules)
+}
+
+// The whole parts that get furthest into a word, and what's left of it after them.
+pub data DeadEnd { parts: List<PartId>, rest: Text }
+
+// This lets a reader find the root even if a suffix is misspelled, or isn't in the grammar.
+pub fn Analyzer.dead_end(edit self, typed: Str) -> DeadEnd {
+  word = @tidy(typed)
+  explored = @words.explore(word, edit @rules)
+  var furthest = network.start, best: (Size, Int) = (0, 0)
+  for node, position in explored.positions {
+    some(Position { place, standing }) = position else continue
+    is_between_letters = unicode.grapheme_start(word, place.offset) == place.offset
+    if place.spot is :inside(_) or not is_between_letters { continue }
+
+    // Of the walks that get equally far, prefer one whose spelling doesn't count on what follows.
+    rank = (place.offset, -broken_count(@rules.advance(standing, pairs.edge)))
+    if rank > best {
+      furthest = node
+      best = rank
+    }
+  }
+
+  DeadEnd { parts: explored.parts_before(furthest), rest: unicode.nfc(word[best.0..]) }
 }

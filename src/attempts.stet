@@ -54,11 +54,11 @@ pub fn nearest<Place>(all: Lattice<Place>, edit monitored: Monitors) -> Attempt?
 // For each node, the edges from it that can lead to the finish.
 fn useful_exits<Place>(all: Lattice<Place>) -> List<List<lattice.Edge>> {
   backward = graph.Graph.from_edges(
-    all.places.size,
+    all.positions.size,
     all.edges.map(edge => (Int(edge.to), Int(edge.from))),
   ) else panic("edges join nodes of the lattice")
   can_finish = backward.reached([network.finish])
-  var exits = List.filled(all.places.size, List<lattice.Edge>())
+  var exits = List.filled(all.positions.size, List<lattice.Edge>())
   for edge in all.edges {
     if can_finish[edge.to] { exits[edge.from].push(edge) }
   }

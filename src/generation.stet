@@ -156,3 +156,21 @@ pub fn Generator.nearest_attempt(edit self, request: Str) -> Attempt? {
 
   best
 }
+
+// Why the classes allow no parts with a request's names.
+pub type Misfit = unknown(name: Text) | misplaced(name: Text, after: List<Text>) | unfinished
+
+pub fn Generator.misfit(self, request: Str) -> Misfit? {
+  names = split_request(request)
+  words = @grammar.lexicon
+  var classes = words.with_skips([start_class])
+  for count, name in names {
+    passages = @index.passages_named(name)
+    if passages.is_empty() { return :unknown(name) }
+    fitting = passages.filter(passage => classes.has(passage.from))
+    if fitting.is_empty() { return :misplaced(name, copy names[..count]) }
+    classes = words.with_skips(fitting.map(passage => passage.to))
+  }
+
+  if classes.has(end_class) { none } else { :unfinished }
+}

@@ -27,41 +27,44 @@ pub fn end_word<Place>() -> Move<Place> { Move { step: :pair(pairs.edge), to: no
 
 pub data Edge { from: Node, to: Node, step: Step }
 
+pub data Position<Place> { place: Place, standing: Standing }
+
 // Every walk from `network.start` to `network.finish` is a word that keeps the rules. Each node has
-// a place, apart from the finish.
-pub data Lattice<Place> { places: List<Place?>, edges: List<Edge> }
+// a position, apart from the finish.
+pub data Lattice<Place> { positions: List<Position<Place>?>, edges: List<Edge> }
 
 pub fn explore<Place: Key + Copy + Owned>(
   first: Place,
   edit rules: Monitors,
   moves_from: fn(Place) -> List<Move<Place>>,
 ) -> Lattice<Place> {
-  var nodes = Map<(Place, Standing), Node>(), pending = Deque<(Node, Place, Standing)>()
-  nodes[(first, rules.start())] = network.start
-  pending.push_back((network.start, first, rules.start()))
-  var lattice = Lattice<Place> { places: [first, none], edges: [] }
-  while pending.pop_front() is some((from, place, before)) {
-    for move in moves_from(place) {
-      standing = move.step.standing_after(before, edit rules)
-      if broken_count(standing) > 0 { continue }
-      var to = network.finish
-      if move.to is some(next) {
-        to = nodes.get_or_insert((next, standing), lattice.places.size)
-        if to == lattice.places.size {
-          pending.push_back((to, next, standing))
-          lattice.places.push(next)
+  start = Position { place: first, standing: rules.start() }
+  var positions: List<Position<Place>?> = [start, none], edges = List<Edge>()
+  var nodes: Map<Position<Place>, Node> = Map.of_pairs([(start, network.start)]), from: Node = 0
+  while from < positions.size {
+    if copy positions[from] is some(position) {
+      for move in moves_from(position.place) {
+        standing = move.step.standing_after(position.standing, edit rules)
+        if broken_count(standing) > 0 { continue }
+        var to = network.finish
+        if move.to is some(place) {
+          next = Position { place, standing }
+          to = nodes.get_or_insert(next, positions.size)
+          if to == positions.size { positions.push(next) }
         }
-      }
 
-      lattice.edges.push(Edge { from, to, step: move.step })
+        edges.push(Edge { from, to, step: move.step })
+      }
     }
+
+    from += 1
   }
 
-  lattice
+  Lattice { positions, edges }
 }
 
 pub fn Lattice.labeled(self, labels_of: fn(Step) -> List<Int>) -> Network {
-  var net = Network(@places.size)
+  var net = Network(@positions.size)
   for edge in @edges {
     net.link(edge.from, edge.to, edge.step.length(), labels_of(edge.step))
   }
@@ -74,4 +77,19 @@ pub fn Lattice.labeled(self, labels_of: fn(Step) -> List<Int>) -> Network {
 pub fn Lattice.each_parts<Place, E>(self, limit: Int, visit: fn([PartId]) fails E) -> Bool {
   net = @labeled(step => if step is :part(id) { [id] } else { [] })
   net.each_sequence(limit, labels => visit(labels.map(label => PartId(label))))
+}
+
+// The parts on the walk that first reached a node.
+pub fn Lattice.parts_before(self, node: Node) -> List<PartId> {
+  var arrivals = Map<Node, Edge>()
+  for edge in @edges { _ = arrivals.get_or_insert(edge.to, edge) }
+
+  var parts = List<PartId>(), at = node
+  while at != network.start {
+    edge = arrivals.get(at) else panic("the node was reached")
+    if edge.step is :part(id) { parts.push(id) }
+    at = edge.from
+  }
+
+  parts.reversed()
 }

@@ -1,4 +1,5 @@
 // The word list: roots and suffixes, in classes that say which may follow which.
+import graph
 import ./alphabet { Alphabet, LetterId }
 import ./source { Declaration, Line, Mistake }
 
@@ -151,4 +152,9 @@ pub fn Lexicon.forms(self, parts: [PartId]) -> Text { parts.map(id => @parts[id]
 
 pub fn Lexicon.glosses(self, parts: [PartId]) -> Text {
   parts.map(id => @parts[id].gloss).join("+")
+}
+
+// These classes, and all that can be reached from them by passing over optional ones.
+pub fn Lexicon.with_skips(self, classes: [ClassId]) -> Set<ClassId> {
+  graph.reachable(classes, class => @classes[class].skips_to)
 }

@@ -54,7 +54,13 @@ test "analyze reads lines, and goes on after a word with no reading" with scenar
     expect run_command("analyze tiny", input: concat(["a\tb\r\n\n", [0xff], "\n ka "]))
       == CommandResult {
         exit_code: 1,
-        stdout: lines(["a\u{fffd}b: no reading", "\u{fffd}: no reading", "ka\tka\tbe"]),
+        stdout: lines([
+          "a\u{fffd}b: no reading",
+          "  no root fits the start of the word",
+          "\u{fffd}: no reading",
+          "  no root fits the start of the word",
+          "ka\tka\tbe",
+        ]),
       }
   })
 }

@@ -4,7 +4,7 @@ import printf
 import unicode
 import ./analysis { Analyzer }
 import ./attempts { Attempt }
-import ./generation { Generator }
+import ./generation { Generator, Misfit }
 import ./grammar { Grammar }
 import ./lexicon { PartId }
 import ./pairs { PairId, Under }
@@ -72,6 +72,35 @@ fn wanted(loaded: Grammar, rule: Rule, under: Under) -> Text {
   ids.map(id => loaded.pairs.all[id].text(loaded.alphabet)).join(" or ")
 }
 
+fn explain_analysis(edit analyzer: Analyzer, word: Str) -> List<Text> {
+  loaded = analyzer.grammar
+  if analyzer.nearest_attempt(word) is some(attempt) { return attempt_lines(loaded, attempt) }
+  dead_end = analyzer.dead_end(word)
+  if dead_end.parts.is_empty() { return ["  no root fits the start of the word"] }
+  problem = if dead_end.rest.is_empty() {
+    "the word can't end there"
+  } else {
+    "nothing that may follow fits \"{printable(dead_end.rest)}\""
+  }
+
+  ["  got as far as {glossed(loaded, dead_end.parts)}, but {problem}"]
+}
+
+fn explain_generation(edit generator: Generator, request: Str) -> List<Text> {
+  if generator.misfit(request) is some(misfit) { return ["  {printable(misfit_text(misfit))}"] }
+  attempt = generator.nearest_attempt(request) else panic("parts that fit give an attempt")
+  attempt_lines(generator.grammar, attempt)
+}
+
+fn misfit_text(misfit: Misfit) -> Text {
+  match misfit {
+    :unknown(name) => "no root or suffix has the form or gloss \"{name}\""
+    :misplaced(name, after) if after.is_empty() => "{name} can't begin a word"
+    :misplaced(name, after) => "{name} can't follow {after.join("+")}"
+    :unfinished => "the word can't end there"
+  }
+}
+
 // Returns true if a reading was printed.
 pub fn analyze(edit analyzer: Analyzer, word: Str, limit: Int, print: fn(Str)) -> Bool {
   loaded = analyzer.grammar
@@ -85,9 +114,7 @@ pub fn analyze(edit analyzer: Analyzer, word: Str, limit: Int, print: fn(Str)) -
     print(limit_line(word, count, limit))
   } else if count == 0 {
     print("{printable(word)}: no reading")
-    if analyzer.nearest_attempt(word) is some(attempt) {
-      for line in attempt_lines(loaded, attempt) { print(line) }
-    }
+    for line in explain_analysis(edit analyzer, word) { print(line) }
   }
 
   count > 0
@@ -106,9 +133,7 @@ pub fn generate(edit generator: Generator, request: Str, limit: Int, print: fn(S
     print(limit_line(request, count, limit))
   } else if count == 0 {
     print("{printable(request)}: no reading")
-    if generator.nearest_attempt(request) is some(attempt) {
-      for line in attempt_lines(loaded, attempt) { print(line) }
-    }
+    for line in explain_generation(edit generator, request) { print(line) }
   }
 
   count > 0

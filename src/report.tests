@@ -51,3 +51,24 @@ test "parts that can't be written at all are explained in the same way" {
       blocked by rule "no double s" (line 7): s:s is forbidden here
     """
 }
+
+fn explanation(report: Str) -> Text { report.lines()[1..].join("\n").trim() }
+
+test "a word that the word list can't spell is followed as far as it goes" {
+  expect explanation(analyzed(quechua, "wasikunakama"))
+    == `got as far as wasi+kuna (house+PL), but nothing that may follow fits "kama"`
+  expect explanation(analyzed(quechua, "wasiñx"))
+    == `got as far as wasi (house), but nothing that may follow fits "ñx"`
+  expect explanation(analyzed(quechua, "puriRqa"))
+    == "got as far as puri+rqa (walk+PST), but the word can't end there"
+  expect explanation(analyzed(quechua, each("urqu", "was", "")))
+    == "no root fits the start of the word"
+}
+
+test "parts that the classes refuse are explained" {
+  expect explanation(generated(quechua, "wasi+PLURAL"))
+    == `no root or suffix has the form or gloss "PLURAL"`
+  expect explanation(generated(quechua, "PL+wasi")) == "PL can't begin a word"
+  expect explanation(generated(quechua, "wasi+LOC+PL")) == "PL can't follow wasi+LOC"
+  expect explanation(generated(quechua, "puri+PST")) == "the word can't end there"
+}
