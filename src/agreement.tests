@@ -1,0 +1,117 @@
+// Compares the program with the model in model.tests, on made-up grammars.
+import random
+import ./analysis { Analyzer }
+import ./attempts
+import ./generation { Generator }
+import ./grammar { Grammar }
+import ./model { Attempt, Language }
+import ./report
+
+// The model looks one further than the program, to see what the limit hides.
+const limit = 5
+
+fn make_up(seed: Int) -> Language {
+  var rng = random.new(seed)
+  model.make_up(edit rng)
+}
+
+// The different values that `key` has for the attempts that keep every rule, up to a length.
+fn readings(all: [Attempt], length: Int, key: fn(Attempt) -> Text) -> List<Text> {
+  good = all.filter(attempt => attempt.broken.is_empty() and attempt.length <= length)
+  Set.of(good.map(key)).keys().sorted()
+}
+
+// `all` has the model's attempts at the same word or request.
+fn check_nearest(language: Language, loaded: Grammar, nearest: attempts.Attempt, all: [Attempt]) {
+  best = all.map(attempt => (attempt.broken.size, attempt.length)).min() else panic("no attempts")
+  expect if nearest.score.1 <= limit + 1 { nearest.score == best } else { nearest.score < best }
+
+  row: List<model.Pair> = nearest.row.map(id => {
+    pair = loaded.pairs.all[id]
+    (pair.under_text(loaded.alphabet), pair.written_text(loaded.alphabet))
+  })
+
+  var expected = List<(Text, Int)>()
+  for rule in language.rules {
+    columns = List.filled_by(row.size, at => at)
+    if columns.first_where(at => rule.is_broken_at(row, at)) is some(at) {
+      expected.push((rule.name, at))
+    }
+  }
+
+  blockages = nearest.blockages(loaded.rules)
+  expect blockages
+      .map(found => (loaded.rules[found.rule].name, Int(found.violation.column)))
+      .sorted()
+    == expected
+}
+
+test "analysis gives the model's readings, or its nearest attempt" (seed: Int) {
+  language = make_up(seed)
+  loaded = grammar.read(language.source())
+  var analyzer = Analyzer(loaded)
+  by_word = language.attempts(limit + 1).group_by(attempt => attempt.word)
+  for word, all in by_word {
+    var found = List<Text>()
+    has_longer =
+      analyzer.each_reading(word, limit, parts => found.push(loaded.lexicon.glosses(parts)))
+    expect (word, found.sorted()) == (word, readings(all, limit, attempt => attempt.glosses))
+    if readings(all, limit + 1, attempt => attempt.glosses).size > found.size { expect has_longer }
+
+    nearest = analyzer.nearest_attempt(word) else panic("the model has an attempt")
+    check_nearest(language, loaded, nearest, all)
+    expect (nearest.score.0 == 0) == (has_longer or not found.is_empty())
+  }
+
+  for word in ["", "a", "l", "aa", "al", "la", "ll", "all", "lal", "lll"] {
+    if not by_word.has(word) {
+      _ = analyzer.each_reading(word, limit, _ => panic("a false reading"))
+    }
+  }
+}
+
+test "generation gives the model's words, and each analyzes back to its parts" (seed: Int) {
+  language = make_up(seed)
+  loaded = grammar.read(language.source())
+  var generator = Generator(loaded), analyzer = Analyzer(loaded)
+  for request, all in language.attempts(limit + 1).group_by(attempt => attempt.glosses) {
+    if request.is_empty() { continue }  // A request can't name no parts.
+    var found = List<Text>()
+    has_longer = generator.each_reading(request, limit, (word, parts) => {
+      found.push(word)
+      var comes_back = false
+      _ = analyzer.each_reading(word, limit, others => if others == parts { comes_back = true })
+      expect comes_back and loaded.lexicon.glosses(parts) == request
+    })
+
+    expect (request, found) == (request, readings(all, limit, attempt => attempt.word))
+    if readings(all, limit + 1, attempt => attempt.word).size > found.size { expect has_longer }
+
+    expect generator.misfit(request) is none
+    nearest = generator.nearest_attempt(request) else panic("the model has an attempt")
+    check_nearest(language, loaded, nearest, all)
+  }
+}
+
+// All that's printed for some words and requests, apart from the lines that name a rule.
+fn transcript(language: Language) -> List<Text> {
+  loaded = grammar.read(language.source())
+  var generator = Generator(loaded), analyzer = Analyzer(loaded), lines = List<Text>()
+  for word in ["a", "l", "al", "ll", "lla", "alal"] {
+    _ = report.analyze(edit analyzer, word, 6, line => lines.push(line))
+  }
+
+  for request in ["*", "*+*", "g10", "g00+g11+g10"] {
+    _ = report.generate(edit generator, request, 6, line => lines.push(line))
+  }
+
+  lines.filter(line => not line.starts_with("  blocked by"))
+}
+
+test "the order of the rules changes nothing, and nor do their names" (seed: Int, shuffle: Int) {
+  language = make_up(seed)
+  var shuffled = copy language, rng = random.new(shuffle)
+  rng.shuffle(edit shuffled.rules)
+  for edit rule in shuffled.rules { rule.name = "rule {rng.next()}" }
+  expect transcript(shuffled) == transcript(language)
+}
