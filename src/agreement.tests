@@ -33,9 +33,8 @@ fn check_nearest(language: Language, loaded: Grammar, nearest: attempts.Attempt,
 
   var expected = List<(Text, Int)>()
   for rule in language.rules {
-    columns = List.filled_by(row.size, at => at)
-    if columns.first_where(at => rule.is_broken_at(row, at)) is some(at) {
-      expected.push((rule.name, at))
+    for at in 0..row.size {
+      if rule.is_broken_at(row, at) { expected.push((rule.name, at)) }
     }
   }
 

@@ -5,7 +5,7 @@ import ./attempts { Attempt }
 import ./grammar { Grammar }
 import ./lattice { Lattice, Move, Position, Step }
 import ./lexicon { ClassId, Entry, PartId, end_class, start_class }
-import ./monitors { Monitors, broken_count }
+import ./monitors { Monitors }
 import ./network
 import ./pairs { Under }
 
@@ -172,14 +172,14 @@ pub data DeadEnd { parts: List<PartId>, rest: Text }
 pub fn Analyzer.dead_end(edit self, typed: Str) -> DeadEnd {
   word = @tidy(typed)
   explored = @words.explore(word, edit @rules)
-  var furthest = network.start, best: (Size, Int) = (0, 0)
+  var furthest = network.start, best: (Size, Bool) = (0, true)
   for node, position in explored.positions {
     some(Position { place, standing }) = position else continue
     is_between_letters = unicode.grapheme_start(word, place.offset) == place.offset
     if place.spot is :inside(_) or not is_between_letters { continue }
 
     // Of the walks that get equally far, prefer one whose spelling doesn't count on what follows.
-    rank = (place.offset, -broken_count(@rules.advance(standing, pairs.edge)))
+    rank = (place.offset, @rules.advance(standing, pairs.edge) is not none)
     if rank > best {
       furthest = node
       best = rank

@@ -2,12 +2,14 @@
 import graph
 import ./lattice { Lattice, Step }
 import ./lexicon { PartId }
-import ./monitors { Monitors, Standing, broken_count }
+import ./monitors { Monitors, Standing }
 import ./network { Node }
 import ./pairs { PairId }
 import ./rules { Rule, Violation }
 
-// Nearer attempts have lower scores: first the number of rules broken, and then the length.
+// Nearer attempts have lower scores: first the number of places where a rule is broken, and then
+// the length. Both add up along the word, so the nearest attempt is a shortest path. Counting the
+// different rules that are broken would mean searching every subset of the rules.
 pub type Score = (Int, Int)
 
 // `row` includes both of the word's edges.
@@ -17,38 +19,56 @@ pub data Attempt { parts: List<PartId>, row: List<PairId>, score: Score }
 pub data Blockage { rule: Size, violation: Violation }
 
 // The last step of a partial attempt, and the index of the trail that it extends.
-data Trail { node: Node, standing: Standing, length: Int, step: Step, previous: Size? }
+data Trail { node: Node, standing: Standing, score: Score, step: Step, previous: Size? }
 
-// The index settles ties, by the order of the word list and the pairs, and never that of the rules.
-type Queued = (Score, Size)
+// The trails that have been found. Their order settles ties, and it follows the word list and the
+// pairs, and never the rules.
+type Search { trails: List<Trail> = [], queue: Heap<(Score, Size)> = Heap() }
+
+fn Search.add(edit self, take trail: Trail) {
+  @queue.push((trail.score, @trails.size), (a, b) => a < b)
+  @trails.push(trail)
+}
+
+fn Search.next(edit self) -> Size? { (try @queue.pop((a, b) => a < b)).1 }
 
 // `all` has to be explored with no rules. Returns none if it has no way to its finish.
 pub fn nearest<Place>(all: Lattice<Place>, edit monitored: Monitors) -> Attempt? {
   exits = useful_exits(all)
-  var trails: List<Trail> = [
-    Trail {
-      node: network.start,
-      standing: monitored.start(),
-      length: 0,
-      step: :pair(pairs.edge),
-      previous: none,
-    },
-  ]
-  var queue = Heap<Queued>(), visited = Set<(Node, Standing)>()
-  queue.push(((0, 0), 0), (a, b) => a < b)
-  while queue.pop((a, b) => a < b) is some((score, index)) {
-    trail = trails[index]
-    if trail.node == network.finish { return retrace(trails, index, score) }
-    if not visited.add((trail.node, trail.standing)) { continue }
-    for edge in exits[trail.node] {
-      standing = edge.step.standing_after(trail.standing, edit monitored)
-      length = trail.length + edge.step.length()
-      queue.push(((broken_count(standing), length), trails.size), (a, b) => a < b)
-      trails.push(Trail { node: edge.to, standing, length, step: edge.step, previous: index })
+  var search = Search {}, visited = Set<(Node, Standing)>()
+  search.add(Trail {
+    node: network.start,
+    standing: monitored.start(),
+    score: (0, 0),
+    step: :pair(pairs.edge),
+    previous: none,
+  })
+
+  while search.next() is some(index) {
+    Trail { node, standing: before, score: (places, length), .. } = copy search.trails[index]
+    if node == network.finish { return retrace(search.trails, index) }
+    if not visited.add((node, before)) { continue }
+    for edge in exits[node] {
+      for (standing, cost) in ways_past(edge.step, before, edit monitored) {
+        score = (places + cost, length + edge.step.length())
+        search.add(Trail { node: edge.to, standing, score, step: edge.step, previous: index })
+      }
     }
   }
 
   none
+}
+
+// A rule may only turn out to be broken at a pair when more of the word has been read. So each pair
+// is tried twice: judged, for nothing, and let off, for one place.
+fn ways_past(step: Step, before: Standing, edit monitored: Monitors) -> List<(Standing, Int)> {
+  :pair(pair) = step else return [(before, 0)]
+  judged = monitored.advance(before, pair, :judged)
+  let_off = monitored.advance(before, pair, :let_off)
+  var ways = List<(Standing, Int)>()
+  if judged is some(standing) { ways.push((standing, 0)) }
+  if let_off is some(standing) and let_off != judged { ways.push((standing, 1)) }
+  ways
 }
 
 // For each node, the edges from it that can lead to the finish.
@@ -66,8 +86,8 @@ fn useful_exits<Place>(all: Lattice<Place>) -> List<List<lattice.Edge>> {
   exits
 }
 
-fn retrace(trails: [Trail], last: Size, score: Score) -> Attempt {
-  var attempt = Attempt { parts: [], row: [], score }, at: Size? = last
+fn retrace(trails: [Trail], last: Size) -> Attempt {
+  var attempt = Attempt { parts: [], row: [], score: trails[last].score }, at: Size? = last
   while at is some(index) {
     match trails[index].step {
       :pair(pair) => attempt.row.push(pair)
@@ -83,15 +103,14 @@ fn retrace(trails: [Trail], last: Size, score: Score) -> Attempt {
   attempt
 }
 
-// Where the attempt first breaks each rule that it breaks, from left to right.
+// Every place where the attempt breaks a rule, from left to right.
 pub fn Attempt.blockages(self, all: [Rule]) -> List<Blockage> {
   var found = List<Blockage>()
   for index, rule in all {
-    if rule.first_violation(@row) is some(violation) {
-      found.push(Blockage { rule: index, violation })
-    }
+    for violation in rule.violations(@row) { found.push(Blockage { rule: index, violation }) }
   }
 
-  if found.size != @score.0 { panic("the monitors and the rules agree on what's broken") }
+  places = Set.of(found.map(blockage => blockage.violation.column))
+  if places.size != @score.0 { panic("the monitors and the rules agree on what's broken") }
   found.sorted_by(blockage => blockage.violation.column)
 }

@@ -66,7 +66,7 @@ fn allows(rule: Str, row: Str) -> Bool {
     loaded.pairs.all.find_where(pair => pair.text(loaded.alphabet) == text) else panic("no pair")
   })
 
-  loaded.rules[0].first_violation(ids) is none
+  loaded.rules[0].violations(ids).is_empty()
 }
 
 test "a term matches a letter on either side, or on both" {

@@ -1,7 +1,7 @@
 // The search that analysis and generation share. Each of them only says which steps are possible
 // from a place, and this module takes those that the rules allow.
 import ./lexicon { PartId }
-import ./monitors { Monitors, Standing, broken_count }
+import ./monitors { Monitors, Standing }
 import ./network { Network, Node }
 import ./pairs { PairId }
 
@@ -16,7 +16,8 @@ pub fn Step.length(self) -> u32 {
   }
 }
 
-pub fn Step.standing_after(self, before: Standing, edit rules: Monitors) -> Standing {
+// Returns none if the step breaks a rule.
+pub fn Step.standing_after(self, before: Standing, edit rules: Monitors) -> Standing? {
   if self is :pair(id) { rules.advance(before, id) } else { before }
 }
 
@@ -44,8 +45,7 @@ pub fn explore<Place: Key + Copy + Owned>(
   while from < positions.size {
     if copy positions[from] is some(position) {
       for move in moves_from(position.place) {
-        standing = move.step.standing_after(position.standing, edit rules)
-        if broken_count(standing) > 0 { continue }
+        standing = move.step.standing_after(position.standing, edit rules) else continue
         var to = network.finish
         if move.to is some(place) {
           next = Position { place, standing }

@@ -20,8 +20,8 @@ pub data Entry { letters: List<Text>, gloss: Text, next: List<Text> }
 pub data Class { name: Text, is_optional: Bool, next: List<Text>, entries: List<Entry> }
 pub data Language { pairs: List<Pair>, rules: List<Rule>, classes: List<Class> }
 
-// `broken` has the names of the rules that the attempt breaks.
-pub data Attempt { word: Text, glosses: Text, length: Int, broken: List<Text> }
+// `broken` has the columns at which the attempt breaks a rule.
+pub data Attempt { word: Text, glosses: Text, length: Int, broken: List<Int> }
 
 // l and ll are there to be confused.
 const written_letters: List<Text> = ["a", "l", "ll"]
@@ -208,12 +208,12 @@ pub fn Language.attempts(self, limit: Int) -> List<Attempt> {
     length = walk.sum(entry => entry.letters.size + 1)
     for inner in @rows(forms.join(["+"]), limit - length) {
       row = edge + inner + edge
-      broken = @rules.filter(rule => any at in 0..row.size { rule.is_broken_at(row, at) })
+      columns = List.filled_by(row.size, at => at)
       all.push(Attempt {
         word: inner.map(pair => pair.1).filter(letter => letter != "0").join(""),
         glosses: walk.map(entry => entry.gloss).join("+"),
         length: length + inner.count(pair => pair.0 == "0"),
-        broken: broken.map(rule => rule.name),
+        broken: columns.filter(at => @rules.any(rule => rule.is_broken_at(row, at))),
       })
     }
   }

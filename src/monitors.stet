@@ -24,9 +24,12 @@ fn first_state(rule: Rule) -> State {
   }
 }
 
+// A pair that's let off can't break a rule itself, but is still a context for the pairs around it.
+pub type Treatment = judged | let_off
+
 // Returns none if the rule is now broken, whatever follows.
-fn next_state(rule: Rule, state: State, pair: PairId) -> State? {
-  starting = rule.contexts.start_right(state.left)
+fn next_state(rule: Rule, state: State, pair: PairId, treatment: Treatment) -> State? {
+  starting: Progress = if treatment is :judged { rule.contexts.start_right(state.left) } else { [] }
 
   // A gap's right side begins with this pair, and the pair's own begins after it.
   is_gap_excused = rule.excuses_gap(pair)
@@ -37,7 +40,7 @@ fn next_state(rule: Rule, state: State, pair: PairId) -> State? {
   if has_matched(before) or has_matched(forbidden) { return none }
 
   var required = state.required.map(right => rule.contexts.read_right(right, pair))
-  if rule.needs_context(pair) { required.push(starting) }
+  if treatment is :judged and rule.needs_context(pair) { required.push(starting) }
   required.retain(right => not has_matched(right))
   if required.any(right => right.is_empty() or pair == pairs.edge) { return none }
 
@@ -48,43 +51,43 @@ fn next_state(rule: Rule, state: State, pair: PairId) -> State? {
   State { left: rule.contexts.read_left(state.left, pair), required, forbidden, is_gap_excused }
 }
 
-// The number of a rule's state. A rule that's broken stays broken.
+// The number of a rule's state. Its first state is 0.
 pub type StateId = u32
 
-const broken: StateId = 0
-const first: StateId = 1
+type Outcome = not_worked_out | broken | state(StateId)
 
 type Monitor {
   rule: Rule,
   pair_count: Size,
-  states: List<State?> = [],  // none for `broken`
-  ids: Map<State?, StateId> = Map(),
-  moves: List<StateId?> = [],  // a row for each state, with none for what isn't worked out yet
+  states: List<State> = [],
+  ids: Map<State, StateId> = Map(),
+  outcomes: List<Outcome> = [],  // by state, then pair, then treatment
 }
 
 fn Monitor.new(rule: Rule, pair_count: Size) -> Monitor {
   var monitor = Monitor { rule, pair_count }
-  _ = monitor.id_of(none)
   _ = monitor.id_of(first_state(rule))
   monitor
 }
 
-fn Monitor.id_of(edit self, state: State?) -> StateId {
+fn Monitor.id_of(edit self, state: State) -> StateId {
   if @ids.get(state) is some(known) { return known }
   id = StateId(@states.size)
   @states.push(state)
   @ids[state] = id
-  @moves.grow_by(@pair_count, none)
+  @outcomes.grow_by(@pair_count * Treatment.all.size, :not_worked_out)
   id
 }
 
-fn Monitor.advance(edit self, from: StateId, pair: PairId) -> StateId {
-  slot = Int(from) * @pair_count + pair
-  if @moves[slot] is some(known) { return known }
-  next: State? = if @states[from] is some(state) { next_state(@rule, state, pair) } else { none }
-  to = @id_of(next)
-  @moves[slot] = to
-  to
+fn Monitor.advance(edit self, from: StateId, pair: PairId, treatment: Treatment) -> StateId? {
+  slot = (Int(from) * @pair_count + pair) * Treatment.all.size + Int(treatment)
+  if @outcomes[slot] is :not_worked_out {
+    next = next_state(@rule, @states[from], pair, treatment)
+    outcome: Outcome = if next is some(state) { :state(@id_of(state)) } else { :broken }
+    @outcomes[slot] = outcome
+  }
+
+  if @outcomes[slot] is :state(to) { to } else { none }
 }
 
 // Where an attempt stands with each rule.
@@ -99,12 +102,16 @@ pub fn Monitors.new(all: [Rule], pair_count: Size) -> Monitors {
 pub fn Monitors.without_rules() -> Monitors { Monitors { all: [] } }
 
 // The standing after the word's first edge. Its last edge is passed to `advance`, as any pair is.
-pub fn Monitors.start(self) -> Standing { List.filled(@all.size, first) }
+pub fn Monitors.start(self) -> Standing { List.filled(@all.size, StateId(0)) }
 
-pub fn Monitors.advance(edit self, standing: Standing, pair: PairId) -> Standing {
+// Returns none if any rule is now broken.
+pub fn Monitors.advance(
+  edit self,
+  standing: Standing,
+  pair: PairId,
+  treatment: Treatment = :judged,
+) -> Standing? {
   var next = copy standing
-  for index, edit id in next { id = @all[index].advance(id, pair) }
+  for index, edit id in next { id = try @all[index].advance(id, pair, treatment) }
   next
 }
-
-pub fn broken_count(standing: Standing) -> Size { standing.count(id => id == broken) }

@@ -7,8 +7,8 @@ fn with_rule(rule: Str) -> Grammar {
 
 fn is_broken(edit monitors: Monitors, row: [PairId]) -> Bool {
   var standing = monitors.start()
-  for pair in row[1..] { standing = monitors.advance(standing, pair) }
-  broken_count(standing) > 0
+  for pair in row[1..] { standing = monitors.advance(standing, pair) else return true }
+  false
 }
 
 // Every row of up to `length` pairs, between two edges.
@@ -24,12 +24,13 @@ fn all_rows(pair_count: Int, length: Int) -> List<List<PairId>> {
 
 test "a monitor agrees with looking at the whole word, for every short word" {
   center = each("a:b", "0:a", "a:b 0:b")
-  context = each("_", "# _", "b _ b", "_ ?* b #", "a: _ ; _ (+) :a :a", "a :a* _ \\a* b ; b _ #")
+  context =
+    each("_", "# _", "_ # a", "b _ b", "_ ?* b #", "a: _ ; _ (+) :a :a", "a :a* _ \\a* b ; b _ #")
   loaded = with_rule("{center} {each(Operator.all).sign} {context}")
   var monitors = Monitors(loaded.rules, loaded.pairs.all.size)
   for row in all_rows(loaded.pairs.all.size, 4) {
     expect (row, is_broken(edit monitors, row))
-      == (row, loaded.rules[0].first_violation(row) is not none)
+      == (row, not loaded.rules[0].violations(row).is_empty())
   }
 }
 

@@ -28,15 +28,15 @@ fn glossed(loaded: Grammar, parts: [PartId]) -> Text {
 // Lines up the attempt's two levels, marks where it goes wrong, and names the rules.
 fn attempt_lines(loaded: Grammar, attempt: Attempt) -> List<Text> {
   blockages = attempt.blockages(loaded.rules)
+  marked = Set.of(blockages.map(blockage => Int(blockage.violation.column)))
   var upper = "  underlying ", lower = "  written    ", marks = "             "
   for column, id in attempt.row {
     under = loaded.pairs.all[id].under_text(loaded.alphabet)
     written = loaded.pairs.all[id].written_text(loaded.alphabet)
-    is_marked = blockages.any(blockage => blockage.violation.column == column)
     width = max(unicode.display_width(under), unicode.display_width(written))
     upper += " " + unicode.pad_end(under, width)
     lower += " " + unicode.pad_end(written, width)
-    marks += " " + unicode.pad_end(if is_marked { "^" } else { "" }, width)
+    marks += " " + unicode.pad_end(if marked.has(column) { "^" } else { "" }, width)
   }
 
   var lines: List<Text> = [

@@ -72,3 +72,12 @@ test "parts that the classes refuse are explained" {
   expect explanation(generated(quechua, "wasi+LOC+PL")) == "PL can't follow wasi+LOC"
   expect explanation(generated(quechua, "puri+PST")) == "the word can't end there"
 }
+
+test "a word that breaks many rules is explained without trying every set of rules" {
+  var text = "letters a b c d e f g h i j k l m n o p q r s t u v w x y z\nstart Root\n"
+  for c in "abcdefghijklm".chars { text += "rule drop {c}\n  {c}:0 => _ + {c}\n" }
+  for c in "nopqrstuvwxyz".chars { text += "rule add {c}\n  0:{c} => a _ a\n" }
+  text += "class Root -> Suffix\n  ab root\noptional class Suffix -> end\n"
+  for c in "abcdefghijklm".chars { text += "  {c} suffix -> Suffix\n" }
+  expect analyzed(text, "abnopqrstuvwxyz").count("blocked by") == 13
+}

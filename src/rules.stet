@@ -1,6 +1,6 @@
 // What a two-level rule means.
 import bitset { BitSet }
-import ./contexts { Contexts }
+import ./contexts { Contexts, Progress }
 import ./pairs { PairId, Pairs }
 
 // `restricts`: the rule's pairs are found only in its contexts.
@@ -60,27 +60,23 @@ pub fn Rule.bans_in_context(self, pair: PairId) -> Bool { @banned.has(pair) }
 // one side of that gap is the insertion. This says whether a pair is such an excuse.
 pub fn Rule.excuses_gap(self, pair: PairId) -> Bool { not @forces_insertion or @center.has(pair) }
 
-// Finds the first place where a whole word breaks the rule. The row includes both of its edges.
-pub fn Rule.first_violation(self, row: [PairId]) -> Violation? {
-  var left = @contexts.left_at_start()
+// Finds the places where a whole word breaks the rule. The row includes both of its edges.
+pub fn Rule.violations(self, row: [PairId]) -> List<Violation> {
+  var found = List<Violation>(), left = @contexts.left_at_start()
   for column in 1..row.size {
-    pair = row[column]
-    if not @excuses_gap(row[column - 1]) and not @excuses_gap(pair) {
-      if @contexts.hold(left, row[column..]) {
-        return Violation { column, fault: :missing_insertion }
-      }
-    }
-
-    if @needs_context(pair) and not @contexts.hold(left, row[column + 1..]) {
-      return Violation { column, fault: :outside_context }
-    }
-
-    if @bans_in_context(pair) and @contexts.hold(left, row[column + 1..]) {
-      return Violation { column, fault: :banned_in_context }
-    }
-
-    left = @contexts.read_left(left, pair)
+    if @fault_at(row, column, left) is some(fault) { found.push(Violation { column, fault }) }
+    left = @contexts.read_left(left, row[column])
   }
 
+  found
+}
+
+fn Rule.fault_at(self, row: [PairId], column: Size, left: Progress) -> Fault? {
+  pair = row[column]
+  is_bare_gap = not @excuses_gap(row[column - 1]) and not @excuses_gap(pair)
+  if is_bare_gap and @contexts.hold(left, row[column..]) { return :missing_insertion }
+  following = row[column + 1..]
+  if @needs_context(pair) and not @contexts.hold(left, following) { return :outside_context }
+  if @bans_in_context(pair) and @contexts.hold(left, following) { return :banned_in_context }
   none
 }

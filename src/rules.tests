@@ -20,7 +20,10 @@ fn violation(center: Str, operator: Operator, row: Str) -> Violation? {
   ])
   b: contexts.Pattern = :one(BitSet.of(ids_of("b")))
   context = Context { left: b, right: b }
-  Rule("", 1, BitSet.of(ids_of(center)), operator, [context], possible).first_violation(ids_of(row))
+  rule = Rule("", 1, BitSet.of(ids_of(center)), operator, [context], possible)
+  found = rule.violations(ids_of(row))
+  expect found.size <= 1
+  found.first()
 }
 
 test "each operator, with its pair and another, in and out of context" {
