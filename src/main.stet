@@ -1,6 +1,7 @@
 // The command line. Only this module reads files or prints.
 import cli
 import io
+import printf
 import system
 import unicode
 import ./analysis { Analyzer }
@@ -8,6 +9,7 @@ import ./generation { Generator }
 import ./grammar { Grammar }
 import ./report
 import ./source { Mistake }
+import ./warnings
 
 // Builds words from roots and suffixes, and takes written words apart again.
 data Options { command: Command }
@@ -35,9 +37,16 @@ fn load(file: cli.File) -> Grammar {
   grammar.read(text) catch mistake { fail BadGrammar { file: file.text(), mistake } }
 }
 
-fn check(loaded: Grammar) -> u8 {
+fn check(file: cli.File) -> u8 {
+  loaded = load(file)
+  name = printf.replace_control_chars(file.text())
+  found = warnings.find(loaded)
+  for warning in found {
+    Console.print("{name}:{warning.line}: warning: {warning.message}")
+  }
+
   Console.print(loaded.summary())
-  0
+  if found.is_empty() { 0 } else { 1 }
 }
 
 // Answers each argument, or each line of standard input if there are none. Returns the exit code.
@@ -74,7 +83,7 @@ fn run(options: Options) -> u8 {
   match options.command {
     :analyze(file, words, search) => analyze(load(file), words, search.limit)
     :generate(file, requests, search) => generate(load(file), requests, search.limit)
-    :check(file) => check(load(file))
+    :check(file) => check(file)
   }
 }
 

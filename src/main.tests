@@ -7,6 +7,7 @@ fn with_tool(scene: fn()) {
     ("quechua", samples.quechua),
     ("endless", samples.endless),
     ("tiny", "letters a k\nstart Root\nclass Root -> end\n  ka be\n"),
+    ("odd", "letters a\nstart end\n"),
     ("bad", "letters a k\nstart Root\nclass Root -> end\n  ki be\n"),
   ]
   scenarios.run(main, autostart: false, files: files, scene)
@@ -16,6 +17,18 @@ test "check sums up a good grammar" with scenarios {
   with_tool(() => {
     expect run_command("check tiny")
       == CommandResult { stdout: "2 letters, 1 root or suffix, 0 rules\n" }
+  })
+}
+
+test "check gives exit code 1 for a warning" with scenarios {
+  with_tool(() => {
+    expect run_command("check odd") == CommandResult {
+      exit_code: 1,
+      stdout: lines([
+        "odd:1: warning: a word can skip every class, and have no parts",
+        "1 letter, 0 roots and suffixes, 0 rules",
+      ]),
+    }
   })
 }
 
