@@ -1,25 +1,53 @@
 #!/bin/sh
-# Tests the output and exit codes of the built program, $PROGRAM. It runs in an empty folder.
-set -eu
+# Runs the built program, $PROGRAM, on a dictionary of 100,000 roots and on very long output.
+set -e
 
-# Runs a command, saves what it prints in the files out and err, and checks its exit code.
-expect_exit() {
-  expected_code=$1
-  shift
-  code=0
-  "$@" > out 2> err || code=$?
-  if [ "$code" != "$expected_code" ]; then
-    echo "$*: expected exit code $expected_code, but got $code: $(cat err)"
-    exit 1
-  fi
-}
+cat > large.grammar <<'END'
+letters a i u ch chh k l ll m n p q s t
+abstract N
+pairs N:0
+set Consonant = ch chh k l ll m n p q s t
+rule a linking vowel
+  N:i <=> Consonant + _
+start Root
+optional class Suffix -> end
+  Nn    POSS -> Suffix
+  kuna  PL   -> Suffix
+class Root -> Suffix
+END
+awk 'BEGIN {
+  split("cha chhi ku la lli ma nu pa qi ta", syllables, " ")
+  for (i = 0; i < 100000; i++) {
+    root = ""
+    for (rest = i + 100000; rest > 1; rest = int(rest / 10)) root = root syllables[rest % 10 + 1]
+    print "  " root (i % 2 ? "s" : "") " root" i >> "large.grammar"
+    print "root" i "+POSS+PL+POSS" > "requests"
+  }
+}'
 
-expect_text() {
-  grep -qF -- "$2" "$1" || { echo "expected '$2' in $1, but got: $(cat "$1")"; exit 1; }
-}
+# Each root makes one word, which has just the reading that made it.
+"$PROGRAM" generate large.grammar < requests > generated
+test "$(wc -l < generated)" -eq 100000
+cut -f 1 generated | "$PROGRAM" analyze large.grammar > analyzed
+cmp generated analyzed
 
-expect_exit 2 "$PROGRAM" check missing
-expect_text err 'no such file or folder'
+# A word of 50,000 suffixes is over the usual limit, but is read if the limit is raised.
+awk 'BEGIN { printf "chachachachacha"; for (i = 0; i < 50000; i++) printf "kuna"; print "" }' > long
+code=0
+"$PROGRAM" analyze large.grammar < long > out || code=$?
+test "$code" -eq 1
+grep -q 'every reading is longer than the limit of 100' out
+"$PROGRAM" analyze large.grammar --limit 1000000 < long > out
+test "$(cut -f 3 out | tr + '\n' | grep -c PL)" -eq 50000
 
-expect_exit 0 "$PROGRAM" --help
-expect_text out usage
+# Readings are printed as they're found, so one can look at the first few of 2^99.
+cat > endless.grammar <<'END'
+letters a
+start Root
+class Root -> Silent
+  a  root
+optional class Silent -> end
+  0  ONE -> Silent
+  0  TWO -> Silent
+END
+test "$("$PROGRAM" analyze endless.grammar a | head -n 1000 | sort -u | wc -l)" -eq 1000

@@ -1,0 +1,66 @@
+// A linguist's typing mistake, or anything that a reader types, has to get an answer and not a
+// panic.
+import random
+import ./analysis { Analyzer }
+import ./generation { Generator }
+import ./grammar
+import ./report
+import ./samples { english, quechua }
+import ./warnings
+
+const signs: List<Text> = [
+  "",
+  " ",
+  "\n",
+  "\n ",
+  ":",
+  "0",
+  "+",
+  "#",
+  "_",
+  ";",
+  "[",
+  ")",
+  "*",
+  "\\",
+  "%",
+  "?",
+  ".",
+  "->",
+  "|",
+  "\u{301}",
+]
+
+test "a damaged grammar is refused at one of its lines, or else can be used" (seed: Int) {
+  var rng = random.new(seed), pieces = english.char_list().map(c => "{c}")
+  for _ in 0..=rng.below(3) {
+    pieces[rng.below(pieces.size)] = signs[rng.below(signs.size)]
+  }
+
+  text = pieces.join("")
+  loaded = grammar.read(text) catch mistake {
+    expect 1 <= mistake.line <= text.lines().size
+    return
+  }
+
+  _ = warnings.find(loaded)
+  var analyzer = Analyzer(loaded), generator = Generator(loaded)
+  for word in ["flies", "flys", "foxs", "mishapx", ""] {
+    _ = report.analyze(edit analyzer, word, 9, _ => {})
+  }
+
+  for request in ["*+*", "boss+SG", "PL", ""] {
+    _ = report.generate(edit generator, request, 9, _ => {})
+  }
+}
+
+test "whatever is typed gets an answer, in which only readings have tabs" (typed: Text) {
+  loaded = grammar.read(quechua)
+  var analyzer = Analyzer(loaded), generator = Generator(loaded), lines = List<Text>()
+  is_word = report.analyze(edit analyzer, "wasi{typed}", 100, line => lines.push(line))
+  expect not lines.is_empty() and is_word == lines.any(line => line.has('\t'))
+
+  lines.clear()
+  is_request = report.generate(edit generator, "wasi+{typed}", 100, line => lines.push(line))
+  expect not lines.is_empty() and is_request == lines.any(line => line.has('\t'))
+}
