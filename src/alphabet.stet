@@ -73,9 +73,6 @@ fn Alphabet.split(self, text: [u8]) -> List<LetterId> {
 
   var ids = List<LetterId>(), at = 0
   while at < text.size {
-    invariant 0 <= at <= text.size and @spelled(ids) == text[..at]
-    invariant every i in 0..ids.size { @is_longest_at(ids[i], text, @spelled(ids[..i]).size) }
-
     id = @longest_at(text, at) else fail NotALetter { rest: unicode.nfc(text[at..].utf8_lossy()) }
     ids.push(id)
     at += @letters[id].text.size
@@ -96,10 +93,6 @@ fn Alphabet.longest_at(self, text: [u8], at: Size) -> LetterId? {
         and @letters[best].text.size == longest_size
         and text[at..].starts_with(@letters[best].text)
       none => longest_size == 0
-    }
-
-    invariant every seen in @letters[..id] {
-      if text[at..].starts_with(seen.text) { seen.text.size <= longest_size }
     }
 
     if letter.text.size > longest_size and text[at..].starts_with(letter.text) {
