@@ -3,6 +3,7 @@
 ## Open questions
 - **What does the length limit count?** SPEC.md doesn't say. Here a reading's length is its underlying letters, plus the letters that rules insert, plus one for each part. The limit is the same in both directions, and is 100 unless `--limit` says otherwise.
 - **May two letters meet and look like a third?** In `puriq+hina`, `q` and `h` meet and look like the letter `qh`. Here they stay two letters, and analysis tries both ways of reading the characters. Refusing would lose real words, and reading only `qh` would break rule 1 below. The same goes for a letter that a rule writes or inserts next to another.
+- **Should a form be split another way, if its longest letters lead nowhere?** With the letters `c`, `ch` and `hu`, the form `chu` is refused here, and has to be written `c.hu`. Guessing would take `ch` apart without the linguist knowing.
 - **Which attempt is the nearest?** Here it's the one that breaks rules in the fewest places, and of those the shortest.
 
 ## Rules that must always hold
@@ -17,7 +18,7 @@
 - Readings come in the order of the word list, and the spellings of one reading in the order of their characters.
 - Entries with the same form and gloss are one part, even in different classes.
 - In a word to analyze, a capital that no written letter has is read as its small letter, and an apostrophe that none has is read as one that the alphabet does have. `generate` takes its names exactly.
-- An accented letter is the same letter whether it's one character or a letter and a combining mark.
+- An accented letter is the same letter whether it's one character or a letter and a combining mark. A form is never split between a character and its accent, so there's no `nn` in `anña`.
 - A letter can't be `0`, begin with a combining mark, or contain `.`, `+` or a space. A gloss can't contain `+`.
 - Two `=>` rules for the same pair both have to hold, and their contexts aren't joined. `check` warns of that, and of classes that no word can use.
 - Only a grammar's first mistake is reported. A term that matches no allowed pair is a mistake, and so are brackets nested over 500 deep.

@@ -11,6 +11,10 @@ pub type LetterId = Size
 pub data Letter { text: Text, is_abstract: Bool = false } where not text.is_empty()
 
 pub type Alphabet { pub readonly letters: List<Letter> = [] }
+  claim every j in 0..@letters.size {
+    every i in 0..j { @letters[i].text != @letters[j].text }
+  }
+  claim every letter in @letters { not has_mark_at(letter.text, 0) }
 
 pub table BadLetter | message: Str {
   repeated          | "is declared twice"
@@ -24,14 +28,20 @@ pub data NotALetter { rest: Text }
 
 pub fn Alphabet.new() -> Alphabet { Alphabet {} }
 
+// Says whether a combining mark, such as an accent, begins at this byte.
+fn has_mark_at(text: [u8], at: Int) -> Bool {
+  text.decode_char(at) is some((c, _))
+    and unicode.category(c) is :nonspacing_mark | :spacing_mark | :enclosing_mark
+}
+
 pub fn Alphabet.add(edit self, spelling: Str, is_abstract: Bool) {
   require not spelling.is_empty()
 
   text = unicode.nfd(spelling)
   if text == "0" { fail BadLetter.zero }
   if text.has('.') or text.has('+') { fail BadLetter.reserved }
-  if unicode.category(text.char_list()[0]).label.starts_with("M") { fail BadLetter.bare_mark }
-  if @find(text) is not none { fail BadLetter.repeated }
+  if has_mark_at(text, 0) { fail BadLetter.bare_mark }
+  if @letters.any(letter => letter.text == text) { fail BadLetter.repeated }
   @letters.push(Letter { text, is_abstract })
 }
 
@@ -49,6 +59,13 @@ pub fn Alphabet.split_form(self, form: Str) -> List<LetterId> {
   ids
 }
 
+// A letter doesn't stand where an accent follows it, so there's no `nn` in `nñ`.
+fn Letter.stands_at(self, text: [u8], at: Int) -> Bool {
+  require 0 <= at <= text.size
+
+  text[at..].starts_with(@text) and not has_mark_at(text, at + @text.size)
+}
+
 spec fn Alphabet.spelled(self, ids: [LetterId]) -> [u8] {
   last = ids.last() else return []
   letter = @letters.get(last) else return []
@@ -58,10 +75,16 @@ spec fn Alphabet.spelled(self, ids: [LetterId]) -> [u8] {
 spec fn Alphabet.is_longest_at(self, id: LetterId, text: [u8], at: Int) -> Bool {
   id < @letters.size
     and 0 <= at <= text.size
-    and text[at..].starts_with(@letters[id].text)
+    and @letters[id].stands_at(text, at)
     and every other in @letters {
-      if text[at..].starts_with(other.text) { other.text.size <= @letters[id].text.size }
+      if other.stands_at(text, at) { other.text.size <= @letters[id].text.size }
     }
+}
+
+// From `at` on, the text is these letters, and each is the longest at its place.
+spec fn Alphabet.is_split(self, ids: [LetterId], text: [u8], at: Int) -> Bool {
+  first = ids.first() else return at == text.size
+  @is_longest_at(first, text, at) and @is_split(ids[1..], text, at + @letters[first].text.size)
 }
 
 fn Alphabet.split(self, text: [u8]) -> List<LetterId> {
@@ -71,8 +94,24 @@ fn Alphabet.split(self, text: [u8]) -> List<LetterId> {
     every i in 0..result.size { @is_longest_at(result[i], text, @spelled(result[..i]).size) }
   }
 
+  // No letter is parted from its accent.
+  claim if succeeds {
+    every count in 1..=result.size { not has_mark_at(text, @spelled(result[..count]).size) }
+  }
+
+  // A text that can be split in that way is never refused.
+  claim every good: List<LetterId> {
+    if @is_split(good, text, 0) { succeeds and result == good }
+  }
+
   var ids = List<LetterId>(), at = 0
   while at < text.size {
+    invariant every good: List<LetterId> {
+      if @is_split(good, text, 0) {
+        ids.is_prefix_of(good) and @is_split(good[ids.size..], text, at)
+      }
+    }
+
     id = @longest_at(text, at) else fail NotALetter { rest: unicode.nfc(text[at..].utf8_lossy()) }
     ids.push(id)
     at += @letters[id].text.size
@@ -84,18 +123,18 @@ fn Alphabet.split(self, text: [u8]) -> List<LetterId> {
 fn Alphabet.longest_at(self, text: [u8], at: Size) -> LetterId? {
   require at <= text.size
   claim if result is some(id) { @is_longest_at(id, text, at) }
-  claim (result is none) == every letter in @letters { not text[at..].starts_with(letter.text) }
+  claim (result is none) == every letter in @letters { not letter.stands_at(text, at) }
 
   var longest: LetterId? = none, longest_size = 0
   for id, letter in @letters {
     invariant match longest {
       some(best) => best < id
         and @letters[best].text.size == longest_size
-        and text[at..].starts_with(@letters[best].text)
+        and @letters[best].stands_at(text, at)
       none => longest_size == 0
     }
 
-    if letter.text.size > longest_size and text[at..].starts_with(letter.text) {
+    if letter.text.size > longest_size and letter.stands_at(text, at) {
       longest = id
       longest_size = letter.text.size
     }

@@ -1,6 +1,6 @@
 fn sample() -> Alphabet {
   var alphabet = Alphabet.new()
-  for text in "a c h ch chh ch' l ll n ñ".words() { alphabet.add(text, false) }
+  for text in "a c h ch chh ch' l ll n nn ñ".words() { alphabet.add(text, false) }
   alphabet.add("N", true)
   alphabet
 }
@@ -19,7 +19,34 @@ test "a dot keeps two letters apart" { expect letters_of("ch.hal.la") == "ch h a
 
 test "an accent belongs to its letter, however it's encoded" {
   expect letters_of("ñan") == "ñ a n" and letters_of("n\u{303}an") == "ñ a n"
-  expect letters_of("l\u{303}a") fails NotALetter { rest: "\u{303}a" }
+  expect letters_of("l\u{303}a") fails NotALetter { rest: "l\u{303}a" }
+}
+
+test "a longer letter doesn't take a character from under its accent" {
+  expect letters_of(each("anña", "ann\u{303}a", "an.ña")) == "a n ñ a"
+  expect letters_of("annña") == "a nn ñ a" and letters_of("añnna") == "a ñ nn a"
+  expect letters_of("ann\u{301}") fails NotALetter { rest: "ń" }
+  expect letters_of("an.\u{303}") fails NotALetter { rest: "\u{303}" }
+}
+
+test "a shorter letter isn't tried when the longest leaves a rest that can't be split" {
+  var alphabet = sample()
+  alphabet.add("hu", false)
+  expect alphabet.split_form("chu") fails NotALetter { rest: "u" }
+  expect alphabet.split_form("c.hu").size == 2
+}
+
+test "every row of up to four letters is accepted, and dots give back those very letters" {
+  alphabet = sample()
+  var rows: List<List<Text>> = [[]]
+  for _ in 0..4 {
+    rows = rows.flat_map(row => alphabet.letters.map(letter => row + [letter.text]))
+    for row in rows {
+      expect alphabet.split_form(row.join(".")).map(id => alphabet.letters[id].text) == row
+      joined = row.join("")
+      expect alphabet.split_form(joined).map(id => alphabet.letters[id].text).join("") == joined
+    }
+  }
 }
 
 test "a form with an unknown letter is refused" {
@@ -31,5 +58,5 @@ test "a letter that couldn't be told from something else is refused" {
   expect alphabet.add("n\u{303}", true) fails :repeated
   expect alphabet.add("0", false) fails :zero
   expect alphabet.add(each("a.", "+"), false) fails :reserved
-  expect alphabet.add("\u{301}", false) fails :bare_mark
+  expect alphabet.add(each("\u{301}", "\u{93e}", "\u{20dd}"), false) fails :bare_mark
 }
