@@ -15,7 +15,7 @@
 6. When I'm told that a rule blocked a word, that rule really is broken at the place shown, and no attempt goes wrong in fewer places.
 
 ## Other rules
-- Readings come in the order of the word list, and the spellings of one reading in the order of their characters.
+- Readings come in the order of the word list, and the spellings of one reading in the order of their characters, where an accent counts as a character after its letter.
 - Entries with the same form and gloss are one part, even in different classes.
 - In a word to analyze, a capital that no written letter has is read as its small letter, and an apostrophe that none has is read as one that the alphabet does have. `generate` takes its names exactly.
 - An accented letter is the same letter whether it's one character or a letter and a combining mark. A form is never split between a character and its accent, so there's no `nn` in `anña`.

@@ -1,5 +1,6 @@
 // Compares the program with the model in model.tests, on made-up grammars.
 import random
+import unicode
 import ./analysis { Analyzer }
 import ./attempts
 import ./generation { Generator }
@@ -62,10 +63,38 @@ test "analysis gives the model's readings, or its nearest attempt" (seed: Int) {
     expect (nearest.score.0 == 0) == (has_longer or not found.is_empty())
   }
 
-  for word in ["", "a", "l", "aa", "al", "la", "ll", "all", "lal", "lll"] {
+  for word in language.short_words(3) {
     if not by_word.has(word) {
       _ = analyzer.each_reading(word, limit, _ => panic("a false reading"))
     }
+  }
+}
+
+fn ways_to_type(word: Str) -> List<Text> {
+  first = unicode.first_graphemes(word, 1)
+  var ways: List<Text> = [
+    unicode.nfd(word),
+    unicode.upper(word),
+    unicode.lower(word),
+    unicode.upper(first) + word[first.size..],
+  ]
+  for from in model.apostrophes {
+    for to in model.apostrophes { ways.push_unique(word.replace(from, to)) }
+  }
+
+  ways
+}
+
+test "a word is understood with capitals, other apostrophes or loose accents" (seed: Int) {
+  language = make_up(seed)
+  loaded = grammar.read(language.source())
+  var analyzer = Analyzer(loaded)
+  by_word = language.attempts(limit).group_by(attempt => attempt.word)
+  for typed in by_word.keys().flat_map(word => ways_to_type(word)) {
+    var found = List<Text>()
+    _ = analyzer.each_reading(typed, limit, parts => found.push(loaded.lexicon.glosses(parts)))
+    all = by_word.get(language.meant_by(typed)) else []
+    expect (typed, found.sorted()) == (typed, readings(all, limit, attempt => attempt.glosses))
   }
 }
 
@@ -83,7 +112,8 @@ test "generation gives the model's words, and each analyzes back to its parts" (
       expect comes_back and loaded.lexicon.glosses(parts) == request
     })
 
-    expect (request, found) == (request, readings(all, limit, attempt => attempt.word))
+    expected = readings(all, limit, attempt => attempt.word).sorted_by(word => unicode.nfd(word))
+    expect (request, found) == (request, expected)
     if readings(all, limit + 1, attempt => attempt.word).size > found.size { expect has_longer }
 
     expect generator.misfit(request) is none
@@ -96,7 +126,8 @@ test "generation gives the model's words, and each analyzes back to its parts" (
 fn transcript(language: Language) -> List<Text> {
   loaded = grammar.read(language.source())
   var generator = Generator(loaded), analyzer = Analyzer(loaded), lines = List<Text>()
-  for word in ["a", "l", "al", "ll", "lla", "alal"] {
+  [a, b, c] = language.letters else panic("a language has three written letters")
+  for word in [a, b, a + b, c, c + a, a + b + a + b] {
     _ = report.analyze(edit analyzer, word, 6, line => lines.push(line))
   }
 

@@ -1,6 +1,7 @@
 // A slow, plain model of what a grammar means, written from README.md. It makes up small grammars,
 // writes out every attempt and judges each one. It uses none of the program's code.
 import random { Rng }
+import unicode
 
 // Either side may be "0". The boundary is ("+", "0"), and an edge is ("#", "#").
 pub type Pair = (Text, Text)
@@ -18,28 +19,49 @@ pub type Regex =
 pub data Rule { name: Text, center: List<Pair>, sign: Text, contexts: List<(Regex, Regex)> }
 pub data Entry { letters: List<Text>, gloss: Text, next: List<Text> }
 pub data Class { name: Text, is_optional: Bool, next: List<Text>, entries: List<Entry> }
-pub data Language { pairs: List<Pair>, rules: List<Rule>, classes: List<Class> }
+
+pub data Language {
+  letters: List<Text>,
+  abstract_letter: Text,
+  pairs: List<Pair>,
+  rules: List<Rule>,
+  classes: List<Class>,
+}
 
 // `broken` has the columns at which the attempt breaks a rule.
 pub data Attempt { word: Text, glosses: Text, length: Int, broken: List<Int> }
 
-// l and ll are there to be confused.
-const written_letters: List<Text> = ["a", "l", "ll"]
-
-const changes: List<Pair> = [
-  ("X", "0"),
-  ("X", "ll"),
-  ("a", "0"),
-  ("l", "a"),
-  ("ll", "l"),
-  ("0", "l"),
-  ("0", "a"),
+// Three written letters and an abstract one, which are there to be confused with each other.
+const alphabets: List<Text> = [
+  "a l ll X",
+  "ñ n nn N",
+  "' q q' Q",
+  "q Q qQ q'",
+  "' ’ k’ ʼ",
+  "k kʼ ʼk K",
+  "ạ́ a ạ á",
+  "É e é E",
+  "İ i ı I",
+  "ᄀ ᅡ 각 가",  // The first two join up to look like the last.
 ]
 
 fn pick<T: Copy>(edit rng: Rng, items: [T]) -> T { rng.choice(items) else panic("no items") }
 
+fn make_alphabet(edit rng: Rng) -> List<Text> {
+  if rng.chance(0.8) {
+    return pick(edit rng, alphabets).words().map(letter => "{letter}")
+  }
+
+  var mixed = Set.of(alphabets.join(" ").words().map(letter => "{letter}")).keys()
+  rng.shuffle(edit mixed)
+  copy mixed[..4]
+}
+
 pub fn make_up(edit rng: Rng) -> Language {
-  var pairs: List<Pair> = written_letters.map(letter => (letter, letter)) + [("X", "a")]
+  alphabet = make_alphabet(edit rng)
+  [a, b, c, x] = alphabet else panic("an alphabet has four letters")
+  var pairs: List<Pair> = [(a, a), (b, b), (c, c), (x, a)]
+  changes: List<Pair> = [(x, "0"), (x, c), (a, "0"), (b, a), (c, b), ("0", b), ("0", a)]
   pairs.append(changes.filter(_ => rng.chance(0.4)))
   rules = List.filled_by(rng.below(4), index => Rule {
     name: "r{index}",
@@ -51,17 +73,15 @@ pub fn make_up(edit rng: Rng) -> Language {
     ),
   })
 
-  Language { pairs, rules, classes: List.filled_by(2, index => make_class(edit rng, index)) }
+  classes = List.filled_by(2, index => make_class(edit rng, alphabet, index))
+  Language { letters: [a, b, c], abstract_letter: x, pairs, rules, classes }
 }
 
-fn make_class(edit rng: Rng, index: Int) -> Class {
+fn make_class(edit rng: Rng, alphabet: [Text], index: Int) -> Class {
   followers: List<List<Text>> = [["end"], ["C1"], ["C1", "end"], ["C0", "end"]]
   next = pick(edit rng, followers)
   entries = List.filled_by(1 + rng.below(2), number => Entry {
-    letters: List.filled_by(
-      pick(edit rng, [0, 1, 1, 2]),
-      _ => pick(edit rng, written_letters + ["X"]),
-    ),
+    letters: List.filled_by(pick(edit rng, [0, 1, 1, 2]), _ => pick(edit rng, alphabet)),
     gloss: "g{index}{number}",
     next: if rng.chance(0.3) { pick(edit rng, followers) } else { next },
   })
@@ -100,10 +120,10 @@ fn Regex.source(self) -> Text {
 
 fn pairs_source(pairs: [Pair]) -> Text { pairs.map(pair => "{pair.0}:{pair.1}").join(" ") }
 
-// The grammar's file.
+// The grammar's file. Its `pairs` line has each accent as a character of its own.
 pub fn Language.source(self) -> Text {
-  var text =
-    "letters {written_letters.join(" ")}\nabstract X\npairs {pairs_source(@pairs)}\nstart C0\n"
+  var text = "letters {@letters.join(" ")}\nabstract {@abstract_letter}\n"
+  text += "pairs {unicode.nfd(pairs_source(@pairs))}\nstart C0\n"
   for rule in @rules {
     contexts = rule.contexts.map(((left, right)) => "{left.source()} _ {right.source()}")
     text += "rule {rule.name}\n  {pairs_source(rule.center)} {rule.sign} {contexts.join(" ; ")}\n"
@@ -119,6 +139,29 @@ pub fn Language.source(self) -> Text {
   }
 
   text
+}
+
+pub const apostrophes: List<Text> = ["'", "’", "ʼ", "‘"]
+
+// The word that a reader means by what they typed.
+pub fn Language.meant_by(self, typed: Str) -> Text {
+  written = unicode.nfd(@letters.join(""))
+  meant = unicode.nfd(typed).char_list().map(c => {
+    same = "{c}"
+    if written.contains(same) { return same }
+    if written.contains(unicode.lower(same)) { return unicode.lower(same) }
+    if not apostrophes.has(same) { return same }
+    apostrophes.first_where(other => written.contains(other)) else same
+  })
+
+  unicode.nfc(meant.join(""))
+}
+
+// Every word of up to `count` written letters, whether or not it has a reading.
+pub fn Language.short_words(self, count: Int) -> List<Text> {
+  if count == 0 { return [""] }
+  shorter = @short_words(count - 1)
+  [""] + @letters.flat_map(letter => shorter.map(rest => unicode.nfc(letter + rest)))
 }
 
 fn fits(pair: Pair, under: Str, written: Str) -> Bool {
@@ -210,7 +253,7 @@ pub fn Language.attempts(self, limit: Int) -> List<Attempt> {
       row = edge + inner + edge
       columns = List.filled_by(row.size, at => at)
       all.push(Attempt {
-        word: inner.map(pair => pair.1).filter(letter => letter != "0").join(""),
+        word: unicode.nfc(inner.map(pair => pair.1).filter(letter => letter != "0").join("")),
         glosses: walk.map(entry => entry.gloss).join("+"),
         length: length + inner.count(pair => pair.0 == "0"),
         broken: columns.filter(at => @rules.any(rule => rule.is_broken_at(row, at))),
