@@ -6,17 +6,36 @@ import unicode
 // Either side may be "0". The boundary is ("+", "0"), and an edge is ("#", "#").
 pub type Pair = (Text, Text)
 
+// Half of a term. "" and "?" match anything, and have no members.
+pub data Side { name: Text, members: List<Text> = [] }
+
 pub type Regex =
-  | term(Text, Text)  // "" matches anything
+  | term(Side, Side)
+  | bare(Side)
   | edge
-  | other_than(Text, Text)
+  | other_than(Regex)
+  | named(Text, Regex)
   | both(Regex, Regex)
   | either(Regex, Regex)
   | maybe(Regex)
   | many(Regex)
   | empty
 
-pub data Rule { name: Text, center: List<Pair>, sign: Text, contexts: List<(Regex, Regex)> }
+// A set's definition may name an earlier set.
+pub data LetterSet { name: Text, definition: List<Side> }
+
+// What a context can be made of.
+data Vocabulary { pairs: List<Pair>, sets: List<LetterSet>, patterns: List<(Text, Regex)> = [] }
+
+// `center_source` may name several of the center's pairs at once, by a set.
+pub data Rule {
+  name: Text,
+  center: List<Pair>,
+  center_source: Text,
+  sign: Text,
+  contexts: List<(Regex, Regex)>,
+}
+
 pub data Entry { letters: List<Text>, gloss: Text, next: List<Text> }
 pub data Class { name: Text, is_optional: Bool, next: List<Text>, entries: List<Entry> }
 
@@ -24,6 +43,8 @@ pub data Language {
   letters: List<Text>,
   abstract_letter: Text,
   pairs: List<Pair>,
+  sets: List<LetterSet>,
+  patterns: List<(Text, Regex)>,
   rules: List<Rule>,
   classes: List<Class>,
 }
@@ -63,18 +84,24 @@ pub fn make_up(edit rng: Rng) -> Language {
   var pairs: List<Pair> = [(a, a), (b, b), (c, c), (x, a)]
   changes: List<Pair> = [(x, "0"), (x, c), (a, "0"), (b, a), (c, b), ("0", b), ("0", a)]
   pairs.append(changes.filter(_ => rng.chance(0.4)))
-  rules = List.filled_by(rng.below(4), index => Rule {
-    name: "r{index}",
-    center: List.filled_by(1 + rng.below(2), _ => pick(edit rng, pairs[2..])),
-    sign: pick(edit rng, ["=>", "<=", "<=>", "/<="]),
-    contexts: List.filled_by(
-      1 + rng.below(2),
-      _ => (make_regex(edit rng, pairs, 2), make_regex(edit rng, pairs, 2)),
-    ),
-  })
+  sets = make_sets(edit rng, alphabet)
+  var known = Vocabulary { pairs, sets }
+  for index in 0..2 {
+    regex = make_regex(edit rng, known, 1)
+    known.patterns.push(("P{index}", regex))
+  }
 
+  rules = List.filled_by(rng.below(4), index => make_rule(edit rng, known, "r{index}"))
   classes = List.filled_by(2, index => make_class(edit rng, alphabet, index))
-  Language { letters: [a, b, c], abstract_letter: x, pairs, rules, classes }
+  Language {
+    letters: [a, b, c],
+    abstract_letter: x,
+    pairs,
+    sets,
+    patterns: known.patterns,
+    rules,
+    classes,
+  }
 }
 
 fn make_class(edit rng: Rng, alphabet: [Text], index: Int) -> Class {
@@ -89,33 +116,116 @@ fn make_class(edit rng: Rng, alphabet: [Text], index: Int) -> Class {
   Class { name: "C{index}", is_optional: rng.chance(0.3), next, entries }
 }
 
-fn make_regex(edit rng: Rng, pairs: [Pair], depth: Int) -> Regex {
-  (under, written) = pick(edit rng, copy pairs + [("+", "0")])
-  match rng.below(if depth == 0 { 6 } else { 11 }) {
-    0 => :term(under, written)
-    1 => :term(under, "")
-    2 => :term("", written)
-    3 => :edge
-    4 => :other_than(under, "")
-    5 | 6 => :empty
-    7 => :both(make_regex(edit rng, pairs, depth - 1), make_regex(edit rng, pairs, depth - 1))
-    8 => :either(make_regex(edit rng, pairs, depth - 1), make_regex(edit rng, pairs, depth - 1))
-    9 => :maybe(make_regex(edit rng, pairs, depth - 1))
-    else => :many(make_regex(edit rng, pairs, depth - 1))
+fn just(letter: Str) -> Side { Side { name: letter, members: [letter] } }
+
+fn LetterSet.side(self) -> Side {
+  Side { name: @name, members: @definition.flat_map(side => side.members) }
+}
+
+// Each set has a written letter, since a term that matches no pair is a mistake.
+fn make_sets(edit rng: Rng, alphabet: [Text]) -> List<LetterSet> {
+  var sets = List<LetterSet>(), choices = alphabet[..3].map(letter => just(letter))
+  for index in 0..2 {
+    set = LetterSet {
+      name: "S{index}",
+      definition: [pick(edit rng, choices), just(pick(edit rng, alphabet))],
+    }
+
+    choices.push(set.side())
+    sets.push(set)
+  }
+
+  sets
+}
+
+fn make_rule(edit rng: Rng, known: Vocabulary, name: Str) -> Rule {
+  var center = List<Pair>(), terms = List<Text>()
+  for _ in 0..=rng.below(2) {
+    (under, written) = pick(edit rng, known.pairs[2..])
+    set = pick(edit rng, known.sets).side()
+    side = if set.members.all(letter => known.pairs.has((letter, written))) {
+      set
+    } else {
+      just(under)
+    }
+
+    center.append(side.members.map(letter => (letter, written)))
+    terms.push("{side.name}:{written}")
+  }
+
+  Rule {
+    name,
+    center,
+    center_source: terms.join(" "),
+    sign: pick(edit rng, ["=>", "<=", "<=>", "/<="]),
+    contexts: List.filled_by(
+      1 + rng.below(2),
+      _ => (make_regex(edit rng, known, 2), make_regex(edit rng, known, 2)),
+    ),
   }
 }
 
+// The letter itself, or a set that has it.
+fn make_side(edit rng: Rng, known: Vocabulary, letter: Text) -> Side {
+  sets = known.sets.map(set => set.side()).filter(set => set.members.has(letter))
+  pick(edit rng, sets + [just(letter)])
+}
+
+fn make_term(edit rng: Rng, known: Vocabulary) -> Regex {
+  pair = pick(edit rng, known.pairs + [("+", "0")])
+  under = make_side(edit rng, known, pair.0)
+  written = make_side(edit rng, known, pair.1)
+  anything = Side { name: pick(edit rng, ["", "?"]) }
+  match rng.below(9) {
+    0 | 1 => :term(under, written)
+    2 | 3 => :term(under, anything)
+    4 | 5 => :term(anything, written)
+    6 | 7 => :bare(if pair.1 == "0" { just("+") } else { written })
+    else => :bare(Side { name: "?" })
+  }
+}
+
+fn make_regex(edit rng: Rng, known: Vocabulary, depth: Int) -> Regex {
+  match rng.below(if depth == 0 { 7 } else { 12 }) {
+    0..=2 => make_term(edit rng, known)
+    3 => :edge
+    4 => {
+      term = make_term(edit rng, known)
+      :other_than(if rng.chance(0.3) { :either(term, make_term(edit rng, known)) } else { term })
+    }
+    5 => if rng.choice(known.patterns) is some((name, regex)) {
+      :named(name, regex)
+    } else {
+      :empty
+    }
+    6 | 7 => :empty
+    8 => :both(make_regex(edit rng, known, depth - 1), make_regex(edit rng, known, depth - 1))
+    9 => :either(make_regex(edit rng, known, depth - 1), make_regex(edit rng, known, depth - 1))
+    10 => :maybe(make_regex(edit rng, known, depth - 1))
+    else => :many(make_regex(edit rng, known, depth - 1))
+  }
+}
+
+// There are brackets only where they're needed, so the program has to know what binds tighter.
 fn Regex.source(self) -> Text {
   match self {
-    :term(under, written) => "{under}:{written}"
+    :term(under, written) => "{under.name}:{written.name}"
+    :bare(side) => side.name
     :edge => "#"
-    :other_than(under, written) => "\\{under}:{written}"
-    :both(first, second) => "[{first.source()} {second.source()}]"
-    :either(first, second) => "[{first.source()} | {second.source()}]"
+    :other_than(inner) => "\\{inner.item_source()}"
+    :named(name, _) => name
+    :both(first, second) => [first, second]
+      .map(half => if half is :either(_, _) | :empty { half.item_source() } else { half.source() })
+      .join(" ")
+    :either(first, second) => "{first.source()} | {second.source()}"
     :maybe(inner) => "({inner.source()})"
-    :many(inner) => "[{inner.source()}]*"
-    :empty => "[]"
+    :many(inner) => "{inner.item_source()}*"
+    :empty => ""
   }
+}
+
+fn Regex.item_source(self) -> Text {
+  if self is :both(_, _) | :either(_, _) | :many(_) | :empty { "[{@source()}]" } else { @source() }
 }
 
 fn pairs_source(pairs: [Pair]) -> Text { pairs.map(pair => "{pair.0}:{pair.1}").join(" ") }
@@ -124,9 +234,14 @@ fn pairs_source(pairs: [Pair]) -> Text { pairs.map(pair => "{pair.0}:{pair.1}").
 pub fn Language.source(self) -> Text {
   var text = "letters {@letters.join(" ")}\nabstract {@abstract_letter}\n"
   text += "pairs {unicode.nfd(pairs_source(@pairs))}\nstart C0\n"
+  for set in @sets {
+    text += "set {set.name} = {set.definition.map(side => side.name).join(" ")}\n"
+  }
+
+  for (name, regex) in @patterns { text += "pattern {name} = {regex.source()}\n" }
   for rule in @rules {
     contexts = rule.contexts.map(((left, right)) => "{left.source()} _ {right.source()}")
-    text += "rule {rule.name}\n  {pairs_source(rule.center)} {rule.sign} {contexts.join(" ; ")}\n"
+    text += "rule {rule.name}\n  {rule.center_source} {rule.sign} {contexts.join(" ; ")}\n"
   }
 
   for class in @classes {
@@ -164,17 +279,17 @@ pub fn Language.short_words(self, count: Int) -> List<Text> {
   [""] + @letters.flat_map(letter => shorter.map(rest => unicode.nfc(letter + rest)))
 }
 
-fn fits(pair: Pair, under: Str, written: Str) -> Bool {
-  (under.is_empty() or pair.0 == under) and (written.is_empty() or pair.1 == written)
-}
+fn Side.fits(self, letter: Text) -> Bool { @members.is_empty() or @members.has(letter) }
 
 // Says whether the regex matches the whole row.
 fn Regex.matches(self, row: [Pair]) -> Bool {
   is_one_pair = row.size == 1 and row[0].0 != "#"
   match self {
-    :term(under, written) => is_one_pair and fits(row[0], under, written)
+    :term(under, written) => is_one_pair and under.fits(row[0].0) and written.fits(row[0].1)
+    :bare(side) => is_one_pair and side.fits(row[0].0) and (side.name == "+" or side.fits(row[0].1))
     :edge => row.size == 1 and row[0].0 == "#"
-    :other_than(under, written) => is_one_pair and not fits(row[0], under, written)
+    :other_than(inner) => is_one_pair and not inner.matches(row)
+    :named(_, inner) => inner.matches(row)
     :both(first, second) => any cut in 0..=row.size {
       first.matches(row[..cut]) and second.matches(row[cut..])
     }
