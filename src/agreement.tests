@@ -5,6 +5,7 @@ import ./analysis { Analyzer }
 import ./attempts
 import ./generation { Generator }
 import ./grammar { Grammar }
+import ./lexicon { PartId }
 import ./model { Attempt, Language }
 import ./report
 
@@ -16,10 +17,12 @@ fn make_up(seed: Int) -> Language {
   model.make_up(edit rng)
 }
 
-// The different values that `key` has for the attempts that keep every rule, up to a length.
-fn readings(all: [Attempt], length: Int, key: fn(Attempt) -> Text) -> List<Text> {
+// The parts and the word of each attempt that keeps every rule, up to a length. They're in the
+// order in which they should be shown, with no repeats.
+fn readings(all: [Attempt], length: Int) -> List<(List<PartId>, Text)> {
   good = all.filter(attempt => attempt.broken.is_empty() and attempt.length <= length)
-  Set.of(good.map(key)).keys().sorted()
+  different = Set.of(good.map(attempt => (attempt.parts, attempt.word))).keys()
+  different.sorted_by(((parts, word)) => (parts, unicode.nfd(word)))
 }
 
 // `all` has the model's attempts at the same word or request.
@@ -46,17 +49,28 @@ fn check_nearest(language: Language, loaded: Grammar, nearest: attempts.Attempt,
     == expected
 }
 
+test "the parts are the model's, and are split into the same letters" (seed: Int) {
+  language = make_up(seed)
+  loaded = grammar.read(language.source())
+  found = loaded.lexicon.parts.map(part => model.Part {
+    form: part.form,
+    gloss: part.gloss,
+    letters: part.letters.map(id => unicode.nfc(loaded.alphabet.letters[id].text)),
+  })
+
+  expect found == language.parts()
+}
+
 test "analysis gives the model's readings, or its nearest attempt" (seed: Int) {
   language = make_up(seed)
   loaded = grammar.read(language.source())
   var analyzer = Analyzer(loaded)
   by_word = language.attempts(limit + 1).group_by(attempt => attempt.word)
   for word, all in by_word {
-    var found = List<Text>()
-    has_longer =
-      analyzer.each_reading(word, limit, parts => found.push(loaded.lexicon.glosses(parts)))
-    expect (word, found.sorted()) == (word, readings(all, limit, attempt => attempt.glosses))
-    if readings(all, limit + 1, attempt => attempt.glosses).size > found.size { expect has_longer }
+    var found = List<(List<PartId>, Text)>()
+    has_longer = analyzer.each_reading(word, limit, parts => found.push((parts, word)))
+    expect found == readings(all, limit)
+    if readings(all, limit + 1).size > found.size { expect has_longer }
 
     nearest = analyzer.nearest_attempt(word) else panic("the model has an attempt")
     check_nearest(language, loaded, nearest, all)
@@ -91,30 +105,46 @@ test "a word is understood with capitals, other apostrophes or loose accents" (s
   var analyzer = Analyzer(loaded)
   by_word = language.attempts(limit).group_by(attempt => attempt.word)
   for typed in by_word.keys().flat_map(word => ways_to_type(word)) {
-    var found = List<Text>()
-    _ = analyzer.each_reading(typed, limit, parts => found.push(loaded.lexicon.glosses(parts)))
-    all = by_word.get(language.meant_by(typed)) else []
-    expect (typed, found.sorted()) == (typed, readings(all, limit, attempt => attempt.glosses))
+    meant = language.meant_by(typed)
+    var found = List<(List<PartId>, Text)>()
+    _ = analyzer.each_reading(typed, limit, parts => found.push((parts, meant)))
+    expect (typed, found) == (typed, readings(by_word.get(meant) else [], limit))
   }
+}
+
+// Files each attempt under the requests that name it: by glosses, by forms, by both, and with a
+// star for its last part.
+fn by_request(language: Language, all: [Attempt]) -> Map<Text, List<Attempt>> {
+  listed = language.parts()
+  var filed = Map<Text, List<Attempt>>()
+  for ids, group in all.group_by(attempt => attempt.parts) {
+    if ids.is_empty() { continue }  // A request can't name no parts.
+    parts = ids.map(id => listed[id])
+    both = parts.map(part => "{part.form}={part.gloss}")
+    starred = both[..both.size - 1] + ["*"]
+    for names in [parts.map(part => part.gloss), parts.map(part => part.form), both, starred] {
+      filed.get_or_insert(names.join("+"), []).extend(group)
+    }
+  }
+
+  filed
 }
 
 test "generation gives the model's words, and each analyzes back to its parts" (seed: Int) {
   language = make_up(seed)
   loaded = grammar.read(language.source())
   var generator = Generator(loaded), analyzer = Analyzer(loaded)
-  for request, all in language.attempts(limit + 1).group_by(attempt => attempt.glosses) {
-    if request.is_empty() { continue }  // A request can't name no parts.
-    var found = List<Text>()
+  for request, all in by_request(language, language.attempts(limit + 1)) {
+    var found = List<(List<PartId>, Text)>()
     has_longer = generator.each_reading(request, limit, (word, parts) => {
-      found.push(word)
+      found.push((parts, word))
       var comes_back = false
       _ = analyzer.each_reading(word, limit, others => if others == parts { comes_back = true })
-      expect comes_back and loaded.lexicon.glosses(parts) == request
+      expect comes_back
     })
 
-    expected = readings(all, limit, attempt => attempt.word).sorted_by(word => unicode.nfd(word))
-    expect (request, found) == (request, expected)
-    if readings(all, limit + 1, attempt => attempt.word).size > found.size { expect has_longer }
+    expect (request, found) == (request, readings(all, limit))
+    if readings(all, limit + 1).size > found.size { expect has_longer }
 
     expect generator.misfit(request) is none
     nearest = generator.nearest_attempt(request) else panic("the model has an attempt")

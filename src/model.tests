@@ -36,7 +36,8 @@ pub data Rule {
   contexts: List<(Regex, Regex)>,
 }
 
-pub data Entry { letters: List<Text>, gloss: Text, next: List<Text> }
+pub data Part { form: Text, gloss: Text, letters: List<Text> }
+pub data Entry { part: Part, next: List<Text> }
 pub data Class { name: Text, is_optional: Bool, next: List<Text>, entries: List<Entry> }
 
 pub data Language {
@@ -46,11 +47,13 @@ pub data Language {
   sets: List<LetterSet>,
   patterns: List<(Text, Regex)>,
   rules: List<Rule>,
+  starts: List<Text>,
   classes: List<Class>,
 }
 
-// `broken` has the columns at which the attempt breaks a rule.
-pub data Attempt { word: Text, glosses: Text, length: Int, broken: List<Int> }
+// `parts` has positions in the language's `parts()`, and `broken` has the columns at which the
+// attempt breaks a rule.
+pub data Attempt { word: Text, parts: List<Size>, length: Int, broken: List<Int> }
 
 // Three written letters and an abstract one, which are there to be confused with each other.
 const alphabets: List<Text> = [
@@ -92,7 +95,9 @@ pub fn make_up(edit rng: Rng) -> Language {
   }
 
   rules = List.filled_by(rng.below(4), index => make_rule(edit rng, known, "r{index}"))
-  classes = List.filled_by(2, index => make_class(edit rng, alphabet, index))
+  var listed = List<Part>()
+  classes = List.filled_by(2, index => make_class(edit rng, alphabet, index, edit listed))
+  starts = pick<List<Text>>(edit rng, [["C0"], ["C0"], ["C0", "C1"], ["C1", "C0"]])
   Language {
     letters: [a, b, c],
     abstract_letter: x,
@@ -100,16 +105,59 @@ pub fn make_up(edit rng: Rng) -> Language {
     sets,
     patterns: known.patterns,
     rules,
+    starts,
     classes,
   }
 }
 
-fn make_class(edit rng: Rng, alphabet: [Text], index: Int) -> Class {
+// Takes the longest letter each time, unless an accent follows it. The result is none if that
+// leaves something that isn't a letter.
+fn longest_letters(alphabet: [Text], text: Str) -> List<Text>? {
+  if text.is_empty() { return [] }
+  chars = unicode.nfd(text).char_list().map(c => "{c}")
+  for count in reverse 1..=chars.size {
+    first = unicode.nfc(chars[..count].join(""))
+    rest = chars[count..].join("")
+    if alphabet.has(first) and rest.char_list().first() is not some('\u{300}'..='\u{36f}') {
+      return [first] + try longest_letters(alphabet, rest)
+    }
+  }
+
+  none
+}
+
+fn make_part(edit rng: Rng, alphabet: [Text], gloss: Str) -> Part {
+  letters =
+    List.filled_by(pick(edit rng, [0, 0, 1, 1, 1, 1, 2, 2, 3]), _ => pick(edit rng, alphabet))
+  if letters.is_empty() { return Part { form: "0", gloss, letters } }
+  joined = unicode.nfc(letters.join(""))
+  if rng.chance(0.6) and longest_letters(alphabet, joined) is some(longest) {
+    return Part { form: joined, gloss, letters: longest }
+  }
+
+  Part { form: letters.join("."), gloss, letters }
+}
+
+// A part may be one that's listed already, or have its form or its gloss.
+fn next_part(edit rng: Rng, alphabet: [Text], gloss: Str, edit listed: List<Part>) -> Part {
+  fresh = make_part(edit rng, alphabet, gloss)
+  earlier = copy rng.choice(listed) else fresh
+  part = match rng.below(7) {
+    0 => earlier
+    1 => Part { ..earlier, gloss }
+    2 => Part { ..fresh, gloss: earlier.gloss }
+    else => fresh
+  }
+
+  listed.push(part)
+  part
+}
+
+fn make_class(edit rng: Rng, alphabet: [Text], index: Int, edit listed: List<Part>) -> Class {
   followers: List<List<Text>> = [["end"], ["C1"], ["C1", "end"], ["C0", "end"]]
   next = pick(edit rng, followers)
   entries = List.filled_by(1 + rng.below(2), number => Entry {
-    letters: List.filled_by(pick(edit rng, [0, 1, 1, 2]), _ => pick(edit rng, alphabet)),
-    gloss: "g{index}{number}",
+    part: next_part(edit rng, alphabet, "g{index}{number}", edit listed),
     next: if rng.chance(0.3) { pick(edit rng, followers) } else { next },
   })
 
@@ -233,7 +281,7 @@ fn pairs_source(pairs: [Pair]) -> Text { pairs.map(pair => "{pair.0}:{pair.1}").
 // The grammar's file. Its `pairs` line has each accent as a character of its own.
 pub fn Language.source(self) -> Text {
   var text = "letters {@letters.join(" ")}\nabstract {@abstract_letter}\n"
-  text += "pairs {unicode.nfd(pairs_source(@pairs))}\nstart C0\n"
+  text += "pairs {unicode.nfd(pairs_source(@pairs))}\nstart {@starts.join(" ")}\n"
   for set in @sets {
     text += "set {set.name} = {set.definition.map(side => side.name).join(" ")}\n"
   }
@@ -248,7 +296,7 @@ pub fn Language.source(self) -> Text {
     if class.is_optional { text += "optional " }
     text += "class {class.name} -> {class.next.join(" ")}\n"
     for entry in class.entries {
-      text += "  {if entry.letters.is_empty() { "0" } else { entry.letters.join(".") }} {entry.gloss}"
+      text += "  {entry.part.form} {entry.part.gloss}"
       text += if entry.next == class.next { "\n" } else { " -> {entry.next.join(" ")}\n" }
     }
   }
@@ -325,9 +373,12 @@ pub fn Rule.is_broken_at(self, row: [Pair], at: Int) -> Bool {
 // Every sequence of entries that makes a word, and whose letters and parts are within the limit.
 fn Language.walks(self, limit: Int) -> List<List<Entry>> {
   var found = List<List<Entry>>(), seen = Set<(Text, List<Entry>)>()
-  var pending: List<(Text, List<Entry>)> = [("C0", [])]
+  var pending: List<(Text, List<Entry>)> = @starts.map(name => (name, []))
   while pending.pop() is some((name, walk)) {
-    if walk.sum(entry => entry.letters.size + 1) > limit or not seen.add((name, walk)) { continue }
+    if walk.sum(entry => entry.part.letters.size + 1) > limit or not seen.add((name, walk)) {
+      continue
+    }
+
     class = @classes.first_where(class => class.name == name) else {
       found.push(walk)
       continue
@@ -358,18 +409,25 @@ fn Language.rows(self, unders: [Text], spare: Int) -> List<List<Pair>> {
   rows
 }
 
+// The different parts, in the order of the word list.
+pub fn Language.parts(self) -> List<Part> {
+  Set.of(@classes.flat_map(class => class.entries.map(entry => entry.part))).keys()
+}
+
 pub fn Language.attempts(self, limit: Int) -> List<Attempt> {
   var all = List<Attempt>()
   edge: List<Pair> = [("#", "#")]
   for walk in @walks(limit) {
-    forms = walk.map(entry => entry.letters).filter(letters => not letters.is_empty())
-    length = walk.sum(entry => entry.letters.size + 1)
+    forms = walk.map(entry => entry.part.letters).filter(letters => not letters.is_empty())
+    length = walk.sum(entry => entry.part.letters.size + 1)
+    parts: List<Size> =
+      walk.map(entry => @parts().find(entry.part) else panic("the part is listed"))
     for inner in @rows(forms.join(["+"]), limit - length) {
       row = edge + inner + edge
       columns = List.filled_by(row.size, at => at)
       all.push(Attempt {
         word: unicode.nfc(inner.map(pair => pair.1).filter(letter => letter != "0").join("")),
-        glosses: walk.map(entry => entry.gloss).join("+"),
+        parts,
         length: length + inner.count(pair => pair.0 == "0"),
         broken: columns.filter(at => @rules.any(rule => rule.is_broken_at(row, at))),
       })
@@ -377,4 +435,39 @@ pub fn Language.attempts(self, limit: Int) -> List<Attempt> {
   }
 
   all
+}
+
+// The comparisons would still pass if a change here made the grammars tame.
+test "the made-up grammars often have each thing that's easy to get wrong" {
+  var counts = Map<Text, Int>()
+  for seed in 0..300 {
+    var rng = random.new(seed)
+    language = make_up(edit rng)
+    parts = language.parts()
+    good = language.attempts(4).filter(attempt => attempt.broken.is_empty())
+    words = good.map(attempt => attempt.word).join(" ")
+    sides =
+      language.rules.flat_map(rule => rule.contexts).flat_map(((left, right)) => [left, right])
+    (first, second) = (language.classes[0].entries, language.classes[1].entries)
+    features: List<(Text, Bool)> = [
+      ("an accent", unicode.nfd(words).char_list().any(c => c is '\u{300}'..='\u{36f}')),
+      ("a capital", unicode.lower(words) != words),
+      ("an apostrophe", apostrophes.any(apostrophe => words.contains(apostrophe))),
+      ("a set", sides.any(side => side.source().contains("S"))),
+      ("a set before the colon", language.rules.any(rule => rule.center_source.contains("S"))),
+      ("a pattern", sides.any(side => side is :named(_, _))),
+      ("a bare letter", sides.any(side => language.letters.has(side.source()))),
+      ("a question mark", sides.any(side => side.source().words().has("?"))),
+      ("no dots", parts.any(part => part.letters.size > 1 and not part.form.has('.'))),
+      ("a part in two classes", first.any(one => second.any(other => one.part == other.part))),
+      ("a shared gloss", Set.of(parts.map(part => part.gloss)).size < parts.size),
+      ("a shared form", Set.of(parts.map(part => part.form)).size < parts.size),
+      ("two start classes", language.starts.size > 1),
+    ]
+    for (feature, is_there) in features {
+      counts.get_or_insert(feature, 0) += if is_there { 1 } else { 0 }
+    }
+  }
+
+  expect counts.filter((_, count) => count < 15).is_empty()
 }
