@@ -3,6 +3,8 @@
 // Many paths may have the same labels, and loops give endless paths. So this follows all the paths
 // that share a start together, and never enters a branch that can't finish within the limit. Each
 // sequence is found once, and is passed on before the next is looked for.
+part proofs/network
+
 import graph
 
 pub type Node = Size
@@ -33,21 +35,46 @@ pub fn Network.link(edit self, from: Node, to: Node, length: u32, labels: [Int])
 }
 
 // The links that can lead to the finish, and the least length that it takes from each node.
-type Trimmed { links_from: List<List<Link>>, remaining: List<Int?> }
+type Trimmed { links_from: List<List<Link>>, remaining: List<Int?>, all: ProofOnly<List<Link>> }
+
+fn Network.remaining(self) -> List<Int?> {
+  claim result.size == @node_count and never_overestimates(result, @links)
+
+  edges = @links.map(link => (Int(link.to), Int(link.from)))
+  backward =
+    graph.Network.from_edges(@node_count, edges) else panic("links join nodes of the network")
+  lengths = @links.map(link => link.length)
+  paths = backward.shortest_paths([finish], lengths)
+  prove every index, link in @links {
+    if paths.has_path(link.to) {
+      paths.cost_spec(link.from) <= paths.cost_spec(link.to) + link.length
+    }
+  } by {
+    prove backward.has_numbered_edge(edges[index].0, edges[index].1, index)
+    prove backward.out_edges_are_relaxed(paths, link.to, lengths)
+  }
+
+  remaining = List.filled_by(@node_count, node => paths.cost(node))
+  if @links.any(link => remaining[link.to] is not none and remaining[link.from] is none) {
+    panic("no path is too long to measure")
+  }
+
+  remaining
+}
 
 fn Network.trimmed(self) -> Trimmed {
-  backward = graph.Network.from_edges(
-    @node_count,
-    @links.map(link => (Int(link.to), Int(link.from))),
-  ) else panic("links join nodes of the network")
-  paths = backward.shortest_paths([finish], @links.map(link => link.length))
-  remaining = List.filled_by(@node_count, node => paths.cost(node))
+  claim result.all == @links and result.is_faithful()
+
+  remaining = @remaining()
   var links_from = List.filled(@node_count, List<Link>())
-  for link in @links {
+  for index, link in @links {
+    invariant links_from.size == remaining.size and has_only_exits(links_from, @links)
+    invariant every earlier in @links[..index] { is_kept(earlier, links_from, remaining) }
+
     if remaining[link.to] is not none { links_from[link.from].push(link) }
   }
 
-  Trimmed { links_from, remaining }
+  Trimmed { links_from, remaining, all: proof_only(@links) }
 }
 
 // The nodes that one sequence of labels leads to, each with the least length that gets there.
@@ -59,57 +86,219 @@ fn offer(edit reach: Reach, node: Node, length: Int) -> ignorable Bool {
   is_shorter
 }
 
-fn Trimmed.follow_unlabeled(self, edit reach: Reach) {
+fn Trimmed.follow_unlabeled(self, edit reach: Reach, labels: ProofOnly<List<Int>>) {
+  proved require @is_faithful(), is_reached(@all, labels, reach)
+  claim is_reached(@all, labels, reach) and @is_settled(reach) and improves(reach, old reach)
+
   var pending = Deque<Node>()
   for node, _ in reach { pending.push_back(node) }
   while pending.pop_front() is some(node) {
-    length = reach.get(node) else panic("a pending node was reached")
-    for link in @links_from[node] {
-      if link.label is none and offer(edit reach, link.to, length + link.length) {
-        pending.push_back(link.to)
-      }
+    invariant is_reached(@all, labels, reach) and improves(reach, old reach)
+    invariant every other, known in reach {
+      pending.items().has(other) or @has_followed(reach, other, known)
+    }
+
+    @follow_from(node, edit reach, edit pending, labels)
+  }
+}
+
+fn Trimmed.follow_from(
+  self,
+  node: Node,
+  edit reach: Reach,
+  edit pending: Deque<Node>,
+  labels: ProofOnly<List<Int>>,
+) {
+  proved require @is_faithful(), is_reached(@all, labels, reach)
+  claim is_reached(@all, labels, reach) and improves(reach, old reach)
+  claim (old reach).get(node) is some(known) and @has_followed(reach, node, known)
+  claim every other in (old pending).items() { pending.items().has(other) }
+  claim every other, known in reach {
+    pending.items().has(other) or (old reach).get(other) == known
+  }
+
+  length = reach.get(node) else panic("a pending node was reached")
+  for index, link in @links_from[node] {
+    invariant is_reached(@all, labels, reach) and improves(reach, old reach)
+    invariant every other in (old pending).items() { pending.items().has(other) }
+    invariant every other, known in reach {
+      pending.items().has(other) or (old reach).get(other) == known
+    }
+
+    invariant every earlier in @links_from[node][..index] {
+      if earlier.label is none { is_within(reach, earlier.to, length + earlier.length) }
+    }
+
+    proof leads_further(@all, labels, length, link)
+    if link.label is none and offer(edit reach, link.to, length + link.length) {
+      pending.push_back(link.to)
     }
   }
 }
 
-// `depth` is the number of labels before this one.
-data Branch { depth: Size, label: Int, reach: Reach }
+// `depth` is the number of labels before this one, and `labels` has those and this one.
+data Branch { depth: Size, label: Int, reach: Reach, labels: ProofOnly<List<Int>> }
 
-fn Trimmed.branches(self, reach: Reach, depth: Size) -> List<Branch> {
-  var by_label = Map<Int, Reach>()
-  for node, length in reach {
-    for link in @links_from[node] {
-      label = link.label else continue
-      offer(edit by_label.get_or_insert(label, Map()), link.to, length + link.length)
+fn Branch.new(before: [Int], label: Int, reach: Reach) -> Branch {
+  Branch { depth: before.size, label, reach, labels: proof_only(before + [label]) }
+}
+
+fn offer_under(edit by_label: Map<Int, Reach>, label: Int, node: Node, length: Int) {
+  claim is_offered(by_label, label, node, length)
+  claim every other, reach in old by_label {
+    by_label.get(other) is some(now) and improves(now, reach)
+  }
+
+  claim every other, reach in by_label {
+    every to, known in reach {
+      (other, to, known) == (label, node, length)
+        or ((old by_label).get(other) is some(before) and before.get(to) == known)
     }
   }
 
-  by_label.map((label, next) => Branch { depth, label, reach: next })
+  offer(edit by_label.get_or_insert(label, Map()), node, length)
+}
+
+fn Trimmed.reach_by_label(self, reach: Reach, labels: ProofOnly<List<Int>>) -> Map<Int, Reach> {
+  proved require @is_faithful(), is_reached(@all, labels, reach)
+  claim every label, next in result { is_reached(@all, labels + [label], next) }
+  claim every node, length in reach { are_offered(result, @exits(node), length) }
+
+  var by_label = Map<Int, Reach>()
+  for node, length in reach {
+    invariant every label, next in by_label { is_reached(@all, labels + [label], next) }
+    invariant every other, known in reach {
+      _rest.has(other) or are_offered(by_label, @exits(other), known)
+    }
+
+    spec before = by_label
+    for index, link in @links_from[node] {
+      invariant every label, next in by_label { is_reached(@all, labels + [label], next) }
+      invariant every label, next in before {
+        by_label.get(label) is some(now) and improves(now, next)
+      }
+
+      invariant are_offered(by_label, @links_from[node][..index], length)
+
+      proof leads_further(@all, labels, length, link)
+      label = link.label else continue
+      offer_under(edit by_label, label, link.to, length + link.length)
+    }
+  }
+
+  by_label
+}
+
+// The branch for the lowest label comes last.
+fn Trimmed.branches(self, reach: Reach, labels: [Int]) -> List<Branch> {
+  proved require @is_faithful(), is_reached(@all, labels, reach)
+  claim @has_branched(reach, result) and are_branches(@all, labels, result)
+
+  by_label = @reach_by_label(reach, proof_only(labels))
+  all = by_label.map((label, next) => Branch(labels, label, next))
+  prove every label, next in by_label {
+    any branch in all { branch.label == label and identical(branch.reach, next) }
+  }
+
+  prove @has_branched(reach, all) and are_branches(@all, labels, all)
+  all.sorted_by(branch => -branch.label)
 }
 
 fn Trimmed.can_finish(self, reach: Reach, limit: Int) -> Bool {
+  claim result == @might_finish(reach, limit)
+
   reach.any((node, length) => @remaining[node] is some(rest) and length + rest <= limit)
 }
+
+// The branches that can finish within the limit, and whether there are others.
+fn Trimmed.branches_within(self, reach: Reach, labels: [Int], limit: Int) -> (List<Branch>, Bool) {
+  proved require @is_faithful(), is_reached(@all, labels, reach), @is_settled(reach)
+  claim are_branches(@all, labels, result.0)
+  claim hands_over(@all, labels, reach, result.0, result.1, limit)
+
+  var kept = @branches(reach, labels)
+  spec all = kept
+  count = kept.size
+  kept.retain(branch => @can_finish(branch.reach, limit))
+  prove every branch in all {
+    (any other in kept { identical(other, branch) })
+      or (kept.size < count and not @might_finish(branch.reach, limit))
+  }
+
+  proof branches_take_over(self, labels, reach, all, kept, kept.size < count, limit)
+  has_others = kept.size < count
+  (kept, has_others)
+}
+
+// Claims can't name the calls of a callback, so they name those of this function.
+fn pass_on<E>(labels: [Int], visit: fn([Int]) fails E) { visit(labels) }
 
 // Visits each sequence whose shortest path is within the limit, in the order of a dictionary.
 // Returns true if there are others.
 pub fn Network.each_sequence<E>(self, limit: Int, visit: fn([Int]) fails E) -> Bool {
+  claim before pass_on(found, _) {
+    has_route(@links, start, found, limit) and not pass_on(found) called
+  } except [visit]
+
+  claim if succeeds {
+    every wanted: List<Int> {
+      every length: Int {
+        if has_route(@links, start, wanted, length) {
+          pass_on(wanted) called or (length > limit and result)
+        }
+      }
+    }
+  } except [visit]
+
   trimmed = @trimmed()
   var labels = List<Int>(), pending = List<Branch>(), has_longer = false
   var reach: Reach = Map.of_pairs([(start, 0)])
+  spec var visited: List<List<Int>> = []
+  proof search_begins(@links, reach, limit)
   loop {
-    trimmed.follow_unlabeled(edit reach)
+    invariant is_reached(@links, labels, reach)
+    invariant is_stack(@links, visited, labels, pending) and is_new(visited, labels, pending)
+    invariant misses_nothing(@links, limit, visited, has_longer, labels, reach, pending)
+    invariant every found: List<Int> { visited.has(found) == (pass_on(found) called) }
+
+    spec (seed, earlier, had_longer) = (reach, visited, has_longer)
+    trimmed.follow_unlabeled(edit reach, proof_only(labels))
     if reach.get(finish) is some(length) {
-      if length <= limit { visit(labels) } else { has_longer = true }
+      if length <= limit {
+        proof leads_to_finish(@links, labels, length, limit)
+        pass_on(labels, visit)
+        spec visited = visited + [labels]
+      } else {
+        has_longer = true
+      }
     }
 
-    for branch in trimmed.branches(reach, labels.size).sorted_by(branch => -branch.label) {
-      if trimmed.can_finish(branch.reach, limit) { pending.push(branch) } else { has_longer = true }
+    (branches, has_others) = trimmed.branches_within(reach, labels, limit)
+    if has_others { has_longer = true }
+    proof {
+      stack_grows(@links, earlier, visited, labels, pending, branches)
+      following_misses_nothing(@links, limit, earlier, had_longer, labels, seed, reach, pending)
+      branching_misses_nothing(
+        @links, limit, earlier, visited, had_longer, has_others, has_longer, labels, reach, pending,
+        branches,
+      )
     }
 
-    next = pending.pop() else return has_longer
+    pending.append(branches)
+    spec stack = pending
+    next = pending.pop() else {
+      proof search_ends(@links, limit, visited, has_longer)
+      return has_longer
+    }
+
+    proof {
+      stack_shrinks(@links, visited, labels, stack)
+      popping_misses_nothing(@links, limit, visited, has_longer, stack)
+    }
+
     labels.truncate(next.depth)
     labels.push(next.label)
+    prove labels == next.labels
     reach = next.reach
   }
 }
