@@ -3,7 +3,7 @@
 // Many paths may have the same labels, and loops give endless paths. So this follows all the paths
 // that share a start together, and never enters a branch that can't finish within the limit. Each
 // sequence is found once, and is passed on before the next is looked for.
-part proofs/network
+part proofs/arcs, proofs/network
 
 import graph
 
@@ -14,24 +14,77 @@ pub const finish: Node = 1
 
 data Link { from: Node, to: Node, length: u32, label: Int? }
 
-pub type Network { node_count: Size, links: List<Link> = [] }
+// One call of `link`. If it has several labels, it's kept as a chain of links through new nodes.
+pub spec data Arc { from: Node, to: Node, length: Int, labels: List<Int> }
+
+// The numbers of some arcs, in order.
+pub spec data Walk { arcs: List<Int> }
+
+// The arcs lead from this node to the finish, with just these labels and at most this length.
+pub spec fn is_walk(all: [Arc], walk: [Int], from: Node, labels: [Int], limit: Int) -> Bool {
+  number = walk.first() else return from == finish and labels.is_empty() and limit >= 0
+  if not (0 <= number < all.size) { return false }
+  arc = all[number]
+  arc.from == from
+    and is_start_of(arc.labels, labels)
+    and is_walk(all, walk[1..], arc.to, labels[arc.labels.size..], limit - arc.length)
+}
+
+pub spec fn is_start_of(labels: [Int], longer: [Int]) -> Bool {
+  labels.size <= longer.size and longer[..labels.size] == labels
+}
+
+pub spec fn has_walk(all: [Arc], from: Node, labels: [Int], limit: Int) -> Bool {
+  opaque
+  any walk: Walk { is_walk(all, walk.arcs, from, labels, limit) }
+}
+
+pub type Network {
+  node_count: Size,
+  links: List<Link> = [],
+  pub readonly first_count: Size,  // of the nodes that the caller can link
+  pub readonly arcs: ProofOnly<List<Arc>> = proof_only([]),
+  tails: ProofOnly<List<Arc>> = proof_only([]),  // what's left of its arc, from each new node
+}
+  claim finish < @first_count and @node_count == @first_count + @tails.size
+  claim has_only_arcs(@links, @first_count, @arcs, @tails) and has_all_arcs(@links, @arcs)
 
 pub fn Network.new(node_count: Size) -> Network {
   require node_count > finish
+  claim result.first_count == node_count and result.arcs.is_empty()
 
-  Network { node_count }
+  Network { node_count, first_count: node_count }
 }
 
 // A loop that has labels must have some length, or there would be no end to the sequences.
 pub fn Network.link(edit self, from: Node, to: Node, length: u32, labels: [Int]) {
+  require from < @first_count, to < @first_count
+  claim @first_count == old @first_count and @arcs == old @arcs + [Arc { from, to, length, labels }]
+
+  spec arc = Arc { from, to, length, labels }
+  proof arc_begins(@links, @first_count, @arcs, @tails, arc)
+  @arcs = proof_only(@arcs + [arc])
   var last = from
-  for label in labels.first_items(max(labels.size - 1, 0)) {
+  for done, label in labels.first_items(max(labels.size - 1, 0)) {
+    invariant @node_count == @first_count + @tails.size
+    invariant is_partway(@links, @first_count, old @arcs, @tails, arc, done, last)
+
+    proof arc_goes_on(@links, @first_count, old @arcs, @tails, arc, done, Link {
+      from: last,
+      to: @node_count,
+      length: 0,
+      label,
+    })
+
     @links.push(Link { from: last, to: @node_count, length: 0, label })
+    @tails = proof_only(@tails + [arc.tail(done + 1, @node_count)])
     last = @node_count
     @node_count += 1
   }
 
-  @links.push(Link { from: last, to, length, label: labels.last() })
+  closing = Link { from: last, to, length, label: labels.last() }
+  proof arc_ends(@links, @first_count, old @arcs, @tails, arc, max(labels.size - 1, 0), closing)
+  @links.push(closing)
 }
 
 // The links that can lead to the finish, and the least length that it takes from each node.
@@ -237,13 +290,13 @@ fn pass_on<E>(labels: [Int], visit: fn([Int]) fails E) { visit(labels) }
 // Returns true if there are others.
 pub fn Network.each_sequence<E>(self, limit: Int, visit: fn([Int]) fails E) -> Bool {
   claim before pass_on(found, _) {
-    has_route(@links, start, found, limit) and not pass_on(found) called
+    has_walk(@arcs, start, found, limit) and not pass_on(found) called
   } except [visit]
 
   claim if succeeds {
     every wanted: List<Int> {
       every length: Int {
-        if has_route(@links, start, wanted, length) {
+        if has_walk(@arcs, start, wanted, length) {
           pass_on(wanted) called or (length > limit and result)
         }
       }
@@ -266,6 +319,7 @@ pub fn Network.each_sequence<E>(self, limit: Int, visit: fn([Int]) fails E) -> B
     if reach.get(finish) is some(length) {
       if length <= limit {
         proof leads_to_finish(@links, labels, length, limit)
+        proof routes_are_walks(self, labels, limit)
         pass_on(labels, visit)
         spec visited = visited + [labels]
       } else {
@@ -287,7 +341,7 @@ pub fn Network.each_sequence<E>(self, limit: Int, visit: fn([Int]) fails E) -> B
     pending.append(branches)
     spec stack = pending
     next = pending.pop() else {
-      proof search_ends(@links, limit, visited, has_longer)
+      proof search_ends(self, limit, visited, has_longer)
       return has_longer
     }
 

@@ -263,10 +263,6 @@ spec fn are_branches(all: [Link], labels: [Int], branches: [Branch]) -> Bool {
     }
 }
 
-spec fn is_start_of(labels: [Int], longer: [Int]) -> Bool {
-  labels.size <= longer.size and longer[..labels.size] == labels
-}
-
 // Some labels, and a length within which a path has them.
 spec data Goal { labels: List<Int>, length: Int }
 
@@ -488,16 +484,17 @@ proof fn popping_misses_nothing(
   }
 }
 
-proof fn search_ends(all: [Link], limit: Int, visited: [List<Int>], has_longer: Bool) {
-  require all_are_pending(all, limit, visited, has_longer, [])
+proof fn search_ends(net: Network, limit: Int, visited: [List<Int>], has_longer: Bool) {
+  require all_are_pending(net.links, limit, visited, has_longer, [])
   claim every labels: List<Int> {
     every length: Int {
-      if has_route(all, start, labels, length) {
+      if has_walk(net.arcs, start, labels, length) {
         visited.has(labels) or (length > limit and has_longer)
       }
     }
   } by {
-    prove not is_open(all, limit, visited, has_longer, Goal { labels, length })
+    routes_are_walks(net, labels, length)
+    prove not is_open(net.links, limit, visited, has_longer, Goal { labels, length })
   }
 }
 
