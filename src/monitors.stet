@@ -3,12 +3,14 @@
 //
 // Each rule has a deterministic automaton of its own. Its states are only worked out as words reach
 // them, since a rule with a long context can have far too many to list.
+part proofs/monitors
+
 import ./contexts { Progress, has_matched }
 import ./pairs { PairId }
 import ./rules { Rule }
 
 // All that one rule needs to remember about the pairs so far.
-data State {
+pub type State {
   left: Progress,
   required: List<Progress>,  // each of these right sides has yet to match
   forbidden: Progress,       // none of these may ever match
@@ -51,6 +53,15 @@ fn next_state(rule: Rule, state: State, pair: PairId, treatment: Treatment) -> S
   State { left: rule.contexts.read_left(state.left, pair), required, forbidden, is_gap_excused }
 }
 
+// The rule's automaton gets from this state to the end of the row.
+spec fn keeps(rule: Rule, state: State, row: [PairId]) -> Bool {
+  pair = row.first() else return true
+  next_state(rule, state, pair, :judged) is some(next) and keeps(rule, next, row[1..])
+}
+
+// One rule, by itself, lets a word through. The row has the word's last edge, but not its first.
+pub spec fn accepts(rule: Rule, row: [PairId]) -> Bool { keeps(rule, first_state(rule), row) }
+
 // The number of a rule's state. Its first state is 0.
 pub type StateId = u32
 
@@ -63,14 +74,23 @@ type Monitor {
   ids: Map<State, StateId> = Map(),
   outcomes: List<Outcome> = [],  // by state, then pair, then treatment
 }
+  claim @outcomes.size == @states.size * @pair_count * 2
+  claim every state, id in @ids { @states.get(id) == state }
+  // What's remembered is what `next_state` would say.
+  claim every slot, outcome in @outcomes { is_right(outcome, @rule, @states, @pair_count, slot) }
 
 fn Monitor.new(rule: Rule, pair_count: Size) -> Monitor {
+  claim identical(result.rule, rule) and result.states == [first_state(rule)]
+
   var monitor = Monitor { rule, pair_count }
   _ = monitor.id_of(first_state(rule))
   monitor
 }
 
 fn Monitor.id_of(edit self, state: State) -> StateId {
+  claim @states.get(result) == state and @extends(old self)
+  claim @states == old @states or @states == old @states + [state]
+
   if @ids.get(state) is some(known) { return known }
   id = StateId(@states.size)
   @states.push(state)
@@ -80,7 +100,11 @@ fn Monitor.id_of(edit self, state: State) -> StateId {
 }
 
 fn Monitor.advance(edit self, from: StateId, pair: PairId, treatment: Treatment) -> StateId? {
+  require pair < @pair_count
+  claim @extends(old self) and @leads(from, pair, treatment, result)
+
   slot = (Int(from) * @pair_count + pair) * Treatment.all.size + Int(treatment)
+  proof slot_is_unique(slot, from, pair, treatment, @pair_count, @states.size)
   if @outcomes[slot] is :not_worked_out {
     next = next_state(@rule, @states[from], pair, treatment)
     outcome: Outcome = if next is some(state) { :state(@id_of(state)) } else { :broken }
@@ -93,16 +117,23 @@ fn Monitor.advance(edit self, from: StateId, pair: PairId, treatment: Treatment)
 // Where an attempt stands with each rule.
 pub type Standing = List<StateId>
 
-pub type Monitors { all: List<Monitor> }
+pub type Monitors { all: List<Monitor>, pub readonly rules: ProofOnly<List<Rule>> }
+  claim are_monitors_of(@all, @rules)
 
 pub fn Monitors.new(all: [Rule], pair_count: Size) -> Monitors {
-  Monitors { all: all.map(rule => Monitor(rule, pair_count)) }
+  claim identical(result.rules, all)
+
+  Monitors { all: all.map(rule => Monitor(rule, pair_count)), rules: proof_only(all) }
 }
 
-pub fn Monitors.without_rules() -> Monitors { Monitors { all: [] } }
+pub fn Monitors.without_rules() -> Monitors { Monitors { all: [], rules: proof_only([]) } }
 
 // The standing after the word's first edge. Its last edge is passed to `advance`, as any pair is.
-pub fn Monitors.start(self) -> Standing { List.filled(@all.size, StateId(0)) }
+pub fn Monitors.start(self) -> Standing {
+  claim @means(result, first_states(@rules))
+
+  List.filled(@all.size, StateId(0))
+}
 
 // Returns none if any rule is now broken.
 pub fn Monitors.advance(
@@ -111,7 +142,23 @@ pub fn Monitors.advance(
   pair: PairId,
   treatment: Treatment = :judged,
 ) -> Standing? {
+  claim @extends(old self)
+  claim every before: States {
+    if treatment is :judged and (old self).means(standing, before) {
+      @agrees(result, next_states(@rules, before, pair))
+    }
+  }
+
   var next = copy standing
-  for index, edit id in next { id = try @all[index].advance(id, pair, treatment) }
+  for index, edit id in next {
+    invariant all_extend(@all, old @all) and next.size == standing.size
+    invariant every later in index..next.size { next[later] == standing[later] }
+    invariant every done in 0..index {
+      done < @all.size and @all[done].leads(standing[done], pair, treatment, next[done])
+    }
+
+    id = try @all[index].advance(id, pair, treatment)
+  }
+
   next
 }
