@@ -1,9 +1,12 @@
 // The search that analysis and generation share. Each of them only says which steps are possible
 // from a place, and this module takes those that the rules allow.
+part proofs/lattice
+
 import ./lexicon { PartId }
-import ./monitors { Monitors, Standing }
+import ./monitors { Monitors, Standing, States }
 import ./network { Network, Node }
 import ./pairs { PairId }
+import ./rules { Rule }
 
 pub type Step = pair(PairId) | part(PartId) | pass
 
@@ -18,6 +21,13 @@ pub fn Step.length(self) -> u32 {
 
 // Returns none if the step breaks a rule.
 pub fn Step.standing_after(self, before: Standing, edit rules: Monitors) -> Standing? {
+  claim rules.extends(old rules)
+  claim every states: States {
+    if (old rules).means(before, states) {
+      rules.agrees(result, @states_after(states, rules.rules))
+    }
+  }
+
   if self is :pair(id) { rules.advance(before, id) } else { before }
 }
 
@@ -32,35 +42,95 @@ pub data Position<Place> { place: Place, standing: Standing }
 
 // Every walk from `network.start` to `network.finish` is a word that keeps the rules. Each node has
 // a position, apart from the finish.
-pub data Lattice<Place> { positions: List<Position<Place>?>, edges: List<Edge> }
+pub data Lattice<Place> {
+  positions: List<Position<Place>?>,
+  edges: List<Edge>,
+  record: ProofOnly<Record<Place>>,
+}
+
+type Nodes<Place> = Map<Position<Place>, Node>
 
 pub fn explore<Place: Key + Copy + Owned>(
   first: Place,
   edit rules: Monitors,
   moves_from: fn(Place) -> List<Move<Place>>,
 ) -> Lattice<Place> {
-  start = Position { place: first, standing: rules.start() }
-  var positions: List<Position<Place>?> = [start, none], edges = List<Edge>()
-  var nodes: Map<Position<Place>, Node> = Map.of_pairs([(start, network.start)]), from: Node = 0
-  while from < positions.size {
-    if copy positions[from] is some(position) {
-      for move in moves_from(position.place) {
-        standing = move.step.standing_after(position.standing, edit rules) else continue
-        var to = network.finish
-        if move.to is some(place) {
-          next = Position { place, standing }
-          to = nodes.get_or_insert(next, positions.size)
-          if to == positions.size { positions.push(next) }
-        }
+  claim identical(rules.rules, old rules.rules) and result.is_explored(first, rules.rules)
+  claim every node, position in result.positions {
+    if position is some(known) { result.record.moves.get(node) == moves_from(known.place) }
+  }
 
-        edges.push(Edge { from, to, step: move.step })
+  start = Position { place: first, standing: rules.start() }
+  var found = Lattice<Place> {
+    positions: [start, none],
+    edges: [],
+    record: proof_only(first_record<Place>(rules.rules)),
+  }
+
+  var nodes: Nodes<Place> = Map.of_pairs([(start, network.start)]), from: Node = 0
+  while from < found.positions.size {
+    invariant identical(rules.rules, old rules.rules) and found.is_numbered(nodes, rules)
+    invariant from == found.record.moves.size and found.is_explored_so_far(first, rules.rules)
+
+    spec before = found
+    found.record = proof_only(Record { ..found.record, moves: found.record.moves + [[]] })
+    proof node_begins(before, found, first, rules.rules)
+    if copy found.positions[from] is some(position) {
+      moves = moves_from(position.place)
+      for done, move in moves {
+        invariant identical(rules.rules, old rules.rules) and found.is_numbered(nodes, rules)
+        invariant found.record.moves == before.record.moves + [moves[..done]]
+        invariant found.is_explored_so_far(first, rules.rules) and found.extends(before)
+
+        found.try_move(from, position.standing, move, edit nodes, edit rules, proof_only(first))
       }
     }
 
     from += 1
   }
 
-  Lattice { positions, edges }
+  found
+}
+
+fn Lattice.try_move<Place: Key + Copy + Owned>(
+  edit self,
+  from: Node,
+  before: Standing,
+  move: Move<Place>,
+  edit nodes: Nodes<Place>,
+  edit rules: Monitors,
+  first: ProofOnly<Place>,
+) {
+  proved require @is_numbered(nodes, rules), @is_explored_so_far(first, rules.rules)
+  proved require from == @record.moves.size - 1,
+    @positions[from] is some(position) and position.standing == before
+  claim identical(rules.rules, old rules.rules)
+    and @is_numbered(nodes, rules)
+    and @extends(old self)
+  claim @record.moves == (old @record.moves).with_item_at(from, (old @record.moves)[from] + [move])
+  claim @is_explored_so_far(first, rules.rules) by {
+    move_is_tried(old self, self, move, first, rules.rules)
+  }
+
+  spec states = move.step.states_after(@record.states[from], rules.rules)
+  @record = proof_only(
+    Record { ..@record, moves: @record.moves.with_item_at(from, @record.moves[from] + [move]) }
+  )
+  standing = move.step.standing_after(before, edit rules) else return
+  spec after = standing
+  var to = network.finish
+  if move.to is some(place) {
+    next = Position { place, standing }
+    to = nodes.get_or_insert(next, @positions.size)
+    if to == @positions.size {
+      @positions.push(next)
+      @record = proof_only(Record { ..@record, states: @record.states + [states else never] })
+    }
+
+    proof monitors.has_one_meaning(rules, after, @record.states[to], states else never)
+  }
+
+  @edges.push(Edge { from, to, step: move.step })
 }
 
 pub fn Lattice.labeled(self, labels_of: fn(Step) -> List<Int>) -> Network {
