@@ -134,8 +134,16 @@ fn Lattice.try_move<Place: Key + Copy + Owned>(
 }
 
 pub fn Lattice.labeled(self, labels_of: fn(Step) -> List<Int>) -> Network {
+  claim result.arcs.size == @edges.size
+  claim every index, edge in @edges { result.arcs[index] == edge.arc(labels_of(edge.step)) }
+
   var net = Network(@positions.size)
-  for edge in @edges {
+  for done, edge in @edges {
+    invariant net.arcs.size == done
+    invariant every index in 0..done {
+      net.arcs[index] == @edges[index].arc(labels_of(@edges[index].step))
+    }
+
     net.link(edge.from, edge.to, edge.step.length(), labels_of(edge.step))
   }
 

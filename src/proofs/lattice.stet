@@ -260,3 +260,214 @@ pub proof fn steps_are_accepted_moves<Place>(
   steps_from_node(found, first, all, network.start, steps, is_move)
   monitors.rules_are_independent(all, row_of(steps))
 }
+
+// A labeled lattice's walks have the labels and the lengths of its steps.
+
+pub spec fn Edge.arc(self, labels: [Int]) -> network.Arc {
+  network.Arc { from: @from, to: @to, length: @step.length(), labels }
+}
+
+pub spec fn length_along(steps: [Step]) -> Int {
+  first = steps.first() else return 0
+  first.length() + length_along(steps[1..])
+}
+
+pub spec fn labels_along(steps: [Step], labels_of: fn(Step) -> List<Int>) -> [Int] {
+  first = steps.first() else return []
+  labels_of(first) + labels_along(steps[1..], labels_of)
+}
+
+pub spec fn Lattice.is_labeled(self, net: Network, labels_of: fn(Step) -> List<Int>) -> Bool {
+  net.arcs.size == @edges.size
+    and every index, edge in @edges { net.arcs[index] == edge.arc(labels_of(edge.step)) }
+}
+
+pub spec fn Lattice.has_labels(
+  self,
+  from: Node,
+  labels: [Int],
+  limit: Int,
+  labels_of: fn(Step) -> List<Int>,
+) -> Bool {
+  any steps: Steps {
+    @has_steps(from, steps.all)
+      and labels_along(steps.all, labels_of) == labels
+      and length_along(steps.all) <= limit
+  }
+}
+
+proof fn labels_exist<Place>(
+  found: Lattice<Place>,
+  from: Node,
+  steps: Steps,
+  limit: Int,
+  labels_of: fn(Step) -> List<Int>,
+) {
+  require found.has_steps(from, steps.all), length_along(steps.all) <= limit
+  claim found.has_labels(from, labels_along(steps.all, labels_of), limit, labels_of)
+}
+
+proof fn walk_has_steps<Place>(
+  found: Lattice<Place>,
+  net: Network,
+  walk: [Int],
+  from: Node,
+  labels: [Int],
+  limit: Int,
+  labels_of: fn(Step) -> List<Int>,
+) {
+  require found.is_labeled(net, labels_of), network.is_walk(net.arcs, walk, from, labels, limit)
+  decreases walk.size
+  claim found.has_labels(from, labels, limit, labels_of)
+
+  if walk.first() is some(number) {
+    arc = net.arcs[number]
+    later = labels[arc.labels.size..]
+    walk_has_steps(found, net, walk[1..], arc.to, later, limit - arc.length, labels_of)
+    prove every rest: Steps {
+      if found.has_steps(arc.to, rest.all)
+          and labels_along(rest.all, labels_of) == later
+          and length_along(rest.all) <= limit - arc.length {
+        found.has_labels(from, labels, limit, labels_of)
+      }
+    } by {
+      labels_exist(
+        found,
+        from,
+        Steps { all: [found.edges[number].step] + rest.all },
+        limit,
+        labels_of,
+      )
+    }
+  } else {
+    labels_exist(found, from, Steps { all: [] }, limit, labels_of)
+  }
+}
+
+proof fn steps_have_walk<Place>(
+  found: Lattice<Place>,
+  net: Network,
+  steps: [Step],
+  from: Node,
+  limit: Int,
+  labels_of: fn(Step) -> List<Int>,
+) {
+  require found.is_labeled(net, labels_of),
+    found.has_steps(from, steps),
+    length_along(steps) <= limit
+  decreases steps.size
+  claim network.has_walk(net.arcs, from, labels_along(steps, labels_of), limit)
+
+  if steps.first() is some(step) {
+    prove every number, edge in found.edges {
+      if edge.from == from and edge.step == step and found.has_steps(edge.to, steps[1..]) {
+        network.has_walk(net.arcs, from, labels_along(steps, labels_of), limit)
+      }
+    } by {
+      steps_have_walk(found, net, steps[1..], edge.to, limit - step.length(), labels_of)
+      network.walk_grows(net.arcs, number, labels_along(steps[1..], labels_of), limit)
+    }
+  } else {
+    network.walk_ends(net.arcs, limit)
+  }
+}
+
+pub proof fn walks_are_steps<Place>(
+  found: Lattice<Place>,
+  net: Network,
+  labels: [Int],
+  limit: Int,
+  labels_of: fn(Step) -> List<Int>,
+) {
+  require found.is_labeled(net, labels_of)
+  claim network.has_walk(net.arcs, network.start, labels, limit)
+    == found.has_labels(network.start, labels, limit, labels_of)
+
+  prove every walk: network.Walk {
+    if network.is_walk(net.arcs, walk.arcs, network.start, labels, limit) {
+      found.has_labels(network.start, labels, limit, labels_of)
+    }
+  } by {
+    walk_has_steps(found, net, walk.arcs, network.start, labels, limit, labels_of)
+  }
+
+  prove every steps: Steps {
+    if found.has_steps(network.start, steps.all) and length_along(steps.all) <= limit {
+      network.has_walk(net.arcs, network.start, labels_along(steps.all, labels_of), limit)
+    }
+  } by {
+    steps_have_walk(found, net, steps.all, network.start, limit, labels_of)
+  }
+}
+
+// What a sequence of moves yields.
+
+pub spec fn parts_of(steps: [Step]) -> [Int] {
+  first = steps.first() else return []
+  if first is :part(id) { [Int(id)] + parts_of(steps[1..]) } else { parts_of(steps[1..]) }
+}
+
+// Some moves end the word from here, with these parts and pairs, and within the limit.
+pub spec fn can_yield<Place>(
+  from: Place?,
+  parts: [Int],
+  row: [PairId],
+  limit: Int,
+  is_move: fn(Place, Move<Place>) -> Bool,
+) -> Bool {
+  opaque
+  any steps: Steps {
+    can_move(from, steps.all, is_move)
+      and parts_of(steps.all) == parts
+      and row_of(steps.all) == row
+      and length_along(steps.all) <= limit
+  }
+}
+
+pub proof fn steps_yield<Place>(
+  from: Place?,
+  steps: Steps,
+  limit: Int,
+  is_move: fn(Place, Move<Place>) -> Bool,
+) {
+  require can_move(from, steps.all, is_move), length_along(steps.all) <= limit
+  claim can_yield(from, parts_of(steps.all), row_of(steps.all), limit, is_move)
+}
+
+pub proof fn last_move_yields<Place>(
+  from: Place,
+  limit: Int,
+  is_move: fn(Place, Move<Place>) -> Bool,
+) {
+  require is_move(from, end_word()), limit >= 0
+  claim can_yield(from, [], [pairs.edge], limit, is_move)
+
+  steps_yield(from, Steps { all: [:pair(pairs.edge)] }, limit, is_move)
+}
+
+pub proof fn move_yields<Place>(
+  from: Place,
+  move: Move<Place>,
+  parts: [Int],
+  row: [PairId],
+  limit: Int,
+  is_move: fn(Place, Move<Place>) -> Bool,
+) {
+  require is_move(from, move), can_yield(move.to, parts, row, limit - move.step.length(), is_move)
+
+  spec all_parts = if move.step is :part(id) { [Int(id)] + parts } else { parts }
+  spec whole_row = if move.step is :pair(id) { [id] + row } else { row }
+  claim can_yield(from, all_parts, whole_row, limit, is_move)
+
+  unfold can_yield(move.to, parts, row, limit - move.step.length(), is_move)
+  prove every rest: Steps {
+    if can_move(move.to, rest.all, is_move)
+        and parts_of(rest.all) == parts
+        and row_of(rest.all) == row
+        and length_along(rest.all) <= limit - move.step.length() {
+      can_yield(from, all_parts, whole_row, limit, is_move)
+    }
+  } by {
+    steps_yield(from, Steps { all: [move.step] + rest.all }, limit, is_move)
+  }
+}
