@@ -1,5 +1,7 @@
 // Builds written words from parts. A request such as `wasi+PL+*` names each part by its form, its
 // gloss or `form=gloss`, and * stands for any one part.
+part proofs/spellings
+
 import unicode
 import ./attempts { Attempt }
 import ./grammar { Grammar }
@@ -7,7 +9,8 @@ import ./lattice { Lattice, Move, Step }
 import ./lexicon { ClassId, PartId, end_class, start_class }
 import ./monitors { Monitors }
 import ./network { Network, Node }
-import ./pairs { Under }
+import ./pairs { PairId, Under }
+import ./readings
 
 // One way for a part to lead from a class to the next.
 data Passage { part: PartId, from: ClassId, to: ClassId }
@@ -16,6 +19,7 @@ data Passage { part: PartId, from: ClassId, to: ClassId }
 type Index { lexicon: read lexicon.Lexicon, passages: List<Passage>, named: Map<Text, List<Size>> }
 
 pub type Generator { pub readonly grammar: read Grammar, index: Index, rules: Monitors }
+  claim identical(@rules.rules, @grammar.rules)
 
 pub fn Generator.new(loaded: Grammar) -> Generator {
   Generator {
@@ -53,8 +57,9 @@ fn Index.node(self, count: Size, class: ClassId) -> Node {
   2 + count * @lexicon.classes.size + class
 }
 
-// Visits each sequence of parts that has these names, and that the classes allow.
-fn Index.each_candidate<E>(self, names: [Text], visit: fn([PartId]) fails E) {
+// The network's labels are the sequences of parts that have these names, and that the classes
+// allow.
+fn Index.candidates(self, names: [Text]) -> Network {
   var net = Network(@node(names.size + 1, start_class))
   net.link(network.start, @node(0, start_class), 0, [])
   net.link(@node(names.size, end_class), network.finish, 0, [])
@@ -70,6 +75,10 @@ fn Index.each_candidate<E>(self, names: [Text], visit: fn([PartId]) fails E) {
     }
   }
 
+  net
+}
+
+fn each_candidate<E>(net: Network, visit: fn([PartId]) fails E) {
   // The links have no length, so this limit hides nothing.
   _ = net.each_sequence(0, labels => visit(labels.map(label => PartId(label))))
 }
@@ -82,15 +91,31 @@ fn split_request(request: Str) -> List<Text> {
 type Item = under(Under) | part(PartId)
 
 fn underlying(loaded: Grammar, parts: [PartId]) -> List<Item> {
+  claim are_items_of(loaded, result, parts)
+
   var items = List<Item>(), has_letters = false
-  for part in parts {
+  for done, part in parts {
+    invariant are_symbols(items) and parts_in(items).size == done
+    invariant form_of(items) + readings.underlying_form(loaded.lexicon, parts[done..], has_letters)
+      == readings.underlying_form(loaded.lexicon, parts, false)
+
     letters = loaded.lexicon.parts[part].letters
     if not letters.is_empty() {
+      proof one_more_item(items, :under(:boundary))
       if has_letters { items.push(:under(:boundary)) }
-      for letter in letters { items.push(:under(:letter(letter))) }
+      spec before = form_of(items)
+      for count, letter in letters {
+        invariant are_symbols(items) and parts_in(items).size == done
+        invariant form_of(items) == before + readings.as_under(letters[..count])
+
+        proof one_more_item(items, :under(:letter(letter)))
+        items.push(:under(:letter(letter)))
+      }
+
       has_letters = true
     }
 
+    proof one_more_item(items, :part(part))
     items.push(:part(part))
   }
 
@@ -98,6 +123,8 @@ fn underlying(loaded: Grammar, parts: [PartId]) -> List<Item> {
 }
 
 fn moves(loaded: Grammar, items: [Item], at: Size) -> List<Move<Size>> {
+  claim every move: Move<Size> { result.has(move) == is_move(loaded, items, at, move) }
+
   var all: List<Move<Size>> = match items.get(at) {
     none => [lattice.end_word()]
     some(:part(part)) => [Move { step: :part(part), to: at + 1 }]
@@ -110,12 +137,54 @@ fn moves(loaded: Grammar, items: [Item], at: Size) -> List<Move<Size>> {
 }
 
 fn spellings(loaded: Grammar, edit rules: Monitors, parts: [PartId]) -> Lattice<Size> {
+  claim identical(rules.rules, old rules.rules)
+  claim if identical(rules.rules, loaded.rules) { has_spellings(loaded, parts, result) }
+
   items = underlying(loaded, parts)
-  lattice.explore<Size>(0, edit rules, at => moves(loaded, items, at))
+  found = lattice.explore<Size>(0, edit rules, at => moves(loaded, items, at))
+  prove found.has_moves((from, move) => is_move(loaded, items, from, move))
+  proof if identical(rules.rules, loaded.rules) {
+    prove every codes: List<Int> {
+      every limit: Int {
+        found.has_labels(network.start, codes, limit, step => chars_of(loaded, step))
+          == is_written_as(loaded, parts, codes, limit)
+      }
+    } by {
+      labels_are_spellings(loaded, parts, items, found, codes, limit)
+    }
+  }
+
+  found
+}
+
+// The network's labels are the characters of the words that these parts make.
+pub fn Generator.words_of(edit self, parts: [PartId]) -> Network {
+  claim every codes: List<Int> {
+    every limit: Int {
+      network.has_walk(result.arcs, network.start, codes, limit)
+        == is_written_as(@grammar, parts, codes, limit)
+    }
+  }
+
+  found = spellings(@grammar, edit @rules, parts)
+  net = found.labeled(step => written_chars(@grammar, step))
+  prove found.is_labeled(net, step => chars_of(@grammar, step))
+  prove every codes: List<Int> {
+    every limit: Int {
+      network.has_walk(net.arcs, network.start, codes, limit)
+        == is_written_as(@grammar, parts, codes, limit)
+    }
+  } by {
+    lattice.walks_are_steps(found, net, codes, limit, step => chars_of(@grammar, step))
+  }
+
+  net
 }
 
 // Spellings are told apart by their characters, since l and l look the same as ll.
 fn written_chars(loaded: Grammar, step: Step) -> List<Int> {
+  claim result == chars_of(loaded, step)
+
   if step is :pair(pair) { loaded.written(pair).char_list().map(c => Int(c)) } else { [] }
 }
 
@@ -136,8 +205,8 @@ pub fn Generator.each_reading<E>(
   visit: fn(Str, [PartId]) fails E,
 ) -> Bool {
   var has_longer = false
-  @index.each_candidate(split_request(request), parts => {
-    net = spellings(@grammar, edit @rules, parts).labeled(step => written_chars(@grammar, step))
+  each_candidate(@index.candidates(split_request(request)), parts => {
+    net = @words_of(parts)
     if net.each_sequence(limit, codes => visit(text_of(codes), parts)) { has_longer = true }
   })
 
@@ -147,7 +216,7 @@ pub fn Generator.each_reading<E>(
 // Returns none if the classes allow no parts with these names.
 pub fn Generator.nearest_attempt(edit self, request: Str) -> Attempt? {
   var best: Attempt? = none, no_rules = Monitors.without_rules()
-  @index.each_candidate(split_request(request), parts => {
+  each_candidate(@index.candidates(split_request(request)), parts => {
     attempt = attempts.nearest(spellings(@grammar, edit no_rules, parts), edit @rules)
       else panic("every letter has a pair")
     is_nearer = if best is some(known) { attempt.score < known.score } else { true }

@@ -98,6 +98,10 @@ fn Names.define_set(edit self, declaration: Declaration) {
 }
 
 fn Names.declared_pairs(self, declarations: [Declaration], drafts: [Draft]) -> List<Pair> {
+  claim if succeeds {
+    every pair in result { pair.under is :letter(_) | :nothing }
+  }
+
   var terms = List<Term>()
   for declaration in declarations {
     if declaration.keyword is not :pairs { continue }
@@ -114,6 +118,10 @@ fn Names.declared_pairs(self, declarations: [Declaration], drafts: [Draft]) -> L
 }
 
 fn Names.pairs_declared_by(self, term: Term) -> List<Pair> {
+  claim if succeeds {
+    every pair in result { pair.under is :letter(_) | :nothing }
+  }
+
   written: LetterId? = match term.written {
     some(:zero) => none
     some(:name(name)) => @written_letter(name, term)

@@ -16,10 +16,32 @@ pub const edge: PairId = 0
 pub const boundary: PairId = 1
 
 pub type Pairs { pub readonly all: List<Pair>, by_under: Map<Under, List<PairId>> }
+  claim has_fixed_pairs(@all) and is_index(@by_under, @all)
+
+// No other pair is for an edge or a boundary, and those two write nothing.
+spec fn has_fixed_pairs(all: [Pair]) -> Bool {
+  all.size > boundary
+    and all[edge].written is none
+    and all[boundary].written is none
+    and every id, pair in all {
+      (pair.under is :edge) == (id == edge) and (pair.under is :boundary) == (id == boundary)
+    }
+}
+
+spec fn is_index(by_under: Map<Under, List<PairId>>, all: [Pair]) -> Bool {
+  (every under, ids in by_under {
+    every id in ids { id < all.size and all[id].under == under }
+  })
+    and every id, pair in all {
+      by_under.get(pair.under) is some(ids) and any known in ids { known == id }
+    }
+}
 
 // Every letter that isn't abstract may be written as itself. The ids don't depend on the order of
 // `declared`, so nothing that follows them depends on the order of the rules.
 pub fn Pairs.new(letters: Alphabet, declared: [Pair]) -> Pairs {
+  proved require every pair in declared { pair.under is :letter(_) | :nothing }
+
   var all: List<Pair> = [
     Pair { under: :edge, written: none },
     Pair { under: :boundary, written: none },
@@ -31,7 +53,12 @@ pub fn Pairs.new(letters: Alphabet, declared: [Pair]) -> Pairs {
   for pair in declared.sorted_by(pair => pair.rank()) { all.push_unique(pair) }
 
   var by_under = Map<Under, List<PairId>>()
-  for id, pair in all { by_under.get_or_insert(pair.under, []).push(id) }
+  for id, pair in all {
+    invariant is_index(by_under, all[..id])
+
+    by_under.get_or_insert(pair.under, []).push(id)
+  }
+
   Pairs { all, by_under }
 }
 
@@ -40,7 +67,13 @@ fn Pair.rank(self) -> (Int, Int) {
 }
 
 // The ways in which an underlying letter may be written.
-pub fn Pairs.with_under(self, under: Under) -> [PairId] { @by_under.get(under) else [] }
+pub fn Pairs.with_under(self, under: Under) -> [PairId] {
+  claim every id: PairId {
+    result.has(id) == (id < @all.size and @all[id].under == under)
+  }
+
+  @by_under.get(under) else []
+}
 
 pub fn Pair.under_text(self, letters: Alphabet) -> Text {
   match @under {

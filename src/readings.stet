@@ -1,0 +1,91 @@
+// What a reading is. Nothing here runs: analysis and generation are each proved against these
+// definitions, which know nothing of how either of them searches.
+import ./grammar { Grammar }
+import ./lexicon { ClassId, Lexicon, end_class, start_class }
+import ./monitors
+import ./pairs { PairId, Under }
+
+// A word's pairs, from after its first edge up to and including its last.
+pub spec data Row { pairs: List<PairId> }
+
+pub spec data Hops { count: Int }
+
+// These parts lead from the class to the end of the word, by way of at most `hops` other classes.
+pub spec fn leads_to_end(words: Lexicon, class: ClassId, parts: [Int], hops: Int) -> Bool {
+  decreases max(hops, 0)
+
+  if class == end_class { return parts.is_empty() }
+  if hops <= 0 or class >= words.classes.size { return false }
+  (any next in words.classes[class].skips_to { leads_to_end(words, next, parts, hops - 1) })
+    or any entry in words.classes[class].entries {
+      not parts.is_empty()
+        and parts[0] == entry.part
+        and any next in entry.next { leads_to_end(words, next, parts[1..], hops - 1) }
+    }
+}
+
+pub spec fn classes_allow(words: Lexicon, parts: [Int]) -> Bool {
+  any hops: Hops { leads_to_end(words, start_class, parts, hops.count) }
+}
+
+pub spec fn letters_of(words: Lexicon, part: Int) -> [Under] {
+  if 0 <= part < words.parts.size { as_under(words.parts[part].letters) } else { [] }
+}
+
+pub spec fn as_under(letters: [Size]) -> [Under] { letters.map(letter => Under.letter(letter)) }
+
+// The parts' letters, with a boundary between any two parts that have some.
+pub spec fn underlying_form(words: Lexicon, parts: [Int], follows_letters: Bool) -> [Under] {
+  first = parts.first() else return []
+  letters = letters_of(words, first)
+  if letters.is_empty() { return underlying_form(words, parts[1..], follows_letters) }
+  rest = letters + underlying_form(words, parts[1..], true)
+  if follows_letters { [Under.boundary] + rest } else { rest }
+}
+
+// The row has a pair for each symbol of the form, with insertions anywhere, and then the edge. At
+// most `limit` of its pairs are for letters, whether underlying or inserted.
+pub spec fn pairs_up(loaded: Grammar, row: [PairId], form: [Under], limit: Int) -> Bool {
+  id = row.first() else return false
+  pair = loaded.pairs.all.get(id) else return false
+  match pair.under {
+    :edge => row.size == 1 and form.is_empty() and limit >= 0
+    :nothing => pairs_up(loaded, row[1..], form, limit - 1)
+    :boundary => form.first() == pair.under and pairs_up(loaded, row[1..], form[1..], limit)
+    :letter(_) => form.first() == pair.under and pairs_up(loaded, row[1..], form[1..], limit - 1)
+  }
+}
+
+pub spec fn keeps_rules(loaded: Grammar, row: [PairId]) -> Bool {
+  every rule in loaded.rules { monitors.accepts(rule, row) }
+}
+
+// The row is a way to write these parts that's within the length limit, and that every rule
+// accepts.
+pub spec fn is_spelling(loaded: Grammar, parts: [Int], row: [PairId], limit: Int) -> Bool {
+  pairs_up(loaded, row, underlying_form(loaded.lexicon, parts, false), limit - parts.size)
+    and keeps_rules(loaded, row)
+}
+
+pub spec fn written_by(loaded: Grammar, id: PairId) -> [u8] {
+  claim is_utf8(result)
+
+  pair = loaded.pairs.all.get(id) else return []
+  if pair.written is some(letter) and letter < loaded.alphabet.letters.size {
+    loaded.alphabet.letters[letter].text.bytes
+  } else {
+    []
+  }
+}
+
+// The word is decomposed, as its letters are.
+pub spec fn written_form(loaded: Grammar, row: [PairId]) -> [u8] {
+  first = row.first() else return []
+  written_by(loaded, first) + written_form(loaded, row[1..])
+}
+
+pub spec fn is_reading(loaded: Grammar, parts: [Int], word: [u8], limit: Int) -> Bool {
+  classes_allow(loaded.lexicon, parts) and any row: Row {
+    is_spelling(loaded, parts, row.pairs, limit) and written_form(loaded, row.pairs) == word
+  }
+}
