@@ -1,14 +1,14 @@
 // Builds written words from parts. A request such as `wasi+PL+*` names each part by its form, its
 // gloss or `form=gloss`, and * stands for any one part.
-part proofs/spellings
+part proofs/candidates, proofs/spellings
 
 import unicode
 import ./attempts { Attempt }
 import ./grammar { Grammar }
 import ./lattice { Lattice, Move, Step }
-import ./lexicon { ClassId, PartId, end_class, start_class }
+import ./lexicon { ClassId, Lexicon, PartId, end_class, start_class }
 import ./monitors { Monitors }
-import ./network { Network, Node }
+import ./network { Arc, Network, Node }
 import ./pairs { PairId, Under }
 import ./readings
 
@@ -16,10 +16,12 @@ import ./readings
 data Passage { part: PartId, from: ClassId, to: ClassId }
 
 // The passages that each name stands for.
-type Index { lexicon: read lexicon.Lexicon, passages: List<Passage>, named: Map<Text, List<Size>> }
+type Index { lexicon: read Lexicon, passages: List<Passage>, named: Map<Text, List<Size>> }
+  claim are_filed(@lexicon, @passages, @named)
 
 pub type Generator { pub readonly grammar: read Grammar, index: Index, rules: Monitors }
   claim identical(@rules.rules, @grammar.rules)
+  claim identical(@index.lexicon, @grammar.lexicon) and @index.is_complete()
 
 pub fn Generator.new(loaded: Grammar) -> Generator {
   Generator {
@@ -29,53 +31,179 @@ pub fn Generator.new(loaded: Grammar) -> Generator {
   }
 }
 
-fn Index.new(words: lexicon.Lexicon) -> Index {
-  var passages = List<Passage>(), named = Map<Text, List<Size>>()
-  for from, class in words.classes {
-    for entry in class.entries {
-      part = words.parts[entry.part]
-      for to in entry.next {
-        for name in [part.form, part.gloss, "{part.form}={part.gloss}", "*"] {
-          named.get_or_insert(name, []).push(passages.size)
-        }
+fn Index.new(words: Lexicon) -> Index {
+  claim identical(result.lexicon, words) and result.is_complete()
 
-        passages.push(Passage { part: entry.part, from, to })
+  var index = Index { lexicon: words, passages: [], named: Map() }
+  for from, class in words.classes {
+    invariant identical(index.lexicon, words)
+    invariant every passage: Passage {
+      index.passages.has(passage) == (passage.from < from and passage.is_in(words.classes))
+    }
+
+    index.add_class(from, class.entries)
+  }
+
+  index
+}
+
+fn Index.add_class(edit self, from: ClassId, entries: [lexicon.Entry]) {
+  claim identical(@lexicon, old @lexicon)
+  claim every passage: Passage {
+    @passages.has(passage)
+      == ((old @passages).has(passage) or (passage.from == from and passage.is_among(entries)))
+  }
+
+  for done, entry in entries {
+    invariant identical(@lexicon, old @lexicon)
+    invariant every passage: Passage {
+      @passages.has(passage)
+        == ((old @passages).has(passage)
+          or (passage.from == from and passage.is_among(entries[..done])))
+    }
+
+    spec before = @passages
+    for count, to in entry.next {
+      invariant identical(@lexicon, old @lexicon)
+      invariant every passage: Passage {
+        @passages.has(passage)
+          == (before.has(passage)
+            or (passage.from == from
+              and passage.part == entry.part
+              and entry.next[..count].has(passage.to)))
       }
+
+      @add(Passage { part: entry.part, from, to })
+    }
+  }
+}
+
+fn Index.add(edit self, passage: Passage) {
+  claim identical(@lexicon, old @lexicon) and @passages == old @passages + [passage]
+
+  part = @lexicon.parts[passage.part]
+  id = @passages.size
+  file(edit @named, part.form, id)
+  file(edit @named, part.gloss, id)
+  file(edit @named, "{part.form}={part.gloss}", id)
+  file(edit @named, "*", id)
+  @passages.push(passage)
+}
+
+fn file(edit named: Map<Text, List<Size>>, name: Str, id: Size) {
+  claim every other: Text {
+    every known: Size {
+      is_filed(named, other, known)
+        == (is_filed(old named, other, known) or (other == name and known == id))
     }
   }
 
-  Index { lexicon: words, passages, named }
+  named.get_or_insert(name, []).push(id)
 }
 
-fn Index.passages_named(self, name: Str) -> List<Passage> {
+fn Index.passages_named(self, name: Text) -> List<Passage> {
+  claim every passage: Passage {
+    result.has(passage) == (@passages.has(passage) and is_named(@lexicon, passage.part, name))
+  }
+
+  prove every id, passage in @passages {
+    is_filed(@named, name, id) == is_named(@lexicon, passage.part, name)
+  }
+
   ids = @named.get(name) else return []
   ids.map(id => @passages[id])
 }
 
 // The node for being at a class, after `count` parts.
 fn Index.node(self, count: Size, class: ClassId) -> Node {
+  require class < @lexicon.classes.size
+  claim is_node(@lexicon, result, count, class)
+
   2 + count * @lexicon.classes.size + class
 }
 
 // The network's labels are the sequences of parts that have these names, and that the classes
 // allow.
 fn Index.candidates(self, names: [Text]) -> Network {
+  proved require @is_complete()
+  claim every parts: List<Int> {
+    network.has_walk(result.arcs, network.start, parts, 0) == is_candidate(@lexicon, names, parts)
+  } by {
+    walks_are_candidates(@lexicon, names, result.arcs, parts)
+  }
+
   var net = Network(@node(names.size + 1, start_class))
   net.link(network.start, @node(0, start_class), 0, [])
   net.link(@node(names.size, end_class), network.finish, 0, [])
-  for count in 0..=names.size {
-    for from, class in @lexicon.classes {
-      for to in class.skips_to { net.link(@node(count, from), @node(count, to), 0, []) }
-    }
-  }
-
+  @link_skips(edit net, 0)
+  spec first_arcs = net.arcs
   for count, name in names {
-    for passage in @passages_named(name) {
-      net.link(@node(count, passage.from), @node(count + 1, passage.to), 0, [passage.part])
-    }
+    invariant keeps_arcs(net.arcs, first_arcs)
+      and every arc in net.arcs { is_allowed(@lexicon, names, arc) }
+    invariant every done in 0..=count { has_all_skips(@lexicon, net.arcs, done) }
+    invariant every done in 0..count { has_crossings(@lexicon, net.arcs, done, names[done]) }
+
+    @link_passages(edit net, count, name)
+    @link_skips(edit net, count + 1)
   }
 
   net
+}
+
+fn Index.link_skips(self, edit net: Network, count: Size) {
+  claim keeps_arcs(net.arcs, old net.arcs) and has_all_skips(@lexicon, net.arcs, count)
+  claim every number in old net.arcs.size..net.arcs.size {
+    is_allowed_skip(@lexicon, net.arcs[number])
+  }
+
+  for from, class in @lexicon.classes {
+    invariant keeps_arcs(net.arcs, old net.arcs)
+    invariant every number in old net.arcs.size..net.arcs.size {
+      is_allowed_skip(@lexicon, net.arcs[number])
+    }
+
+    invariant every done in 0..from {
+      has_skips(@lexicon, net.arcs, count, done, @lexicon.classes[done].skips_to)
+    }
+
+    spec before = net.arcs
+    for done, to in class.skips_to {
+      invariant keeps_arcs(net.arcs, before)
+        and has_skips(@lexicon, net.arcs, count, from, class.skips_to[..done])
+      invariant every number in old net.arcs.size..net.arcs.size {
+        is_allowed_skip(@lexicon, net.arcs[number])
+      }
+
+      net.link(@node(count, from), @node(count, to), 0, [])
+      prove is_skip(@lexicon, net.arcs[net.arcs.size - 1], count, from, to)
+    }
+  }
+}
+
+fn Index.link_passages(self, edit net: Network, count: Size, name: Text) {
+  proved require @is_complete()
+  claim keeps_arcs(net.arcs, old net.arcs) and has_crossings(@lexicon, net.arcs, count, name)
+  claim every number in old net.arcs.size..net.arcs.size {
+    count_at(@lexicon, net.arcs[number].from) == count
+      and is_allowed_crossing(@lexicon, net.arcs[number], name)
+  }
+
+  passages = @passages_named(name)
+  for done, passage in passages {
+    invariant keeps_arcs(net.arcs, old net.arcs)
+    invariant every earlier in passages[..done] {
+      any arc in net.arcs { is_crossing(@lexicon, arc, count, earlier) }
+    }
+
+    invariant every number in old net.arcs.size..net.arcs.size {
+      count_at(@lexicon, net.arcs[number].from) == count
+        and is_allowed_crossing(@lexicon, net.arcs[number], name)
+    }
+
+    net.link(@node(count, passage.from), @node(count + 1, passage.to), 0, [passage.part])
+    prove passages.has(passage)
+      and is_crossing(@lexicon, net.arcs[net.arcs.size - 1], count, passage)
+  }
 }
 
 fn each_candidate<E>(net: Network, visit: fn([PartId]) fails E) {

@@ -22,6 +22,9 @@ pub const start_class: ClassId = 0
 pub const end_class: ClassId = 1
 
 pub data Lexicon { parts: List<Part>, classes: List<Class> }
+  where classes.size > end_class,
+    classes[end_class].entries.is_empty(),
+    classes[end_class].skips_to.is_empty()
 
 type Builder {
   lexicon: Lexicon,

@@ -28,6 +28,11 @@ pub spec fn classes_allow(words: Lexicon, parts: [Int]) -> Bool {
   any hops: Hops { leads_to_end(words, start_class, parts, hops.count) }
 }
 
+pub proof fn hops_suffice(words: Lexicon, parts: [Int], hops: Hops) {
+  require leads_to_end(words, start_class, parts, hops.count)
+  claim classes_allow(words, parts)
+}
+
 pub spec fn letters_of(words: Lexicon, part: Int) -> [Under] {
   if 0 <= part < words.parts.size { as_under(words.parts[part].letters) } else { [] }
 }
