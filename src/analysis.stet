@@ -1,10 +1,12 @@
 // Takes written words apart, by walking the word list along the word while the rules watch.
+part proofs/trees
+
 import unicode
 import ./alphabet { LetterId }
 import ./attempts { Attempt }
 import ./grammar { Grammar }
 import ./lattice { Lattice, Move, Position, Step }
-import ./lexicon { ClassId, Entry, PartId, end_class, start_class }
+import ./lexicon { ClassId, Entry, Lexicon, PartId, end_class, start_class }
 import ./monitors { Monitors }
 import ./network
 import ./pairs { Under }
@@ -18,7 +20,12 @@ type Spot = before(class: ClassId, needs_boundary: Bool) | inside(branch: Size)
 // `offset` is how many bytes of the word have been matched.
 data Place { spot: Spot, offset: Size }
 
-type WordList { grammar: read Grammar, branches: List<Branch> }
+type WordList {
+  grammar: read Grammar,
+  branches: List<Branch>,
+  origins: ProofOnly<List<Origin>> = proof_only([]),
+}
+  claim are_trees(@grammar.lexicon, @branches, @origins)
 
 pub type Analyzer {
   pub readonly grammar: read Grammar,
@@ -26,6 +33,8 @@ pub type Analyzer {
   rules: Monitors,
   written_chars: Set<Char>,
 }
+  claim identical(@rules.rules, @grammar.rules)
+  claim identical(@words.grammar, @grammar) and @words.is_complete()
 
 pub fn Analyzer.new(loaded: Grammar) -> Analyzer {
   written = loaded.alphabet.letters.filter(letter => not letter.is_abstract)
@@ -38,29 +47,66 @@ pub fn Analyzer.new(loaded: Grammar) -> Analyzer {
 }
 
 fn WordList.new(loaded: Grammar) -> WordList {
-  var branches = List.filled(loaded.lexicon.classes.size, Branch {})
-  for root, class in loaded.lexicon.classes {
-    for entry in class.entries {
-      var at: Size = root
-      for letter in loaded.lexicon.parts[entry.part].letters {
-        at = child_of(edit branches, at, letter)
-      }
+  claim identical(result.grammar, loaded) and result.is_complete()
 
-      branches[at].entries.push(entry)
+  classes = loaded.lexicon.classes
+  var words = WordList { grammar: loaded, branches: List.filled(classes.size, Branch {}) }
+  for root, class in classes {
+    invariant identical(words.grammar, loaded)
+    invariant every done in 0..root {
+      has_entries(loaded.lexicon, words.branches, done, classes[done].entries)
+    }
+
+    spec before = words.branches
+    for done, entry in class.entries {
+      invariant identical(words.grammar, loaded) and has_grown(words.branches, before)
+      invariant has_entries(loaded.lexicon, words.branches, root, class.entries[..done])
+
+      words.add(root, entry)
     }
   }
 
-  WordList { grammar: loaded, branches }
+  words
 }
 
-fn child_of(edit branches: List<Branch>, parent: Size, letter: LetterId) -> Size {
-  if branches[parent].children.first_where(child => child.0 == letter) is some(known) {
+fn WordList.add(edit self, root: ClassId, entry: Entry) {
+  proved require @grammar.lexicon.classes.get(root) is some(class) and class.entries.has(entry)
+  claim identical(@grammar, old @grammar) and has_grown(@branches, old @branches)
+  claim has_entries(@grammar.lexicon, @branches, root, [entry])
+
+  loaded = @grammar
+  letters = loaded.lexicon.parts[entry.part].letters
+  var at = root
+  for done, letter in letters {
+    invariant identical(@grammar, old @grammar) and has_grown(@branches, old @branches)
+    invariant at < @branches.size and descends(@branches, root, letters[..done], at)
+    invariant @origin(at) == Origin { class: root, letters: letters[..done] }
+
+    spec (parent, before) = (at, @branches)
+    at = @child_of(at, letter)
+    proof descent_stays(@branches, before, root, letters[..done], parent)
+    proof descent_goes_on(@branches, root, letters[..done], parent, (letter, at))
+  }
+
+  spec before = @branches
+  @branches[at].entries.push(entry)
+  proof descent_stays(@branches, before, root, letters, at)
+}
+
+fn WordList.child_of(edit self, parent: Size, letter: LetterId) -> Size {
+  claim identical(@grammar, old @grammar) and has_grown(@branches, old @branches)
+  claim parent < @branches.size and @branches[parent].children.has((letter, result))
+  claim @origin(parent) == (old self).origin(parent)
+
+  if @branches[parent].children.first_where(child => child.0 == letter) is some(known) {
     return known.1
   }
 
-  child = branches.size
-  branches.push(Branch {})
-  branches[parent].children.push((letter, child))
+  spec origin = @origin(parent)
+  child = @branches.size
+  @branches.push(Branch {})
+  @branches[parent].children.push((letter, child))
+  @origins = proof_only(@origins + [Origin { ..origin, letters: origin.letters + [letter] }])
   child
 }
 
