@@ -1,5 +1,5 @@
 // Takes written words apart, by walking the word list along the word while the rules watch.
-part proofs/trees
+part proofs/analysis, proofs/trees
 
 import unicode
 import ./alphabet { LetterId }
@@ -8,8 +8,9 @@ import ./grammar { Grammar }
 import ./lattice { Lattice, Move, Position, Step }
 import ./lexicon { ClassId, Entry, Lexicon, PartId, end_class, start_class }
 import ./monitors { Monitors }
-import ./network
-import ./pairs { Under }
+import ./network { Network }
+import ./pairs { PairId, Under }
+import ./readings
 
 // Each class is a tree of its forms, whose root has the class's own number.
 data Branch { children: List<(LetterId, Size)> = [], entries: List<Entry> = [] }
@@ -110,12 +111,18 @@ fn WordList.child_of(edit self, parent: Size, letter: LetterId) -> Size {
   child
 }
 
+const first_place = Place { spot: :before(start_class, false), offset: 0 }
+
 fn WordList.explore(self, word: [u8], edit rules: Monitors) -> Lattice<Place> {
-  first = Place { spot: :before(start_class, false), offset: 0 }
-  lattice.explore(first, edit rules, place => @moves(word, place))
+  claim identical(rules.rules, old rules.rules) and result.is_explored(first_place, rules.rules)
+  claim result.has_moves((from, move) => @is_move(word, from, move))
+
+  lattice.explore(first_place, edit rules, place => @moves(word, place))
 }
 
 fn WordList.moves(self, word: [u8], place: Place) -> List<Move<Place>> {
+  claim every move: Move<Place> { result.has(move) == @is_move(word, place, move) }
+
   var moves = List<Move<Place>>()
   offset = place.offset
   match place.spot {
@@ -124,7 +131,12 @@ fn WordList.moves(self, word: [u8], place: Place) -> List<Move<Place>> {
       @add_spellings(edit moves, word, offset, :nothing, place.spot)
     }
     :before(class, needs_boundary) => {
-      for next in @grammar.lexicon.classes[class].skips_to {
+      skips = @grammar.lexicon.classes[class].skips_to
+      for done, next in skips {
+        invariant every move: Move<Place> {
+          moves.has(move) == is_skip_move(skips[..done], needs_boundary, offset, move)
+        }
+
         moves.push(Move { step: :pass, to: Place { spot: :before(next, needs_boundary), offset } })
       }
 
@@ -136,7 +148,14 @@ fn WordList.moves(self, word: [u8], place: Place) -> List<Move<Place>> {
     :inside(branch) => {
       is_root = branch < @grammar.lexicon.classes.size
       if not is_root { @add_entries(edit moves, branch, true, offset) }
-      for (letter, child) in @branches[branch].children {
+      children = @branches[branch].children
+      spec before = moves
+      for done, (letter, child) in children {
+        invariant every move: Move<Place> {
+          moves.has(move)
+            == (before.has(move) or @is_letter_move(word, offset, children[..done], move))
+        }
+
         @add_spellings(edit moves, word, offset, :letter(letter), :inside(child))
       }
 
@@ -154,8 +173,33 @@ fn WordList.add_entries(
   needs_boundary: Bool,
   offset: Size,
 ) {
-  for entry in @branches[branch].entries {
-    for next in entry.next {
+  claim branch < @branches.size
+  claim every move: Move<Place> {
+    moves.has(move)
+      == ((old moves).has(move)
+        or is_entry_move(@branches[branch].entries, needs_boundary, offset, move))
+  }
+
+  entries = @branches[branch].entries
+  for done, entry in entries {
+    invariant every move: Move<Place> {
+      moves.has(move)
+        == ((old moves).has(move) or is_entry_move(entries[..done], needs_boundary, offset, move))
+    }
+
+    spec before = moves
+    for count, next in entry.next {
+      invariant every move: Move<Place> {
+        moves.has(move)
+          == (before.has(move)
+            or is_entry_move(
+              [Entry { ..entry, next: entry.next[..count] }],
+              needs_boundary,
+              offset,
+              move,
+            ))
+      }
+
       to = Place { spot: :before(next, needs_boundary), offset }
       moves.push(Move { step: :part(entry.part), to })
     }
@@ -172,7 +216,20 @@ fn WordList.add_spellings(
   under: Under,
   spot: Spot,
 ) {
-  for pair in @grammar.pairs.with_under(under) {
+  claim every move: Move<Place> {
+    moves.has(move) == ((old moves).has(move) or @is_spelling_move(word, offset, under, spot, move))
+  }
+
+  ids = @grammar.pairs.with_under(under)
+  for done, pair in ids {
+    invariant every move: Move<Place> {
+      moves.has(move)
+        == ((old moves).has(move)
+          or (@is_spelling_move(word, offset, under, spot, move)
+            and move.step is :pair(id)
+            and ids[..done].has(id)))
+    }
+
     text = @grammar.written(pair)
     if word[offset..].starts_with(text) {
       moves.push(Move { step: :pair(pair), to: Place { spot, offset: offset + text.size } })
@@ -195,6 +252,28 @@ fn Analyzer.tidy(self, typed: Str) -> Text {
   word
 }
 
+// The network's labels are the parts of the word's readings.
+pub fn Analyzer.readings_of(edit self, word: [u8]) -> Network {
+  claim identical(@grammar, old @grammar)
+  claim every parts: List<Int> {
+    every limit: Int {
+      network.has_walk(result.arcs, network.start, parts, limit)
+        == readings.is_reading(@grammar, parts, word, limit)
+    }
+  }
+
+  found = @words.explore(word, edit @rules)
+  prove every parts: List<Int> {
+    every limit: Int {
+      found.has_parts(parts, limit) == readings.is_reading(@grammar, parts, word, limit)
+    }
+  } by {
+    labels_are_readings(@words, word, found, parts, limit)
+  }
+
+  found.parts()
+}
+
 // Visits the parts of each reading that's within the limit. Returns true if there are others.
 pub fn Analyzer.each_reading<E>(
   edit self,
@@ -202,7 +281,7 @@ pub fn Analyzer.each_reading<E>(
   limit: Int,
   visit: fn([PartId]) fails E,
 ) -> Bool {
-  @words.explore(@tidy(typed), edit @rules).each_parts(limit, visit)
+  lattice.each_parts(@readings_of(@tidy(typed)), limit, visit)
 }
 
 // Returns none if no sequence of parts could spell the word, even without the rules.

@@ -208,7 +208,7 @@ fn Index.link_passages(self, edit net: Network, count: Size, name: Text) {
 
 fn each_candidate<E>(net: Network, visit: fn([PartId]) fails E) {
   // The links have no length, so this limit hides nothing.
-  _ = net.each_sequence(0, labels => visit(labels.map(label => PartId(label))))
+  _ = lattice.each_parts(net, 0, visit)
 }
 
 fn split_request(request: Str) -> List<Text> {

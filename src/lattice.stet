@@ -150,10 +150,27 @@ pub fn Lattice.labeled(self, labels_of: fn(Step) -> List<Int>) -> Network {
   net
 }
 
-// Visits each different sequence of parts that's within the limit. Returns true if there are
+// The network's labels are the parts of the lattice's words.
+pub fn Lattice.parts(self) -> Network {
+  claim every parts: List<Int> {
+    every limit: Int {
+      network.has_walk(result.arcs, network.start, parts, limit) == @has_parts(parts, limit)
+    }
+  } by {
+    walks_are_steps(self, result, parts, limit, step => step.before_parts([]))
+    prove every steps: Steps {
+      labels_along(steps.all, step => step.before_parts([])) == parts_of(steps.all)
+    } by {
+      labels_are_parts(steps.all)
+    }
+  }
+
+  @labeled(step => if step is :part(id) { [id] } else { [] })
+}
+
+// Visits each sequence of parts that a network has within the limit. Returns true if there are
 // others.
-pub fn Lattice.each_parts<Place, E>(self, limit: Int, visit: fn([PartId]) fails E) -> Bool {
-  net = @labeled(step => if step is :part(id) { [id] } else { [] })
+pub fn each_parts<E>(net: Network, limit: Int, visit: fn([PartId]) fails E) -> Bool {
   net.each_sequence(limit, labels => visit(labels.map(label => PartId(label))))
 }
 

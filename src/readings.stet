@@ -94,3 +94,8 @@ pub spec fn is_reading(loaded: Grammar, parts: [Int], word: [u8], limit: Int) ->
     is_spelling(loaded, parts, row.pairs, limit) and written_form(loaded, row.pairs) == word
   }
 }
+
+pub proof fn row_suffices(loaded: Grammar, parts: [Int], row: Row, limit: Int) {
+  require classes_allow(loaded.lexicon, parts), is_spelling(loaded, parts, row.pairs, limit)
+  claim is_reading(loaded, parts, written_form(loaded, row.pairs), limit)
+}

@@ -141,7 +141,11 @@ pub spec data Steps { all: List<Step> }
 
 pub spec fn row_of(steps: [Step]) -> [PairId] {
   first = steps.first() else return []
-  if first is :pair(id) { [id] + row_of(steps[1..]) } else { row_of(steps[1..]) }
+  first.before_row(row_of(steps[1..]))
+}
+
+pub spec fn Step.before_row(self, row: [PairId]) -> [PairId] {
+  if self is :pair(id) { [id] + row } else { row }
 }
 
 // These steps lead from the node to the finish.
@@ -404,7 +408,23 @@ pub proof fn walks_are_steps<Place>(
 
 pub spec fn parts_of(steps: [Step]) -> [Int] {
   first = steps.first() else return []
-  if first is :part(id) { [Int(id)] + parts_of(steps[1..]) } else { parts_of(steps[1..]) }
+  first.before_parts(parts_of(steps[1..]))
+}
+
+pub spec fn Step.before_parts(self, parts: [Int]) -> List<Int> {
+  if self is :part(id) { [Int(id)] + parts } else { parts }
+}
+
+pub spec fn Lattice.has_parts(self, parts: [Int], limit: Int) -> Bool {
+  any steps: Steps {
+    @has_steps(network.start, steps.all)
+      and parts_of(steps.all) == parts
+      and length_along(steps.all) <= limit
+  }
+}
+
+proof fn labels_are_parts(steps: [Step]) {
+  claim labels_along(steps, step => step.before_parts([])) == parts_of(steps)
 }
 
 // Some moves end the word from here, with these parts and pairs, and within the limit.
@@ -455,8 +475,8 @@ pub proof fn move_yields<Place>(
 ) {
   require is_move(from, move), can_yield(move.to, parts, row, limit - move.step.length(), is_move)
 
-  spec all_parts = if move.step is :part(id) { [Int(id)] + parts } else { parts }
-  spec whole_row = if move.step is :pair(id) { [id] + row } else { row }
+  spec all_parts = move.step.before_parts(parts)
+  spec whole_row = move.step.before_row(row)
   claim can_yield(from, all_parts, whole_row, limit, is_move)
 
   unfold can_yield(move.to, parts, row, limit - move.step.length(), is_move)
