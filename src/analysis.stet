@@ -253,7 +253,7 @@ fn Analyzer.tidy(self, typed: Str) -> Text {
 }
 
 // The network's labels are the parts of the word's readings.
-pub fn Analyzer.readings_of(edit self, word: [u8]) -> Network {
+fn Analyzer.readings_of(edit self, word: [u8]) -> Network {
   claim identical(@grammar, old @grammar)
   claim every parts: List<Int> {
     every limit: Int {
@@ -281,6 +281,24 @@ pub fn Analyzer.each_reading<E>(
   limit: Int,
   visit: fn([PartId]) fails E,
 ) -> Bool {
+  spec word = (old self).tidy(typed)
+
+  // Whatever is visited is a reading within the limit, and hasn't been visited before.
+  claim before network.pass_on(parts, _) {
+    readings.is_reading(old @grammar, parts, word, limit) and not network.pass_on(parts) called
+  } except [visit]
+
+  // Every reading is visited, unless it's over the limit and the caller is told.
+  claim if succeeds {
+    every parts: List<Int> {
+      every length: Int {
+        if readings.is_reading(old @grammar, parts, word, length) {
+          network.pass_on(parts) called or (length > limit and result)
+        }
+      }
+    }
+  } except [visit]
+
   lattice.each_parts(@readings_of(@tidy(typed)), limit, visit)
 }
 

@@ -19,15 +19,18 @@ data Passage { part: PartId, from: ClassId, to: ClassId }
 type Index { lexicon: read Lexicon, passages: List<Passage>, named: Map<Text, List<Size>> }
   claim are_filed(@lexicon, @passages, @named)
 
-pub type Generator { pub readonly grammar: read Grammar, index: Index, rules: Monitors }
+type Speller { grammar: read Grammar, rules: Monitors }
   claim identical(@rules.rules, @grammar.rules)
+
+pub type Generator { pub readonly grammar: read Grammar, index: Index, speller: Speller }
+  claim identical(@speller.grammar, @grammar)
   claim identical(@index.lexicon, @grammar.lexicon) and @index.is_complete()
 
 pub fn Generator.new(loaded: Grammar) -> Generator {
   Generator {
     grammar: loaded,
     index: Index(loaded.lexicon),
-    rules: Monitors(loaded.rules, loaded.pairs.all.size),
+    speller: Speller { grammar: loaded, rules: Monitors(loaded.rules, loaded.pairs.all.size) },
   }
 }
 
@@ -206,9 +209,21 @@ fn Index.link_passages(self, edit net: Network, count: Size, name: Text) {
   }
 }
 
-fn each_candidate<E>(net: Network, visit: fn([PartId]) fails E) {
+// Visits each sequence of parts that has these names, and that the classes allow.
+fn Index.each_candidate<E>(self, names: [Text], visit: fn([PartId]) fails E) {
+  proved require @is_complete()
+  claim before network.pass_on(parts, _) {
+    is_candidate(@lexicon, names, parts) and not network.pass_on(parts) called
+  } except [visit]
+
+  claim if succeeds {
+    every parts: List<Int> {
+      if is_candidate(@lexicon, names, parts) { network.pass_on(parts) called }
+    }
+  } except [visit]
+
   // The links have no length, so this limit hides nothing.
-  _ = lattice.each_parts(net, 0, visit)
+  _ = lattice.each_parts(@candidates(names), 0, visit)
 }
 
 fn split_request(request: Str) -> List<Text> {
@@ -286,7 +301,7 @@ fn spellings(loaded: Grammar, edit rules: Monitors, parts: [PartId]) -> Lattice<
 }
 
 // The network's labels are the characters of the words that these parts make.
-pub fn Generator.words_of(edit self, parts: [PartId]) -> Network {
+fn Speller.words_of(edit self, parts: [PartId]) -> Network {
   claim every codes: List<Int> {
     every limit: Int {
       network.has_walk(result.arcs, network.start, codes, limit)
@@ -325,6 +340,26 @@ fn text_of(codes: [Int]) -> Text {
   unicode.nfc(text)
 }
 
+fn Speller.each_word<E>(edit self, parts: [PartId], limit: Int, visit: fn(Str) fails E) -> Bool {
+  // Whatever is visited is a spelling within the limit, and hasn't been visited before.
+  claim before network.pass_on(codes, _) {
+    is_written_as(old @grammar, parts, codes, limit) and not network.pass_on(codes) called
+  } except [visit]
+
+  // Every spelling is visited, unless it's over the limit and the caller is told.
+  claim if succeeds {
+    every codes: List<Int> {
+      every length: Int {
+        if is_written_as(old @grammar, parts, codes, length) {
+          network.pass_on(codes) called or (length > limit and result)
+        }
+      }
+    }
+  } except [visit]
+
+  @words_of(parts).each_sequence(limit, codes => visit(text_of(codes)))
+}
+
 // Visits each word that's within the limit, with its parts. Returns true if there are others.
 pub fn Generator.each_reading<E>(
   edit self,
@@ -333,9 +368,8 @@ pub fn Generator.each_reading<E>(
   visit: fn(Str, [PartId]) fails E,
 ) -> Bool {
   var has_longer = false
-  each_candidate(@index.candidates(split_request(request)), parts => {
-    net = @words_of(parts)
-    if net.each_sequence(limit, codes => visit(text_of(codes), parts)) { has_longer = true }
+  @index.each_candidate(split_request(request), parts => {
+    if @speller.each_word(parts, limit, word => visit(word, parts)) { has_longer = true }
   })
 
   has_longer
@@ -344,8 +378,8 @@ pub fn Generator.each_reading<E>(
 // Returns none if the classes allow no parts with these names.
 pub fn Generator.nearest_attempt(edit self, request: Str) -> Attempt? {
   var best: Attempt? = none, no_rules = Monitors.without_rules()
-  each_candidate(@index.candidates(split_request(request)), parts => {
-    attempt = attempts.nearest(spellings(@grammar, edit no_rules, parts), edit @rules)
+  @index.each_candidate(split_request(request), parts => {
+    attempt = attempts.nearest(spellings(@grammar, edit no_rules, parts), edit @speller.rules)
       else panic("every letter has a pair")
     is_nearer = if best is some(known) { attempt.score < known.score } else { true }
     if is_nearer { best = attempt }

@@ -171,6 +171,20 @@ pub fn Lattice.parts(self) -> Network {
 // Visits each sequence of parts that a network has within the limit. Returns true if there are
 // others.
 pub fn each_parts<E>(net: Network, limit: Int, visit: fn([PartId]) fails E) -> Bool {
+  claim before network.pass_on(parts, _) {
+    network.has_walk(net.arcs, network.start, parts, limit) and not network.pass_on(parts) called
+  } except [visit]
+
+  claim if succeeds {
+    every parts: List<Int> {
+      every length: Int {
+        if network.has_walk(net.arcs, network.start, parts, length) {
+          network.pass_on(parts) called or (length > limit and result)
+        }
+      }
+    }
+  } except [visit]
+
   net.each_sequence(limit, labels => visit(labels.map(label => PartId(label))))
 }
 
