@@ -36,12 +36,31 @@ pub type Analyzer {
 }
   claim identical(@rules.rules, @grammar.rules)
   claim identical(@words.grammar, @grammar) and @words.is_complete()
+  claim every id in 0..@grammar.pairs.all.size {
+    has_codes(@written_chars, utf8_chars(readings.written_by(@grammar, id)))
+  }
+
+spec fn has_codes(chars: Set<Char>, codes: [Int]) -> Bool {
+  every code in codes {
+    any c in chars { Int(c) == code }
+  }
+}
+
+pub spec fn Analyzer.are_written(self, codes: [Int]) -> Bool { has_codes(@written_chars, codes) }
 
 pub fn Analyzer.new(loaded: Grammar) -> Analyzer {
-  written = loaded.alphabet.letters.filter(letter => not letter.is_abstract)
+  var written_chars = Set<Char>()
+  for id, _ in loaded.pairs.all {
+    invariant every done in 0..id {
+      has_codes(written_chars, utf8_chars(readings.written_by(loaded, done)))
+    }
+
+    written_chars.extend(loaded.written(id).char_list())
+  }
+
   Analyzer {
     grammar: loaded,
-    written_chars: Set.of(written.flat_map(letter => letter.text.char_list())),
+    written_chars,
     rules: Monitors(loaded.rules, loaded.pairs.all.size),
     words: WordList(loaded),
   }
@@ -241,15 +260,28 @@ const apostrophes: List<Char> = ['\'', '’', 'ʼ', '‘']
 
 // A reader may type a capital, or whichever apostrophe their keyboard has. A character that the
 // alphabet has is never changed, so a generated word is read just as it was written.
-fn Analyzer.tidy(self, typed: Str) -> Text {
+pub fn Analyzer.tidy(self, typed: Str) -> Text {
+  spec codes = utf8_chars(unicode.nfd(typed))
+  claim if @are_written(codes) { utf8_chars(result) == codes }
+
   var word = ""
-  for c in unicode.nfd(typed).chars {
-    var choices: List<Char> = [c, unicode.lower_char(c)]
-    if apostrophes.has(c) { choices.extend(apostrophes) }
-    word.push_char(choices.first_where(choice => @written_chars.has(choice)) else c)
+  for done, c in unicode.nfd(typed).char_list() {
+    invariant if @are_written(codes) { utf8_chars(word) == codes[..done] }
+
+    meant = @meant_by(c)
+    proof utf8_push(word, Int(meant))
+    word.push_char(meant)
   }
 
   word
+}
+
+fn Analyzer.meant_by(self, c: Char) -> Char {
+  claim if @written_chars.has(c) { result == c }
+
+  var choices: List<Char> = [c, unicode.lower_char(c)]
+  if apostrophes.has(c) { choices.extend(apostrophes) }
+  choices.first_where(choice => @written_chars.has(choice)) else c
 }
 
 // The network's labels are the parts of the word's readings.

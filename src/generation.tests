@@ -1,3 +1,4 @@
+import ./alphabet { Alphabet }
 import ./samples { endless, english, quechua }
 
 fn words(text: Str, request: Str, limit: Int = 100) -> Text {
@@ -41,4 +42,21 @@ test "the limit ends an endless list of spellings" {
 test "two rows of letters that look the same are one word" {
   text = "letters a l ll\nabstract L\npairs L:l L:ll L:0\nstart A\nclass A -> end\n  aLL x"
   expect words(text, "x") == "a, al, all, alll, allll"
+}
+
+// `promises.round_trip` counts on this. Decomposing only moves a character past marks of a higher
+// class, and U+0345 has the highest.
+test "a word decomposes into its letters again, whichever character begins a letter" {
+  var tried = 0
+  for code in 1..=0x10ffff {
+    c = Char.of(u32(code)) else continue
+    if unicode.category(c) is :unassigned | :private_use { continue }
+    var letters = Alphabet.new()
+    letters.add("{c}", false) catch _ { continue }
+    joined = "a\u{345}" + letters.letters[0].text.repeat(2)
+    expect unicode.nfd(text_of(joined.char_list().map(each_char => Int(each_char)))) == joined
+    tried += 1
+  }
+
+  expect tried > 150_000
 }

@@ -42,6 +42,23 @@ spec fn is_index(by_under: Map<Under, List<PairId>>, all: [Pair]) -> Bool {
 pub fn Pairs.new(letters: Alphabet, declared: [Pair]) -> Pairs {
   proved require every pair in declared { pair.under is :letter(_) | :nothing }
 
+  Pairs.in_order(letters, by_rank(declared))
+}
+
+fn by_rank(declared: [Pair]) -> List<Pair> { declared.sorted_by(pair => pair.rank()) }
+
+// Moving a rule moves the pairs that it declares, and that changes no pair's id.
+pub proof fn ids_ignore_order(letters: Alphabet, declared: [Pair], moved: [Pair]) {
+  require every pair in declared { pair.under is :letter(_) | :nothing }
+  require is_permutation(declared, moved)
+  claim Pairs(letters, declared).all == Pairs(letters, moved).all
+
+  permutation_sorted(by_rank(declared), by_rank(moved), (a, b) => a.rank() < b.rank())
+}
+
+fn Pairs.in_order(letters: Alphabet, declared: [Pair]) -> Pairs {
+  proved require every pair in declared { pair.under is :letter(_) | :nothing }
+
   var all: List<Pair> = [
     Pair { under: :edge, written: none },
     Pair { under: :boundary, written: none },
@@ -50,7 +67,7 @@ pub fn Pairs.new(letters: Alphabet, declared: [Pair]) -> Pairs {
     if not letter.is_abstract { all.push(Pair { under: :letter(id), written: id }) }
   }
 
-  for pair in declared.sorted_by(pair => pair.rank()) { all.push_unique(pair) }
+  for pair in declared { all.push_unique(pair) }
 
   var by_under = Map<Under, List<PairId>>()
   for id, pair in all {

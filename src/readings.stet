@@ -1,5 +1,10 @@
 // What a reading is. Nothing here runs: analysis and generation are each proved against these
 // definitions, which know nothing of how either of them searches.
+part promises
+
+import unicode
+import ./analysis { Analyzer }
+import ./generation
 import ./grammar { Grammar }
 import ./lexicon { ClassId, Lexicon, end_class, start_class }
 import ./monitors

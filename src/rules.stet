@@ -52,6 +52,11 @@ pub fn Rule.new(
   Rule { name, line, contexts: Contexts(all), center, operator, banned, forces_insertion }
 }
 
+// The two differ at most in their names and lines.
+pub spec fn Rule.says_the_same_as(self, other: Rule) -> Bool {
+  identical(self, Rule { ..other, name: @name, line: @line })
+}
+
 pub fn Rule.needs_context(self, pair: PairId) -> Bool { @operator.restricts and @center.has(pair) }
 
 pub fn Rule.bans_in_context(self, pair: PairId) -> Bool { @banned.has(pair) }

@@ -265,7 +265,7 @@ proof fn parts_have_walk(
   }
 }
 
-spec fn is_candidate(words: Lexicon, names: [Text], parts: [Int]) -> Bool {
+pub spec fn is_candidate(words: Lexicon, names: [Text], parts: [Int]) -> Bool {
   are_named(words, parts, names) and readings.classes_allow(words, parts)
 }
 

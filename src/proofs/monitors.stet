@@ -152,3 +152,24 @@ pub proof fn rules_are_independent(all: [Rule], row: [PairId]) {
 
   each_rule_keeps(all, first_states(all), row)
 }
+
+proof fn same_rule_keeps(rule: Rule, other: Rule, state: State, row: [PairId]) {
+  require rule.says_the_same_as(other)
+  decreases row.size
+  claim keeps(rule, state, row) == keeps(other, state, row)
+
+  if row.first() is some(pair) {
+    prove next_state(rule, state, pair, :judged) == next_state(other, state, pair, :judged)
+    if next_state(rule, state, pair, :judged) is some(next) {
+      same_rule_keeps(rule, other, next, row[1..])
+    }
+  }
+}
+
+// A rule's name and line have no bearing on what it accepts.
+pub proof fn same_rule_accepts(rule: Rule, other: Rule, row: [PairId]) {
+  require rule.says_the_same_as(other)
+  claim accepts(rule, row) == accepts(other, row)
+
+  same_rule_keeps(rule, other, first_state(rule), row)
+}

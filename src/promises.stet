@@ -1,0 +1,105 @@
+// The promises of SPEC.md that compare two runs. Analysis and generation are each proved to find
+// just what readings.stet defines, so these only have to reason about those definitions.
+part of readings
+
+// A generated word analyzes back to the parts that made it, under the same limit.
+// - That composing its accents can be undone, which is the last `require`, is only tested.
+pub proof fn round_trip(
+  analyzer: Analyzer,
+  names: [Text],
+  parts: [Int],
+  codes: [Int],
+  word: Str,
+  tidied: Text,
+  limit: Int,
+) {
+  require generation.is_candidate(analyzer.grammar.lexicon, names, parts)
+  require generation.is_written_as(analyzer.grammar, parts, codes, limit)
+  require analyzer.tidy(word) returns _, analyzer.tidy(word) == tidied
+  require utf8_chars(unicode.nfd(word)) == codes
+  claim is_reading(analyzer.grammar, parts, tidied, limit)
+
+  loaded = analyzer.grammar
+  prove every row: Row {
+    if is_spelling(loaded, parts, row.pairs, limit)
+        and utf8_chars(written_form(loaded, row.pairs)) == codes {
+      is_reading(loaded, parts, tidied, limit)
+    }
+  } by {
+    has_written_chars(analyzer, row.pairs)
+    unicode.utf8_round_trips_text(written_form(loaded, row.pairs))
+    unicode.utf8_round_trips_text(tidied)
+    row_suffices(loaded, parts, row, limit)
+  }
+}
+
+proof fn has_written_chars(analyzer: Analyzer, row: [PairId]) {
+  spec word = written_form(analyzer.grammar, row)
+  claim is_utf8(word) and analyzer.are_written(utf8_chars(word))
+
+  if row.first() is some(first) {
+    has_written_chars(analyzer, row[1..])
+    rest = written_form(analyzer.grammar, row[1..])
+    utf8_join(written_by(analyzer.grammar, first), rest)
+    utf8_chars_join(written_by(analyzer.grammar, first), rest)
+  }
+}
+
+spec fn has_rules_of(loaded: Grammar, other: Grammar) -> Bool {
+  every rule in other.rules {
+    any own in loaded.rules { own.says_the_same_as(rule) }
+  }
+}
+
+// Moving or renaming rules changes no word's readings, and no spelling of any parts.
+// - That reading the two files gives the same letters, word list and rules is only tested.
+pub proof fn rule_order_is_ignored(
+  one: Grammar,
+  other: Grammar,
+  parts: [Int],
+  word: [u8],
+  codes: [Int],
+  limit: Int,
+) {
+  require one.alphabet == other.alphabet,
+    one.lexicon == other.lexicon,
+    one.pairs.all == other.pairs.all
+  require has_rules_of(one, other), has_rules_of(other, one)
+  claim is_reading(one, parts, word, limit) == is_reading(other, parts, word, limit)
+  claim generation.is_written_as(one, parts, codes, limit)
+    == generation.is_written_as(other, parts, codes, limit)
+
+  prove every row: Row {
+    is_spelling(one, parts, row.pairs, limit) == is_spelling(other, parts, row.pairs, limit)
+      and written_form(one, row.pairs) == written_form(other, row.pairs)
+  } by {
+    rows_ignore_rules(
+      one,
+      other,
+      row.pairs,
+      underlying_form(one.lexicon, parts, false),
+      limit - parts.size,
+    )
+    shared_rules_are_kept(one, other, row.pairs)
+    shared_rules_are_kept(other, one, row.pairs)
+  }
+}
+
+proof fn rows_ignore_rules(one: Grammar, other: Grammar, row: [PairId], form: [Under], limit: Int) {
+  require one.alphabet == other.alphabet, one.pairs.all == other.pairs.all
+  claim pairs_up(one, row, form, limit) == pairs_up(other, row, form, limit)
+  claim written_form(one, row) == written_form(other, row)
+}
+
+proof fn shared_rules_are_kept(one: Grammar, other: Grammar, row: [PairId]) {
+  require has_rules_of(one, other)
+  claim if keeps_rules(one, row) { keeps_rules(other, row) }
+
+  prove every own in one.rules {
+    every rule in other.rules {
+      if own.says_the_same_as(rule) { monitors.accepts(own, row) == monitors.accepts(rule, row) }
+    }
+  } by {
+    monitors.same_rule_accepts(own, rule, row)
+  }
+}
