@@ -12,6 +12,16 @@ import ./report
 // The model looks one further than the program, to see what the limit hides.
 const limit = 5
 
+// If the program says that the limit hides a reading, this one has to show another.
+const high_limit = 60
+
+data OneMore {}
+
+fn count_down(edit left: Int) {
+  left -= 1
+  if left < 0 { fail OneMore {} }
+}
+
 fn make_up(seed: Int) -> Language {
   var rng = random.new(seed)
   model.make_up(edit rng)
@@ -70,6 +80,9 @@ test "analysis gives the model's readings, or its nearest attempt" (seed: Int) {
     var found = List<(List<PartId>, Text)>()
     has_longer = analyzer.each_reading(word, limit, parts => found.push((parts, word)))
     expect found == readings(all, limit)
+    var left = found.size
+    _ = analyzer.each_reading(word, high_limit, _ => count_down(edit left)) catch _ { true }
+    expect has_longer == (left < 0)
     if readings(all, limit + 1).size > found.size { expect has_longer }
 
     nearest = analyzer.nearest_attempt(word) else panic("the model has an attempt")
@@ -144,6 +157,12 @@ test "generation gives the model's words, and each analyzes back to its parts" (
     })
 
     expect (request, found) == (request, readings(all, limit))
+    var left = found.size
+    _ = generator.each_reading(request, high_limit, (_, _) => count_down(edit left)) catch _ {
+      true
+    }
+
+    expect has_longer == (left < 0)
     if readings(all, limit + 1).size > found.size { expect has_longer }
 
     expect generator.misfit(request) is none

@@ -2,11 +2,22 @@
 import server/scenarios { CommandResult, run_command }
 import ./samples
 
+const awkward = """
+  letters a n nn ñ Q q’ ' -
+  start Root
+  class Root -> end
+    anña  accent
+    Qaq’' marks
+    -a    dash
+    0     silence
+  """
+
 fn with_tool(scene: fn()) {
   files: List<(Str, [u8])> = [
     ("quechua", samples.quechua),
     ("endless", samples.endless),
     ("tiny", "letters a k\nstart Root\nclass Root -> end\n  ka be\n"),
+    ("awkward", awkward),
     ("odd", "letters a\nstart end\n"),
     ("bad", "letters a k\nstart Root\nclass Root -> end\n  ki be\n"),
   ]
@@ -106,5 +117,21 @@ test "every line that generate prints, analyze prints for the same word" with sc
     analyzed = run_command("analyze quechua", input: words)
     expect analyzed.exit_code == 0
     expect Set.of(analyzed.stdout.lines()).has_all(Set.of(generated.stdout.lines()))
+  })
+}
+
+test "words that are awkward to type come back through the command line" with scenarios {
+  with_tool(() => {
+    found = CommandResult {
+      stdout: lines(["anña\tanña\taccent", "Qaq’'\tQaq’'\tmarks", "-a\t-a\tdash"]),
+    }
+
+    expect run_command("generate awkward accent marks dash") == found
+    expect run_command("analyze awkward", input: "anña\nQaq’'\n-a\n") == found
+    expect run_command("analyze awkward -- -a") == CommandResult { stdout: "-a\t-a\tdash\n" }
+
+    silent = CommandResult { stdout: "\t0\tsilence\n" }
+    expect run_command("generate awkward silence") == silent
+    expect run_command(`analyze awkward ""`) == silent
   })
 }
