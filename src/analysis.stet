@@ -72,11 +72,6 @@ fn WordList.new(loaded: Grammar) -> WordList {
   classes = loaded.lexicon.classes
   var words = WordList { grammar: loaded, branches: List.filled(classes.size, Branch {}) }
   for root, class in classes {
-    invariant identical(words.grammar, loaded)
-    invariant every done in 0..root {
-      has_entries(loaded.lexicon, words.branches, done, classes[done].entries)
-    }
-
     spec before = words.branches
     for done, entry in class.entries {
       invariant identical(words.grammar, loaded) and has_grown(words.branches, before)
@@ -98,8 +93,6 @@ fn WordList.add(edit self, root: ClassId, entry: Entry) {
   letters = loaded.lexicon.parts[entry.part].letters
   var at = root
   for done, letter in letters {
-    invariant identical(@grammar, old @grammar) and has_grown(@branches, old @branches)
-    invariant at < @branches.size and descends(@branches, root, letters[..done], at)
     invariant @origin(at) == Origin { class: root, letters: letters[..done] }
 
     spec (parent, before) = (at, @branches)
@@ -108,9 +101,7 @@ fn WordList.add(edit self, root: ClassId, entry: Entry) {
     proof descent_goes_on(@branches, root, letters[..done], parent, (letter, at))
   }
 
-  spec before = @branches
   @branches[at].entries.push(entry)
-  proof descent_stays(@branches, before, root, letters, at)
 }
 
 fn WordList.child_of(edit self, parent: Size, letter: LetterId) -> Size {
@@ -200,12 +191,7 @@ fn WordList.add_entries(
   }
 
   entries = @branches[branch].entries
-  for done, entry in entries {
-    invariant every move: Move<Place> {
-      moves.has(move)
-        == ((old moves).has(move) or is_entry_move(entries[..done], needs_boundary, offset, move))
-    }
-
+  for entry in entries {
     spec before = moves
     for count, next in entry.next {
       invariant every move: Move<Place> {

@@ -39,7 +39,6 @@ fn Index.new(words: Lexicon) -> Index {
 
   var index = Index { lexicon: words, passages: [], named: Map() }
   for from, class in words.classes {
-    invariant identical(index.lexicon, words)
     invariant every passage: Passage {
       index.passages.has(passage) == (passage.from < from and passage.is_in(words.classes))
     }
@@ -57,17 +56,9 @@ fn Index.add_class(edit self, from: ClassId, entries: [lexicon.Entry]) {
       == ((old @passages).has(passage) or (passage.from == from and passage.is_among(entries)))
   }
 
-  for done, entry in entries {
-    invariant identical(@lexicon, old @lexicon)
-    invariant every passage: Passage {
-      @passages.has(passage)
-        == ((old @passages).has(passage)
-          or (passage.from == from and passage.is_among(entries[..done])))
-    }
-
+  for entry in entries {
     spec before = @passages
     for count, to in entry.next {
-      invariant identical(@lexicon, old @lexicon)
       invariant every passage: Passage {
         @passages.has(passage)
           == (before.has(passage)
@@ -109,10 +100,6 @@ fn Index.passages_named(self, name: Text) -> List<Passage> {
     result.has(passage) == (@passages.has(passage) and is_named(@lexicon, passage.part, name))
   }
 
-  prove every id, passage in @passages {
-    is_filed(@named, name, id) == is_named(@lexicon, passage.part, name)
-  }
-
   ids = @named.get(name) else return []
   ids.map(id => @passages[id])
 }
@@ -139,10 +126,7 @@ fn Index.candidates(self, names: [Text]) -> Network {
   net.link(network.start, @node(0, start_class), 0, [])
   net.link(@node(names.size, end_class), network.finish, 0, [])
   @link_skips(edit net, 0)
-  spec first_arcs = net.arcs
   for count, name in names {
-    invariant keeps_arcs(net.arcs, first_arcs)
-      and every arc in net.arcs { is_allowed(@lexicon, names, arc) }
     invariant every done in 0..=count { has_all_skips(@lexicon, net.arcs, done) }
     invariant every done in 0..count { has_crossings(@lexicon, net.arcs, done, names[done]) }
 
@@ -160,15 +144,6 @@ fn Index.link_skips(self, edit net: Network, count: Size) {
   }
 
   for from, class in @lexicon.classes {
-    invariant keeps_arcs(net.arcs, old net.arcs)
-    invariant every number in old net.arcs.size..net.arcs.size {
-      is_allowed_skip(@lexicon, net.arcs[number])
-    }
-
-    invariant every done in 0..from {
-      has_skips(@lexicon, net.arcs, count, done, @lexicon.classes[done].skips_to)
-    }
-
     spec before = net.arcs
     for done, to in class.skips_to {
       invariant keeps_arcs(net.arcs, before)
@@ -178,7 +153,6 @@ fn Index.link_skips(self, edit net: Network, count: Size) {
       }
 
       net.link(@node(count, from), @node(count, to), 0, [])
-      prove is_skip(@lexicon, net.arcs[net.arcs.size - 1], count, from, to)
     }
   }
 }
@@ -193,19 +167,11 @@ fn Index.link_passages(self, edit net: Network, count: Size, name: Text) {
 
   passages = @passages_named(name)
   for done, passage in passages {
-    invariant keeps_arcs(net.arcs, old net.arcs)
     invariant every earlier in passages[..done] {
       any arc in net.arcs { is_crossing(@lexicon, arc, count, earlier) }
     }
 
-    invariant every number in old net.arcs.size..net.arcs.size {
-      count_at(@lexicon, net.arcs[number].from) == count
-        and is_allowed_crossing(@lexicon, net.arcs[number], name)
-    }
-
     net.link(@node(count, passage.from), @node(count + 1, passage.to), 0, [passage.part])
-    prove passages.has(passage)
-      and is_crossing(@lexicon, net.arcs[net.arcs.size - 1], count, passage)
   }
 }
 
@@ -311,7 +277,6 @@ fn Speller.words_of(edit self, parts: [PartId]) -> Network {
 
   found = spellings(@grammar, edit @rules, parts)
   net = found.labeled(step => written_chars(@grammar, step))
-  prove found.is_labeled(net, step => chars_of(@grammar, step))
   prove every codes: List<Int> {
     every limit: Int {
       network.has_walk(net.arcs, network.start, codes, limit)

@@ -140,9 +140,6 @@ pub fn Lattice.labeled(self, labels_of: fn(Step) -> List<Int>) -> Network {
   var net = Network(@positions.size)
   for done, edge in @edges {
     invariant net.arcs.size == done
-    invariant every index in 0..done {
-      net.arcs[index] == @edges[index].arc(labels_of(@edges[index].step))
-    }
 
     net.link(edge.from, edge.to, edge.step.length(), labels_of(edge.step))
   }

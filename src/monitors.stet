@@ -104,7 +104,6 @@ fn Monitor.advance(edit self, from: StateId, pair: PairId, treatment: Treatment)
   claim @extends(old self) and @leads(from, pair, treatment, result)
 
   slot = (Int(from) * @pair_count + pair) * Treatment.all.size + Int(treatment)
-  proof slot_is_unique(slot, from, pair, treatment, @pair_count, @states.size)
   if @outcomes[slot] is :not_worked_out {
     next = next_state(@rule, @states[from], pair, treatment)
     outcome: Outcome = if next is some(state) { :state(@id_of(state)) } else { :broken }
@@ -151,8 +150,6 @@ pub fn Monitors.advance(
 
   var next = copy standing
   for index, edit id in next {
-    invariant all_extend(@all, old @all) and next.size == standing.size
-    invariant every later in index..next.size { next[later] == standing[later] }
     invariant every done in 0..index {
       done < @all.size and @all[done].leads(standing[done], pair, treatment, next[done])
     }

@@ -66,15 +66,7 @@ pub fn Network.link(edit self, from: Node, to: Node, length: u32, labels: [Int])
   @arcs = proof_only(@arcs + [arc])
   var last = from
   for done, label in labels.first_items(max(labels.size - 1, 0)) {
-    invariant @node_count == @first_count + @tails.size
     invariant is_partway(@links, @first_count, old @arcs, @tails, arc, done, last)
-
-    proof arc_goes_on(@links, @first_count, old @arcs, @tails, arc, done, Link {
-      from: last,
-      to: @node_count,
-      length: 0,
-      label,
-    })
 
     @links.push(Link { from: last, to: @node_count, length: 0, label })
     @tails = proof_only(@tails + [arc.tail(done + 1, @node_count)])
@@ -98,16 +90,9 @@ fn Network.remaining(self) -> List<Int?> {
     graph.Network.from_edges(@node_count, edges) else panic("links join nodes of the network")
   lengths = @links.map(link => link.length)
   paths = backward.shortest_paths([finish], lengths)
-  prove every index, link in @links {
-    if paths.has_path(link.to) {
-      paths.cost_spec(link.from) <= paths.cost_spec(link.to) + link.length
-    }
-  } by {
-    prove backward.has_numbered_edge(edges[index].0, edges[index].1, index)
-    prove backward.out_edges_are_relaxed(paths, link.to, lengths)
-  }
-
   remaining = List.filled_by(@node_count, node => paths.cost(node))
+
+  // The library's claims leave open that a length is so large that it counts as no path.
   if @links.any(link => remaining[link.to] is not none and remaining[link.from] is none) {
     panic("no path is too long to measure")
   }
@@ -146,7 +131,6 @@ fn Trimmed.follow_unlabeled(self, edit reach: Reach, labels: ProofOnly<List<Int>
   var pending = Deque<Node>()
   for node, _ in reach { pending.push_back(node) }
   while pending.pop_front() is some(node) {
-    invariant is_reached(@all, labels, reach) and improves(reach, old reach)
     invariant every other, known in reach {
       pending.items().has(other) or @has_followed(reach, other, known)
     }
@@ -171,16 +155,8 @@ fn Trimmed.follow_from(
   }
 
   length = reach.get(node) else panic("a pending node was reached")
-  for index, link in @links_from[node] {
+  for link in @links_from[node] {
     invariant is_reached(@all, labels, reach) and improves(reach, old reach)
-    invariant every other in (old pending).items() { pending.items().has(other) }
-    invariant every other, known in reach {
-      pending.items().has(other) or (old reach).get(other) == known
-    }
-
-    invariant every earlier in @links_from[node][..index] {
-      if earlier.label is none { is_within(reach, earlier.to, length + earlier.length) }
-    }
 
     proof leads_further(@all, labels, length, link)
     if link.label is none and offer(edit reach, link.to, length + link.length) {
@@ -249,11 +225,7 @@ fn Trimmed.branches(self, reach: Reach, labels: [Int]) -> List<Branch> {
 
   by_label = @reach_by_label(reach, proof_only(labels))
   all = by_label.map((label, next) => Branch(labels, label, next))
-  prove every label, next in by_label {
-    any branch in all { branch.label == label and identical(branch.reach, next) }
-  }
 
-  prove @has_branched(reach, all) and are_branches(@all, labels, all)
   all.sorted_by(branch => -branch.label)
 }
 
@@ -273,10 +245,6 @@ fn Trimmed.branches_within(self, reach: Reach, labels: [Int], limit: Int) -> (Li
   spec all = kept
   count = kept.size
   kept.retain(branch => @can_finish(branch.reach, limit))
-  prove every branch in all {
-    (any other in kept { identical(other, branch) })
-      or (kept.size < count and not @might_finish(branch.reach, limit))
-  }
 
   proof branches_take_over(self, labels, reach, all, kept, kept.size < count, limit)
   has_others = kept.size < count
@@ -307,8 +275,8 @@ pub fn Network.each_sequence<E>(self, limit: Int, visit: fn([Int]) fails E) -> B
   var labels = List<Int>(), pending = List<Branch>(), has_longer = false
   var reach: Reach = Map.of_pairs([(start, 0)])
   spec var visited: List<List<Int>> = []
-  proof search_begins(@links, reach, limit)
   loop {
+    // The labels really lead to these nodes, so whatever is visited has a path.
     invariant is_reached(@links, labels, reach)
     invariant is_stack(@links, visited, labels, pending) and is_new(visited, labels, pending)
     invariant misses_nothing(@links, limit, visited, has_longer, labels, reach, pending)
@@ -345,14 +313,10 @@ pub fn Network.each_sequence<E>(self, limit: Int, visit: fn([Int]) fails E) -> B
       return has_longer
     }
 
-    proof {
-      stack_shrinks(@links, visited, labels, stack)
-      popping_misses_nothing(@links, limit, visited, has_longer, stack)
-    }
+    proof { stack_shrinks(@links, visited, labels, stack) }
 
     labels.truncate(next.depth)
     labels.push(next.label)
-    prove labels == next.labels
     reach = next.reach
   }
 }

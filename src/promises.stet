@@ -27,9 +27,7 @@ pub proof fn round_trip(
     }
   } by {
     has_written_chars(analyzer, row.pairs)
-    unicode.utf8_round_trips_text(written_form(loaded, row.pairs))
     unicode.utf8_round_trips_text(tidied)
-    row_suffices(loaded, parts, row, limit)
   }
 }
 
@@ -41,7 +39,6 @@ proof fn has_written_chars(analyzer: Analyzer, row: [PairId]) {
     has_written_chars(analyzer, row[1..])
     rest = written_form(analyzer.grammar, row[1..])
     utf8_join(written_by(analyzer.grammar, first), rest)
-    utf8_chars_join(written_by(analyzer.grammar, first), rest)
   }
 }
 
@@ -73,22 +70,11 @@ pub proof fn rule_order_is_ignored(
     is_spelling(one, parts, row.pairs, limit) == is_spelling(other, parts, row.pairs, limit)
       and written_form(one, row.pairs) == written_form(other, row.pairs)
   } by {
-    rows_ignore_rules(
-      one,
-      other,
-      row.pairs,
-      underlying_form(one.lexicon, parts, false),
-      limit - parts.size,
-    )
     shared_rules_are_kept(one, other, row.pairs)
+
+    // Each grammar has the other's rules, so that holds the other way too.
     shared_rules_are_kept(other, one, row.pairs)
   }
-}
-
-proof fn rows_ignore_rules(one: Grammar, other: Grammar, row: [PairId], form: [Under], limit: Int) {
-  require one.alphabet == other.alphabet, one.pairs.all == other.pairs.all
-  claim pairs_up(one, row, form, limit) == pairs_up(other, row, form, limit)
-  claim written_form(one, row) == written_form(other, row)
 }
 
 proof fn shared_rules_are_kept(one: Grammar, other: Grammar, row: [PairId]) {

@@ -172,10 +172,7 @@ proof fn move_before_part(
   require list.is_rest(to.spot, parts, row, limit - step.length(), hops)
   claim list.is_rest(place.spot, step.before_parts(parts), step.before_row(row), limit, hops + 1)
 
-  if place.spot is :before(class, _) {
-    spare_hop(list.grammar.lexicon, class, parts, hops)
-    cases step
-  }
+  if place.spot is :before(class, _) { spare_hop(list.grammar.lexicon, class, parts, hops) }
 }
 
 proof fn move_inside_part(
@@ -198,16 +195,12 @@ proof fn move_inside_part(
     origin = list.origin(branch)
     spare_hop(words, origin.class, parts, hops)
     if step is :part(part) {
-      prove readings.letters_of(words, part) == readings.as_under(origin.letters)
-        and not origin.letters.is_empty()
       prove readings.leads_to_end(words, origin.class, step.before_parts(parts), hops + 1)
     } else if step is :pair(id) and list.grammar.pairs.all[id].under is :letter(letter) {
       prove to.spot is :inside(child)
         and list.origin(child) == Origin { ..origin, letters: origin.letters + [letter] }
       letters = readings.letters_of(words, parts[0])
       done = origin.letters.size
-      prove done < letters.size
-        and letters[..done + 1] == readings.as_under(origin.letters) + [Under.letter(letter)]
       prove letters[..done] == readings.as_under(origin.letters)
         and letters[done..] == [Under.letter(letter)] + letters[done + 1..]
     }
@@ -241,8 +234,6 @@ proof fn moves_are_reading(list: WordList, word: [u8], place: Place, steps: [Ste
       } else {
         move_before_part(list, word, place, step, to, parts, row, limit, rest.size)
       }
-
-      prove list.writes_rest(word, place.offset, lattice.row_of(steps))
     }
   }
 }
@@ -326,9 +317,7 @@ proof fn part_has_moves(
 
   claim list.yields(word, place, parts, row, limit)
 
-  first_pair_is_written(list, word, offset, row)
   after = offset + readings.written_by(list.grammar, row[0]).size
-  prove row == [row[0]] + row[1..]
   if list.grammar.pairs.all[row[0]].under is :nothing {
     part_has_moves(list, word, branch, after, target, row[1..], limit - 1, hops)
     take_move(
@@ -359,8 +348,6 @@ proof fn part_has_moves(
     return
   }
 
-  prove readings.as_under(target.letters)
-    == [Under.letter(target.letters[0])] + readings.as_under(target.letters[1..])
   prove every child in list.branches[branch].children {
     if child.0 == target.letters[0]
         and descends(list.branches, child.1, target.letters[1..], target.branch) {
@@ -541,8 +528,6 @@ proof fn end_has_moves(
 
   claim list.yields(word, place, [], row, limit)
 
-  first_pair_is_written(list, word, offset, row)
-  prove row == [row[0]] + row[1..]
   if row[0] == pairs.edge {
     lattice.last_move_yields<Place>(place, limit, (from, move) => list.is_move(word, from, move))
   } else {
@@ -600,8 +585,6 @@ proof fn labels_are_readings(
     }
   } by {
     moves_are_reading(list, word, first_place, steps.all, limit)
-    readings.hops_suffice(loaded.lexicon, parts, readings.Hops { count: steps.all.size })
-    readings.row_suffices(loaded, parts, readings.Row { pairs: lattice.row_of(steps.all) }, limit)
   }
 
   prove every hops: readings.Hops {
@@ -614,12 +597,5 @@ proof fn labels_are_readings(
     }
   } by {
     class_has_moves(list, word, start_class, false, 0, parts, row.pairs, limit, hops.count)
-    unfold lattice.can_yield<Place>(
-      first_place,
-      parts,
-      row.pairs,
-      limit,
-      (from, move) => list.is_move(word, from, move),
-    )
   }
 }

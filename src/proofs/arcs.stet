@@ -65,10 +65,7 @@ proof fn chain_stays(all: [Link], chain: [Link], from: Node, to: Node, link: Lin
   claim labels_on(chain + [link]) == labels_on(chain) + link.labels()
   claim length_of(chain + [link]) == length_of(chain) + link.length
 
-  if chain.first() is some(first) {
-    chain_stays(all, chain[1..], first.to, to, link)
-    prove (chain + [link])[1..] == chain[1..] + [link]
-  }
+  if chain.first() is some(first) { chain_stays(all, chain[1..], first.to, to, link) }
 }
 
 proof fn arcs_stay(all: [Link], arcs: [Arc], link: Link) {
@@ -134,44 +131,6 @@ proof fn arc_begins(links: [Link], first_count: Size, arcs: [Arc], tails: [Arc],
   })
 }
 
-proof fn arc_goes_on(
-  links: [Link],
-  first_count: Size,
-  arcs: [Arc],
-  tails: [Arc],
-  arc: Arc,
-  done: Int,
-  link: Link,
-) {
-  require is_partway(links, first_count, arcs, tails, arc, done, link.from)
-  require 0 <= done < arc.labels.size, link.labels() == [arc.labels[done]]
-  require link.to == first_count + tails.size, link.length == 0
-  claim is_partway(
-    links + [link],
-    first_count,
-    arcs,
-    tails + [arc.tail(done + 1, link.to)],
-    arc,
-    done + 1,
-    link.to,
-  )
-
-  unfold is_partway(links, first_count, arcs, tails, arc, done, link.from)
-  arcs_stay(links, arcs, link)
-  head = Arc { ..arc, to: link.from, length: 0, labels: arc.labels[..done] }
-  arc_grows(links, head, link, Arc {
-    ..arc,
-    to: link.to,
-    length: 0,
-    labels: arc.labels[..done + 1],
-  })
-
-  more = tails + [arc.tail(done + 1, link.to)]
-  prove link.labels() + arc.labels[done + 1..] == arc.labels[done..]
-  prove link.is_of_arc(first_count, arcs + [arc], more)
-  prove every other in links { other.is_of_arc(first_count, arcs + [arc], more) }
-}
-
 proof fn arc_ends(
   links: [Link],
   first_count: Size,
@@ -187,10 +146,8 @@ proof fn arc_ends(
   claim has_only_arcs(links + [link], first_count, arcs + [arc], tails)
   claim has_all_arcs(links + [link], arcs + [arc])
 
-  unfold is_partway(links, first_count, arcs, tails, arc, done, link.from)
   arcs_stay(links, arcs, link)
   arc_grows(links, Arc { ..arc, to: link.from, length: 0, labels: arc.labels[..done] }, link, arc)
-  prove link.is_of_arc(first_count, arcs + [arc], tails)
 }
 
 proof fn chain_joins_route(all: [Link], chain: [Link], from: Node, to: Node, rest: [Link]) {
@@ -199,10 +156,7 @@ proof fn chain_joins_route(all: [Link], chain: [Link], from: Node, to: Node, res
   claim labels_on(chain + rest) == labels_on(chain) + labels_on(rest)
   claim length_of(chain + rest) == length_of(chain) + length_of(rest)
 
-  if chain.first() is some(first) {
-    chain_joins_route(all, chain[1..], first.to, to, rest)
-    prove (chain + rest)[1..] == chain[1..] + rest
-  }
+  if chain.first() is some(first) { chain_joins_route(all, chain[1..], first.to, to, rest) }
 }
 
 proof fn route_exists(all: [Link], route: Route, limit: Int) {
@@ -250,8 +204,6 @@ proof fn walk_is_route(
 pub proof fn walk_ends(arcs: [Arc], limit: Int) {
   require limit >= 0
   claim has_walk(arcs, finish, [], limit)
-
-  walk_exists(arcs, Walk { arcs: [] }, finish, [], limit)
 }
 
 pub proof fn walk_grows(arcs: [Arc], number: Int, labels: [Int], limit: Int) {
@@ -284,7 +236,6 @@ proof fn route_is_walk(net: Network, from: Node, links: [Link], limit: Int) {
 
   if links.first() is some(first) {
     route_is_walk(net, first.to, links[1..], limit - first.length)
-    prove first.is_of_arc(net.first_count, net.arcs, net.tails)
     rest = tail_at(net.first_count, net.tails, first.to)
     later = labels_on(links[1..])[rest.labels.size..]
     whole = Arc {
@@ -294,7 +245,6 @@ proof fn route_is_walk(net: Network, from: Node, links: [Link], limit: Int) {
       labels: first.labels() + rest.labels,
     }
 
-    prove labels_on(links) == whole.labels + later
     if from < net.first_count {
       prove every number, arc in net.arcs {
         if arc == whole { has_walk(net.arcs, from, labels_on(links), limit) }
@@ -302,8 +252,6 @@ proof fn route_is_walk(net: Network, from: Node, links: [Link], limit: Int) {
         walk_grows(net.arcs, number, later, limit)
       }
     }
-  } else {
-    walk_ends(net.arcs, limit)
   }
 }
 

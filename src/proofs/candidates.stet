@@ -167,20 +167,6 @@ spec fn fits_from(words: Lexicon, names: [Text], node: Node, parts: [Int], hops:
     and readings.leads_to_end(words, class, parts, hops)
 }
 
-proof fn arc_fits(words: Lexicon, names: [Text], arc: Arc, later: [Int], hops: Int) {
-  require is_allowed(words, names, arc), fits_from(words, names, arc.to, later, hops), hops >= 0
-  claim arc.to != network.start
-  claim fits_from(
-    words,
-    names,
-    arc.from,
-    arc.labels + later,
-    if arc.from == network.start { hops } else { hops + 1 },
-  )
-
-  cases is_opening(words, arc), is_closing(words, arc, names.size), is_allowed_skip(words, arc)
-}
-
 proof fn walk_fits(
   words: Lexicon,
   names: [Text],
@@ -205,8 +191,6 @@ proof fn walk_fits(
     arc = arcs[number]
     later = parts[arc.labels.size..]
     walk_fits(words, names, arcs, walk[1..], arc.to, later, limit - arc.length)
-    prove arc.to != network.start and parts == arc.labels + later
-    arc_fits(words, names, arc, later, walk.size - 1)
   }
 }
 
@@ -226,7 +210,6 @@ proof fn parts_have_walk(
   claim network.has_walk(arcs, node, parts, 0)
 
   if class == end_class {
-    network.walk_ends(arcs, 0)
     network.walk_grows(arcs, 1, [], 0)
     return
   }
@@ -243,7 +226,6 @@ proof fn parts_have_walk(
     network.walk_grows(arcs, number, parts, 0)
   }
 
-  prove has_skips(words, arcs, count, class, words.classes[class].skips_to)
   prove every entry in words.classes[class].entries {
     every next in entry.next {
       if not parts.is_empty()
@@ -254,8 +236,6 @@ proof fn parts_have_walk(
     }
   } by {
     passage = Passage { part: entry.part, from: class, to: next }
-    prove passage.is_in(words.classes) and has_crossings(words, arcs, count, names[count])
-    prove any arc in arcs { is_crossing(words, arc, count, passage) }
     prove every number, arc in arcs {
       if is_crossing(words, arc, count, passage) { network.has_walk(arcs, node, parts, 0) }
     } by {
@@ -279,7 +259,6 @@ proof fn walks_are_candidates(words: Lexicon, names: [Text], arcs: [Arc], parts:
     }
   } by {
     walk_fits(words, names, arcs, walk.arcs, network.start, parts, 0)
-    readings.hops_suffice(words, parts, readings.Hops { count: walk.arcs.size - 1 })
   }
 
   prove every hops: readings.Hops {

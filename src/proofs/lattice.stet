@@ -228,21 +228,12 @@ proof fn steps_from_node<Place>(
       }
     } by {
       edge_has_move(found, first, all, edge, is_move)
-      prove can_move(found.place_at(edge.to), rest, is_move)
     }
 
     if found.place_at(node) is some(place) and monitors.all_keep(all, states, row_of(steps)) {
       prove every move: Move<Place> {
         if is_move(place, move) and move.step == step and can_move(move.to, rest, is_move) {
           found.has_steps(node, steps)
-        }
-      } by {
-        prove any other in found.record.moves[node] { identical(other, move) }
-        prove found.has_tried(node, move, all) by { unfold found.has_right_edges(all) }
-        prove every edge in found.edges {
-          if edge.from == node and found.is_edge_for(edge, move, all) {
-            found.has_steps(edge.to, rest)
-          }
         }
       }
     }
@@ -371,8 +362,6 @@ proof fn steps_have_walk<Place>(
       steps_have_walk(found, net, steps[1..], edge.to, limit - step.length(), labels_of)
       network.walk_grows(net.arcs, number, labels_along(steps[1..], labels_of), limit)
     }
-  } else {
-    network.walk_ends(net.arcs, limit)
   }
 }
 

@@ -30,20 +30,6 @@ spec fn is_right(
     and is_outcome(rule, states, slot / 2 / pair_count, slot / 2 % pair_count, treatment, to)
 }
 
-proof fn slot_is_unique(
-  slot: Int,
-  from: StateId,
-  pair: PairId,
-  treatment: Treatment,
-  pair_count: Size,
-  state_count: Size,
-) {
-  require pair < pair_count, slot == (Int(from) * pair_count + pair) * 2 + Int(treatment)
-  claim slot / 2 / pair_count == from and slot / 2 % pair_count == pair
-  claim (slot % 2 == 0) == (treatment is :judged)
-  claim (slot < state_count * pair_count * 2) == (from < state_count)
-}
-
 spec fn Monitor.leads(
   self,
   from: StateId,
@@ -60,10 +46,6 @@ spec fn Monitor.extends(self, earlier: Monitor) -> Bool {
     and @pair_count == earlier.pair_count
     and earlier.states.size <= @states.size
     and every id, state in earlier.states { @states[id] == state }
-}
-
-spec fn all_extend(all: [Monitor], earlier: [Monitor]) -> Bool {
-  all.size == earlier.size and every index, monitor in all { monitor.extends(earlier[index]) }
 }
 
 spec fn are_monitors_of(all: [Monitor], watched: [Rule]) -> Bool {
@@ -140,9 +122,6 @@ proof fn each_rule_keeps(all: [Rule], states: States, row: [PairId]) {
 
   if row.first() is some(pair) and next_states(all, states, pair) is some(next) {
     each_rule_keeps(all, next, row[1..])
-    prove every index, rule in all {
-      keeps(rule, states.all[index], row) == keeps(rule, next.all[index], row[1..])
-    }
   }
 }
 
@@ -159,7 +138,6 @@ proof fn same_rule_keeps(rule: Rule, other: Rule, state: State, row: [PairId]) {
   claim keeps(rule, state, row) == keeps(other, state, row)
 
   if row.first() is some(pair) {
-    prove next_state(rule, state, pair, :judged) == next_state(other, state, pair, :judged)
     if next_state(rule, state, pair, :judged) is some(next) {
       same_rule_keeps(rule, other, next, row[1..])
     }

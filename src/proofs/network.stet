@@ -78,7 +78,7 @@ proof fn trimming_keeps(trimmed: Trimmed, all: [Link], from: Node, links: [Link]
   if links.first() is some(first) { trimming_keeps(trimmed, all, first.to, links[1..]) }
 }
 
-// Nothing false is visited
+// Nothing false is visited.
 
 // The labels lead from the start to this node, so any route from it completes them.
 spec fn leads_to(all: [Link], labels: [Int], node: Node, length: Int) -> Bool {
@@ -92,16 +92,6 @@ spec fn leads_to(all: [Link], labels: [Int], node: Node, length: Int) -> Bool {
 
 spec fn is_reached(all: [Link], labels: [Int], reach: Reach) -> Bool {
   every node, length in reach { leads_to(all, labels, node, length) }
-}
-
-proof fn leads_to_start(all: [Link]) {
-  claim leads_to(all, [], start, 0)
-
-  prove every route: Route {
-    if route.from == start and is_route(all, start, route.links) {
-      has_route(all, start, labels_on(route.links), length_of(route.links))
-    }
-  }
 }
 
 proof fn leads_further(all: [Link], labels: [Int], length: Int, link: Link) {
@@ -134,7 +124,7 @@ proof fn leads_to_finish(all: [Link], labels: [Int], length: Int, limit: Int) {
   completes(all, labels, length, Route { from: finish, links: [] })
 }
 
-// Nothing is missed
+// Nothing is missed.
 
 // From one of these nodes, the labels in `rest` finish a path whose length is at most `total`.
 spec fn can_spell(all: [Link], reach: Reach, rest: [Int], total: Int) -> Bool {
@@ -189,19 +179,7 @@ proof fn route_goes_on(
   trimming_keeps(trimmed, all, route.from, route.links)
   if route.links.first() is some(first) {
     rest = Route { from: first.to, links: route.links[1..] }
-    if first.label is none {
-      route_goes_on(trimmed, all, reach, branches, rest, total)
-    } else {
-      prove any branch in branches {
-        first.label == branch.label and spells_from(all, branch.reach, rest, total)
-      }
-
-      prove every branch in branches {
-        if spells_from(all, branch.reach, rest, total) {
-          can_spell(all, branch.reach, labels_on(rest.links), total)
-        }
-      }
-    }
+    if first.label is none { route_goes_on(trimmed, all, reach, branches, rest, total) }
   }
 }
 
@@ -310,7 +288,6 @@ proof fn goal_goes_on(
     }
 
   all = trimmed.all
-  unfold is_ahead(all, labels, reach, goal)
   rest = goal.labels[labels.size..]
   prove every route: Route {
     if spells_from(all, reach, route, goal.length) and labels_on(route.links) == rest {
@@ -318,10 +295,6 @@ proof fn goal_goes_on(
     }
   } by {
     route_goes_on(trimmed, all, reach, branches, route, goal.length)
-  }
-
-  prove goes_on(all, reach, branches, rest, goal.length) by {
-    unfold can_spell(all, reach, rest, goal.length)
   }
 
   if not rest.is_empty() {
@@ -332,9 +305,6 @@ proof fn goal_goes_on(
       }
     } by {
       pruning_is_safe(trimmed, all, branch.reach, rest[1..], goal.length)
-      prove is_start_of(branch.labels, goal.labels)
-        and goal.labels[branch.labels.size..] == rest[1..]
-      unfold is_ahead(all, branch.labels, branch.reach, goal)
     }
   }
 }
@@ -411,22 +381,6 @@ spec fn all_are_pending(
   }
 }
 
-proof fn search_begins(all: [Link], reach: Reach, limit: Int) {
-  require reach.get(start) == 0, every node, _ in reach { node == start }
-  claim is_reached(all, [], reach) and misses_nothing(all, limit, [], false, [], reach, [])
-  claim is_stack(all, [], [], []) and is_new([], [], [])
-
-  leads_to_start(all)
-  prove every goal: Goal {
-    if has_route(all, start, goal.labels, goal.length) { is_ahead(all, [], reach, goal) }
-  } by {
-    unfold has_route(all, start, goal.labels, goal.length)
-    prove can_spell(all, reach, goal.labels, goal.length) by {
-      unfold can_spell(all, reach, goal.labels, goal.length)
-    }
-  }
-}
-
 proof fn following_misses_nothing(
   all: [Link],
   limit: Int,
@@ -440,14 +394,6 @@ proof fn following_misses_nothing(
   require misses_nothing(all, limit, visited, has_longer, labels, seed, pending),
     improves(reach, seed)
   claim misses_nothing(all, limit, visited, has_longer, labels, reach, pending)
-
-  prove every goal: Goal {
-    if is_ahead(all, labels, seed, goal) { is_ahead(all, labels, reach, goal) }
-  } by {
-    prove every route: Route {
-      if spells_from(all, seed, route, goal.length) { spells_from(all, reach, route, goal.length) }
-    }
-  }
 }
 
 proof fn branching_misses_nothing(
@@ -471,19 +417,6 @@ proof fn branching_misses_nothing(
   claim all_are_pending(all, limit, visited, has_longer, pending + kept)
 }
 
-proof fn popping_misses_nothing(
-  all: [Link],
-  limit: Int,
-  visited: [List<Int>],
-  has_longer: Bool,
-  stack: [Branch],
-) {
-  require all_are_pending(all, limit, visited, has_longer, stack)
-  claim if stack.last() is some(top) {
-    misses_nothing(all, limit, visited, has_longer, top.labels, top.reach, stack[..stack.size - 1])
-  }
-}
-
 proof fn search_ends(net: Network, limit: Int, visited: [List<Int>], has_longer: Bool) {
   require all_are_pending(net.links, limit, visited, has_longer, [])
   claim every labels: List<Int> {
@@ -494,7 +427,6 @@ proof fn search_ends(net: Network, limit: Int, visited: [List<Int>], has_longer:
     }
   } by {
     routes_are_walks(net, labels, length)
-    prove not is_open(net.links, limit, visited, has_longer, Goal { labels, length })
   }
 }
 

@@ -20,10 +20,7 @@ proof fn one_more_item(items: [Item], item: Item) {
     == if item is :under(under) { form_of(items) + [under] } else { form_of(items) }
   claim parts_in(items + [item]).size == parts_in(items).size + if item is :part(_) { 1 } else { 0 }
 
-  if not items.is_empty() {
-    one_more_item(items[1..], item)
-    prove (items + [item])[1..] == items[1..] + [item]
-  }
+  if not items.is_empty() { one_more_item(items[1..], item) }
 }
 
 spec fn is_move(loaded: Grammar, items: [Item], at: Size, move: Move<Size>) -> Bool {
@@ -124,7 +121,6 @@ proof fn chars_spell_word(loaded: Grammar, steps: [Step]) {
     if first is :pair(id) {
       rest = readings.written_form(loaded, lattice.row_of(steps[1..]))
       utf8_join(readings.written_by(loaded, id), rest)
-      utf8_chars_join(readings.written_by(loaded, id), rest)
     }
   }
 }
@@ -135,11 +131,6 @@ pub spec fn is_written_as(loaded: Grammar, parts: [Int], codes: [Int], limit: In
     readings.is_spelling(loaded, parts, row.pairs, limit)
       and utf8_chars(readings.written_form(loaded, row.pairs)) == codes
   }
-}
-
-proof fn spelling_exists(loaded: Grammar, parts: [Int], row: readings.Row, limit: Int) {
-  require readings.is_spelling(loaded, parts, row.pairs, limit)
-  claim is_written_as(loaded, parts, utf8_chars(readings.written_form(loaded, row.pairs)), limit)
 }
 
 spec fn are_items_of(loaded: Grammar, items: [Item], parts: [Int]) -> Bool {
@@ -204,7 +195,6 @@ proof fn labels_are_spellings(
     }
   } by {
     moves_pair_up(loaded, items, 0, steps.all, limit)
-    spelling_exists(loaded, parts, readings.Row { pairs: lattice.row_of(steps.all) }, limit)
   }
 
   prove every row: readings.Row {

@@ -101,7 +101,6 @@ proof fn descent_goes_on(
   claim descends(branches, from, letters + [last.0], last.1)
 
   if not letters.is_empty() {
-    prove (letters + [last.0])[1..] == letters[1..] + [last.0]
     prove every child in branches[from].children {
       if descends(branches, child.1, letters[1..], to) {
         descends(branches, child.1, letters[1..] + [last.0], last.1)
