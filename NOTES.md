@@ -24,4 +24,4 @@
 - Only a grammar's first mistake is reported. A term that matches no allowed pair is a mistake, and so are brackets nested over 500 deep.
 - If a request to `generate` fits several sequences of parts, those that the rules block are only explained if none gives a word.
 - The nearest attempt may be longer than the length limit. It isn't shown if there's a reading, even one that the limit hides.
-- Blank lines of input are skipped, and spaces around a word are ignored.
+- Blank lines of input are skipped, and spaces around a word are ignored. So a word with no written letters can only be analyzed as the argument `""`.

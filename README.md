@@ -88,12 +88,23 @@ The first three also declare their pairs. A set before the colon, as in `Vowel:0
 In rules, patterns and pairs, write `%` before a sign that's part of a letter, as in `a%:` for the letter `a:`.
 
 ## What's proved, and what's tested
-**Proved:** when a form, or a piece of one between dots, is split into letters, those letters spell it exactly, and each is the longest declared letter at its place. So `ch` in a form never becomes `c` and `h`. It's only tested that good forms are accepted, that their accents and dots are handled first, and that rules then see whole letters.
+**Proved,** for every grammar once it has been read. [src/readings.stet](src/readings.stet) defines a reading: parts that the classes allow, with a row of pairs that spells the word, is within the length limit and is accepted by each rule. [src/promises.stet](src/promises.stet) has the round trip and the order of the rules, and src/proofs/ has the lemmas.
+- Analysis finds every reading of a word that's within the limit, once, and nothing else. If the limit hides one, it reports that.
+- Generation finds just the sequences of parts that have a request's names and that the classes allow. For each it finds every spelling within the limit, once, and nothing else, and reports any that the limit hides.
+- A generated word analyzes back to its parts, under the same limit. Analysis doesn't change its capitals or apostrophes. This supposes that its accents, which are composed for printing, come apart into the same letters again.
+- The same rules in another order, or with other names, give the same readings and spellings.
+- When a form, or a piece of one between dots, is split into letters, they spell it exactly, none ends between a character and its accent, and each is the longest such letter at its place. So `ch` in a form never becomes `c` and `h`. A piece that can be split in that way is never refused.
 
-**Checked at run time:** before a nearest attempt is shown, the rules are applied to it again in a second way, which has to find as many faulty places as the search did.
+The proofs don't say that a run ends, or that it doesn't crash or run out of memory.
 
-**Only tested,** against a separate brute-force model on thousands of small made-up grammars, and by examples:
-- Every generated word analyzes back to its parts. That's also tried on 100,000 roots.
-- The readings within the limit are just those that the classes and rules allow, each is shown once, and hidden ones are reported.
-- The order of the rules changes no reading.
-- The nearest attempt is the nearest, and the rules that are named are broken at the places shown.
+**Checked at run time:**
+- Before a nearest attempt is shown, the rules are applied to it again in a second way, which has to find as many faulty places as the search did.
+- The proofs rely on a few checks that only a bug could fail, such as that the class `end` has no entries, and that a class's or a pair's number is in range.
+
+**Only tested,** by examples and against a separate brute-force model on thousands of small made-up grammars. Those have accents, capitals and apostrophes, sets, patterns, bare letters and `?`, forms with and without dots, shared parts, forms and glosses, and one or two start classes.
+- **What one rule means.** The proofs take each rule's own verdict on a row as given. That it follows the tables above, for operators and contexts, is only tested.
+- **Reading the grammar's file,** including a form's dots, and that moving rules around in it leaves the same letters, word list and rules.
+- **What's typed and printed:** splitting a request into names, understanding a reader's capitals and apostrophes, going through a request's sequences of parts one by one, and printing what's found, in order. The whole round trip is also tried on 100,000 roots.
+- **That composed accents come apart again.** That's tried with every assigned character that can begin a letter.
+- **That a notice about the limit is true,** so that a higher limit really shows more.
+- **The nearest attempt** is the nearest, and the rules that are named are broken at the places shown.
