@@ -16,6 +16,11 @@ test "rules that depend on each other apply together" {
   expect words(quechua, "apa+ykU+kU+pU+mu+3") == "apaykukapamun"
 }
 
+test "another of a rule's pairs doesn't stand in for its insertion" {
+  text = "letters k y i e\nrule r\n  0:e y:i <=> k _\nstart Root\nclass Root -> end\n  ky root"
+  expect words(text, "root") == "key"
+}
+
 test "a part is named by its form, its gloss or both" {
   expect words(english, each("cafe+s", " cafe\u{301} + PL", "café=cafe+s=PL")) == "cafés"
   expect words(english, "of  the cat") == "cat's" and words(english, "cat+0") == "cat"
