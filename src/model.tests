@@ -363,11 +363,10 @@ pub fn Rule.is_broken_at(self, row: [Pair], at: Int) -> Bool {
   if @sign.ends_with("=>") and is_center and not in_context { return true }
   if @sign == "/<=" { return is_center and in_context }
   if @sign == "=>" { return false }
-  has_bare_gap = at > 0 and not is_center and not @center.has(row[at - 1])
+  insertions = @center.filter(pair => pair.0 == "0")
+  has_bare_gap = at > 0 and not insertions.has(row[at - 1]) and not insertions.has(row[at])
   (is_rival and in_context)
-    or (has_bare_gap
-      and @center.any(pair => pair.0 == "0")
-      and @holds_between(row[..at], row[at..]))
+    or (has_bare_gap and not insertions.is_empty() and @holds_between(row[..at], row[at..]))
 }
 
 // Every sequence of entries that makes a word, and whose letters and parts are within the limit.

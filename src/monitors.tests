@@ -34,6 +34,18 @@ test "a monitor agrees with looking at the whole word, for every short word" {
   }
 }
 
+test "pairs for different underlying letters mean the same in one rule as in two" {
+  (one, other) = each(("a:b", "0:a"), ("b:b", "0:a 0:b"), ("a:b", "b:b"))
+  rest = "{each(Operator.all).sign} {each("# _", "a: _", "_ :b", "b _ ? ; _ + a")}"
+  together = with_rule("{one} {other} {rest}")
+  apart = with_rule("{one} {rest}\nrule other\n  {other} {rest}")
+  count = together.pairs.all.size
+  var as_one = Monitors(together.rules, count), as_two = Monitors(apart.rules, count)
+  for row in all_rows(count, 4) {
+    expect (row, is_broken(edit as_one, row)) == (row, is_broken(edit as_two, row))
+  }
+}
+
 test "a context with billions of states costs only those that are reached" {
   loaded = with_rule("a:b <=> _ {"? ".repeat(40)} b")
   var monitors = Monitors(loaded.rules, loaded.pairs.all.size)
