@@ -20,7 +20,7 @@ pub type Rule {
   pub readonly center: BitSet,  // the pairs before the operator
   pub readonly operator: Operator,
   banned: BitSet,  // the pairs that mustn't be found in a context
-  forces_insertion: Bool,
+  forced_insertions: BitSet,
 }
 
 pub type Fault = outside_context | banned_in_context | missing_insertion
@@ -48,8 +48,9 @@ pub fn Rule.new(
     if is_banned { banned.add(id) }
   }
 
-  forces_insertion = operator.forces and unders.has(:nothing)
-  Rule { name, line, contexts: Contexts(all), center, operator, banned, forces_insertion }
+  forced_insertions =
+    BitSet.of(possible.with_under(:nothing).filter(id => operator.forces and center.has(id)))
+  Rule { name, line, contexts: Contexts(all), center, operator, banned, forced_insertions }
 }
 
 // The two differ at most in their names and lines.
@@ -63,7 +64,9 @@ pub fn Rule.bans_in_context(self, pair: PairId) -> Bool { @banned.has(pair) }
 
 // A rule that forces an insertion is broken by any gap where its context holds, unless the pair on
 // one side of that gap is the insertion. This says whether a pair is such an excuse.
-pub fn Rule.excuses_gap(self, pair: PairId) -> Bool { not @forces_insertion or @center.has(pair) }
+pub fn Rule.excuses_gap(self, pair: PairId) -> Bool {
+  @forced_insertions.is_empty() or @forced_insertions.has(pair)
+}
 
 // Finds the places where a whole word breaks the rule. The row includes both of its edges.
 pub fn Rule.violations(self, row: [PairId]) -> List<Violation> {
