@@ -65,6 +65,15 @@ test "a word that the word list can't spell is followed as far as it goes" {
     == "no root fits the start of the word"
 }
 
+test "the word list isn't blamed where the rules stopped a word from being followed" {
+  expect explanation(analyzed(quechua, "purikumunx"))
+    == `got as far as puri+kU (walk+REFL), but the rules allow nothing that fits "munx"`
+  expect explanation(analyzed(quechua, "simekunakama"))
+    == `got as far as simi (word), but the rules allow nothing that fits "kunakama"`
+  expect explanation(analyzed(quechua, "semikunakama"))
+    == "the rules allow no root that fits the start of the word"
+}
+
 test "parts that the classes refuse are explained" {
   expect explanation(generated(quechua, "wasi+PLURAL"))
     == `no root or suffix has the form or gloss "PLURAL"`
