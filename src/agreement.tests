@@ -97,6 +97,26 @@ test "analysis gives the model's readings, or its nearest attempt" (seed: Int) {
   }
 }
 
+// No made-up alphabet has a z.
+test "a word with a stray ending is followed up to it, unless a rule is in the way" (seed: Int) {
+  language = make_up(seed)
+  loaded = grammar.read(language.source())
+  var analyzer = Analyzer(loaded)
+  listed = language.parts()
+  with_letters =
+    language.attempts(limit).filter(attempt => attempt.parts.any(id => listed[id].form != "0"))
+  for word, all in with_letters.group_by(attempt => attempt.word) {
+    if word.is_empty() { continue }  // There's nothing to follow.
+    var said = ""
+    _ = report.analyze(edit analyzer, word + "z", limit, line => said.add(line))
+    if all.all(attempt => not attempt.broken.is_empty()) and said.contains("the rules allow no") {
+      continue
+    }
+
+    expect said.ends_with(`but nothing that may follow fits "z"`)
+  }
+}
+
 fn ways_to_type(word: Str) -> List<Text> {
   first = unicode.first_graphemes(word, 1)
   var ways: List<Text> = [

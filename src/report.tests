@@ -74,6 +74,12 @@ test "the word list isn't blamed where the rules stopped a word from being follo
     == "the rules allow no root that fits the start of the word"
 }
 
+test "a root isn't passed over for inserted letters that look like it" {
+  text = "letters a\npairs 0:a\nstart Root\noptional class Root -> end\n  a root"
+  expect explanation(analyzed(text, "ax"))
+    == `got as far as a (root), but nothing that may follow fits "x"`
+}
+
 test "parts that the classes refuse are explained" {
   expect explanation(generated(quechua, "wasi+PLURAL"))
     == `no root or suffix has the form or gloss "PLURAL"`
