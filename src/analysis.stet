@@ -326,26 +326,36 @@ pub fn Analyzer.nearest_attempt(edit self, typed: Str) -> Attempt? {
   attempts.nearest(@words.explore(@tidy(typed), edit no_rules), edit @rules)
 }
 
-// The whole parts that get furthest into a word, and what's left of it after them.
-pub data DeadEnd { parts: List<PartId>, rest: Text }
+// The whole parts that get furthest into a word, and what's left of it after them. It's blocked if
+// the word list would get further without the rules.
+pub data DeadEnd { parts: List<PartId>, rest: Text, is_blocked: Bool }
 
 // This lets a reader find the root even if a suffix is misspelled, or isn't in the grammar.
 pub fn Analyzer.dead_end(edit self, typed: Str) -> DeadEnd {
   word = @tidy(typed)
-  explored = @words.explore(word, edit @rules)
+  var no_rules = Monitors.without_rules()
+  (parts, offset) = @words.furthest(word, edit @rules)
+  (_, free_offset) = @words.furthest(word, edit no_rules)
+  DeadEnd { parts, rest: unicode.nfc(word[offset..]), is_blocked: free_offset > offset }
+}
+
+// Returns the whole parts that get furthest into a word, and how many bytes of it they match.
+fn WordList.furthest(self, word: Str, edit rules: Monitors) -> (List<PartId>, Size) {
+  explored = @explore(word, edit rules)
   var furthest = network.start, best: (Size, Bool) = (0, true)
   for node, position in explored.positions {
     some(Position { place, standing }) = position else continue
     is_between_letters = unicode.grapheme_start(word, place.offset) == place.offset
-    if place.spot is :inside(_) or not is_between_letters { continue }
+    has_root = place.spot is :before(_, true)  // Inserted letters alone don't make one.
+    if not has_root or not is_between_letters { continue }
 
     // Of the walks that get equally far, prefer one whose spelling doesn't count on what follows.
-    rank = (place.offset, @rules.advance(standing, pairs.edge) is not none)
+    rank = (place.offset, rules.advance(standing, pairs.edge) is not none)
     if rank > best {
       furthest = node
       best = rank
     }
   }
 
-  DeadEnd { parts: explored.parts_before(furthest), rest: unicode.nfc(word[best.0..]) }
+  (explored.parts_before(furthest), best.0)
 }

@@ -76,9 +76,15 @@ fn explain_analysis(edit analyzer: Analyzer, word: Str) -> List<Text> {
   loaded = analyzer.grammar
   if analyzer.nearest_attempt(word) is some(attempt) { return attempt_lines(loaded, attempt) }
   dead_end = analyzer.dead_end(word)
-  if dead_end.parts.is_empty() { return ["  no root fits the start of the word"] }
+  if dead_end.parts.is_empty() {
+    no_root = if dead_end.is_blocked { "the rules allow no root that" } else { "no root" }
+    return ["  {no_root} fits the start of the word"]
+  }
+
   problem = if dead_end.rest.is_empty() {
     "the word can't end there"
+  } else if dead_end.is_blocked {
+    "the rules allow nothing that fits \"{printable(dead_end.rest)}\""
   } else {
     "nothing that may follow fits \"{printable(dead_end.rest)}\""
   }
