@@ -96,3 +96,15 @@ test "a word that breaks many rules is explained without trying every set of rul
   for c in "abcdefghijklm".chars { text += "  {c} suffix -> Suffix\n" }
   expect analyzed(text, "abnopqrstuvwxyz").count("blocked by") == 13
 }
+
+test "a request with many stars is answered at once if the limit hides all its words" {
+  loaded = grammar.read(quechua)
+  var generator = Generator(loaded), said = ""
+  _ = generate(edit generator, "*" + "+*".repeat(11), 20, line => said.add(line))
+  expect said.ends_with("*: every reading is longer than the limit of 20, which --limit can raise")
+}
+
+test "a request with many stars is answered at once if a rule blocks every root" {
+  said = generated(quechua + "rule no start\n  ? /<= # _", "*" + "+*".repeat(9))
+  expect said.count("blocked by") == 1 and said.contains(`blocked by rule "no start"`)
+}

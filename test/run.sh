@@ -31,6 +31,10 @@ test "$(wc -l < generated)" -eq 100000
 cut -f 1 generated | "$PROGRAM" analyze large.grammar > analyzed
 cmp generated analyzed
 
+# A star costs only the parts that can stand in its place, and not the whole dictionary.
+sed 's/+.*/+*/' requests | timeout 60 "$PROGRAM" generate large.grammar > starred
+test "$(wc -l < starred)" -eq 200000
+
 # A word of 50,000 suffixes is over the usual limit, but is read if the limit is raised.
 awk 'BEGIN { printf "chachachachacha"; for (i = 0; i < 50000; i++) printf "kuna"; print "" }' > long
 code=0
