@@ -191,6 +191,17 @@ test "generation gives the model's words, and each analyzes back to its parts" (
   }
 }
 
+// Up to 4^40 sequences of parts fit the request, so this times out if they're tried one by one.
+test "a request with no word to show is answered, however many sequences fit it" (seed: Int) {
+  loaded = grammar.read(make_up(seed).source())
+  var generator = Generator(loaded)
+  request = "*" + "+*".repeat(39)
+  has_longer = generator.each_reading(request, limit, (_, _) => panic("a reading over the limit"))
+  nearest = generator.nearest_attempt(request)
+  expect has_longer == (nearest is some(attempt) and attempt.score.0 == 0)
+  expect (nearest is none) == (generator.misfit(request) is not none)
+}
+
 // All that's printed for some words and requests, apart from the lines that name a rule.
 fn transcript(language: Language) -> List<Text> {
   loaded = grammar.read(language.source())
