@@ -90,7 +90,7 @@ In rules, patterns and pairs, write `%` before a sign that's part of a letter, a
 ## What's proved, and what's tested
 **Proved,** for every grammar once it has been read. [src/readings.stet](src/readings.stet) defines a reading: parts that the classes allow, with a row of pairs that spells the word, is within the length limit and is accepted by each rule. [src/promises.stet](src/promises.stet) has the round trip and the order of the rules, and src/proofs/ has the lemmas.
 - Analysis finds every reading of a word that's within the limit, once, and nothing else. If the limit hides one, it reports that.
-- Generation finds just the sequences of parts that have a request's names and that the classes allow. For each it finds every spelling within the limit, once, and nothing else, and reports any that the limit hides.
+- Generation finds just the sequences of parts that have a request's names, that the classes allow and that have a spelling within the limit. For each it finds every such spelling, once, and nothing else. Both searches report anything that the limit hides.
 - A generated word analyzes back to its parts, under the same limit. Analysis doesn't change its capitals or apostrophes. This supposes that its accents, which are composed for printing, come apart into the same letters again.
 - The same rules in another order, or with other names, give the same readings and spellings.
 - When a form, or a piece of one between dots, is split into letters, they spell it exactly, none ends between a character and its accent, and each is the longest such letter at its place. So `ch` in a form never becomes `c` and `h`. A piece that can be split in that way is never refused.
@@ -104,7 +104,7 @@ The proofs don't say that a run ends, or that it doesn't crash or run out of mem
 **Only tested,** by examples and against a separate brute-force model on thousands of small made-up grammars. Those have accents, capitals and apostrophes, sets, patterns, bare letters and `?`, forms with and without dots, shared parts, forms and glosses, and one or two start classes.
 - **What one rule means.** The proofs take each rule's own verdict on a row as given. That it follows the tables above, for operators and contexts, is only tested.
 - **Reading the grammar's file,** including a form's dots, and that moving rules around in it leaves the same letters, word list and rules.
-- **What's typed and printed:** splitting a request into names, understanding a reader's capitals and apostrophes, going through a request's sequences of parts one by one, and printing what's found, in order. The whole round trip is also tried on 100,000 roots.
+- **What's typed and printed:** splitting a request into names, understanding a reader's capitals and apostrophes, handing a request's sequences of parts from the first search to the second and joining their reports about the limit, and printing what's found, in order. The whole round trip is also tried on 100,000 roots.
 - **That composed accents come apart again.** That's tried with every assigned character that can begin a letter.
 - **That a notice about the limit is true,** so that a higher limit really shows more.
 - **The nearest attempt** is the nearest, and the rules that are named are broken at the places shown.

@@ -8,15 +8,17 @@ import ./grammar { Grammar }
 import ./lattice { Lattice, Move, Step }
 import ./lexicon { ClassId, Lexicon, PartId, end_class, start_class }
 import ./monitors { Monitors }
-import ./network { Arc, Network, Node }
-import ./pairs { PairId, Under }
+import ./network { Network }
+import ./pairs { PairId, Pairs, Under }
 import ./readings
 
 // One way for a part to lead from a class to the next.
 data Passage { part: PartId, from: ClassId, to: ClassId }
 
-// The passages that each name stands for.
-type Index { lexicon: read Lexicon, passages: List<Passage>, named: Map<Text, List<Size>> }
+// For each class and name, the numbers of the passages from that class that the name stands for.
+type Filing = Map<(ClassId, Text), List<Size>>
+
+type Index { lexicon: read Lexicon, passages: List<Passage>, named: Filing }
   claim are_filed(@lexicon, @passages, @named)
 
 type Speller { grammar: read Grammar, rules: Monitors }
@@ -77,119 +79,154 @@ fn Index.add(edit self, passage: Passage) {
 
   part = @lexicon.parts[passage.part]
   id = @passages.size
-  file(edit @named, part.form, id)
-  file(edit @named, part.gloss, id)
-  file(edit @named, "{part.form}={part.gloss}", id)
-  file(edit @named, "*", id)
+  file(edit @named, passage.from, part.form, id)
+  file(edit @named, passage.from, part.gloss, id)
+  file(edit @named, passage.from, "{part.form}={part.gloss}", id)
+  file(edit @named, passage.from, "*", id)
   @passages.push(passage)
 }
 
-fn file(edit named: Map<Text, List<Size>>, name: Str, id: Size) {
-  claim every other: Text {
+fn file(edit named: Filing, from: ClassId, name: Text, id: Size) {
+  claim every key: (ClassId, Text) {
     every known: Size {
-      is_filed(named, other, known)
-        == (is_filed(old named, other, known) or (other == name and known == id))
+      is_filed(named, key, known)
+        == (is_filed(old named, key, known) or (key == (from, name) and known == id))
     }
   }
 
-  named.get_or_insert(name, []).push(id)
+  named.get_or_insert((from, name), []).push(id)
 }
 
-fn Index.passages_named(self, name: Text) -> List<Passage> {
+fn Index.passages_named(self, from: ClassId, name: Text) -> List<Passage> {
   claim every passage: Passage {
-    result.has(passage) == (@passages.has(passage) and is_named(@lexicon, passage.part, name))
+    result.has(passage)
+      == (@passages.has(passage)
+        and passage.from == from
+        and is_named(@lexicon, passage.part, name))
   }
 
-  ids = @named.get(name) else return []
+  ids = @named.get((from, name)) else return []
   ids.map(id => @passages[id])
 }
 
-// The node for being at a class, after `count` parts.
-fn Index.node(self, count: Size, class: ClassId) -> Node {
-  require class < @lexicon.classes.size
-  claim is_node(@lexicon, result, count, class)
+// A part is chosen first. Then come its boundary, if some letters came before it, and its letters.
+type Spot = between(has_letters: Bool) | boundary(part: PartId) | inside(part: PartId, at: Size)
 
-  2 + count * @lexicon.classes.size + class
+// `count` parts have been chosen, and the next is looked for in `class`.
+data Place { count: Size, class: ClassId, spot: Spot }
+
+const first_place = Place { count: 0, class: start_class, spot: :between(false) }
+
+// Walks the word list along a request while the rules watch. The work doesn't depend on how many
+// sequences of parts have these names.
+fn Index.explore(self, possible: Pairs, names: [Text], edit rules: Monitors) -> Lattice<Place> {
+  claim identical(rules.rules, old rules.rules) and result.is_explored(first_place, rules.rules)
+  claim result.has_moves((from, move) => @is_move(possible, names, from, move))
+
+  lattice.explore(first_place, edit rules, place => @moves(possible, names, place))
 }
 
-// The network's labels are the sequences of parts that have these names, and that the classes
-// allow.
-fn Index.candidates(self, names: [Text]) -> Network {
-  proved require @is_complete()
+fn Index.moves(self, possible: Pairs, names: [Text], place: Place) -> List<Move<Place>> {
+  claim every move: Move<Place> { result.has(move) == @is_move(possible, names, place, move) }
+
+  onward: List<Move<Place>> = match place.spot {
+    :between(has_letters) => @skips(place) + @choices(names, place, has_letters)
+    :boundary(part) => pair_moves(possible, :boundary, Place { ..place, spot: :inside(part, 0) })
+    :inside(part, at) => if @lexicon.parts[part].letters.get(at) is some(letter) {
+      pair_moves(possible, :letter(letter), Place { ..place, spot: :inside(part, at + 1) })
+    } else {
+      [Move { step: :pass, to: Place { ..place, spot: :between(true) } }]
+    }
+  }
+
+  onward + pair_moves(possible, :nothing, place)
+}
+
+fn Index.skips(self, place: Place) -> List<Move<Place>> {
+  claim every move: Move<Place> { result.has(move) == is_skip(@lexicon, place, move) }
+
+  targets = @lexicon.classes[place.class].skips_to
+  targets.map(class => Move<Place> { step: :pass, to: Place { ..place, class } })
+}
+
+// The moves to each part that has the next name, or to the end of the word if there's no name left.
+fn Index.choices(self, names: [Text], place: Place, has_letters: Bool) -> List<Move<Place>> {
+  claim every move: Move<Place> {
+    result.has(move) == @is_choice(names, place, has_letters, move)
+  }
+
+  name = names.get(place.count) else {
+    return if place.class == end_class { [lattice.end_word()] } else { [] }
+  }
+
+  @passages_named(place.class, name).map(passage => {
+    spot = first_spot(@lexicon, passage.part, has_letters)
+    Move<Place> {
+      step: :part(passage.part),
+      to: Place { count: place.count + 1, class: passage.to, spot },
+    }
+  })
+}
+
+fn first_spot(words: Lexicon, part: PartId, has_letters: Bool) -> Spot {
+  if words.parts[part].letters.is_empty() { return :between(has_letters) }
+  if has_letters { :boundary(part) } else { :inside(part, 0) }
+}
+
+fn pair_moves(possible: Pairs, under: Under, to: Place) -> List<Move<Place>> {
+  claim every move: Move<Place> { result.has(move) == is_pair_move(possible, under, to, move) }
+
+  possible.with_under(under).map(pair => Move<Place> { step: :pair(pair), to })
+}
+
+// The network's labels are the sequences of parts that have these names, and that make a word.
+fn Index.candidates(self, loaded: Grammar, names: [Text], edit rules: Monitors) -> Network {
+  proved require @is_complete(), identical(@lexicon, loaded.lexicon)
+  proved require identical(rules.rules, loaded.rules)
+  claim identical(rules.rules, old rules.rules)
   claim every parts: List<Int> {
-    network.has_walk(result.arcs, network.start, parts, 0) == is_candidate(@lexicon, names, parts)
+    every limit: Int {
+      network.has_walk(result.arcs, network.start, parts, limit)
+        == makes_word(loaded, names, parts, limit)
+    }
+  }
+
+  found = @explore(loaded.pairs, names, edit rules)
+  prove every parts: List<Int> {
+    every limit: Int {
+      found.has_parts(parts, limit) == makes_word(loaded, names, parts, limit)
+    }
   } by {
-    walks_are_candidates(@lexicon, names, result.arcs, parts)
+    labels_make_words(self, loaded, names, found, parts, limit)
   }
 
-  var net = Network(@node(names.size + 1, start_class))
-  net.link(network.start, @node(0, start_class), 0, [])
-  net.link(@node(names.size, end_class), network.finish, 0, [])
-  @link_skips(edit net, 0)
-  for count, name in names {
-    invariant every done in 0..=count { has_all_skips(@lexicon, net.arcs, done) }
-    invariant every done in 0..count { has_crossings(@lexicon, net.arcs, done, names[done]) }
-
-    @link_passages(edit net, count, name)
-    @link_skips(edit net, count + 1)
-  }
-
-  net
+  found.parts()
 }
 
-fn Index.link_skips(self, edit net: Network, count: Size) {
-  claim keeps_arcs(net.arcs, old net.arcs) and has_all_skips(@lexicon, net.arcs, count)
-  claim every number in old net.arcs.size..net.arcs.size {
-    is_allowed_skip(@lexicon, net.arcs[number])
-  }
-
-  for from, class in @lexicon.classes {
-    spec before = net.arcs
-    for done, to in class.skips_to {
-      invariant keeps_arcs(net.arcs, before)
-        and has_skips(@lexicon, net.arcs, count, from, class.skips_to[..done])
-      invariant every number in old net.arcs.size..net.arcs.size {
-        is_allowed_skip(@lexicon, net.arcs[number])
-      }
-
-      net.link(@node(count, from), @node(count, to), 0, [])
-    }
-  }
-}
-
-fn Index.link_passages(self, edit net: Network, count: Size, name: Text) {
-  proved require @is_complete()
-  claim keeps_arcs(net.arcs, old net.arcs) and has_crossings(@lexicon, net.arcs, count, name)
-  claim every number in old net.arcs.size..net.arcs.size {
-    count_at(@lexicon, net.arcs[number].from) == count
-      and is_allowed_crossing(@lexicon, net.arcs[number], name)
-  }
-
-  passages = @passages_named(name)
-  for done, passage in passages {
-    invariant every earlier in passages[..done] {
-      any arc in net.arcs { is_crossing(@lexicon, arc, count, earlier) }
-    }
-
-    net.link(@node(count, passage.from), @node(count + 1, passage.to), 0, [passage.part])
-  }
-}
-
-// Visits each sequence of parts that has these names, and that the classes allow.
-fn Index.each_candidate<E>(self, names: [Text], visit: fn([PartId]) fails E) {
-  proved require @is_complete()
+// Visits each sequence of parts that has these names, and that makes a word within the limit.
+// Returns true if others make longer words.
+fn Generator.each_candidate<E>(
+  edit self,
+  names: [Text],
+  limit: Int,
+  visit: fn(edit Speller, [PartId]) fails E,
+) -> Bool {
   claim before network.pass_on(parts, _) {
-    is_candidate(@lexicon, names, parts) and not network.pass_on(parts) called
+    makes_word(old @grammar, names, parts, limit) and not network.pass_on(parts) called
   } except [visit]
 
   claim if succeeds {
     every parts: List<Int> {
-      if is_candidate(@lexicon, names, parts) { network.pass_on(parts) called }
+      every length: Int {
+        if makes_word(old @grammar, names, parts, length) {
+          network.pass_on(parts) called or (length > limit and result)
+        }
+      }
     }
   } except [visit]
 
-  // The links have no length, so this limit hides nothing.
-  _ = lattice.each_parts(@candidates(names), 0, visit)
+  net = @index.candidates(@grammar, names, edit @speller.rules)
+  lattice.each_parts(net, limit, parts => visit(edit @speller, parts))
 }
 
 fn split_request(request: Str) -> List<Text> {
@@ -332,25 +369,19 @@ pub fn Generator.each_reading<E>(
   limit: Int,
   visit: fn(Str, [PartId]) fails E,
 ) -> Bool {
-  var has_longer = false
-  @index.each_candidate(split_request(request), parts => {
-    if @speller.each_word(parts, limit, word => visit(word, parts)) { has_longer = true }
+  var has_longer_word = false
+  has_longer_parts = @each_candidate(split_request(request), limit, (edit speller, parts) => {
+    if speller.each_word(parts, limit, word => visit(word, parts)) { has_longer_word = true }
   })
 
-  has_longer
+  has_longer_parts or has_longer_word
 }
 
 // Returns none if the classes allow no parts with these names.
 pub fn Generator.nearest_attempt(edit self, request: Str) -> Attempt? {
-  var best: Attempt? = none, no_rules = Monitors.without_rules()
-  @index.each_candidate(split_request(request), parts => {
-    attempt = attempts.nearest(spellings(@grammar, edit no_rules, parts), edit @speller.rules)
-      else panic("every letter has a pair")
-    is_nearer = if best is some(known) { attempt.score < known.score } else { true }
-    if is_nearer { best = attempt }
-  })
-
-  best
+  var no_rules = Monitors.without_rules()
+  all = @index.explore(@grammar.pairs, split_request(request), edit no_rules)
+  attempts.nearest(all, edit @speller.rules)
 }
 
 // Why the classes allow no parts with a request's names.
@@ -361,9 +392,9 @@ pub fn Generator.misfit(self, request: Str) -> Misfit? {
   words = @grammar.lexicon
   var classes = words.with_skips([start_class])
   for count, name in names {
-    passages = @index.passages_named(name)
-    if passages.is_empty() { return :unknown(name) }
-    fitting = passages.filter(passage => classes.has(passage.from))
+    is_known = any from in 0..words.classes.size { @index.named.has((from, name)) }
+    if not is_known { return :unknown(name) }
+    fitting = classes.keys().flat_map(from => @index.passages_named(from, name))
     if fitting.is_empty() { return :misplaced(name, copy names[..count]) }
     classes = words.with_skips(fitting.map(passage => passage.to))
   }

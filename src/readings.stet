@@ -38,6 +38,29 @@ pub proof fn hops_suffice(words: Lexicon, parts: [Int], hops: Hops) {
   claim classes_allow(words, parts)
 }
 
+pub proof fn spare_hop(words: Lexicon, class: ClassId, parts: [Int], hops: Int) {
+  decreases max(hops, 0)
+  claim if leads_to_end(words, class, parts, hops) { leads_to_end(words, class, parts, hops + 1) }
+
+  if hops > 0 {
+    prove every next: ClassId {
+      if leads_to_end(words, next, parts, hops - 1) { leads_to_end(words, next, parts, hops) }
+    } by {
+      spare_hop(words, next, parts, hops - 1)
+    }
+
+    if not parts.is_empty() {
+      prove every next: ClassId {
+        if leads_to_end(words, next, parts[1..], hops - 1) {
+          leads_to_end(words, next, parts[1..], hops)
+        }
+      } by {
+        spare_hop(words, next, parts[1..], hops - 1)
+      }
+    }
+  }
+}
+
 pub spec fn letters_of(words: Lexicon, part: Int) -> [Under] {
   if 0 <= part < words.parts.size { as_under(words.parts[part].letters) } else { [] }
 }

@@ -130,33 +130,6 @@ spec fn WordList.writes_rest(self, word: [u8], offset: Size, row: [PairId]) -> B
 
 // Every sequence of moves is a reading.
 
-proof fn spare_hop(words: Lexicon, class: ClassId, parts: [Int], hops: Int) {
-  decreases max(hops, 0)
-  claim if readings.leads_to_end(words, class, parts, hops) {
-    readings.leads_to_end(words, class, parts, hops + 1)
-  }
-
-  if hops > 0 {
-    prove every next: ClassId {
-      if readings.leads_to_end(words, next, parts, hops - 1) {
-        readings.leads_to_end(words, next, parts, hops)
-      }
-    } by {
-      spare_hop(words, next, parts, hops - 1)
-    }
-
-    if not parts.is_empty() {
-      prove every next: ClassId {
-        if readings.leads_to_end(words, next, parts[1..], hops - 1) {
-          readings.leads_to_end(words, next, parts[1..], hops)
-        }
-      } by {
-        spare_hop(words, next, parts[1..], hops - 1)
-      }
-    }
-  }
-}
-
 proof fn move_before_part(
   list: WordList,
   word: [u8],
@@ -172,7 +145,9 @@ proof fn move_before_part(
   require list.is_rest(to.spot, parts, row, limit - step.length(), hops)
   claim list.is_rest(place.spot, step.before_parts(parts), step.before_row(row), limit, hops + 1)
 
-  if place.spot is :before(class, _) { spare_hop(list.grammar.lexicon, class, parts, hops) }
+  if place.spot is :before(class, _) {
+    readings.spare_hop(list.grammar.lexicon, class, parts, hops)
+  }
 }
 
 proof fn move_inside_part(
@@ -193,7 +168,7 @@ proof fn move_inside_part(
   if place.spot is :inside(branch) {
     words = list.grammar.lexicon
     origin = list.origin(branch)
-    spare_hop(words, origin.class, parts, hops)
+    readings.spare_hop(words, origin.class, parts, hops)
     if step is :part(part) {
       prove readings.leads_to_end(words, origin.class, step.before_parts(parts), hops + 1)
     } else if step is :pair(id) and list.grammar.pairs.all[id].under is :letter(letter) {

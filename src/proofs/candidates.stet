@@ -1,4 +1,4 @@
-// Why a request's candidates are just the parts that have its names, and that the classes allow.
+// Why a request's candidates are just the parts that have its names, and that make a word.
 part of generation
 
 spec fn is_named(words: Lexicon, id: Int, name: [u8]) -> Bool {
@@ -26,221 +26,17 @@ spec fn Index.is_complete(self) -> Bool {
   every passage: Passage { @passages.has(passage) == passage.is_in(@lexicon.classes) }
 }
 
-spec fn is_filed(named: Map<Text, List<Size>>, name: Text, id: Size) -> Bool {
-  named.get(name) is some(ids) and ids.has(id)
+spec fn is_filed(named: Filing, key: (ClassId, Text), id: Size) -> Bool {
+  named.get(key) is some(ids) and ids.has(id)
 }
 
-spec fn are_filed(words: Lexicon, passages: [Passage], named: Map<Text, List<Size>>) -> Bool {
-  every name: Text {
+spec fn are_filed(words: Lexicon, passages: [Passage], named: Filing) -> Bool {
+  every key: (ClassId, Text) {
     every id: Size {
-      is_filed(named, name, id) == (id < passages.size and is_named(words, passages[id].part, name))
-    }
-  }
-}
-
-// A node stands for one class and one count of parts.
-spec fn is_node(words: Lexicon, node: Node, count: Int, class: Int) -> Bool {
-  opaque
-
-  claim if result {
-    node > network.finish and count >= 0 and 0 <= class < words.classes.size
-  }
-
-  claim if result {
-    count == count_at(words, node)
-      and class == class_at(words, node)
-      and node == node_for(words, count, class)
-  }
-
-  count >= 0 and 0 <= class < words.classes.size and node == node_for(words, count, class)
-}
-
-spec fn node_for(words: Lexicon, count: Int, class: Int) -> Int {
-  opaque
-  2 + count * words.classes.size + class
-}
-
-spec fn count_at(words: Lexicon, node: Node) -> Int {
-  opaque
-  (node - 2) / words.classes.size
-}
-
-spec fn class_at(words: Lexicon, node: Node) -> Int {
-  opaque
-  (node - 2) % words.classes.size
-}
-
-spec fn is_skip(words: Lexicon, arc: Arc, count: Int, from: Int, to: Int) -> Bool {
-  is_node(words, arc.from, count, from)
-    and is_node(words, arc.to, count, to)
-    and arc.labels.is_empty()
-    and arc.length == 0
-}
-
-spec fn is_crossing(words: Lexicon, arc: Arc, count: Int, passage: Passage) -> Bool {
-  is_node(words, arc.from, count, passage.from)
-    and is_node(words, arc.to, count + 1, passage.to)
-    and arc.labels == [Int(passage.part)]
-    and arc.length == 0
-}
-
-spec fn is_opening(words: Lexicon, arc: Arc) -> Bool {
-  arc.from == network.start
-    and is_node(words, arc.to, 0, start_class)
-    and arc.labels.is_empty()
-    and arc.length == 0
-}
-
-spec fn is_closing(words: Lexicon, arc: Arc, count: Int) -> Bool {
-  is_node(words, arc.from, count, end_class)
-    and arc.to == network.finish
-    and arc.labels.is_empty()
-    and arc.length == 0
-}
-
-spec fn is_allowed_skip(words: Lexicon, arc: Arc) -> Bool {
-  opaque
-  any from, class in words.classes {
-    any to in class.skips_to { is_skip(words, arc, count_at(words, arc.from), from, to) }
-  }
-}
-
-spec fn is_allowed_crossing(words: Lexicon, arc: Arc, name: Text) -> Bool {
-  opaque
-  any passage: Passage {
-    passage.is_in(words.classes)
-      and is_named(words, passage.part, name)
-      and is_crossing(words, arc, count_at(words, arc.from), passage)
-  }
-}
-
-spec fn is_allowed(words: Lexicon, names: [Text], arc: Arc) -> Bool {
-  count = count_at(words, arc.from)
-  is_opening(words, arc)
-    or is_closing(words, arc, names.size)
-    or is_allowed_skip(words, arc)
-    or (0 <= count < names.size and is_allowed_crossing(words, arc, names[count]))
-}
-
-spec fn has_skips(words: Lexicon, arcs: [Arc], count: Int, from: Int, targets: [ClassId]) -> Bool {
-  every to in targets {
-    any arc in arcs { is_skip(words, arc, count, from, to) }
-  }
-}
-
-spec fn has_all_skips(words: Lexicon, arcs: [Arc], count: Int) -> Bool {
-  every from, class in words.classes { has_skips(words, arcs, count, from, class.skips_to) }
-}
-
-spec fn has_crossings(words: Lexicon, arcs: [Arc], count: Int, name: Text) -> Bool {
-  every passage: Passage {
-    if passage.is_in(words.classes) and is_named(words, passage.part, name) {
-      any arc in arcs { is_crossing(words, arc, count, passage) }
-    }
-  }
-}
-
-spec fn keeps_arcs(arcs: [Arc], earlier: [Arc]) -> Bool {
-  earlier.size <= arcs.size and every number, arc in earlier { arcs[number] == arc }
-}
-
-spec fn are_arcs_for(words: Lexicon, names: [Text], arcs: [Arc]) -> Bool {
-  arcs.size >= 2
-    and is_opening(words, arcs[0])
-    and is_closing(words, arcs[1], names.size)
-    and (every arc in arcs { is_allowed(words, names, arc) })
-    and (every count in 0..=names.size { has_all_skips(words, arcs, count) })
-    and every count, name in names { has_crossings(words, arcs, count, name) }
-}
-
-spec fn fits_from(words: Lexicon, names: [Text], node: Node, parts: [Int], hops: Int) -> Bool {
-  if node == network.finish { return parts.is_empty() }
-  (count, class) = if node == network.start {
-    (0, Int(start_class))
-  } else {
-    (count_at(words, node), class_at(words, node))
-  }
-
-  0 <= count <= names.size
-    and 0 <= class < words.classes.size
-    and are_named(words, parts, names[count..])
-    and readings.leads_to_end(words, class, parts, hops)
-}
-
-proof fn walk_fits(
-  words: Lexicon,
-  names: [Text],
-  arcs: [Arc],
-  walk: [Int],
-  node: Node,
-  parts: [Int],
-  limit: Int,
-) {
-  require every arc in arcs { is_allowed(words, names, arc) }
-  require network.is_walk(arcs, walk, node, parts, limit)
-  decreases walk.size
-  claim fits_from(
-    words,
-    names,
-    node,
-    parts,
-    if node == network.start { walk.size - 1 } else { walk.size },
-  )
-
-  if walk.first() is some(number) {
-    arc = arcs[number]
-    later = parts[arc.labels.size..]
-    walk_fits(words, names, arcs, walk[1..], arc.to, later, limit - arc.length)
-  }
-}
-
-proof fn parts_have_walk(
-  words: Lexicon,
-  names: [Text],
-  arcs: [Arc],
-  node: Node,
-  count: Int,
-  class: ClassId,
-  parts: [Int],
-  hops: Int,
-) {
-  require are_arcs_for(words, names, arcs), is_node(words, node, count, class), count <= names.size
-  require are_named(words, parts, names[count..]), readings.leads_to_end(words, class, parts, hops)
-  decreases max(hops, 0)
-  claim network.has_walk(arcs, node, parts, 0)
-
-  if class == end_class {
-    network.walk_grows(arcs, 1, [], 0)
-    return
-  }
-
-  prove every next in words.classes[class].skips_to {
-    every number, arc in arcs {
-      if readings.leads_to_end(words, next, parts, hops - 1)
-          and is_skip(words, arc, count, class, next) {
-        network.has_walk(arcs, node, parts, 0)
-      }
-    }
-  } by {
-    parts_have_walk(words, names, arcs, arc.to, count, next, parts, hops - 1)
-    network.walk_grows(arcs, number, parts, 0)
-  }
-
-  prove every entry in words.classes[class].entries {
-    every next in entry.next {
-      if not parts.is_empty()
-          and parts[0] == entry.part
-          and readings.leads_to_end(words, next, parts[1..], hops - 1) {
-        network.has_walk(arcs, node, parts, 0)
-      }
-    }
-  } by {
-    passage = Passage { part: entry.part, from: class, to: next }
-    prove every number, arc in arcs {
-      if is_crossing(words, arc, count, passage) { network.has_walk(arcs, node, parts, 0) }
-    } by {
-      parts_have_walk(words, names, arcs, arc.to, count + 1, next, parts[1..], hops - 1)
-      network.walk_grows(arcs, number, parts[1..], 0)
+      is_filed(named, key, id)
+        == (id < passages.size
+          and passages[id].from == key.0
+          and is_named(words, passages[id].part, key.1))
     }
   }
 }
@@ -249,25 +45,357 @@ pub spec fn is_candidate(words: Lexicon, names: [Text], parts: [Int]) -> Bool {
   are_named(words, parts, names) and readings.classes_allow(words, parts)
 }
 
-proof fn walks_are_candidates(words: Lexicon, names: [Text], arcs: [Arc], parts: [Int]) {
-  require are_arcs_for(words, names, arcs)
-  claim network.has_walk(arcs, network.start, parts, 0) == is_candidate(words, names, parts)
+// The parts have these names, the classes allow them, and they have a spelling within the limit.
+spec fn makes_word(loaded: Grammar, names: [Text], parts: [Int], limit: Int) -> Bool {
+  is_candidate(loaded.lexicon, names, parts)
+    and any row: readings.Row { readings.is_spelling(loaded, parts, row.pairs, limit) }
+}
 
-  prove every walk: network.Walk {
-    if network.is_walk(arcs, walk.arcs, network.start, parts, 0) {
-      is_candidate(words, names, parts)
+spec fn is_pair_move(possible: Pairs, under: Under, to: Place, move: Move<Place>) -> Bool {
+  move.to == to
+    and move.step is :pair(id)
+    and id < possible.all.size
+    and possible.all[id].under == under
+}
+
+spec fn is_skip(words: Lexicon, place: Place, move: Move<Place>) -> Bool {
+  move.step is :pass
+    and move.to is some(to)
+    and to == Place { ..place, class: to.class }
+    and place.class < words.classes.size
+    and words.classes[place.class].skips_to.has(to.class)
+}
+
+spec fn Index.is_choice(
+  self,
+  names: [Text],
+  place: Place,
+  has_letters: Bool,
+  move: Move<Place>,
+) -> Bool {
+  if place.count >= names.size {
+    return place.class == end_class and move == lattice.end_word<Place>()
+  }
+
+  :part(part) = move.step else return false
+  to = move.to else return false
+  @passages.has(Passage { part, from: place.class, to: to.class })
+    and is_named(@lexicon, part, names[place.count])
+    and to.count == place.count + 1
+    and to.spot == first_spot(@lexicon, part, has_letters)
+}
+
+spec fn Index.is_move(
+  self,
+  possible: Pairs,
+  names: [Text],
+  place: Place,
+  move: Move<Place>,
+) -> Bool {
+  is_pair_move(possible, :nothing, place, move) or match place.spot {
+    :between(has_letters) =>
+      is_skip(@lexicon, place, move) or @is_choice(names, place, has_letters, move)
+    :boundary(part) =>
+      is_pair_move(possible, :boundary, Place { ..place, spot: :inside(part, 0) }, move)
+    :inside(part, at) => part < @lexicon.parts.size
+      and if @lexicon.parts[part].letters.get(at) is some(letter) {
+        is_pair_move(
+          possible,
+          :letter(letter),
+          Place { ..place, spot: :inside(part, at + 1) },
+          move,
+        )
+      } else {
+        move.step is :pass and move.to == Place { ..place, spot: :between(true) }
+      }
+  }
+}
+
+// What's left of the underlying form at a spot, if these parts are still to be chosen.
+spec fn Spot.form(self, words: Lexicon, parts: [Int]) -> [Under] {
+  later = readings.underlying_form(words, parts, true)
+  match self {
+    :between(has_letters) => readings.underlying_form(words, parts, has_letters)
+    :boundary(part) => [Under.boundary] + readings.letters_of(words, part) + later
+    :inside(part, at) => {
+      letters = readings.letters_of(words, part)
+      if at < letters.size { letters[at..] + later } else { later }
+    }
+  }
+}
+
+// These parts and pairs are what's left of a word, at a place.
+spec fn is_rest(
+  loaded: Grammar,
+  names: [Text],
+  place: Place,
+  parts: [Int],
+  row: [PairId],
+  limit: Int,
+  hops: Int,
+) -> Bool {
+  place.count <= names.size
+    and are_named(loaded.lexicon, parts, names[place.count..])
+    and readings.leads_to_end(loaded.lexicon, place.class, parts, hops)
+    and readings.pairs_up(loaded, row, place.spot.form(loaded.lexicon, parts), limit - parts.size)
+}
+
+spec fn Index.is_for(self, loaded: Grammar) -> Bool {
+  @is_complete() and identical(@lexicon, loaded.lexicon)
+}
+
+// Every sequence of moves makes a word.
+
+proof fn move_before_rest(
+  index: Index,
+  loaded: Grammar,
+  names: [Text],
+  place: Place,
+  step: Step,
+  to: Place,
+  parts: [Int],
+  row: [PairId],
+  limit: Int,
+  hops: Int,
+) {
+  require index.is_for(loaded),
+    index.is_move(loaded.pairs, names, place, Move { step, to }),
+    hops >= 0
+  require is_rest(loaded, names, to, parts, row, limit - step.length(), hops)
+  claim is_rest(
+    loaded,
+    names,
+    place,
+    step.before_parts(parts),
+    step.before_row(row),
+    limit,
+    hops + 1,
+  )
+
+  readings.spare_hop(loaded.lexicon, place.class, parts, hops)
+}
+
+proof fn moves_make_word(
+  index: Index,
+  loaded: Grammar,
+  names: [Text],
+  place: Place,
+  steps: [Step],
+  limit: Int,
+) {
+  require index.is_for(loaded), place.count <= names.size, lattice.length_along(steps) <= limit
+  require lattice.can_move<Place>(
+    place,
+    steps,
+    (from, move) => index.is_move(loaded.pairs, names, from, move),
+  )
+  decreases steps.size
+
+  spec (parts, row) = (lattice.parts_of(steps), lattice.row_of(steps))
+  claim is_rest(loaded, names, place, parts, row, limit, steps.size)
+
+  (step, rest) = (steps[0], steps[1..])
+  prove every move: Move<Place> {
+    if index.is_move(loaded.pairs, names, place, move)
+        and move.step == step
+        and lattice.can_move<Place>(
+          move.to,
+          rest,
+          (from, next) => index.is_move(loaded.pairs, names, from, next),
+        ) {
+      is_rest(loaded, names, place, parts, row, limit, steps.size)
     }
   } by {
-    walk_fits(words, names, arcs, walk.arcs, network.start, parts, 0)
+    if move.to is some(to) {
+      moves_make_word(index, loaded, names, to, rest, limit - step.length())
+      (later, pairs_left) = (lattice.parts_of(rest), lattice.row_of(rest))
+      move_before_rest(index, loaded, names, place, step, to, later, pairs_left, limit, rest.size)
+    }
+  }
+}
+
+// Every word is a sequence of moves.
+
+spec fn Index.yields(
+  self,
+  possible: Pairs,
+  names: [Text],
+  place: Place,
+  parts: [Int],
+  row: [PairId],
+  limit: Int,
+) -> Bool {
+  lattice.can_yield<Place>(
+    place,
+    parts,
+    row,
+    limit,
+    (from, move) => @is_move(possible, names, from, move),
+  )
+}
+
+// It's enough to find one move that leaves the rest of a word.
+proof fn take_move(
+  index: Index,
+  loaded: Grammar,
+  names: [Text],
+  place: Place,
+  step: Step,
+  to: Place,
+  parts: [Int],
+  row: [PairId],
+  limit: Int,
+  hops: Int,
+) {
+  require index.is_for(loaded), names.size <= Size.max_items(), hops >= 0
+  require index.is_move(loaded.pairs, names, place, Move { step, to })
+  require is_rest(loaded, names, to, parts, row, limit - step.length(), hops)
+  require if to.spot is :boundary(part) | :inside(part, _) { part < loaded.lexicon.parts.size }
+  decreases (hops, row.size, if to.spot is :inside(_, _) { 3 } else { 1 })
+  claim index.yields(
+    loaded.pairs,
+    names,
+    place,
+    step.before_parts(parts),
+    step.before_row(row),
+    limit,
+  )
+
+  rest_has_moves(index, loaded, names, to, parts, row, limit - step.length(), hops)
+  lattice.move_yields<Place>(
+    place,
+    Move { step, to },
+    parts,
+    row,
+    limit,
+    (from, move) => index.is_move(loaded.pairs, names, from, move),
+  )
+}
+
+proof fn rest_has_moves(
+  index: Index,
+  loaded: Grammar,
+  names: [Text],
+  place: Place,
+  parts: [Int],
+  row: [PairId],
+  limit: Int,
+  hops: Int,
+) {
+  require index.is_for(loaded), names.size <= Size.max_items(), hops >= 0
+  require is_rest(loaded, names, place, parts, row, limit, hops)
+  require if place.spot is :boundary(part) | :inside(part, _) { part < loaded.lexicon.parts.size }
+  decreases (hops, row.size, if place.spot is :inside(_, _) { 2 } else { 0 })
+  claim index.yields(loaded.pairs, names, place, parts, row, limit)
+
+  words = loaded.lexicon
+  pair = Step.pair(row[0])
+  if loaded.pairs.all[row[0]].under is :nothing {
+    take_move(index, loaded, names, place, pair, place, parts, row[1..], limit, hops)
+    return
+  }
+
+  match place.spot {
+    :boundary(part) => {
+      to = Place { ..place, spot: :inside(part, 0) }
+      take_move(index, loaded, names, place, pair, to, parts, row[1..], limit, hops)
+    }
+    :inside(part, at) if at < words.parts[part].letters.size => {
+      to = Place { ..place, spot: :inside(part, at + 1) }
+      take_move(index, loaded, names, place, pair, to, parts, row[1..], limit, hops)
+    }
+    :inside(_, _) => {
+      to = Place { ..place, spot: :between(true) }
+      take_move(index, loaded, names, place, :pass, to, parts, row, limit, hops)
+    }
+    :between(_) if place.class == end_class => lattice.last_move_yields<Place>(
+      place,
+      limit,
+      (from, move) => index.is_move(loaded.pairs, names, from, move),
+    )
+    :between(has_letters) => {
+      prove every class in words.classes[place.class].skips_to {
+        if readings.leads_to_end(words, class, parts, hops - 1) {
+          index.yields(loaded.pairs, names, place, parts, row, limit)
+        }
+      } by {
+        to = Place { ..place, class }
+        take_move(index, loaded, names, place, :pass, to, parts, row, limit, hops - 1)
+      }
+
+      prove every entry in words.classes[place.class].entries {
+        every class in entry.next {
+          if not parts.is_empty()
+              and parts[0] == entry.part
+              and readings.leads_to_end(words, class, parts[1..], hops - 1) {
+            index.yields(loaded.pairs, names, place, parts, row, limit)
+          }
+        }
+      } by {
+        step = Step.part(entry.part)
+        prove parts == step.before_parts(parts[1..])
+        to = Place {
+          count: place.count + 1,
+          class,
+          spot: first_spot(words, entry.part, has_letters),
+        }
+
+        take_move(index, loaded, names, place, step, to, parts[1..], row, limit, hops - 1)
+      }
+    }
+  }
+}
+
+proof fn labels_make_words(
+  index: Index,
+  loaded: Grammar,
+  names: [Text],
+  found: Lattice<Place>,
+  parts: [Int],
+  limit: Int,
+) {
+  require index.is_for(loaded),
+    names.size <= Size.max_items(),
+    found.is_explored(first_place, loaded.rules)
+  require found.has_moves((from, move) => index.is_move(loaded.pairs, names, from, move))
+  claim found.has_parts(parts, limit) == makes_word(loaded, names, parts, limit)
+
+  prove every steps: lattice.Steps {
+    found.has_steps(network.start, steps.all)
+      == (lattice.can_move<Place>(
+        first_place,
+        steps.all,
+        (from, move) => index.is_move(loaded.pairs, names, from, move),
+      ) and readings.keeps_rules(loaded, lattice.row_of(steps.all)))
+  } by {
+    lattice.steps_are_accepted_moves<Place>(
+      found,
+      first_place,
+      loaded.rules,
+      steps.all,
+      (from, move) => index.is_move(loaded.pairs, names, from, move),
+    )
+  }
+
+  prove every steps: lattice.Steps {
+    if found.has_steps(network.start, steps.all)
+        and lattice.length_along(steps.all) <= limit
+        and lattice.parts_of(steps.all) == parts {
+      makes_word(loaded, names, parts, limit)
+    }
+  } by {
+    moves_make_word(index, loaded, names, first_place, steps.all, limit)
   }
 
   prove every hops: readings.Hops {
-    if are_named(words, parts, names)
-        and readings.leads_to_end(words, start_class, parts, hops.count) {
-      network.has_walk(arcs, network.start, parts, 0)
+    every row: readings.Row {
+      if are_named(loaded.lexicon, parts, names)
+          and readings.leads_to_end(loaded.lexicon, start_class, parts, hops.count)
+          and readings.is_spelling(loaded, parts, row.pairs, limit) {
+        found.has_parts(parts, limit)
+      }
     }
   } by {
-    parts_have_walk(words, names, arcs, arcs[0].to, 0, start_class, parts, hops.count)
-    network.walk_grows(arcs, 0, parts, 0)
+    rest_has_moves(index, loaded, names, first_place, parts, row.pairs, limit, hops.count)
   }
 }
