@@ -282,27 +282,6 @@ fn moves(loaded: Grammar, items: [Item], at: Size) -> List<Move<Size>> {
   all
 }
 
-fn spellings(loaded: Grammar, edit rules: Monitors, parts: [PartId]) -> Lattice<Size> {
-  claim identical(rules.rules, old rules.rules)
-  claim if identical(rules.rules, loaded.rules) { has_spellings(loaded, parts, result) }
-
-  items = underlying(loaded, parts)
-  found = lattice.explore<Size>(0, edit rules, at => moves(loaded, items, at))
-  prove found.has_moves((from, move) => is_move(loaded, items, from, move))
-  proof if identical(rules.rules, loaded.rules) {
-    prove every codes: List<Int> {
-      every limit: Int {
-        found.has_labels(network.start, codes, limit, step => chars_of(loaded, step))
-          == is_written_as(loaded, parts, codes, limit)
-      }
-    } by {
-      labels_are_spellings(loaded, parts, items, found, codes, limit)
-    }
-  }
-
-  found
-}
-
 // The network's labels are the characters of the words that these parts make.
 fn Speller.words_of(edit self, parts: [PartId]) -> Network {
   claim every codes: List<Int> {
@@ -312,15 +291,19 @@ fn Speller.words_of(edit self, parts: [PartId]) -> Network {
     }
   }
 
-  found = spellings(@grammar, edit @rules, parts)
-  net = found.labeled(step => written_chars(@grammar, step))
+  loaded = @grammar
+  items = underlying(loaded, parts)
+  found = lattice.explore<Size>(0, edit @rules, at => moves(loaded, items, at))
+  prove found.has_moves((from, move) => is_move(loaded, items, from, move))
+  net = found.labeled(step => written_chars(loaded, step))
   prove every codes: List<Int> {
     every limit: Int {
       network.has_walk(net.arcs, network.start, codes, limit)
         == is_written_as(@grammar, parts, codes, limit)
     }
   } by {
-    lattice.walks_are_steps(found, net, codes, limit, step => chars_of(@grammar, step))
+    labels_are_spellings(loaded, parts, items, found, codes, limit)
+    lattice.walks_are_steps(found, net, codes, limit, step => chars_of(loaded, step))
   }
 
   net

@@ -279,6 +279,8 @@ pub fn Network.each_sequence<E>(self, limit: Int, visit: fn([Int]) fails E) -> B
     // The labels really lead to these nodes, so whatever is visited has a path.
     invariant is_reached(@links, labels, reach)
     invariant is_stack(@links, visited, labels, pending) and is_new(visited, labels, pending)
+
+    // A sequence that has a path is visited, is still to come, or was reported as too long.
     invariant misses_nothing(@links, limit, visited, has_longer, labels, reach, pending)
     invariant every found: List<Int> { visited.has(found) == (pass_on(found) called) }
 

@@ -174,10 +174,6 @@ proof fn move_inside_part(
     } else if step is :pair(id) and list.grammar.pairs.all[id].under is :letter(letter) {
       prove to.spot is :inside(child)
         and list.origin(child) == Origin { ..origin, letters: origin.letters + [letter] }
-      letters = readings.letters_of(words, parts[0])
-      done = origin.letters.size
-      prove letters[..done] == readings.as_under(origin.letters)
-        and letters[done..] == [Under.letter(letter)] + letters[done + 1..]
     }
   }
 }

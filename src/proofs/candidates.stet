@@ -333,7 +333,6 @@ proof fn rest_has_moves(
         }
       } by {
         step = Step.part(entry.part)
-        prove parts == step.before_parts(parts[1..])
         to = Place {
           count: place.count + 1,
           class,

@@ -139,15 +139,6 @@ spec fn are_items_of(loaded: Grammar, items: [Item], parts: [Int]) -> Bool {
     and form_of(items) == readings.underlying_form(loaded.lexicon, parts, false)
 }
 
-spec fn has_spellings(loaded: Grammar, parts: [Int], found: Lattice<Size>) -> Bool {
-  every codes: List<Int> {
-    every limit: Int {
-      found.has_labels(network.start, codes, limit, step => chars_of(loaded, step))
-        == is_written_as(loaded, parts, codes, limit)
-    }
-  }
-}
-
 proof fn labels_are_spellings(
   loaded: Grammar,
   parts: [Int],
