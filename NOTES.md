@@ -4,7 +4,10 @@
 - **What does the length limit count?** SPEC.md doesn't say. Here a reading's length is its underlying letters, plus the letters that rules insert, plus one for each part. The limit is the same in both directions, and is 100 unless `--limit` says otherwise.
 - **May two letters meet and look like a third?** In `puriq+hina`, `q` and `h` meet and look like the letter `qh`. Here they stay two letters, and analysis tries both ways of reading the characters. Refusing would lose real words, and reading only `qh` would break rule 1 below. The same goes for a letter that a rule writes or inserts next to another.
 - **Should a form be split another way, if its longest letters lead nowhere?** With the letters `c`, `ch` and `hu`, the form `chu` is refused here, and has to be written `c.hu`. Guessing would take `ch` apart without the linguist knowing.
-- **Which attempt is the nearest?** Here it's the one that breaks rules in the fewest places, and of those the shortest.
+- **Which attempt is the nearest?** Here it's the one that breaks rules in the fewest places, and of those the shortest. Only one is shown, so in a tie the rule that's named may not be the one that the linguist had in mind. The alternative is to show them all.
+- **Should a far-fetched attempt hide the root?** With rules that delete letters and a large word list, almost any word has some attempt. A word with a good root and an unlisted suffix then gets an unrelated root with many faults, and not "got as far as". The alternatives are to print both, or to drop attempts with more than a few faults.
+- **Should a word that breaks a rule and also has an unlisted suffix name that rule?** It has no whole attempt, so here it's only said that the rules stopped it.
+- **Should likely slips in a grammar be refused?** Here `house// note` and `ice ->end` are glosses, and `[a | i]:0` in a context is two pairs, all without a warning. Refusing would also rule out glosses such as `1->2`, unless they were escaped.
 
 ## Rules that must always hold
 1. Every word that's generated analyzes back to the parts that made it.
@@ -21,7 +24,7 @@
 - An accented letter is the same letter whether it's one character or a letter and a combining mark. A form is never split between a character and its accent, so there's no `nn` in `anña`.
 - A letter can't be `0`, begin with a combining mark, or contain `.`, `+` or a space. A gloss can't contain `+`.
 - Two `=>` rules for the same pair both have to hold, and their contexts aren't joined. `check` warns of that, and of classes that no word can use.
-- Only a grammar's first mistake is reported. A term that matches no allowed pair is a mistake, and so are brackets nested over 500 deep.
+- Only a grammar's first mistake is reported. A term that matches no allowed pair is a mistake, and so are brackets nested 500 deep or more.
 - If a request to `generate` fits several sequences of parts, those that the rules block are only explained if none gives a word.
 - The nearest attempt may be longer than the length limit. It isn't shown if there's a reading, even one that the limit hides.
 - Blank lines of input are skipped, and spaces around a word are ignored. So a word with no written letters can only be analyzed as the argument `""`.

@@ -30,10 +30,10 @@
 - With no words after the grammar, `analyze` and `generate` answer each line of standard input.
 - `generate` takes each part's form, its gloss or `form=gloss`. A `*` stands for any one part.
 - `--limit N` sets the length limit, which is otherwise 100. A reading's length is its underlying letters, plus its inserted letters, plus one for each part. If the limit hides a reading, a line says so.
-- The exit code is 0 if a reading was shown for every word, 1 if not or if `check` has a warning, and 2 for a mistake in the grammar or the command line, or a file that can't be read.
+- The exit code is 0 if a reading was shown for every word, 1 if not or if `check` has a warning, and 2 for a mistake in the grammar or the command line, or a file that can't be read. If the output can't be written, it's 101, or 141 for a closed pipe.
 
 ## Writing a grammar
-A declaration begins in the first column, and goes on over the indented lines below it. `//` begins a comment. Declarations may come in any order, but a set or a pattern can only use the sets or patterns above it. [examples/quechua.grammar](examples/quechua.grammar) is a longer sample.
+A declaration begins in the first column, and goes on over the indented lines below it. `//` begins a comment, at the start of a line or after a space. An arrow, `->`, needs a space on each side. Declarations may come in any order, but a set or a pattern can only use the sets or patterns above it. [examples/quechua.grammar](examples/quechua.grammar) is a longer sample.
 
     letters a c d e f i o s t x y ch sh
     set Hiss = s x ch sh
@@ -78,7 +78,7 @@ The first three also declare their pairs. A set before the colon, as in `Vowel:0
 
 | In a context | Matches |
 |-|-|
-| `u:o` | That pair. Either side may be a set or `0`. |
+| `u:o` | That pair. Either side may be a set or `0`, but not a group: `[a \| i]:0` is read as `[a \| i]` and then `:0`. |
 | `u:` and `:o` | An underlying `u`, however it's written, and a written `o`, wherever it comes from. `:0` matches `+` too. |
 | `u` and `Vowel` | `u:u` and `Vowel:Vowel`. |
 | `+` and `#` | The boundary between parts, and an end of the word. A context doesn't skip a boundary unless it says `(+)`. |
@@ -108,3 +108,5 @@ The proofs don't say that a run ends, or that it doesn't crash or run out of mem
 - **That composed accents come apart again.** That's tried with every assigned character that can begin a letter.
 - **That a notice about the limit is true,** so that a higher limit really shows more.
 - **The nearest attempt** is the nearest, and the rules that are named are broken at the places shown.
+- **How far a word with no attempt is followed,** and whether the rules or the word list stopped it.
+- **That a request with many stars and no word to show is answered quickly.**
