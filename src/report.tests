@@ -80,6 +80,47 @@ test "a root isn't passed over for inserted letters that look like it" {
     == `got as far as a (root), but nothing that may follow fits "x"`
 }
 
+const road = """
+  letters a i k m n ñ p u
+  set Vowel = a i u
+  rule a vowel drops before a vowel
+    Vowel:0 <=> _ + Vowel
+  start Noun Verb
+  class Noun -> Number
+    ñan road
+  optional class Number -> end
+    kuna PL
+  class Verb -> Regressive
+    ñana ache
+  optional class Regressive -> Person
+    pu REGR
+  class Person -> end
+    ni 1SG
+  """
+
+test "a nearest attempt with another root is followed by how far the word got" {
+  expect analyzed(road, "ñanpuni") == """
+    ñanpuni: no reading
+      nearest attempt: ñana+pu+ni (ache+REGR+1SG)
+      underlying  # ñ a n a + p u + n i #
+      written     # ñ a n 0 0 p u 0 n i #
+                          ^
+      blocked by rule "a vowel drops before a vowel" (line 3): a:0 is outside the rule's context
+      got as far as ñan (road), but the rules allow nothing that fits "puni"
+    """
+}
+
+test "a nearest attempt with the same root has nothing added" {
+  expect analyzed(road, "ñanapni") == """
+    ñanapni: no reading
+      nearest attempt: ñana+pu+ni (ache+REGR+1SG)
+      underlying  # ñ a n a + p u + n i #
+      written     # ñ a n a 0 p 0 0 n i #
+                                ^
+      blocked by rule "a vowel drops before a vowel" (line 3): u:0 is outside the rule's context
+    """
+}
+
 test "parts that the classes refuse are explained" {
   expect explanation(generated(quechua, "wasi+PLURAL"))
     == `no root or suffix has the form or gloss "PLURAL"`
