@@ -117,6 +117,35 @@ test "a word with a stray ending is followed up to it, unless a rule is in the w
   }
 }
 
+// A stray z leaves a word with no attempt, and doesn't change how far it can be followed.
+test "an attempt with another root never hides how far a word can be followed" (seed: Int) {
+  language = make_up(seed)
+  loaded = grammar.read(language.source())
+  var analyzer = Analyzer(loaded)
+  for word in Set.of(language.attempts(limit).map(attempt => attempt.word)) {
+    var said = List<Text>()
+    _ = report.analyze(edit analyzer, word, limit, line => said.push(line))
+    if not said[0].ends_with(": no reading") { continue }
+
+    attempt = analyzer.nearest_attempt(word) else panic("the model has an attempt")
+    followed = analyzer.dead_end(word + "z").parts
+    last = said[said.size - 1]
+    if followed.is_empty() or attempt.parts.first() == followed.first() {
+      expect last.starts_with("  blocked by")
+    } else {
+      expect last.starts_with(
+        "  got as far as {loaded.lexicon.forms(followed)} ({loaded.lexicon.glosses(followed)}), but"
+      )
+      expect said[said.size - 2].starts_with("  blocked by")
+
+      // The word list can spell the word, so it isn't to blame once it has given a letter.
+      if attempt.parts.any(id => loaded.lexicon.parts[id].form != "0") {
+        expect not last.contains("nothing that may follow")
+      }
+    }
+  }
+}
+
 fn ways_to_type(word: Str) -> List<Text> {
   first = unicode.first_graphemes(word, 1)
   var ways: List<Text> = [
