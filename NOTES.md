@@ -5,7 +5,7 @@
 - **May two letters meet and look like a third?** In `puriq+hina`, `q` and `h` meet and look like the letter `qh`. Here they stay two letters, and analysis tries both ways of reading the characters. Refusing would lose real words, and reading only `qh` would break rule 1 below. The same goes for a letter that a rule writes or inserts next to another.
 - **Should a form be split another way, if its longest letters lead nowhere?** With the letters `c`, `ch` and `hu`, the form `chu` is refused here, and has to be written `c.hu`. Guessing would take `ch` apart without the linguist knowing.
 - **Which attempt is the nearest?** Here it's the one that breaks rules in the fewest places, and of those the shortest. Only one is shown, so in a tie the rule that's named may not be the one that the linguist had in mind. The alternative is to show them all.
-- **Should a far-fetched attempt hide the root?** With rules that delete letters and a large word list, almost any word has some attempt. A word with a good root and an unlisted suffix then gets an unrelated root with many faults, and not "got as far as". The alternatives are to print both, or to drop attempts with more than a few faults.
+- **Is a word's first part always its root?** Rule 7 goes by the first part. In a grammar with prefixes, an attempt that has my prefix and another root gets no "got as far as" line. A grammar doesn't mark its roots, so the alternative is to print the line whenever any part differs.
 - **Should a word that breaks a rule and also has an unlisted suffix name that rule?** It has no whole attempt, so here it's only said that the rules stopped it.
 - **Should likely slips in a grammar be refused?** Here `house// note` and `ice ->end` are glosses, and `[a | i]:0` in a context is two pairs, all without a warning. Refusing would also rule out glosses such as `1->2`, unless they were escaped.
 
@@ -16,6 +16,7 @@
 4. Moving rules around in the grammar never changes the readings.
 5. A letter written with several characters is one letter: a rule about `h` never touches `ch`.
 6. When I'm told that a rule blocked a word, that rule really is broken at the place shown, and no attempt goes wrong in fewer places.
+7. A nearest attempt with another root never hides how far my word could be followed. The root is taken to be the first part.
 
 ## Other rules
 - Readings come in the order of the word list, and the spellings of one reading in the order of their characters, where an accent counts as a character after its letter.

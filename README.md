@@ -27,6 +27,7 @@
     36 letters, 69 roots and suffixes, 5 rules
 
 - A reading is one line: the word, its parts and their glosses, with tabs between them. No other line has a tab.
+- A word with no reading gets its nearest attempt or, if it has none, how far it could be followed. If following it finds another first part than the attempt's, it gets both, with "got as far as" last.
 - With no words after the grammar, `analyze` and `generate` answer each line of standard input.
 - `generate` takes each part's form, its gloss or `form=gloss`. A `*` stands for any one part.
 - `--limit N` sets the length limit, which is otherwise 100. A reading's length is its underlying letters, plus its inserted letters, plus one for each part. If the limit hides a reading, a line says so.
@@ -108,5 +109,5 @@ The proofs don't say that a run ends, or that it doesn't crash or run out of mem
 - **That composed accents come apart again.** That's tried with every assigned character that can begin a letter.
 - **That a notice about the limit is true,** so that a higher limit really shows more.
 - **The nearest attempt** is the nearest, and the rules that are named are broken at the places shown.
-- **How far a word with no attempt is followed,** and whether the rules or the word list stopped it.
+- **How far a word with no reading is followed,** whether the rules or the word list stopped it, and that an attempt with another first part doesn't hide that.
 - **That a request with many stars and no word to show is answered quickly.**

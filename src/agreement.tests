@@ -85,7 +85,7 @@ test "analysis gives the model's readings, or its nearest attempt" (seed: Int) {
     expect has_longer == (left < 0)
     if readings(all, limit + 1).size > found.size { expect has_longer }
 
-    nearest = analyzer.nearest_attempt(word) else panic("the model has an attempt")
+    nearest = analyzer.explain(word).nearest else panic("the model has an attempt")
     check_nearest(language, loaded, nearest, all)
     expect (nearest.score.0 == 0) == (has_longer or not found.is_empty())
   }
@@ -127,8 +127,8 @@ test "an attempt with another root never hides how far a word can be followed" (
     _ = report.analyze(edit analyzer, word, limit, line => said.push(line))
     if not said[0].ends_with(": no reading") { continue }
 
-    attempt = analyzer.nearest_attempt(word) else panic("the model has an attempt")
-    followed = analyzer.dead_end(word + "z").parts
+    attempt = analyzer.explain(word).nearest else panic("the model has an attempt")
+    followed = analyzer.explain(word + "z").dead_end.parts
     last = said[said.size - 1]
     if followed.is_empty() or attempt.parts.first() == followed.first() {
       expect last.starts_with("  blocked by")

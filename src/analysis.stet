@@ -8,7 +8,7 @@ import ./grammar { Grammar }
 import ./lattice { Lattice, Move, Position, Step }
 import ./lexicon { ClassId, Entry, Lexicon, PartId, end_class, start_class }
 import ./monitors { Monitors }
-import ./network { Network }
+import ./network { Network, Node }
 import ./pairs { PairId, Under }
 import ./readings
 
@@ -320,29 +320,34 @@ pub fn Analyzer.each_reading<E>(
   lattice.each_parts(@readings_of(@tidy(typed)), limit, visit)
 }
 
-// Returns none if no sequence of parts could spell the word, even without the rules.
-pub fn Analyzer.nearest_attempt(edit self, typed: Str) -> Attempt? {
-  var no_rules = Monitors.without_rules()
-  attempts.nearest(@words.explore(@tidy(typed), edit no_rules), edit @rules)
-}
-
 // The whole parts that get furthest into a word, and what's left of it after them. It's blocked if
-// the word list would get further without the rules.
+// the word list would get further without the rules. This lets a reader find the root even if a
+// suffix is misspelled, or isn't in the grammar.
 pub data DeadEnd { parts: List<PartId>, rest: Text, is_blocked: Bool }
 
-// This lets a reader find the root even if a suffix is misspelled, or isn't in the grammar.
-pub fn Analyzer.dead_end(edit self, typed: Str) -> DeadEnd {
+// `nearest` is none if no sequence of parts could spell the word, even without the rules.
+pub data Explanation { nearest: Attempt?, dead_end: DeadEnd }
+
+// The walk without the rules is the costly one, so the attempt and the dead end share it.
+pub fn Analyzer.explain(edit self, typed: Str) -> Explanation {
   word = @tidy(typed)
   var no_rules = Monitors.without_rules()
-  (parts, offset) = @words.furthest(word, edit @rules)
-  (_, free_offset) = @words.furthest(word, edit no_rules)
-  DeadEnd { parts, rest: unicode.nfc(word[offset..]), is_blocked: free_offset > offset }
+  free = @words.explore(word, edit no_rules)
+  allowed = @words.explore(word, edit @rules)
+  (_, free_offset) = furthest(free, word, edit no_rules)
+  (node, offset) = furthest(allowed, word, edit @rules)
+  dead_end = DeadEnd {
+    parts: allowed.parts_before(node),
+    rest: unicode.nfc(word[offset..]),
+    is_blocked: free_offset > offset,
+  }
+
+  Explanation { nearest: attempts.nearest(free, edit @rules), dead_end }
 }
 
-// Returns the whole parts that get furthest into a word, and how many bytes of it they match.
-fn WordList.furthest(self, word: Str, edit rules: Monitors) -> (List<PartId>, Size) {
-  explored = @explore(word, edit rules)
-  var furthest = network.start, best: (Size, Bool) = (0, true)
+// Returns the node where whole parts get furthest into a word, and how many bytes they match.
+fn furthest(explored: Lattice<Place>, word: Str, edit rules: Monitors) -> (Node, Size) {
+  var best_node = network.start, best: (Size, Bool) = (0, true)
   for node, position in explored.positions {
     some(Position { place, standing }) = position else continue
     is_between_letters = unicode.grapheme_start(word, place.offset) == place.offset
@@ -352,10 +357,10 @@ fn WordList.furthest(self, word: Str, edit rules: Monitors) -> (List<PartId>, Si
     // Of the walks that get equally far, prefer one whose spelling doesn't count on what follows.
     rank = (place.offset, rules.advance(standing, pairs.edge) is not none)
     if rank > best {
-      furthest = node
+      best_node = node
       best = rank
     }
   }
 
-  (explored.parts_before(furthest), best.0)
+  (best_node, best.0)
 }

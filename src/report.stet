@@ -2,7 +2,7 @@
 // their glosses. No other line has a tab.
 import printf
 import unicode
-import ./analysis { Analyzer }
+import ./analysis { Analyzer, DeadEnd, Explanation }
 import ./attempts { Attempt }
 import ./generation { Generator, Misfit }
 import ./grammar { Grammar }
@@ -72,13 +72,10 @@ fn wanted(loaded: Grammar, rule: Rule, under: Under) -> Text {
   ids.map(id => loaded.pairs.all[id].text(loaded.alphabet)).join(" or ")
 }
 
-fn explain_analysis(edit analyzer: Analyzer, word: Str) -> List<Text> {
-  loaded = analyzer.grammar
-  if analyzer.nearest_attempt(word) is some(attempt) { return attempt_lines(loaded, attempt) }
-  dead_end = analyzer.dead_end(word)
+fn dead_end_line(loaded: Grammar, dead_end: DeadEnd) -> Text {
   if dead_end.parts.is_empty() {
     no_root = if dead_end.is_blocked { "the rules allow no root that" } else { "no root" }
-    return ["  {no_root} fits the start of the word"]
+    return "  {no_root} fits the start of the word"
   }
 
   problem = if dead_end.rest.is_empty() {
@@ -89,7 +86,21 @@ fn explain_analysis(edit analyzer: Analyzer, word: Str) -> List<Text> {
     "nothing that may follow fits \"{printable(dead_end.rest)}\""
   }
 
-  ["  got as far as {glossed(loaded, dead_end.parts)}, but {problem}"]
+  "  got as far as {glossed(loaded, dead_end.parts)}, but {problem}"
+}
+
+fn explain_analysis(edit analyzer: Analyzer, word: Str) -> List<Text> {
+  loaded = analyzer.grammar
+  Explanation { nearest, dead_end } = analyzer.explain(word)
+  attempt = nearest else return [dead_end_line(loaded, dead_end)]
+  var lines = attempt_lines(loaded, attempt)
+
+  // Where rules delete letters, almost any word has an attempt, whose root may be unrelated.
+  if dead_end.parts.first() is some(root) and attempt.parts.first() != root {
+    lines.push(dead_end_line(loaded, dead_end))
+  }
+
+  lines
 }
 
 fn explain_generation(edit generator: Generator, request: Str) -> List<Text> {
