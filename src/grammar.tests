@@ -49,6 +49,23 @@ test "a mistake in the letters or the word list is reported with its line" {
   expect read("letters a") fails source.Mistake { line: 1, .. }
 }
 
+test "an arrow that's stuck to a word of a gloss is a mistake" {
+  entry = each("frozen ->end", "frozen-> end", "frozen->end", "frozen->Later", "1->2->end Root")
+  expect mistake_in("  ki {entry}\nclass Later").ends_with("Write a space on each side of `->`")
+  expect mistake_in("class Later\n  ki {entry}").starts_with("6: the gloss has an arrow in `")
+}
+
+test "a comment that's stuck to a gloss is a mistake" {
+  expect mistake_in("  ki {each("house// note", "house//note", "house// note -> Nowhere")}")
+    == "5: a gloss can't have //. To begin a comment, write a space before it"
+}
+
+test "other arrows and slashes are part of a gloss" {
+  gloss = each("1->2", "go->start", "go->ending", "end->go", "weekend", "a - > b", "he/she / /")
+  words = read("letters a\nstart Root\nclass Root -> end\n  a {gloss} // a->end//").lexicon
+  expect words.glosses([0]) == gloss
+}
+
 // Says whether a row of pairs breaks a rule. The row is written as in "k:k +:0 a:i".
 fn allows(rule: Str, row: Str) -> Bool {
   loaded = read("""

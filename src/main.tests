@@ -12,7 +12,19 @@ const awkward = """
     0     silence
   """
 
+fn with_entry(entry: Str) -> Text {
+  """
+    letters a c e i s w
+    start Noun
+    class Noun -> Number
+      {entry}
+    optional class Number -> end
+      s PL
+    """
+}
+
 fn with_tool(scene: fn()) {
+  (arrow, note) = (with_entry("ice frozen ->end"), with_entry("wasi house// note"))
   files: List<(Str, [u8])> = [
     ("quechua", samples.quechua),
     ("endless", samples.endless),
@@ -20,6 +32,8 @@ fn with_tool(scene: fn()) {
     ("awkward", awkward),
     ("odd", "letters a\nstart end\n"),
     ("bad", "letters a k\nstart Root\nclass Root -> end\n  ki be\n"),
+    ("arrow", arrow),
+    ("note", note),
   ]
   scenarios.run(main, autostart: false, files: files, scene)
 }
@@ -53,6 +67,20 @@ test "a grammar that can't be used gives exit code 2" with scenarios {
     expect run_command("check missing")
       == CommandResult { exit_code: 2, stderr: "simi: missing: no such file or folder\n" }
     expect run_command("check").exit_code == 2
+  })
+}
+
+test "a slip in a gloss is refused, with its line and how to write it" with scenarios {
+  with_tool(() => {
+    expect run_command("analyze arrow ices") == CommandResult {
+      exit_code: 2,
+      stderr: "simi: arrow:4: the gloss has an arrow in `->end`. Write a space on each side of `->`\n",
+    }
+
+    expect run_command("check note") == CommandResult {
+      exit_code: 2,
+      stderr: "simi: note:4: a gloss can't have //. To begin a comment, write a space before it\n",
+    }
   })
 }
 
