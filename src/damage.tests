@@ -1,9 +1,10 @@
 // A linguist's typing mistake, or anything that a reader types, has to get an answer and not a
-// panic.
+// panic. A space that's left out mustn't quietly change what a grammar means.
 import random
 import ./analysis { Analyzer }
 import ./generation { Generator }
 import ./grammar
+import ./model
 import ./report
 import ./samples { english, quechua }
 import ./warnings
@@ -51,6 +52,29 @@ test "a damaged grammar is refused at one of its lines, or else can be used" (se
 
   for request in ["*+*", "boss+SG", "PL", ""] {
     _ = report.generate(edit generator, request, 9, _ => {})
+  }
+}
+
+test "an entry that lacks a space by its arrow or before its comment is refused" (seed: Int) {
+  var rng = random.new(seed)
+  language = model.make_up(edit rng)
+  class = rng.choice(language.classes) else panic("a language has classes")
+  entry = class.entries[0]
+  next = entry.next.join(" ")
+
+  // The class is declared first, so the ones that it names are still to come.
+  for arrow in ["", " -> {next}", " ->{next}", "-> {next}", "->{next}"] {
+    for comment in ["", " // a note", " //note", "// a note", "//note", "//"] {
+      line = "{entry.part.form} {entry.part.gloss}{arrow}{comment}"
+      is_spaced = (arrow == "" or arrow.starts_with(" -> ")) and not comment.starts_with("/")
+      loaded = grammar.read("class First -> end\n  {line}\n{language.source()}") catch mistake {
+        expect (line, mistake.line, is_spaced) == (line, 2, false)
+        continue
+      }
+
+      expect (line, is_spaced) == (line, true)
+      expect loaded.lexicon.glosses([0]) == entry.part.gloss
+    }
   }
 }
 
