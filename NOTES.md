@@ -7,7 +7,7 @@
 - **Which attempt is the nearest?** Here it's the one that breaks rules in the fewest places, and of those the shortest. Only one is shown, so in a tie the rule that's named may not be the one that the linguist had in mind. The alternative is to show them all.
 - **Is a word's first part always its root?** Rule 7 goes by the first part. In a grammar with prefixes, an attempt that has my prefix and another root gets no "got as far as" line. A grammar doesn't mark its roots, so the alternative is to print the line whenever any part differs.
 - **Should a word that breaks a rule and also has an unlisted suffix name that rule?** It has no whole attempt, so here it's only said that the rules stopped it.
-- **Should likely slips in a grammar be refused?** Here `house// note` and `ice ->end` are glosses, and `[a | i]:0` in a context is two pairs, all without a warning. Refusing would also rule out glosses such as `1->2`, unless they were escaped.
+- **Should likely slips in a grammar be refused?** Here `[a | i]:0` in a context is two pairs, without a warning.
 
 ## Rules that must always hold
 1. Every word that's generated analyzes back to the parts that made it.
@@ -24,6 +24,7 @@
 - In a word to analyze, a capital that no written letter has is read as its small letter, and an apostrophe that none has is read as one that the alphabet does have. `generate` takes its names exactly.
 - An accented letter is the same letter whether it's one character or a letter and a combining mark. A form is never split between a character and its accent, so there's no `nn` in `anña`.
 - A letter can't be `0`, begin with a combining mark, or contain `.`, `+` or a space. A gloss can't contain `+`.
+- A class's name counts wherever the class is declared, and whatever it looks like. So in a grammar with a class named `2`, the gloss `1->2` is a mistake.
 - Two `=>` rules for the same pair both have to hold, and their contexts aren't joined. `check` warns of that, and of classes that no word can use.
 - Only a grammar's first mistake is reported. A term that matches no allowed pair is a mistake, and so are brackets nested 500 deep or more.
 - If a request to `generate` fits several sequences of parts, those that the rules block are only explained if none gives a word.

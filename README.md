@@ -65,6 +65,8 @@ A declaration begins in the first column, and goes on over the indented lines be
 
 Each line of a class has a form, a gloss and, if it differs from the rest of its class, its own `->`. A form is split into the longest letters that fit, and a dot keeps two letters apart, as in `q.hina`. The form `0` has no letters, and the rules don't see it.
 
+A gloss can't contain `//`. No word of it can begin or end with `->`, or end with `->` and then `end` or a class's name. So `house// note` and `frozen ->end` are mistakes, and `1->2` is a gloss.
+
 ### Rules
 A word is a row of pairs, with `+:0` between its parts and `#` at each end. Every rule looks at that same row, and all of them have to hold. A rule is one or more pairs, an operator, and one or more contexts with `;` between them.
 

@@ -115,12 +115,37 @@ fn Builder.fill_class(edit self, declaration: Declaration, letters: Alphabet) {
   }
 
   for line in declaration.body {
+    @check_spacing(line)
     next = @followers(line)
       else usual
       else fail line.mistake("say what follows with `->`, here or after the class's name")
     part = @add_part(line, letters)
     @lexicon.classes[id].entries.push(Entry { part, next })
   }
+}
+
+// An arrow or a comment that lacks a space would become part of the gloss. This comes before the
+// entry's other mistakes, which it may be the cause of.
+fn Builder.check_spacing(self, entry: Line) {
+  (words, _) = cut_at_arrow(entry)
+  for index, word in words {
+    if index == 0 { continue }  // That's the form.
+    if word.contains("//") {
+      fail entry.mistake("a gloss can't have //. To begin a comment, write a space before it")
+    }
+
+    if @has_stuck_arrow(word) {
+      fail entry.mistake("the gloss has an arrow in `{word}`. Write a space on each side of `->`")
+    }
+  }
+}
+
+// Other arrows belong to the gloss, as in `1->2`. The classes' names include `end`.
+fn Builder.has_stuck_arrow(self, word: Str) -> Bool {
+  if not word.contains("->") { return false }
+  word.starts_with("->")
+    or word.ends_with("->")
+    or @class_ids.any((name, _) => word.ends_with("->{name}"))
 }
 
 fn Builder.add_part(edit self, line: Line, letters: Alphabet) -> PartId {
