@@ -148,3 +148,9 @@ test "a mistake in a set, a pair or a pattern is reported with its line" {
   expect mistake_in("pattern P = P").starts_with("5: `P` has a name that isn't declared")
   expect mistake_in("pattern P = a ]") == "5: expected the end of the pattern, but found `]`"
 }
+
+test "a colon that touches a group is a mistake" {
+  slip = each("[a | i]:0", "(a):0", "[a | i]:", "a:[i | k]", "a:(i)", ":[a | i]", "[a]:[i]")
+  before = each("pattern P = k\n ", "rule r\n  k:0 => k _", "rule r\n  k:0 => _ k ;")
+  expect mistake_in("{before} {slip}").starts_with("6: a colon can't join a group")
+}

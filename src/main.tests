@@ -23,8 +23,23 @@ fn with_entry(entry: Str) -> Text {
     """
 }
 
+fn with_context(context: Str) -> Text {
+  """
+    letters a i k s t
+    pairs a:0
+    rule t softens
+      t:s <=> {context} _
+    start Root
+    class Root -> Person // the only roots
+      kiat see
+    class Person -> end
+      ki 1->2 // I to you
+    """
+}
+
 fn with_tool(scene: fn()) {
   (arrow, note) = (with_entry("ice frozen ->end"), with_entry("wasi house// note"))
+  (group, spaced) = (with_context("[a | i]:0"), with_context("[a | i] :0"))
   files: List<(Str, [u8])> = [
     ("quechua", samples.quechua),
     ("endless", samples.endless),
@@ -34,6 +49,8 @@ fn with_tool(scene: fn()) {
     ("bad", "letters a k\nstart Root\nclass Root -> end\n  ki be\n"),
     ("arrow", arrow),
     ("note", note),
+    ("group", group),
+    ("spaced", spaced),
   ]
   scenarios.run(main, autostart: false, files: files, scene)
 }
@@ -81,6 +98,19 @@ test "a slip in a gloss is refused, with its line and how to write it" with scen
       exit_code: 2,
       stderr: "simi: note:4: a gloss can't have //. To begin a comment, write a space before it\n",
     }
+  })
+}
+
+test "a colon that touches a group is refused, and one after a space isn't" with scenarios {
+  with_tool(() => {
+    expect run_command("check group") == CommandResult {
+      exit_code: 2,
+      stderr: "simi: group:4: a colon can't join a group. Name a set, as in `Vowel:0`, or for two "
+        + "pairs in a row, write a space between the colon and the bracket\n",
+    }
+
+    expect run_command(`generate spaced "see+1->2"`)
+      == CommandResult { stdout: "kiatki\tkiat+ki\tsee+1->2\nkiski\tkiat+ki\tsee+1->2\n" }
   })
 }
 
