@@ -7,7 +7,6 @@
 - **Which attempt is the nearest?** Here it's the one that breaks rules in the fewest places, and of those the shortest. Only one is shown, so in a tie the rule that's named may not be the one that the linguist had in mind. The alternative is to show them all.
 - **Is a word's first part always its root?** Rule 7 goes by the first part. In a grammar with prefixes, an attempt that has my prefix and another root gets no "got as far as" line. A grammar doesn't mark its roots, so the alternative is to print the line whenever any part differs.
 - **Should a word that breaks a rule and also has an unlisted suffix name that rule?** It has no whole attempt, so here it's only said that the rules stopped it.
-- **Should likely slips in a grammar be refused?** Here `[a | i]:0` in a context is two pairs, without a warning.
 
 ## Rules that must always hold
 1. Every word that's generated analyzes back to the parts that made it.

@@ -81,7 +81,7 @@ The first three also declare their pairs. A set before the colon, as in `Vowel:0
 
 | In a context | Matches |
 |-|-|
-| `u:o` | That pair. Either side may be a set or `0`, but not a group: `[a \| i]:0` is read as `[a \| i]` and then `:0`. |
+| `u:o` | That pair. Either side may be a set or `0`, but not a group: a colon directly after `]` or `)`, or before `[` or `(`, is a mistake. For `[a \| i]:0`, write `[a:0 \| i:0]`. With a space, `[a \| i] :0` is two pairs in a row. |
 | `u:` and `:o` | An underlying `u`, however it's written, and a written `o`, wherever it comes from. `:0` matches `+` too. |
 | `u` and `Vowel` | `u:u` and `Vowel:Vowel`. |
 | `+` and `#` | The boundary between parts, and an end of the word. A context doesn't skip a boundary unless it says `(+)`. |

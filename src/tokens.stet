@@ -16,6 +16,10 @@ data Token { text: Text, line: Int, kind: Kind }
 const marks = ascii_set("[]()|*\\;_#=")
 const others = ascii_set(":+?%<>/")
 
+// A side of a term may be left open, so `[a | i]:0` would otherwise be read as two pairs.
+const colon_by_group = "a colon can't join a group. Name a set, as in `Vowel:0`, or for two pairs "
+  + "in a row, write a space between the colon and the bracket"
+
 pub type Tokens { all: List<Token>, at: Size = 0, last_line: Int }
 
 pub fn Tokens.new(lines: [Line]) -> Tokens {
@@ -43,12 +47,15 @@ fn read_token(edit input: Scanner, line: Line) -> Kind {
 
   if input.peek_byte() is some(byte) and marks.has(byte) {
     _ = input.next()
+    if byte is ']' | ')' and input.peek() == ':' { fail line.mistake(colon_by_group) }
     return :mark
   }
 
   start = input.offset()
   under = if input.eat("+") { Side.boundary } else { read_side(edit input, line) }
-  written: Side? = if input.eat(":") { read_side(edit input, line) } else { none }
+  has_colon = input.eat(":")
+  if has_colon and input.peek() is some('[' | '(') { fail line.mistake(colon_by_group) }
+  written: Side? = if has_colon { read_side(edit input, line) } else { none }
   text = input.text_since(start)
   if text.is_empty() or text == ":" or input.peek() == ':' {
     fail line.mistake("there's a stray sign. If it's part of a letter, write % before it")
