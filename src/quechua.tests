@@ -1,5 +1,6 @@
 // Tests of what the sample grammar, examples/quechua.grammar, says about Quechua.
 import ./analysis { Analyzer }
+import ./generation { Generator }
 import ./grammar
 import ./samples { quechua }
 
@@ -23,4 +24,35 @@ test "U isn't written o away from q, or where it has to be lowered" {
 test "U is lowered before a suffix that's in the old spelling" {
   expect forms_of("aparqamoq") == "apa+rqU+mu+q" and forms_of("aparqumoq") == ""
   expect forms_of("aparqacheq") == "apa+rqU+chi+q" and forms_of("aparqucheq") == ""
+}
+
+// The word with o for any of the u's that are near a q, whatever letter they come from.
+fn with_old_o(word: Str) -> Set<Text> {
+  var ways: List<Text> = [""]
+  pieces = word.split('u').list()
+  for index, piece in pieces[1..] {
+    before = pieces[index]
+    is_near = ["q", "qh", "q'"].any(uvular => before.ends_with(uvular))
+      or ["q", "lq", "llq", "nq", "rq"].any(start => piece.starts_with(start))
+    vowels: List<Text> = if is_near { ["u", "o"] } else { ["u"] }
+    ways = ways.flat_map(way => vowels.map(vowel => "{way}{before}{vowel}"))
+  }
+
+  Set.of(ways.map(way => "{way}{pieces[pieces.size - 1]}"))
+}
+
+test "the old spellings have o for any u near q, and otherwise only e for i" {
+  loaded = grammar.read(quechua)
+  var generator = Generator(loaded), by_parts = Map<Text, List<Text>>()
+  request = each("apa", "mikhu", "qullqi") + "+*".repeat(each(1..=4))
+  _ = generator.each_reading(request, 100, (word, parts) => {
+    by_parts.get_or_insert(loaded.lexicon.glosses(parts), []).push(word)
+  })
+
+  expect not by_parts.is_empty()
+  for _, words in by_parts {
+    today = words.map(word => word.replace("o", "u").replace("e", "i"))
+    expect Set.of(today).keys() == [today[0]]
+    expect Set.of(words.filter(word => not word.has('e'))) == with_old_o(today[0])
+  }
 }
