@@ -7,6 +7,7 @@
 - **Which attempt is the nearest?** Here it's the one that breaks rules in the fewest places, and of those the shortest. Only one is shown, so in a tie the rule that's named may not be the one that the linguist had in mind. The alternative is to show them all.
 - **Is a word's first part always its root?** Rule 7 goes by the first part. In a grammar with prefixes, an attempt that has my prefix and another root gets no "got as far as" line. A grammar doesn't mark its roots, so the alternative is to print the line whenever any part differs.
 - **Should a word that breaks a rule and also has an unlisted suffix name that rule?** It has no whole attempt, so here it's only said that the rules stopped it.
+- **Should the sample's `I` have an old spelling too?** `i` may be written `e` near `q`, but `I` may not, so `yawarnenqa` has no reading. Only `U` has been asked for.
 
 ## Rules that must always hold
 1. Every word that's generated analyzes back to the parts that made it.
@@ -29,3 +30,4 @@
 - If a request to `generate` fits several sequences of parts, those that the rules block are only explained if none gives a word.
 - The nearest attempt may be longer than the length limit. It isn't shown if there's a reading, even one that the limit hides.
 - Blank lines of input are skipped, and spaces around a word are ignored. So a word with no written letters can only be analyzed as the argument `""`.
+- In the sample grammar, `U` may be written `o` wherever `u` may, unless it has to be lowered. It's lowered before `mu` and `chi` in their old spellings too, so `aparqamoq` has a reading, and `aparqomoq` and `aparqumoq` have none.

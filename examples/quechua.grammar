@@ -32,14 +32,15 @@ rule the witness suffix is mi after a consonant
 
 // puri-ku-n, but puri-ka-mu-n
 rule u is lowered before mu, pu and chi
-  U:a <=> _ + m u ;
+  U:a <=> _ + m u: ;
           _ + p U: ;
-          [y k | r q] _ + ch i
+          [y k | r q] _ + ch i:
 
-// Older books have qollqe for qullqi. With => the change is allowed, but not required.
+// Older books have qollqe for qullqi, and aparqon for aparqun. With => the change is allowed, but
+// not required. The rule above says u: and i: so that it holds before mo and che as well.
 rule e and o are only written near q
-  i:e u:o => Uvular (+) _ ;
-             _ (+) (Sonorant (+)) Uvular
+  i:e u:o U:o => Uvular (+) _ ;
+                 _ (+) (Sonorant (+)) Uvular
 
 start Noun Verb
 
