@@ -12,6 +12,19 @@ const awkward = """
     0     silence
   """
 
+const long = """
+  letters a i k m n p r s u w
+  abstract U
+  pairs U:u
+    U:a
+  start Noun
+    Verb
+  class Noun -> end
+    wasi house
+  class Verb -> end
+    purikU stroll
+  """
+
 fn with_entry(entry: Str) -> Text {
   """
     letters a c e i s w
@@ -45,6 +58,7 @@ fn with_tool(scene: fn()) {
     ("endless", samples.endless),
     ("tiny", "letters a k\nstart Root\nclass Root -> end\n  ka be\n"),
     ("awkward", awkward),
+    ("long", long),
     ("odd", "letters a\nstart end\n"),
     ("bad", "letters a k\nstart Root\nclass Root -> end\n  ki be\n"),
     ("arrow", arrow),
@@ -128,6 +142,14 @@ test "analyze finds a root under many suffixes, and gives every reading" with sc
           "Qollqeyoq\tqullqi+yuq\tmoney+HAVING",
         ]),
       }
+  })
+}
+
+test "start classes and pairs may be on the lines below their keyword" with scenarios {
+  with_tool(() => {
+    expect run_command("analyze long wasi puriku purika") == CommandResult {
+      stdout: lines(["wasi\twasi\thouse", "puriku\tpurikU\tstroll", "purika\tpurikU\tstroll"]),
+    }
   })
 }
 
