@@ -188,6 +188,29 @@ test "analyze says when the limit hides readings" with scenarios {
   })
 }
 
+test "generate has the same limit, and one argument that fails gives exit code 1" with scenarios {
+  with_tool(() => {
+    hidden = "every reading is longer than the limit of 5, which --limit can raise"
+    expect run_command("generate long house stroll --limit 5")
+      == CommandResult { exit_code: 1, stdout: lines(["wasi\twasi\thouse", "stroll: {hidden}"]) }
+    expect run_command("analyze long puriku wasi --limit 5")
+      == CommandResult { exit_code: 1, stdout: lines(["puriku: {hidden}", "wasi\twasi\thouse"]) }
+  })
+}
+
+// The root counts for 2, and each silent suffix for 1.
+test "both directions stop at the same length, whether it's raised or not" with scenarios {
+  (option, limit) = each(("--limit 4", 4), ("", 100), ("--limit 120", 120))
+  with_tool(() => {
+    request = "root" + "+AGAIN".repeat(limit - 2)
+    longest = "a\ta{"+0".repeat(limit - 2)}\t{request}"
+    expect run_command("generate endless {request} {option}").stdout.lines()[0] == longest
+    expect run_command("generate endless {request}+AGAIN {option}").exit_code == 1
+    analyzed = run_command("analyze endless a {option}").stdout.lines()
+    expect analyzed.has(longest) and not analyzed.any(line => line.ends_with("{request}+AGAIN"))
+  })
+}
+
 test "every line that generate prints, analyze prints for the same word" with scenarios {
   with_tool(() => {
     generated = run_command("generate quechua", input: "qullqi+*+*\npuri+*+*+*\n*+3.POSS\n")
