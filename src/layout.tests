@@ -1,5 +1,6 @@
 // The same grammar can be typed in several ways, which all have to be read alike.
 import random
+import unicode
 import ./grammar
 import ./model
 
@@ -31,4 +32,16 @@ test "a declaration goes on over the indented lines below it" (seed: Int) {
   }
 
   expect grammar.read(wrapped) == grammar.read(whole)
+}
+
+test "an accented letter is the same whether it's one character or two" (seed: Int) {
+  var rng = random.new(seed), source = model.make_up(edit rng).source()
+
+  // The names of classes, sets, patterns and rules get accents too, and so do glosses.
+  for name in ["C0", "S0", "P0", "r0", "g0"] { source = source.replace(name, "é{name}") }
+  mixed = source.split(' ').map(word => {
+    if rng.chance(0.5) { unicode.nfd(word) } else { unicode.nfc(word) }
+  })
+
+  expect grammar.read(mixed.join(" ")) == grammar.read(unicode.nfc(source))
 }

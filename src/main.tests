@@ -25,6 +25,13 @@ const long = """
     purikU stroll
   """
 
+const marks = """
+  letters a i n n\u{303} w
+  start Root
+  class Root -> end
+    n\u{303}awi ojo pequen\u{303}o
+  """
+
 fn with_entry(entry: Str) -> Text {
   """
     letters a c e i s w
@@ -59,6 +66,7 @@ fn with_tool(scene: fn()) {
     ("tiny", "letters a k\nstart Root\nclass Root -> end\n  ka be\n"),
     ("awkward", awkward),
     ("long", long),
+    ("marks", marks),
     ("odd", "letters a\nstart end\n"),
     ("bad", "letters a k\nstart Root\nclass Root -> end\n  ki be\n"),
     ("arrow", arrow),
@@ -236,5 +244,13 @@ test "words that are awkward to type come back through the command line" with sc
     silent = CommandResult { stdout: "\t0\tsilence\n" }
     expect run_command("generate awkward silence") == silent
     expect run_command(`analyze awkward ""`) == silent
+  })
+}
+
+test "generate finds names that the grammar's file has with combining marks" with scenarios {
+  with_tool(() => {
+    found = CommandResult { stdout: "ñawi\tñawi\tojo pequeño\n".repeat(2) }
+    expect run_command(`generate marks ñawi "ojo pequeño"`) == found
+    expect run_command("generate marks", input: "n\u{303}awi\nojo pequen\u{303}o\n") == found
   })
 }
