@@ -1,12 +1,7 @@
 # Notes
 
 ## Open questions
-- **What does the length limit count?** SPEC.md doesn't say. Here a reading's length is its underlying letters, plus the letters that rules insert, plus one for each part. The limit is the same in both directions, and is 100 unless `--limit` says otherwise.
-- **May two letters meet and look like a third?** In `puriq+hina`, `q` and `h` meet and look like the letter `qh`. Here they stay two letters, and analysis tries both ways of reading the characters. Refusing would lose real words, and reading only `qh` would break rule 1 below. The same goes for a letter that a rule writes or inserts next to another.
-- **Should a form be split another way, if its longest letters lead nowhere?** With the letters `c`, `ch` and `hu`, the form `chu` is refused here, and has to be written `c.hu`. Guessing would take `ch` apart without the linguist knowing.
-- **Which attempt is the nearest?** Here it's the one that breaks rules in the fewest places, and of those the shortest. Only one is shown, so in a tie the rule that's named may not be the one that the linguist had in mind. The alternative is to show them all.
 - **Is a word's first part always its root?** Rule 7 goes by the first part. In a grammar with prefixes, an attempt that has my prefix and another root gets no "got as far as" line. A grammar doesn't mark its roots, so the alternative is to print the line whenever any part differs.
-- **Should a word that breaks a rule and also has an unlisted suffix name that rule?** It has no whole attempt, so here it's only said that the rules stopped it.
 - **Should the sample's `I` have an old spelling too?** `i` may be written `e` near `q`, but `I` may not, so `yawarnenqa` has no reading. Only `U` has been asked for.
 
 ## Rules that must always hold
@@ -19,6 +14,11 @@
 7. A nearest attempt with another root never hides how far my word could be followed. The root is taken to be the first part.
 
 ## Other rules
+- A reading's length is its underlying letters, plus the letters that rules insert, plus one for each part. The limit is the same in both directions, and is 100 unless `--limit` says otherwise.
+- Two letters that meet stay two, even if they look like a third, and even if a rule writes or inserts one of them. So `puriq+hina` has `q` and `h`, and a rule about `qh` doesn't touch them. Analysis tries both ways of reading the characters.
+- A form isn't split another way if its longest letters lead nowhere. With the letters `c`, `ch` and `hu`, the form `chu` is refused, and has to be written `c.hu`.
+- One nearest attempt is shown. It's the one that breaks rules in the fewest places, and of those the shortest. A tie is settled by the word list and the pairs, and never by the order of the rules.
+- A word that breaks a rule and also has an unlisted suffix needn't be told which rule. If it has no whole attempt, it's only said that the rules stopped it.
 - Readings come in the order of the word list, and the spellings of one reading in the order of their characters, where an accent counts as a character after its letter.
 - Entries with the same form and gloss are one part, even in different classes.
 - In a word to analyze, a capital that no written letter has is read as its small letter, and an apostrophe that none has is read as one that the alphabet does have. `generate` takes its names exactly.

@@ -90,6 +90,10 @@ The first three also declare their pairs. A set before the colon, as in `Vowel:0
 
 In rules, patterns and pairs, write `%` before a sign that's part of a letter, as in `a%:` for the letter `a:`.
 
+## What can be slow
+- **The nearest attempt's cost doubles with each long-distance rule that a word breaks,** such as one whose context is `_ ?* z`. A word that breaks 16 of them takes about 0.2 s and 50 MB, and one that breaks 20 about 5 s and 900 MB.
+- **A pattern is copied wherever it's used,** in a rule or in another pattern. A chain of 20 patterns, each of which uses the one before it twice, takes about 370 MB.
+
 ## What's proved, and what's tested
 **Proved,** for every grammar once it has been read. [src/readings.stet](src/readings.stet) defines a reading: parts that the classes allow, with a row of pairs that spells the word, is within the length limit and is accepted by each rule. [src/promises.stet](src/promises.stet) has the round trip and the order of the rules, and src/proofs/ has the lemmas.
 - Analysis finds every reading of a word that's within the limit, once, and nothing else. If the limit hides one, it reports that.
@@ -106,10 +110,11 @@ The proofs don't say that a run ends, or that it doesn't crash or run out of mem
 
 **Only tested,** by examples and against a separate brute-force model on thousands of small made-up grammars. Those have accents, capitals and apostrophes, sets, patterns, bare letters and `?`, forms with and without dots, shared parts, forms and glosses, and one or two start classes.
 - **What one rule means.** The proofs take each rule's own verdict on a row as given. That it follows the tables above, for operators and contexts, is only tested.
-- **Reading the grammar's file,** including a form's dots, and that moving rules around in it leaves the same letters, word list and rules.
-- **What's typed and printed:** splitting a request into names, understanding a reader's capitals and apostrophes, handing a request's sequences of parts from the first search to the second and joining their reports about the limit, and printing what's found, in order. The whole round trip is also tried on 100,000 roots.
+- **Reading the grammar's file,** including a form's dots, declarations over several lines, accents in either form and the slips that are refused, and that moving rules around in it leaves the same letters, word list and rules.
+- **What's typed and printed:** passing `--limit` to both directions, splitting a request into names, understanding a reader's capitals and apostrophes, handing a request's sequences of parts from the first search to the second and joining their reports about the limit, and printing what's found, in order. The whole round trip is also tried on 100,000 roots.
 - **That composed accents come apart again.** That's tried with every assigned character that can begin a letter.
 - **That a notice about the limit is true,** so that a higher limit really shows more.
 - **The nearest attempt** is the nearest, and the rules that are named are broken at the places shown.
 - **How far a word with no reading is followed,** whether the rules or the word list stopped it, and that an attempt with another first part doesn't hide that.
+- **The sample grammar's old spellings.**
 - **That a request with many stars and no word to show is answered quickly.**
