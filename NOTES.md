@@ -1,8 +1,7 @@
 # Notes
 
 ## Open questions
-- **Is a word's first part always its root?** Rule 7 goes by the first part. In a grammar with prefixes, an attempt that has my prefix and another root gets no "got as far as" line. A grammar doesn't mark its roots, so the alternative is to print the line whenever any part differs.
-- **Should the sample's `I` have an old spelling too?** `i` may be written `e` near `q`, but `I` may not, so `yawarnenqa` has no reading. Only `U` has been asked for.
+- **Should `check` warn of an `=` among a declaration's ways?** A way may have any characters that a letter may have, so it's allowed. But then `q = k`, indented under `typed k = c`, quietly gives `k` three more ways.
 
 ## Rules that must always hold
 1. Every word that's generated analyzes back to the parts that made it.
@@ -12,6 +11,9 @@
 5. A letter written with several characters is one letter: a rule about `h` never touches `ch`.
 6. When I'm told that a rule blocked a word, that rule really is broken at the place shown, and no attempt goes wrong in fewer places.
 7. A nearest attempt with another root never hides how far my word could be followed. The root is taken to be the first part.
+8. `lookup` shows every reading that the declared swaps reach within the limit, once, with its fewest swaps. Each word that it shows is one that `generate` builds from those parts.
+9. The readings with 0 swaps are just those that `analyze` shows.
+10. `typed` declarations never change what `analyze` and `generate` find.
 
 ## Other rules
 - A reading's length is its underlying letters, plus the letters that rules insert, plus one for each part. The limit is the same in both directions, and is 100 unless `--limit` says otherwise.
@@ -30,4 +32,8 @@
 - If a request to `generate` fits several sequences of parts, those that the rules block are only explained if none gives a word.
 - The nearest attempt may be longer than the length limit. It isn't shown if there's a reading, even one that the limit hides.
 - Blank lines of input are skipped, and spaces around a word are ignored. So a word with no written letters can only be analyzed as the argument `""`.
+- In a `typed` declaration, the `=` needs a space on each side, and may be on a later line. It's the first `=` after the first word, so `typed = = 0` is about a letter `=`.
+- A way is matched a character at a time, so the way `ß` doesn't match `SS`. It matches in capitals and with any apostrophe even if the alphabet tells those apart, and that costs a swap.
+- Of the parts that swaps get equally far with equally few swaps, the order of the `typed` declarations doesn't choose which are shown.
+- The sample grammar's `I` has no old spelling, so only `lookup` finds `yawarnenqa`.
 - In the sample grammar, `U` may be written `o` wherever `u` may, unless it has to be lowered. It's lowered before `mu` and `chi` in their old spellings too, so `aparqamoq` has a reading, and `aparqomoq` and `aparqumoq` have none.
