@@ -34,13 +34,18 @@ fn has_mark_at(text: [u8], at: Int) -> Bool {
     and unicode.category(c) is :nonspacing_mark | :spacing_mark | :enclosing_mark
 }
 
+// Why no alphabet can have this decomposed text as a letter.
+pub fn flaw_in(text: Str) -> BadLetter? {
+  if text == "0" { return :zero }
+  if text.has('.') or text.has('+') { return :reserved }
+  if has_mark_at(text, 0) { :bare_mark } else { none }
+}
+
 pub fn Alphabet.add(edit self, spelling: Str, is_abstract: Bool) {
   require not spelling.is_empty()
 
   text = unicode.nfd(spelling)
-  if text == "0" { fail BadLetter.zero }
-  if text.has('.') or text.has('+') { fail BadLetter.reserved }
-  if has_mark_at(text, 0) { fail BadLetter.bare_mark }
+  if flaw_in(text) is some(flaw) { fail flaw }
   if @letters.any(letter => letter.text == text) { fail BadLetter.repeated }
   @letters.push(Letter { text, is_abstract })
 }

@@ -5,8 +5,15 @@ import ./notation
 import ./pairs { PairId, Pairs }
 import ./rules { Rule }
 import ./source { Declaration }
+import ./swaps { Swap }
 
-pub data Grammar { alphabet: Alphabet, lexicon: Lexicon, pairs: Pairs, rules: List<Rule> }
+pub data Grammar {
+  alphabet: Alphabet,
+  lexicon: Lexicon,
+  pairs: Pairs,
+  rules: List<Rule>,
+  swaps: List<Swap>,
+}
 
 pub fn read(text: Str) -> Grammar {
   declarations = source.read_declarations(text)
@@ -18,6 +25,7 @@ pub fn read(text: Str) -> Grammar {
     lexicon: lexicon.read(declarations, letters),
     pairs: spelling.pairs,
     rules: spelling.rules,
+    swaps: swaps.read(declarations, letters),
   }
 }
 

@@ -1,3 +1,4 @@
+import unicode
 import ./lexicon { Entry, Part, end_class, start_class }
 
 // Adds to a small, correct grammar, from line 5 on.
@@ -153,4 +154,39 @@ test "a colon that touches a group is a mistake" {
   slip = each("[a | i]:0", "(a):0", "[a | i]:", "a:[i | k]", "a:(i)", ":[a | i]", "[a]:[i]")
   before = each("pattern P = k\n ", "rule r\n  k:0 => k _", "rule r\n  k:0 => _ k ;")
   expect mistake_in("{before} {slip}").starts_with("6: a colon can't join a group")
+}
+
+fn swaps_in(declarations: Str) -> Text {
+  loaded = read("{declarations}\nletters k k' ñ =\nstart end")
+  texts = loaded.swaps.map(swap => "{loaded.alphabet.letters[swap.letter].text}:{swap.way}")
+  unicode.nfc(texts.join(" "))
+}
+
+test "typed declarations add up, in any order and over several lines" {
+  declarations = each(
+    "typed k k' = c qu",
+    "typed k' = qu c\ntyped k = qu\ntyped k k' k = c",
+    "typed k\n  k' = c // as in Spanish\n  qu",
+    "typed\n  k k'\n  =\n  c qu",
+  )
+  expect swaps_in(declarations) == "k:c k:qu k':c k':qu"
+}
+
+test "a way has any characters that a letter may have, or is 0 for none" {
+  expect swaps_in("typed n\u{303} = 0 00 a: %a É ->") == "ñ: ñ:%a ñ:-> ñ:00 ñ:É ñ:a:"
+  expect swaps_in("typed = = 0\ntyped k = =") == "k:= =:"
+}
+
+test "a mistake in a typed declaration is reported with its line" {
+  shape = each("", "k", "k c", "k=c", "k =c", "k c\n  a i", "= c", "= c qu", "k =", "k a =", "=")
+  expect mistake_in("typed {shape}")
+    == "5: expected `typed LETTERS = WAYS`, as in `typed k k' = c qu`"
+
+  left = each("U", "Vowel", "0", "c", "ka", "K")
+  expect mistake_in("abstract U\npairs U:a\nset Vowel = a i\ntyped k\n  {left} = o")
+    == "9: `{left}` isn't from `letters`, so it's never typed"
+
+  way = each("c.h", "+", "\u{303}")
+  expect mistake_in("typed k = c\n  {way}")
+    .starts_with("6: a way is written as a letter is, but `{way}` can't be a letter, since")
 }

@@ -6,7 +6,17 @@ pub data Mistake { line: Int, message: Text }
 
 pub data Line { number: Int, words: List<Text> }
 
-pub type Keyword = letters | abstract | set | pairs | pattern | rule | start | class | optional
+pub type Keyword =
+  | letters
+  | abstract
+  | set
+  | pairs
+  | pattern
+  | rule
+  | start
+  | class
+  | optional
+  | typed
 
 // `head` has the words after the keyword.
 pub data Declaration { keyword: Keyword, head: Line, body: List<Line> = [] }
