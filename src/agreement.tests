@@ -254,3 +254,65 @@ test "the order of the rules changes nothing, and nor do their names" (seed: Int
   for edit rule in shuffled.rules { rule.name = "rule {rng.next()}" }
   expect transcript(shuffled) == transcript(language)
 }
+
+fn make_up_with_swaps(seed: Int) -> Language {
+  var rng = random.new(seed)
+  model.make_up_with_swaps(edit rng)
+}
+
+// Some of the attempts' words as a reader might type them, and some words that may fit nothing.
+fn mistyped_words(language: Language, all: [Attempt], seed: Int) -> Set<Text> {
+  var rng = random.new(seed), words = Set.of(language.short_words(1))
+  good = all.filter(attempt => attempt.broken.is_empty())
+  for round in 0..8 {
+    attempt = rng.choice(if round < 6 { good[..] } else { all }) else continue
+    typed = language.mistype(attempt.letters, edit rng)
+    words.add(typed)
+    words.add(rng.choice(ways_to_type(typed)) else panic("there are ways"))
+  }
+
+  words
+}
+
+// The parts of each attempt that keeps every rule and could be typed as the word, up to a length.
+fn looked_up(language: Language, all: [Attempt], typed: Str, length: Int) -> List<List<PartId>> {
+  good = all.filter(attempt => attempt.broken.is_empty() and attempt.length <= length)
+  var fitting = Set<List<PartId>>()
+  for letters, group in good.group_by(attempt => attempt.letters) {
+    if language.fewest_swaps(letters, typed) is none { continue }
+    fitting.extend(group.map(attempt => attempt.parts))
+  }
+
+  fitting.keys().sorted()
+}
+
+test "lookup gives the model's readings" (seed: Int) {
+  language = make_up_with_swaps(seed)
+  loaded = grammar.read(language.source())
+  var analyzer = Analyzer(loaded)
+  all = language.attempts(limit + 1)
+  for typed in mistyped_words(language, all, seed) {
+    var found = List<List<PartId>>()
+    has_longer = analyzer.look_up(typed, limit, parts => found.push(parts))
+    expect (typed, found) == (typed, looked_up(language, all, typed, limit))
+    var left = found.size
+    _ = analyzer.look_up(typed, high_limit, _ => count_down(edit left)) catch _ { true }
+    expect has_longer == (left < 0)
+    if looked_up(language, all, typed, limit + 1).size > found.size { expect has_longer }
+  }
+}
+
+test "typed declarations change nothing that analyze and generate print" (seed: Int) {
+  language = make_up_with_swaps(seed)
+  without = Language { ..language, swaps: [] }
+  expect transcript(language) == transcript(without)
+
+  (loaded, plain) = (grammar.read(language.source()), grammar.read(without.source()))
+  var analyzer = Analyzer(loaded), plain_analyzer = Analyzer(plain)
+  for typed in mistyped_words(language, language.attempts(limit), seed) {
+    var said = "", expected = ""
+    _ = report.analyze(edit analyzer, typed, limit, line => said.add(line))
+    _ = report.analyze(edit plain_analyzer, typed, limit, line => expected.add(line))
+    expect said == expected
+  }
+}

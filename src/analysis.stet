@@ -1,5 +1,5 @@
 // Takes written words apart, by walking the word list along the word while the rules watch.
-part proofs/analysis, proofs/trees
+part lookup, proofs/analysis, proofs/trees
 
 import unicode
 import ./alphabet { LetterId }
@@ -8,9 +8,10 @@ import ./grammar { Grammar }
 import ./lattice { Lattice, Move, Position, Step }
 import ./lexicon { ClassId, Entry, Lexicon, PartId, end_class, start_class }
 import ./monitors { Monitors }
-import ./network { Network, Node }
+import ./network { Node }
 import ./pairs { PairId, Under }
 import ./readings
+import ./swaps { Word, apostrophes }
 
 // Each class is a tree of its forms, whose root has the class's own number.
 data Branch { children: List<(LetterId, Size)> = [], entries: List<Entry> = [] }
@@ -123,21 +124,21 @@ fn WordList.child_of(edit self, parent: Size, letter: LetterId) -> Size {
 
 const first_place = Place { spot: :before(start_class, false), offset: 0 }
 
-fn WordList.explore(self, word: [u8], edit rules: Monitors) -> Lattice<Place> {
+fn WordList.explore(self, word: Word, edit rules: Monitors) -> Lattice<Place> {
   claim identical(rules.rules, old rules.rules) and result.is_explored(first_place, rules.rules)
   claim result.has_moves((from, move) => @is_move(word, from, move))
 
   lattice.explore(first_place, edit rules, place => @moves(word, place))
 }
 
-fn WordList.moves(self, word: [u8], place: Place) -> List<Move<Place>> {
+fn WordList.moves(self, word: Word, place: Place) -> List<Move<Place>> {
   claim every move: Move<Place> { result.has(move) == @is_move(word, place, move) }
 
   var moves = List<Move<Place>>()
   offset = place.offset
   match place.spot {
     :before(class, _) if class == end_class => {
-      if offset == word.size { moves.push(lattice.end_word()) }
+      if offset == word.text.size { moves.push(lattice.end_word()) }
       @add_spellings(edit moves, word, offset, :nothing, place.spot)
     }
     :before(class, needs_boundary) => {
@@ -216,7 +217,7 @@ fn WordList.add_entries(
 fn WordList.add_spellings(
   self,
   edit moves: List<Move<Place>>,
-  word: [u8],
+  word: Word,
   offset: Size,
   under: Under,
   spot: Spot,
@@ -236,13 +237,17 @@ fn WordList.add_spellings(
     }
 
     text = @grammar.written(pair)
-    if word[offset..].starts_with(text) {
+    if word.text.bytes[offset..].starts_with(text) {
       moves.push(Move { step: :pair(pair), to: Place { spot, offset: offset + text.size } })
+    }
+
+    for stretch in word.stretches_at(offset) {
+      if @grammar.pairs.all[pair].written == stretch.letter {
+        moves.push(Move { step: :pair(pair), to: Place { spot, offset: stretch.end } })
+      }
     }
   }
 }
-
-const apostrophes: List<Char> = ['\'', '’', 'ʼ', '‘']
 
 // A reader may type a capital, or whichever apostrophe their keyboard has. A character that the
 // alphabet has is never changed, so a generated word is read just as it was written.
@@ -270,26 +275,18 @@ fn Analyzer.meant_by(self, c: Char) -> Char {
   choices.first_where(choice => @written_chars.has(choice)) else c
 }
 
-// The network's labels are the parts of the word's readings.
-fn Analyzer.readings_of(edit self, word: [u8]) -> Network {
+// The lattice's walks are the word's readings.
+fn Analyzer.readings_of(edit self, word: Word) -> Lattice<Place> {
   claim identical(@grammar, old @grammar)
   claim every parts: List<Int> {
     every limit: Int {
-      network.has_walk(result.arcs, network.start, parts, limit)
-        == readings.is_reading(@grammar, parts, word, limit)
-    }
-  }
-
-  found = @words.explore(word, edit @rules)
-  prove every parts: List<Int> {
-    every limit: Int {
-      found.has_parts(parts, limit) == readings.is_reading(@grammar, parts, word, limit)
+      result.has_parts(parts, limit) == readings.is_typed_reading(@grammar, parts, word, limit)
     }
   } by {
-    labels_are_readings(@words, word, found, parts, limit)
+    labels_are_readings(@words, word, result, parts, limit)
   }
 
-  found.parts()
+  @words.explore(word, edit @rules)
 }
 
 // Visits the parts of each reading that's within the limit. Returns true if there are others.
@@ -317,7 +314,8 @@ pub fn Analyzer.each_reading<E>(
     }
   } except [visit]
 
-  lattice.each_parts(@readings_of(@tidy(typed)), limit, visit)
+  text = @tidy(typed)
+  lattice.each_parts(@readings_of(Word { text }).parts(), limit, visit)
 }
 
 // The whole parts that get furthest into a word, and what's left of it after them. It's blocked if
@@ -332,8 +330,8 @@ pub data Explanation { nearest: Attempt?, dead_end: DeadEnd }
 pub fn Analyzer.explain(edit self, typed: Str) -> Explanation {
   word = @tidy(typed)
   var no_rules = Monitors.without_rules()
-  free = @words.explore(word, edit no_rules)
-  allowed = @words.explore(word, edit @rules)
+  free = @words.explore(Word { text: word }, edit no_rules)
+  allowed = @words.explore(Word { text: word }, edit @rules)
   (_, free_offset) = furthest(free, word, edit no_rules)
   (node, offset) = furthest(allowed, word, edit @rules)
   dead_end = DeadEnd {

@@ -49,11 +49,18 @@ pub data Language {
   rules: List<Rule>,
   starts: List<Text>,
   classes: List<Class>,
+  swaps: List<(Text, Text)> = [],  // a letter, and a way to type it or "0"
 }
 
 // `parts` has positions in the language's `parts()`, and `broken` has the columns at which the
 // attempt breaks a rule.
-pub data Attempt { word: Text, parts: List<Size>, length: Int, broken: List<Int> }
+pub data Attempt {
+  word: Text,
+  letters: List<Text>,
+  parts: List<Size>,
+  length: Int,
+  broken: List<Int>,
+}
 
 // Three written letters and an abstract one, which are there to be confused with each other.
 const alphabets: List<Text> = [
@@ -108,6 +115,32 @@ pub fn make_up(edit rng: Rng) -> Language {
     starts,
     classes,
   }
+}
+
+// The ways are other letters, pieces of letters, two letters at once, and strangers.
+pub fn make_up_with_swaps(edit rng: Rng) -> Language {
+  language = make_up(edit rng)
+  [a, b, c] = language.letters else panic("a language has three written letters")
+  ways: List<Text> = [
+    a,
+    b,
+    c,
+    a + b,
+    c + c,
+    language.abstract_letter,
+    "0",
+    "0",
+    "x",
+    "Ẍy",
+    "‘",
+    "n",
+    "q",
+  ]
+  swaps = List.filled_by(1 + rng.below(5), _ => {
+    (pick(edit rng, language.letters), pick(edit rng, ways))
+  })
+
+  Language { ..language, swaps }
 }
 
 // Takes the longest letter each time, unless an accent follows it. The result is none if that
@@ -292,6 +325,7 @@ pub fn Language.source(self) -> Text {
     text += "rule {rule.name}\n  {rule.center_source} {rule.sign} {contexts.join(" ; ")}\n"
   }
 
+  for (letter, way) in @swaps { text += "typed {letter} = {way}\n" }
   for class in @classes {
     if class.is_optional { text += "optional " }
     text += "class {class.name} -> {class.next.join(" ")}\n"
@@ -318,6 +352,44 @@ pub fn Language.meant_by(self, typed: Str) -> Text {
   })
 
   unicode.nfc(meant.join(""))
+}
+
+fn Language.ways_for(self, letter: Text) -> List<Text> {
+  @swaps.filter(swap => swap.0 == letter).map(swap => swap.1.replace("0", ""))
+}
+
+// One of the ways in which a reader could type these letters.
+pub fn Language.mistype(self, letters: [Text], edit rng: Rng) -> Text {
+  letters.map(letter => pick(edit rng, [letter] + @ways_for(letter))).join("")
+}
+
+fn plainest(text: Str) -> Text {
+  var plain = unicode.lower(unicode.nfd(text))
+  for apostrophe in apostrophes { plain = plain.replace(apostrophe, "'") }
+  plain
+}
+
+// Tries every way to cut what was typed into a piece for each letter. The result is none if the
+// letters can't be typed like that.
+pub fn Language.fewest_swaps(self, letters: [Text], typed: Str) -> Int? {
+  letter = letters.first() else return if typed.is_empty() { 0 } else { none }
+  chars = unicode.nfd(typed).char_list().map(c => "{c}")
+  var counts = List<Int>()
+  for cut in 0..=chars.size {
+    piece = chars[..cut].join("")
+    is_free = @meant_by(piece) == letter
+    is_way = @ways_for(letter).any(way => {
+      plainest(way) == plainest(piece)
+        or unicode.upper(unicode.nfd(way)) == piece
+        or unicode.upper(piece) == unicode.nfd(way)
+    })
+
+    if (is_free or is_way) and @fewest_swaps(letters[1..], chars[cut..].join("")) is some(rest) {
+      counts.push(if is_free { rest } else { rest + 1 })
+    }
+  }
+
+  counts.min()
 }
 
 // Every word of up to `count` written letters, whether or not it has a reading.
@@ -424,8 +496,10 @@ pub fn Language.attempts(self, limit: Int) -> List<Attempt> {
     for inner in @rows(forms.join(["+"]), limit - length) {
       row = edge + inner + edge
       columns = List.filled_by(row.size, at => at)
+      letters = inner.map(pair => pair.1).filter(letter => letter != "0")
       all.push(Attempt {
-        word: unicode.nfc(inner.map(pair => pair.1).filter(letter => letter != "0").join("")),
+        word: unicode.nfc(letters.join("")),
+        letters,
         parts,
         length: length + inner.count(pair => pair.0 == "0"),
         broken: columns.filter(at => @rules.any(rule => rule.is_broken_at(row, at))),

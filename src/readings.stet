@@ -9,6 +9,7 @@ import ./grammar { Grammar }
 import ./lexicon { ClassId, Lexicon, end_class, start_class }
 import ./monitors
 import ./pairs { PairId, Under }
+import ./swaps { Word }
 
 // A word's pairs, from after its first edge up to and including its last.
 pub spec data Row { pairs: List<PairId> }
@@ -126,4 +127,27 @@ pub spec fn is_reading(loaded: Grammar, parts: [Int], word: [u8], limit: Int) ->
 pub proof fn row_suffices(loaded: Grammar, parts: [Int], row: Row, limit: Int) {
   require classes_allow(loaded.lexicon, parts), is_spelling(loaded, parts, row.pairs, limit)
   claim is_reading(loaded, parts, written_form(loaded, row.pairs), limit)
+}
+
+// This piece of the word is what the pair writes, or a way to type that letter.
+pub spec fn is_typed_as(loaded: Grammar, id: PairId, word: Word, from: Size, to: Size) -> Bool {
+  pair = loaded.pairs.all.get(id) else return false
+  (from <= to <= word.text.size and word.text.bytes[from..to] == written_by(loaded, id))
+    or any stretch in word.stretches_at(from) {
+      pair.written == stretch.letter and stretch.end == to
+    }
+}
+
+// From `from` on, the word is made of one such piece for each pair.
+pub spec fn could_be_typed(loaded: Grammar, row: [PairId], word: Word, from: Size) -> Bool {
+  first = row.first() else return from == word.text.size
+  any to: Size {
+    is_typed_as(loaded, first, word, from, to) and could_be_typed(loaded, row[1..], word, to)
+  }
+}
+
+pub spec fn is_typed_reading(loaded: Grammar, parts: [Int], word: Word, limit: Int) -> Bool {
+  classes_allow(loaded.lexicon, parts) and any row: Row {
+    is_spelling(loaded, parts, row.pairs, limit) and could_be_typed(loaded, row.pairs, word, 0)
+  }
 }

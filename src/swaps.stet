@@ -56,3 +56,62 @@ fn read_way(word: Str, line: Line) -> Text {
     some(flaw) => fail line.mistake("a way is written as a letter is, but `{word}` {flaw.message}")
   }
 }
+
+// A piece of a word that's one of the ways to type a letter.
+pub data Stretch { letter: LetterId, end: Size }
+
+// A word to take apart. `stretches` has those that begin at each byte of `text`, and is empty if
+// every letter has to be typed as itself.
+pub data Word { text: Str, stretches: List<List<Stretch>> = [] }
+
+// `tidy` has a character for each of the decomposed `typed`. Ways are compared with what was really
+// typed, since tidying only knows the alphabet.
+pub fn find_in(typed: Str, tidy: Str, all: [Swap]) -> Word {
+  chars = unicode.nfd(typed).char_list()
+  offsets: List<Size> = unicode.char_indices(tidy).map(((offset, _)) => offset) + [tidy.size]
+  var stretches = List.filled(tidy.size + 1, List<Stretch>())
+  for swap in all {
+    way = swap.way.char_list()
+    for start in 0..=chars.size - way.size {
+      if every at, c in way { are_alike(c, chars[start + at]) } {
+        stretch = Stretch { letter: swap.letter, end: offsets[start + way.size] }
+        stretches[offsets[start]].push_unique(stretch)
+      }
+    }
+  }
+
+  Word { text: tidy, stretches }
+}
+
+pub const apostrophes: List<Char> = ['\'', '’', 'ʼ', '‘']
+
+// Some small letters share a capital, as σ and ς do, so lowering both isn't enough.
+fn are_alike(way: Char, typed: Char) -> Bool {
+  unicode.lower_char(way) == unicode.lower_char(typed)
+    or unicode.upper_char(way) == typed
+    or unicode.upper_char(typed) == way
+    or (apostrophes.has(way) and apostrophes.has(typed))
+}
+
+pub fn Word.stretches_at(self, offset: Size) -> [Stretch] { @stretches.get(offset) else [] }
+
+test "a way matches in either case, with any apostrophe and with accents in either form" {
+  (way, typed) = each(
+    ("qu", "QU"),
+    ("J", "j"),
+    ("k'", "K’"),
+    ("ʼ", "‘"),
+    ("ñ", "N\u{303}"),
+    ("É", "é"),
+    ("ς", "Σ"),
+    ("Σ", "ς"),
+  )
+  tidy = unicode.nfd(typed)
+  word = find_in(typed, tidy, [Swap { letter: 7, way: unicode.nfd(way) }])
+  expect word.stretches_at(0) == [Stretch { letter: 7, end: tidy.size }]
+}
+
+test "a stretch is measured in the tidy word, whose apostrophes may be shorter" {
+  word = find_in("’’c", "''c", [Swap { letter: 7, way: "c" }])
+  expect word.stretches == [[], [], [Stretch { letter: 7, end: 3 }], []]
+}

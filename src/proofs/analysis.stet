@@ -16,7 +16,7 @@ spec fn is_entry_move(
 
 spec fn WordList.is_spelling_move(
   self,
-  word: [u8],
+  word: Word,
   offset: Size,
   under: Under,
   spot: Spot,
@@ -24,13 +24,10 @@ spec fn WordList.is_spelling_move(
 ) -> Bool {
   :pair(id) = move.step else return false
   to = move.to else return false
-  text = readings.written_by(@grammar, id)
   id < @grammar.pairs.all.size
     and @grammar.pairs.all[id].under == under
     and to.spot == spot
-    and to.offset == offset + text.size
-    and to.offset <= word.size
-    and word[offset..to.offset] == text
+    and readings.is_typed_as(@grammar, id, word, offset, to.offset)
 }
 
 spec fn is_skip_move(
@@ -59,7 +56,7 @@ spec fn is_opening_move(
 
 spec fn WordList.is_letter_move(
   self,
-  word: [u8],
+  word: Word,
   offset: Size,
   children: [(LetterId, Size)],
   move: Move<Place>,
@@ -69,11 +66,11 @@ spec fn WordList.is_letter_move(
   }
 }
 
-spec fn WordList.is_move(self, word: [u8], place: Place, move: Move<Place>) -> Bool {
+spec fn WordList.is_move(self, word: Word, place: Place, move: Move<Place>) -> Bool {
   offset = place.offset
   classes = @grammar.lexicon.classes
   match place.spot {
-    :before(class, _) if class == end_class => (offset == word.size
+    :before(class, _) if class == end_class => (offset == word.text.size
         and move == lattice.end_word<Place>())
       or @is_spelling_move(word, offset, :nothing, place.spot, move)
     :before(class, needs_boundary) => class < classes.size
@@ -124,15 +121,22 @@ spec fn WordList.is_rest(
   }
 }
 
-spec fn WordList.writes_rest(self, word: [u8], offset: Size, row: [PairId]) -> Bool {
-  offset <= word.size and readings.written_form(@grammar, row) == word[offset..]
+spec fn WordList.writes_rest(self, word: Word, offset: Size, row: [PairId]) -> Bool {
+  readings.could_be_typed(@grammar, row, word, offset)
+}
+
+// The row's first pair takes the word from `offset` to `after`, and the others take it to its end.
+spec fn WordList.writes_first(self, word: Word, offset: Size, after: Size, row: [PairId]) -> Bool {
+  row.first() is some(first)
+    and readings.is_typed_as(@grammar, first, word, offset, after)
+    and @writes_rest(word, after, row[1..])
 }
 
 // Every sequence of moves is a reading.
 
 proof fn move_before_part(
   list: WordList,
-  word: [u8],
+  word: Word,
   place: Place,
   step: Step,
   to: Place,
@@ -152,7 +156,7 @@ proof fn move_before_part(
 
 proof fn move_inside_part(
   list: WordList,
-  word: [u8],
+  word: Word,
   place: Place,
   step: Step,
   to: Place,
@@ -178,12 +182,12 @@ proof fn move_inside_part(
   }
 }
 
-spec fn WordList.ends_reading(self, word: [u8], place: Place, steps: [Step], limit: Int) -> Bool {
+spec fn WordList.ends_reading(self, word: Word, place: Place, steps: [Step], limit: Int) -> Bool {
   @is_rest(place.spot, lattice.parts_of(steps), lattice.row_of(steps), limit, steps.size)
     and @writes_rest(word, place.offset, lattice.row_of(steps))
 }
 
-proof fn moves_are_reading(list: WordList, word: [u8], place: Place, steps: [Step], limit: Int) {
+proof fn moves_are_reading(list: WordList, word: Word, place: Place, steps: [Step], limit: Int) {
   require lattice.can_move<Place>(place, steps, (from, move) => list.is_move(word, from, move))
   require lattice.length_along(steps) <= limit
   decreases steps.size
@@ -213,7 +217,7 @@ proof fn moves_are_reading(list: WordList, word: [u8], place: Place, steps: [Ste
 
 spec fn WordList.yields(
   self,
-  word: [u8],
+  word: Word,
   place: Place,
   parts: [Int],
   row: [PairId],
@@ -224,7 +228,7 @@ spec fn WordList.yields(
 
 proof fn take_move(
   list: WordList,
-  word: [u8],
+  word: Word,
   place: Place,
   step: Step,
   to: Place,
@@ -257,7 +261,7 @@ spec data Target {
 
 proof fn part_has_moves(
   list: WordList,
-  word: [u8],
+  word: Word,
   branch: Size,
   offset: Size,
   target: Target,
@@ -269,10 +273,7 @@ proof fn part_has_moves(
   spec place = Place { spot: :inside(branch), offset }
   spec parts = [Int(target.entry.part)] + target.later
 
-  require word.size <= Size.max_items(),
-    list.is_complete(),
-    list.writes_rest(word, offset, row),
-    hops >= 0
+  require list.is_complete(), list.writes_rest(word, offset, row), hops >= 0
   require branch < list.branches.size, branch >= words.classes.size or not target.letters.is_empty()
   require descends(list.branches, branch, target.letters, target.branch)
   require list.branches.get(target.branch) is some(last) and last.entries.has(target.entry)
@@ -288,19 +289,23 @@ proof fn part_has_moves(
 
   claim list.yields(word, place, parts, row, limit)
 
-  after = offset + readings.written_by(list.grammar, row[0]).size
   if list.grammar.pairs.all[row[0]].under is :nothing {
-    part_has_moves(list, word, branch, after, target, row[1..], limit - 1, hops)
-    take_move(
-      list,
-      word,
-      place,
-      :pair(row[0]),
-      Place { ..place, offset: after },
-      parts,
-      row[1..],
-      limit,
-    )
+    prove every after: Size {
+      if list.writes_first(word, offset, after, row) { list.yields(word, place, parts, row, limit) }
+    } by {
+      part_has_moves(list, word, branch, after, target, row[1..], limit - 1, hops)
+      take_move(
+        list,
+        word,
+        place,
+        :pair(row[0]),
+        Place { ..place, offset: after },
+        parts,
+        row[1..],
+        limit,
+      )
+    }
+
     return
   }
 
@@ -320,9 +325,12 @@ proof fn part_has_moves(
   }
 
   prove every child in list.branches[branch].children {
-    if child.0 == target.letters[0]
-        and descends(list.branches, child.1, target.letters[1..], target.branch) {
-      list.yields(word, place, parts, row, limit)
+    every after: Size {
+      if child.0 == target.letters[0]
+          and descends(list.branches, child.1, target.letters[1..], target.branch)
+          and list.writes_first(word, offset, after, row) {
+        list.yields(word, place, parts, row, limit)
+      }
     }
   } by {
     part_has_moves(
@@ -348,18 +356,9 @@ proof fn part_has_moves(
   }
 }
 
-proof fn first_pair_is_written(list: WordList, word: [u8], offset: Size, row: [PairId]) {
-  require not row.is_empty(), list.writes_rest(word, offset, row), word.size <= Size.max_items()
-
-  spec text = readings.written_by(list.grammar, row[0])
-  claim offset + text.size <= word.size
-    and word[offset..offset + text.size] == text
-    and list.writes_rest(word, offset + text.size, row[1..])
-}
-
 proof fn class_has_moves(
   list: WordList,
-  word: [u8],
+  word: Word,
   class: ClassId,
   needs_boundary: Bool,
   offset: Size,
@@ -370,10 +369,7 @@ proof fn class_has_moves(
 ) {
   spec place = Place { spot: :before(class, needs_boundary), offset }
 
-  require word.size <= Size.max_items(),
-    list.is_complete(),
-    list.writes_rest(word, offset, row),
-    hops >= 0
+  require list.is_complete(), list.writes_rest(word, offset, row), hops >= 0
   require list.is_rest(place.spot, parts, row, limit, hops)
 
   // An insertion before a boundary is read with the part before it.
@@ -442,7 +438,6 @@ proof fn class_has_moves(
         limit,
       )
     } else {
-      first_pair_is_written(list, word, offset, row)
       step = if needs_boundary { Step.pair(pairs.boundary) } else { Step.pass }
       rest = if needs_boundary { row[1..] } else { row }
       prove row == step.before_row(rest)
@@ -484,7 +479,7 @@ proof fn class_has_moves(
 
 proof fn end_has_moves(
   list: WordList,
-  word: [u8],
+  word: Word,
   needs_boundary: Bool,
   offset: Size,
   row: [PairId],
@@ -492,9 +487,7 @@ proof fn end_has_moves(
 ) {
   spec place = Place { spot: :before(end_class, needs_boundary), offset }
 
-  require word.size <= Size.max_items(),
-    list.writes_rest(word, offset, row),
-    readings.pairs_up(list.grammar, row, [], limit)
+  require list.writes_rest(word, offset, row), readings.pairs_up(list.grammar, row, [], limit)
   decreases row.size
 
   claim list.yields(word, place, [], row, limit)
@@ -502,33 +495,34 @@ proof fn end_has_moves(
   if row[0] == pairs.edge {
     lattice.last_move_yields<Place>(place, limit, (from, move) => list.is_move(word, from, move))
   } else {
-    after = offset + readings.written_by(list.grammar, row[0]).size
-    end_has_moves(list, word, needs_boundary, after, row[1..], limit - 1)
-    take_move(
-      list,
-      word,
-      place,
-      :pair(row[0]),
-      Place { ..place, offset: after },
-      [],
-      row[1..],
-      limit,
-    )
+    prove every after: Size {
+      if list.writes_first(word, offset, after, row) { list.yields(word, place, [], row, limit) }
+    } by {
+      end_has_moves(list, word, needs_boundary, after, row[1..], limit - 1)
+      take_move(
+        list,
+        word,
+        place,
+        :pair(row[0]),
+        Place { ..place, offset: after },
+        [],
+        row[1..],
+        limit,
+      )
+    }
   }
 }
 
 proof fn labels_are_readings(
   list: WordList,
-  word: [u8],
+  word: Word,
   found: Lattice<Place>,
   parts: [Int],
   limit: Int,
 ) {
-  require word.size <= Size.max_items(),
-    list.is_complete(),
-    found.is_explored(first_place, list.grammar.rules)
+  require list.is_complete(), found.is_explored(first_place, list.grammar.rules)
   require found.has_moves((from, move) => list.is_move(word, from, move))
-  claim found.has_parts(parts, limit) == readings.is_reading(list.grammar, parts, word, limit)
+  claim found.has_parts(parts, limit) == readings.is_typed_reading(list.grammar, parts, word, limit)
 
   loaded = list.grammar
   prove every steps: lattice.Steps {
@@ -552,7 +546,7 @@ proof fn labels_are_readings(
     if found.has_steps(network.start, steps.all)
         and lattice.length_along(steps.all) <= limit
         and lattice.parts_of(steps.all) == parts {
-      readings.is_reading(loaded, parts, word, limit)
+      readings.is_typed_reading(loaded, parts, word, limit)
     }
   } by {
     moves_are_reading(list, word, first_place, steps.all, limit)
@@ -562,7 +556,7 @@ proof fn labels_are_readings(
     every row: readings.Row {
       if readings.leads_to_end(loaded.lexicon, start_class, parts, hops.count)
           and readings.is_spelling(loaded, parts, row.pairs, limit)
-          and readings.written_form(loaded, row.pairs) == word {
+          and list.writes_rest(word, 0, row.pairs) {
         found.has_parts(parts, limit)
       }
     }
