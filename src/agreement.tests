@@ -1,7 +1,7 @@
 // Compares the program with the model in model.tests, on made-up grammars.
 import random
 import unicode
-import ./analysis { Analyzer }
+import ./analysis { Analyzer, Match }
 import ./attempts
 import ./generation { Generator }
 import ./grammar { Grammar }
@@ -274,32 +274,92 @@ fn mistyped_words(language: Language, all: [Attempt], seed: Int) -> Set<Text> {
   words
 }
 
-// The parts of each attempt that keeps every rule and could be typed as the word, up to a length.
-fn looked_up(language: Language, all: [Attempt], typed: Str, length: Int) -> List<List<PartId>> {
+// The best of the attempts at each sequence of parts that keep every rule and could be typed as the
+// word, up to a length. They're in the order in which they should be shown.
+fn looked_up(language: Language, all: [Attempt], typed: Str, length: Int) -> List<Match> {
   good = all.filter(attempt => attempt.broken.is_empty() and attempt.length <= length)
-  var fitting = Set<List<PartId>>()
+  var fitting = List<Match>(), shown = Set<List<PartId>>()
   for letters, group in good.group_by(attempt => attempt.letters) {
-    if language.fewest_swaps(letters, typed) is none { continue }
-    fitting.extend(group.map(attempt => attempt.parts))
+    swaps = language.fewest_swaps(letters, typed) else continue
+    fitting.append(group.map(one => Match { spelling: one.word, parts: one.parts, swaps }))
   }
 
-  fitting.keys().sorted()
+  fitting.sort_by(found => (found.swaps, found.parts, unicode.nfd(found.spelling)))
+  fitting.filter(found => shown.add(found.parts))
 }
 
-test "lookup gives the model's readings" (seed: Int) {
+test "lookup gives the model's readings, each with its best spelling" (seed: Int) {
   language = make_up_with_swaps(seed)
   loaded = grammar.read(language.source())
   var analyzer = Analyzer(loaded)
   all = language.attempts(limit + 1)
   for typed in mistyped_words(language, all, seed) {
-    var found = List<List<PartId>>()
-    has_longer = analyzer.look_up(typed, limit, parts => found.push(parts))
+    var found = List<Match>()
+    has_longer = analyzer.look_up(typed, limit, one => found.push(one))
     expect (typed, found) == (typed, looked_up(language, all, typed, limit))
     var left = found.size
     _ = analyzer.look_up(typed, high_limit, _ => count_down(edit left)) catch _ { true }
     expect has_longer == (left < 0)
     if looked_up(language, all, typed, limit + 1).size > found.size { expect has_longer }
   }
+}
+
+test "lookup shows only words that generate builds, and analyze's with 0 swaps" (seed: Int) {
+  language = make_up_with_swaps(seed)
+  loaded = grammar.read(language.source())
+  var analyzer = Analyzer(loaded), generator = Generator(loaded)
+  for typed in mistyped_words(language, language.attempts(limit), seed) {
+    var free = List<List<PartId>>(), analyzed = List<List<PartId>>()
+    _ = analyzer.look_up(typed, limit, found => {
+      if found.swaps == 0 { free.push(found.parts) }
+      if found.parts.is_empty() { return }  // A request can't name no parts.
+      var is_built = false
+      _ = generator.each_reading(loaded.lexicon.glosses(found.parts), limit, (word, parts) => {
+        if word == found.spelling and parts == found.parts { is_built = true }
+      })
+
+      expect is_built
+    })
+
+    _ = analyzer.each_reading(typed, limit, parts => analyzed.push(parts))
+    expect (typed, free) == (typed, analyzed)
+  }
+}
+
+// The comparisons would still pass if the made-up swaps seldom did anything.
+test "the made-up lookups often have each thing that's easy to get wrong" {
+  var counts = Map<Text, Int>()
+  for seed in 0..300 {
+    language = make_up_with_swaps(seed)
+    all = language.attempts(limit)
+    for typed in mistyped_words(language, all, seed) {
+      found = looked_up(language, all, typed, limit)
+      shorter = looked_up(language, all, typed, limit - 1)
+      others = looked_up(
+        language,
+        all.filter(one => not found.any(best => best.spelling == one.word)),
+        typed,
+        limit,
+      )
+      features: List<(Text, Bool)> = [
+        ("several swaps", found.any(one => one.swaps > 1)),
+        ("several groups", Set.of(found.map(one => one.swaps)).size > 1),
+        (
+          "a cheaper spelling over the limit",
+          shorter.any(one => found.any(best => best.parts == one.parts and best.swaps < one.swaps)),
+        ),
+        (
+          "a tie",
+          others.any(one => found.any(best => best.parts == one.parts and best.swaps == one.swaps)),
+        ),
+      ]
+      for (feature, is_there) in features {
+        counts.get_or_insert(feature, 0) += if is_there { 1 } else { 0 }
+      }
+    }
+  }
+
+  expect counts.filter((_, count) => count < 15).is_empty()
 }
 
 test "typed declarations change nothing that analyze and generate print" (seed: Int) {

@@ -4,12 +4,14 @@ part lookup, proofs/analysis, proofs/trees
 import unicode
 import ./alphabet { LetterId }
 import ./attempts { Attempt }
+import ./generation
 import ./grammar { Grammar }
-import ./lattice { Lattice, Move, Position, Step }
+import ./lattice { Edge, Lattice, Move, Position, Step }
 import ./lexicon { ClassId, Entry, Lexicon, PartId, end_class, start_class }
 import ./monitors { Monitors }
 import ./network { Node }
 import ./pairs { PairId, Under }
+import ./ranking { Cost, SwapNetwork }
 import ./readings
 import ./swaps { Word, apostrophes }
 

@@ -310,13 +310,13 @@ fn Speller.words_of(edit self, parts: [PartId]) -> Network {
 }
 
 // Spellings are told apart by their characters, since l and l look the same as ll.
-fn written_chars(loaded: Grammar, step: Step) -> List<Int> {
+pub fn written_chars(loaded: Grammar, step: Step) -> List<Int> {
   claim result == chars_of(loaded, step)
 
   if step is :pair(pair) { loaded.written(pair).char_list().map(c => Int(c)) } else { [] }
 }
 
-fn text_of(codes: [Int]) -> Text {
+pub fn text_of(codes: [Int]) -> Text {
   var text = ""
   for code in codes {
     text.push_char(Char.of(u32(code)) else panic("the code came from a Char"))

@@ -1,10 +1,94 @@
 // Finds the readings of a word whose letters may be typed in the grammar's other ways.
 part of analysis
 
-// Visits the parts of each reading that has a spelling within the limit which could be typed as the
-// word. Returns true if there are others.
-pub fn Analyzer.look_up<E>(edit self, typed: Str, limit: Int, visit: fn([PartId]) fails E) -> Bool {
+// A reading, with the spelling that takes the fewest swaps.
+pub data Match { spelling: Text, parts: List<PartId>, swaps: Int }
+
+// Visits each sequence of parts that has a spelling within the limit which could be typed as the
+// word, fewest swaps first. Returns true if the limit hides another.
+pub fn Analyzer.look_up<E>(edit self, typed: Str, limit: Int, visit: fn(Match) fails E) -> Bool {
+  loaded = @grammar
   tidy = @tidy(typed)
-  found = @readings_of(swaps.find_in(typed, tidy, @grammar.swaps))
-  lattice.each_parts(found.parts(), limit, visit)
+  found = @readings_of(swaps.find_in(typed, tidy, loaded.swaps))
+  walks = Walks(loaded, found, tidy)
+  var count = 0
+  walks.parts().each_sequence(limit, ranked => {
+    parts = ranked.labels.map(label => PartId(label))
+    best = walks.spellings(parts).first_sequence(limit) else panic("a reading has a spelling")
+    visit(Match { spelling: generation.text_of(best.labels), parts, swaps: best.swaps })
+    count += 1
+  })
+
+  // The ranking passes over what's too long. The plain search reports that, and is proved.
+  has_longer = lattice.each_parts(found.parts(), limit, _ => count -= 1)
+  if count != 0 {
+    panic("the ranking has as many readings as the plain search")
+  }
+
+  has_longer
+}
+
+// A step takes a swap if the word doesn't have just what it writes.
+fn swaps_on(edge: Edge, loaded: Grammar, found: Lattice<Place>, word: [u8]) -> u32 {
+  (:pair(pair), some(from), some(to)) =
+    (edge.step, found.positions[edge.from], found.positions[edge.to]) else return 0
+  if word[from.place.offset..to.place.offset] == loaded.written(pair) { 0 } else { 1 }
+}
+
+// A word's lattice, with what each edge costs. `into` files the edges by where they lead, and by
+// the part that they take, if any.
+type Walks {
+  grammar: read Grammar,
+  node_count: Size,
+  into: Map<(Node, PartId?), List<(Edge, Cost)>>,
+}
+
+fn Walks.new(loaded: Grammar, found: Lattice<Place>, word: [u8]) -> Walks {
+  var into = Map<(Node, PartId?), List<(Edge, Cost)>>()
+  for edge in found.edges {
+    part: PartId? = if edge.step is :part(id) { id } else { none }
+    cost = Cost { swaps: swaps_on(edge, loaded, found, word), length: edge.step.length() }
+    into.get_or_insert((edge.to, part), []).push((edge, cost))
+  }
+
+  Walks { grammar: loaded, node_count: found.positions.size, into }
+}
+
+// The network's labels are the parts of the word's readings.
+fn Walks.parts(self) -> SwapNetwork {
+  var net = SwapNetwork(@node_count)
+  for (_, part), edges in @into {
+    labels: List<Int> = if part is some(id) { [id] } else { [] }
+    for (edge, cost) in edges { net.link(edge.from, edge.to, cost, labels) }
+  }
+
+  net
+}
+
+// The network's labels are the characters of these parts' spellings. Each of its nodes is one of
+// the lattice's, with the number of parts before it. They're found from the end, since a part's
+// edge comes after its letters, and going forward would try the letters of every other reading.
+fn Walks.spellings(self, parts: [PartId]) -> SwapNetwork {
+  last = (network.finish, parts.size)
+  var net = SwapNetwork(2), pending: List<((Node, Size), Node)> = [(last, network.finish)]
+  var nodes: Map<(Node, Size), Node> =
+    Map.of_pairs([((network.start, 0), network.start), (last, network.finish)])
+  while pending.pop() is some(((node, count), to)) {
+    var ways_in: List<(PartId?, Size)> = [(none, count)]
+    if count > 0 { ways_in.push((parts[count - 1], count - 1)) }
+    for (part, count_before) in ways_in {
+      for (edge, cost) in @into.get((node, part)) else [] {
+        before = (edge.from, count_before)
+        from = nodes.get_or_insert_by(before, () => {
+          added = net.add_node()
+          pending.push((before, added))
+          added
+        })
+
+        net.link(from, to, cost, generation.written_chars(@grammar, edge.step))
+      }
+    }
+  }
+
+  net
 }

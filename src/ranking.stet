@@ -121,7 +121,7 @@ fn Search.each_with<E>(self, swaps: Int, visit: fn(Ranked) fails E) -> Int? {
     })
 
     if reach.first_where(arrival => arrival.node == finish) is some(end) {
-      if end.swaps == swaps { visit(Ranked { swaps, labels }) }
+      if end.swaps == swaps { visit(Ranked { swaps, labels: copy labels }) }
       if end.swaps > swaps { higher.add(end.swaps) }
     }
 
