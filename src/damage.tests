@@ -33,7 +33,8 @@ const signs: List<Text> = [
 ]
 
 test "a damaged grammar is refused at one of its lines, or else can be used" (seed: Int) {
-  var rng = random.new(seed), pieces = english.char_list().map(c => "{c}")
+  whole = english + "\ntyped i e = y 0\ntyped ch = tch"
+  var rng = random.new(seed), pieces = whole.char_list().map(c => "{c}")
   for _ in 0..=rng.below(3) {
     pieces[rng.below(pieces.size)] = signs[rng.below(signs.size)]
   }
@@ -48,6 +49,7 @@ test "a damaged grammar is refused at one of its lines, or else can be used" (se
   var analyzer = Analyzer(loaded), generator = Generator(loaded)
   for word in ["flies", "flys", "foxs", "mishapx", ""] {
     _ = report.analyze(edit analyzer, word, 9, _ => {})
+    _ = report.look_up(edit analyzer, word, 9, _ => {})
   }
 
   for request in ["*+*", "boss+SG", "PL", ""] {
@@ -83,6 +85,10 @@ test "whatever is typed gets an answer, in which only readings have tabs" (typed
   var analyzer = Analyzer(loaded), generator = Generator(loaded), lines = List<Text>()
   is_word = report.analyze(edit analyzer, "wasi{typed}", 100, line => lines.push(line))
   expect not lines.is_empty() and is_word == lines.any(line => line.has('\t'))
+
+  lines.clear()
+  is_found = report.look_up(edit analyzer, "huasi{typed}", 100, line => lines.push(line))
+  expect not lines.is_empty() and is_found == lines.any(line => line.has('\t'))
 
   lines.clear()
   is_request = report.generate(edit generator, "wasi+{typed}", 100, line => lines.push(line))

@@ -17,6 +17,8 @@ data Options { command: Command }
 type Command =
   // take apart these words, or one on each line of input
   | analyze(grammar: cli.File, words: List<Text>, Search)
+  // take apart words as a reader types them, with the grammar's swaps
+  | lookup(grammar: cli.File, words: List<Text>, Search)
   // build words from parts such as wasi+PL+LOC, or from each line of input
   | generate(grammar: cli.File, parts: List<Text>, Search)
   | check(grammar: cli.File)  // look for mistakes in a grammar
@@ -71,6 +73,14 @@ fn analyze(loaded: Grammar, words: [Text], limit: Limit) -> u8 {
   )
 }
 
+fn look_up(loaded: Grammar, words: [Text], limit: Limit) -> u8 {
+  var analyzer = Analyzer(loaded)
+  answer_each(
+    words,
+    word => report.look_up(edit analyzer, word, limit, line => Console.print(line)),
+  )
+}
+
 fn generate(loaded: Grammar, requests: [Text], limit: Limit) -> u8 {
   var generator = Generator(loaded)
   answer_each(
@@ -82,6 +92,7 @@ fn generate(loaded: Grammar, requests: [Text], limit: Limit) -> u8 {
 fn run(options: Options) -> u8 {
   match options.command {
     :analyze(file, words, search) => analyze(load(file), words, search.limit)
+    :lookup(file, words, search) => look_up(load(file), words, search.limit)
     :generate(file, requests, search) => generate(load(file), requests, search.limit)
     :check(file) => check(file)
   }

@@ -138,6 +138,30 @@ pub fn analyze(edit analyzer: Analyzer, word: Str, limit: Int, print: fn(Str)) -
 }
 
 // Returns true if a reading was printed.
+pub fn look_up(edit analyzer: Analyzer, word: Str, limit: Int, print: fn(Str)) -> Bool {
+  loaded = analyzer.grammar
+  var count = 0, heading: Int? = none
+  has_longer = analyzer.look_up(word, limit, found => {
+    if heading != found.swaps {
+      print("{printable(word)}: {found.swaps} {if found.swaps == 1 { "swap" } else { "swaps" }}")
+      heading = found.swaps
+    }
+
+    print(reading_line(loaded, found.spelling, found.parts))
+    count += 1
+  })
+
+  if has_longer {
+    print(limit_line(word, count, limit))
+  } else if count == 0 {
+    print("{printable(word)}: no reading")
+    for line in explain_analysis(edit analyzer, word) { print(line) }
+  }
+
+  count > 0
+}
+
+// Returns true if a reading was printed.
 pub fn generate(edit generator: Generator, request: Str, limit: Int, print: fn(Str)) -> Bool {
   loaded = generator.grammar
   var count = 0
