@@ -376,3 +376,51 @@ test "typed declarations change nothing that analyze and generate print" (seed: 
     expect said == expected
   }
 }
+
+test "a word that nothing fits gets what analyze prints, and at most one more line" (seed: Int) {
+  language = make_up_with_swaps(seed)
+  loaded = grammar.read(language.source())
+  var analyzer = Analyzer(loaded)
+  for typed in mistyped_words(language, language.attempts(limit), seed) {
+    for word in [typed, typed + "z"] {
+      var said = List<Text>(), analyzed = List<Text>()
+      _ = report.look_up(edit analyzer, word, limit, line => said.push(line))
+      if not said[0].ends_with(": no reading") { continue }
+
+      _ = report.analyze(edit analyzer, word, limit, line => analyzed.push(line))
+      if said[said.size - 1].starts_with("  with swaps, got as far as ") { _ = said.pop() }
+      expect said == analyzed
+    }
+  }
+}
+
+// With no rules or insertions, and where a word may end after any part, whole parts get to a stray
+// z just if they're a reading of what's before it.
+test "swaps follow a word up to a stray ending, with as few as can be" (seed: Int) {
+  var language = make_up_with_swaps(seed)
+  language.rules = []
+  language.patterns = []
+  language.pairs.retain(pair => pair.0 != "0")
+  for edit class in language.classes {
+    for edit entry in class.entries { entry.next.push_unique("end") }
+  }
+
+  loaded = grammar.read(language.source())
+  var analyzer = Analyzer(loaded)
+  all = language.attempts(limit)
+  for typed in mistyped_words(language, all, seed) {
+    best = copy looked_up(language, all, typed, limit).first() else continue
+    further = analyzer.dead_end_with_swaps(typed + "z")
+    if typed.is_empty() or analyzer.explain(typed + "z").dead_end.rest == "z" {
+      expect further is none
+      continue
+    }
+
+    dead_end = further else panic("swaps get up to the z")
+    expect dead_end.rest == "z" and not dead_end.is_blocked
+    spellings = language.spellings(dead_end.parts)
+    expect spellings.filter_map(letters => language.fewest_swaps(letters, typed)).min()
+        is some(swaps)
+      and swaps <= best.swaps
+  }
+}

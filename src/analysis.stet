@@ -1,6 +1,7 @@
 // Takes written words apart, by walking the word list along the word while the rules watch.
 part lookup, proofs/analysis, proofs/trees
 
+import graph
 import unicode
 import ./alphabet { LetterId }
 import ./attempts { Attempt }
@@ -334,8 +335,8 @@ pub fn Analyzer.explain(edit self, typed: Str) -> Explanation {
   var no_rules = Monitors.without_rules()
   free = @words.explore(Word { text: word }, edit no_rules)
   allowed = @words.explore(Word { text: word }, edit @rules)
-  (_, free_offset) = furthest(free, word, edit no_rules)
-  (node, offset) = furthest(allowed, word, edit @rules)
+  (_, free_offset) = furthest(free, word, edit no_rules, _ => 0)
+  (node, offset) = furthest(allowed, word, edit @rules, _ => 0)
   dead_end = DeadEnd {
     parts: allowed.parts_before(node),
     rest: unicode.nfc(word[offset..]),
@@ -346,16 +347,22 @@ pub fn Analyzer.explain(edit self, typed: Str) -> Explanation {
 }
 
 // Returns the node where whole parts get furthest into a word, and how many bytes they match.
-fn furthest(explored: Lattice<Place>, word: Str, edit rules: Monitors) -> (Node, Size) {
-  var best_node = network.start, best: (Size, Bool) = (0, true)
+fn furthest(
+  explored: Lattice<Place>,
+  word: Str,
+  edit rules: Monitors,
+  swaps_to: fn(Node) -> Int,
+) -> (Node, Size) {
+  var best_node = network.start, best: (Size, Int, Bool) = (0, 0, true)
   for node, position in explored.positions {
     some(Position { place, standing }) = position else continue
     is_between_letters = unicode.grapheme_start(word, place.offset) == place.offset
     has_root = place.spot is :before(_, true)  // Inserted letters alone don't make one.
     if not has_root or not is_between_letters { continue }
 
-    // Of the walks that get equally far, prefer one whose spelling doesn't count on what follows.
-    rank = (place.offset, rules.advance(standing, pairs.edge) is not none)
+    // Of the walks that get equally far, prefer the fewest swaps, and then one whose spelling
+    // doesn't count on what follows.
+    rank = (place.offset, -swaps_to(node), rules.advance(standing, pairs.edge) is not none)
     if rank > best {
       best_node = node
       best = rank

@@ -28,6 +28,42 @@ pub fn Analyzer.look_up<E>(edit self, typed: Str, limit: Int, visit: fn(Match) f
   has_longer
 }
 
+// Returns none unless swaps let whole parts get further into the word than they get without.
+pub fn Analyzer.dead_end_with_swaps(edit self, typed: Str) -> DeadEnd? {
+  tidy = @tidy(typed)
+  plain = @words.explore(Word { text: tidy }, edit @rules)
+  (_, plain_offset) = furthest(plain, tidy, edit @rules, _ => 0)
+
+  word = swaps.find_in(typed, tidy, @grammar.swaps)
+  allowed = @words.explore(word, edit @rules)
+  paths = cheapest_paths(@grammar, allowed, tidy)
+  (node, offset) =
+    furthest(allowed, tidy, edit @rules, to => paths.cost(to) else panic("the node was reached"))
+  if offset <= plain_offset { return none }
+
+  var no_rules = Monitors.without_rules()
+  free = @words.explore(word, edit no_rules)
+  (_, free_offset) = furthest(free, tidy, edit no_rules, _ => 0)
+  path = paths.path(node) else panic("the node was reached")
+  DeadEnd {
+    parts: path.edges.filter_map(index => part_on(allowed.edges[index])),
+    rest: unicode.nfc(tidy[offset..]),
+    is_blocked: free_offset > offset,
+  }
+}
+
+// The walks from the start that take the fewest swaps.
+fn cheapest_paths(loaded: Grammar, found: Lattice<Place>, word: [u8]) -> graph.ShortestPaths {
+  ends = found.edges.map(edge => (Int(edge.from), Int(edge.to)))
+  net = graph.Network.from_edges(found.positions.size, ends)
+    else panic("edges join nodes of the lattice")
+  net.shortest_paths([network.start], found.edges.map(edge => swaps_on(edge, loaded, found, word)))
+}
+
+fn part_on(edge: Edge) -> PartId? {
+  if edge.step is :part(id) { id } else { none }
+}
+
 // A step takes a swap if the word doesn't have just what it writes.
 fn swaps_on(edge: Edge, loaded: Grammar, found: Lattice<Place>, word: [u8]) -> u32 {
   (:pair(pair), some(from), some(to)) =
@@ -46,9 +82,8 @@ type Walks {
 fn Walks.new(loaded: Grammar, found: Lattice<Place>, word: [u8]) -> Walks {
   var into = Map<(Node, PartId?), List<(Edge, Cost)>>()
   for edge in found.edges {
-    part: PartId? = if edge.step is :part(id) { id } else { none }
     cost = Cost { swaps: swaps_on(edge, loaded, found, word), length: edge.step.length() }
-    into.get_or_insert((edge.to, part), []).push((edge, cost))
+    into.get_or_insert((edge.to, part_on(edge)), []).push((edge, cost))
   }
 
   Walks { grammar: loaded, node_count: found.positions.size, into }

@@ -363,10 +363,17 @@ pub fn Language.mistype(self, letters: [Text], edit rng: Rng) -> Text {
   letters.map(letter => pick(edit rng, [letter] + @ways_for(letter))).join("")
 }
 
-fn plainest(text: Str) -> Text {
-  var plain = unicode.lower(unicode.nfd(text))
-  for apostrophe in apostrophes { plain = plain.replace(apostrophe, "'") }
-  plain
+// A character in either case, or any apostrophe for an apostrophe.
+fn look_alikes(c: Char) -> List<Text> {
+  same = "{c}"
+  if apostrophes.has(same) { apostrophes } else { [same, unicode.lower(same), unicode.upper(same)] }
+}
+
+fn matches_way(way: Str, piece: Str) -> Bool {
+  (wanted, typed) = (unicode.nfd(way).char_list(), piece.char_list())
+  wanted.size == typed.size and every at, c in wanted {
+    look_alikes(c).has("{typed[at]}") or look_alikes(typed[at]).has("{c}")
+  }
 }
 
 // Tries every way to cut what was typed into a piece for each letter. The result is none if the
@@ -378,12 +385,7 @@ pub fn Language.fewest_swaps(self, letters: [Text], typed: Str) -> Int? {
   for cut in 0..=chars.size {
     piece = chars[..cut].join("")
     is_free = @meant_by(piece) == letter
-    is_way = @ways_for(letter).any(way => {
-      plainest(way) == plainest(piece)
-        or unicode.upper(unicode.nfd(way)) == piece
-        or unicode.upper(piece) == unicode.nfd(way)
-    })
-
+    is_way = @ways_for(letter).any(way => matches_way(way, piece))
     if (is_free or is_way) and @fewest_swaps(letters[1..], chars[cut..].join("")) is some(rest) {
       counts.push(if is_free { rest } else { rest + 1 })
     }
@@ -483,6 +485,12 @@ fn Language.rows(self, unders: [Text], spare: Int) -> List<List<Pair>> {
 // The different parts, in the order of the word list.
 pub fn Language.parts(self) -> List<Part> {
   Set.of(@classes.flat_map(class => class.entries.map(entry => entry.part))).keys()
+}
+
+// Every way to write these parts with no insertions, whatever the rules say.
+pub fn Language.spellings(self, parts: [Size]) -> List<List<Text>> {
+  rows = @rows(parts.flat_map(id => @parts()[id].letters), 0)
+  rows.map(row => row.map(pair => pair.1).filter(letter => letter != "0"))
 }
 
 pub fn Language.attempts(self, limit: Int) -> List<Attempt> {

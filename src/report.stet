@@ -72,10 +72,10 @@ fn wanted(loaded: Grammar, rule: Rule, under: Under) -> Text {
   ids.map(id => loaded.pairs.all[id].text(loaded.alphabet)).join(" or ")
 }
 
-fn dead_end_line(loaded: Grammar, dead_end: DeadEnd) -> Text {
+fn dead_end_text(loaded: Grammar, dead_end: DeadEnd) -> Text {
   if dead_end.parts.is_empty() {
     no_root = if dead_end.is_blocked { "the rules allow no root that" } else { "no root" }
-    return "  {no_root} fits the start of the word"
+    return "{no_root} fits the start of the word"
   }
 
   problem = if dead_end.rest.is_empty() {
@@ -86,18 +86,18 @@ fn dead_end_line(loaded: Grammar, dead_end: DeadEnd) -> Text {
     "nothing that may follow fits \"{printable(dead_end.rest)}\""
   }
 
-  "  got as far as {glossed(loaded, dead_end.parts)}, but {problem}"
+  "got as far as {glossed(loaded, dead_end.parts)}, but {problem}"
 }
 
 fn explain_analysis(edit analyzer: Analyzer, word: Str) -> List<Text> {
   loaded = analyzer.grammar
   Explanation { nearest, dead_end } = analyzer.explain(word)
-  attempt = nearest else return [dead_end_line(loaded, dead_end)]
+  attempt = nearest else return ["  {dead_end_text(loaded, dead_end)}"]
   var lines = attempt_lines(loaded, attempt)
 
   // Where rules delete letters, almost any word has an attempt, whose root may be unrelated.
   if dead_end.parts.first() is some(root) and attempt.parts.first() != root {
-    lines.push(dead_end_line(loaded, dead_end))
+    lines.push("  {dead_end_text(loaded, dead_end)}")
   }
 
   lines
@@ -156,6 +156,9 @@ pub fn look_up(edit analyzer: Analyzer, word: Str, limit: Int, print: fn(Str)) -
   } else if count == 0 {
     print("{printable(word)}: no reading")
     for line in explain_analysis(edit analyzer, word) { print(line) }
+    if analyzer.dead_end_with_swaps(word) is some(dead_end) {
+      print("  with swaps, {dead_end_text(loaded, dead_end)}")
+    }
   }
 
   count > 0

@@ -244,3 +244,50 @@ test "a mistake in a typed declaration gives exit code 2" with scenarios {
     }
   })
 }
+
+test "a word that nothing fits is told if swaps get further into it" with scenarios {
+  with_tool(() => {
+    expect run_command(
+      "lookup bread",
+      input: "llamka\nhuasicunapuni\nwasicunapuni\nwasipuni\nmisi\n",
+    )
+      == CommandResult {
+        exit_code: 1,
+        stdout: lines([
+          "llamka: no reading",
+          "  no root fits the start of the word",
+          "  with swaps, got as far as llamk'a (work), but the word can't end there",
+          "huasicunapuni: no reading",
+          "  no root fits the start of the word",
+          "  with swaps, got as far as wasi+kuna (house+PL), but nothing that may follow fits \"puni\"",
+          "wasicunapuni: no reading",
+          "  got as far as wasi (house), but nothing that may follow fits \"cunapuni\"",
+          "  with swaps, got as far as wasi+kuna (house+PL), but nothing that may follow fits \"puni\"",
+          "wasipuni: no reading",
+          "  got as far as wasi (house), but nothing that may follow fits \"puni\"",
+          "misi: no reading",
+          "  no root fits the start of the word",
+        ]),
+      }
+  })
+}
+
+test "of the parts that get equally far, those with the fewest swaps are shown" with scenarios {
+  with_tool(() => {
+    expect run_command("lookup bread tantacunaz").stdout.lines().last()
+      == `  with swaps, got as far as tanta+kuna (gathering+PL), but nothing that may follow fits "z"`
+  })
+}
+
+test "a rule that stops a word with swaps is blamed, and the limit doesn't matter" with scenarios {
+  with_tool(() => {
+    expect run_command("lookup rules puricomo --limit {each(0, 100)}") == CommandResult {
+      exit_code: 1,
+      stdout: lines([
+        "puricomo: no reading",
+        `  got as far as puri (walk), but nothing that may follow fits "como"`,
+        `  with swaps, got as far as puri+kU (walk+REFL), but the rules allow nothing that fits "mo"`,
+      ]),
+    }
+  })
+}
