@@ -42,6 +42,21 @@ rule e and o are only written near q
   i:e u:o U:o => Uvular (+) _ ;
                  _ (+) (Sonorant (+)) Uvular
 
+// For `lookup` alone. Readers leave out apostrophes, tildes and the h of a breathy consonant.
+typed chh ch' = ch
+typed kh k'   = k
+typed ph p'   = p
+typed qh q'   = q
+typed th t'   = t
+typed ñ       = n
+
+// They also spell as in Spanish: huasicunapi for wasikunapi, and quillata for killata.
+typed k kh k' q qh q' = c qu
+typed w = hu
+typed h = j
+typed i = e
+typed u = o
+
 start Noun Verb
 
 class Noun -> Diminutive

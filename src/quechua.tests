@@ -56,3 +56,38 @@ test "the old spellings have o for any u near q, and otherwise only e for i" {
     expect Set.of(words.filter(word => not word.has('e'))) == with_old_o(today[0])
   }
 }
+
+fn looked_up(word: Str) -> Text {
+  loaded = grammar.read(quechua)
+  var analyzer = Analyzer(loaded), found = List<Text>()
+  _ = analyzer.look_up(word, 100, one => found.push("{one.spelling} {one.swaps}"))
+  found.join(", ")
+}
+
+test "words are found as readers type them, though analysis has no reading for them" {
+  (typed, found) = each(
+    ("tanta", "t'anta 1"),
+    ("nanpi", "ñanpi 1"),
+    ("micuni", "mikhuni 1"),
+    ("huasicunapi", "wasikunapi 2"),
+    ("quillata", "killata 1"),
+    ("yawarnenqa", "yawarninqa 1"),
+  )
+  expect looked_up(typed) == found and forms_of(typed) == ""
+}
+
+test "every word of three parts is found without its apostrophes and tildes" {
+  loaded = grammar.read(quechua)
+  var generator = Generator(loaded), analyzer = Analyzer(loaded), count = 0
+  _ = generator.each_reading("*+*+*", 100, (word, parts) => {
+    var is_found = false
+    _ = analyzer.look_up(word.replace("'", "").replace("ñ", "n"), 100, one => {
+      if one.parts == parts and one.spelling == word { is_found = true }
+    })
+
+    expect (word, is_found) == (word, true)
+    count += 1
+  })
+
+  expect count >= 5890
+}
