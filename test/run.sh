@@ -9,6 +9,8 @@ pairs N:0
 set Consonant = ch chh k l ll m n p q s t
 rule a linking vowel
   N:i <=> Consonant + _
+typed chh = ch
+typed k q = c
 start Root
 optional class Suffix -> end
   Nn    POSS -> Suffix
@@ -31,6 +33,10 @@ test "$(wc -l < generated)" -eq 100000
 cut -f 1 generated | "$PROGRAM" analyze large.grammar > analyzed
 cmp generated analyzed
 
+# Each of those words is found again when it's typed with swaps.
+cut -f 1 generated | sed 's/chh/ch/g; s/[kq]/c/g' | "$PROGRAM" lookup large.grammar > found
+grep -v ' swaps*$' found | cmp generated -
+
 # A star costs only the parts that can stand in its place, and not the whole dictionary.
 sed 's/+.*/+*/' requests | timeout 60 "$PROGRAM" generate large.grammar > starred
 test "$(wc -l < starred)" -eq 200000
@@ -44,6 +50,13 @@ grep -q 'every reading is longer than the limit of 100' out
 "$PROGRAM" analyze large.grammar --limit 1000000 < long > out
 test "$(cut -f 3 out | tr + '\n' | grep -c PL)" -eq 50000
 
+# So is the same word with a swap in each suffix, and it's followed up to a stray ending.
+tr k c < long | timeout 60 "$PROGRAM" lookup large.grammar --limit 1000000 > found
+grep -q ': 50000 swaps$' found
+tail -n 1 found | cmp out -
+tr k c < long | sed 's/$/z/' | timeout 60 "$PROGRAM" lookup large.grammar | tail -n 1 > found
+grep -q '^  with swaps, got as far as .*PL), but nothing that may follow fits "z"$' found
+
 # Readings are printed as they're found, so one can look at the first few of 2^99.
 cat > endless.grammar <<'END'
 letters a
@@ -55,3 +68,28 @@ optional class Silent -> end
   0  TWO -> Silent
 END
 test "$("$PROGRAM" analyze endless.grammar a | head -n 1000 | sort -u | wc -l)" -eq 1000
+test "$("$PROGRAM" lookup endless.grammar a | head -n 1000 | sort -u | wc -l)" -eq 1000
+
+cat > alike.grammar <<'END'
+letters a e i k o q t
+pairs i:e i:o
+typed q = k
+typed i e o = y
+start Root
+class Root -> Suffix
+  a   root
+optional class Suffix -> end
+  qa  FAR   -> Suffix
+  ka  NEAR  -> Suffix
+  ti  AGAIN -> Suffix
+END
+thirty() { awk -v piece="$1" 'BEGIN { for (i = 0; i < 30; i++) printf "%s", piece }'; }
+
+# Of 2^30 readings, the one with no swaps comes first, though it's last in the word list's order.
+timeout 60 "$PROGRAM" lookup alike.grammar "a$(thirty ka)" | head -n 33 > found
+test "$(sed -n 2p found | cut -f 1)" = "a$(thirty ka)"
+test "$(grep -c '+FAR' found)" -eq 30
+
+# One reading has 3^30 spellings, each with 30 swaps.
+timeout 60 "$PROGRAM" lookup alike.grammar "a$(thirty ty)" > found
+test "$(cut -f 1 found | tr '\n' ' ')" = "a$(thirty ty): 30 swaps a$(thirty te) "
