@@ -244,7 +244,13 @@ fn WordList.add_spellings(
       moves.push(Move { step: :pair(pair), to: Place { spot, offset: offset + text.size } })
     }
 
-    for stretch in word.stretches_at(offset) {
+    stretches = word.stretches_at(offset)
+    spec before = moves
+    for count, stretch in stretches {
+      invariant every move: Move<Place> {
+        moves.has(move) == (before.has(move) or @is_swap_move(stretches[..count], pair, spot, move))
+      }
+
       if @grammar.pairs.all[pair].written == stretch.letter {
         moves.push(Move { step: :pair(pair), to: Place { spot, offset: stretch.end } })
       }
@@ -318,7 +324,16 @@ pub fn Analyzer.each_reading<E>(
   } except [visit]
 
   text = @tidy(typed)
-  lattice.each_parts(@readings_of(Word { text }).parts(), limit, visit)
+  prove every parts: List<Int> {
+    every length: Int {
+      readings.is_typed_reading(@grammar, parts, Word(text), length)
+        == readings.is_reading(@grammar, parts, text, length)
+    }
+  } by {
+    readings.without_swaps(@grammar, parts, Word(text), length)
+  }
+
+  lattice.each_parts(@readings_of(Word(text)).parts(), limit, visit)
 }
 
 // The whole parts that get furthest into a word, and what's left of it after them. It's blocked if
@@ -333,8 +348,8 @@ pub data Explanation { nearest: Attempt?, dead_end: DeadEnd }
 pub fn Analyzer.explain(edit self, typed: Str) -> Explanation {
   word = @tidy(typed)
   var no_rules = Monitors.without_rules()
-  free = @words.explore(Word { text: word }, edit no_rules)
-  allowed = @words.explore(Word { text: word }, edit @rules)
+  free = @words.explore(Word(word), edit no_rules)
+  allowed = @words.explore(Word(word), edit @rules)
   (_, free_offset) = furthest(free, word, edit no_rules, _ => 0)
   (node, offset) = furthest(allowed, word, edit @rules, _ => 0)
   dead_end = DeadEnd {

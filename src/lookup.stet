@@ -7,10 +7,30 @@ pub data Match { spelling: Text, parts: List<PartId>, swaps: Int }
 // Visits each sequence of parts that has a spelling within the limit which could be typed as the
 // word, fewest swaps first. Returns true if the limit hides another.
 pub fn Analyzer.look_up<E>(edit self, typed: Str, limit: Int, visit: fn(Match) fails E) -> Bool {
-  loaded = @grammar
   tidy = @tidy(typed)
-  found = @readings_of(swaps.find_in(typed, tidy, loaded.swaps))
-  walks = Walks(loaded, found, tidy)
+  @each_match(swaps.find_in(typed, tidy, @grammar.swaps), limit, visit)
+}
+
+fn Analyzer.each_match<E>(edit self, word: Word, limit: Int, visit: fn(Match) fails E) -> Bool {
+  // Whatever is counted is a reading within the limit, and hasn't been counted before.
+  claim before network.pass_on(parts, _) {
+    readings.is_typed_reading(old @grammar, parts, word, limit)
+      and not network.pass_on(parts) called
+  } except [visit]
+
+  // Every reading is counted, unless it's over the limit and the caller is told.
+  claim if succeeds {
+    every parts: List<Int> {
+      every length: Int {
+        if readings.is_typed_reading(old @grammar, parts, word, length) {
+          network.pass_on(parts) called or (length > limit and result)
+        }
+      }
+    }
+  } except [visit]
+
+  found = @readings_of(word)
+  walks = Walks(@grammar, found, word.text)
   var count = 0
   walks.parts().each_sequence(limit, ranked => {
     parts = ranked.labels.map(label => PartId(label))
@@ -31,7 +51,7 @@ pub fn Analyzer.look_up<E>(edit self, typed: Str, limit: Int, visit: fn(Match) f
 // Returns none unless swaps let whole parts get further into the word than they get without.
 pub fn Analyzer.dead_end_with_swaps(edit self, typed: Str) -> DeadEnd? {
   tidy = @tidy(typed)
-  plain = @words.explore(Word { text: tidy }, edit @rules)
+  plain = @words.explore(Word(tidy), edit @rules)
   (_, plain_offset) = furthest(plain, tidy, edit @rules, _ => 0)
 
   word = swaps.find_in(typed, tidy, @grammar.swaps)

@@ -89,3 +89,21 @@ proof fn shared_rules_are_kept(one: Grammar, other: Grammar, row: [PairId]) {
     monitors.same_rule_accepts(own, rule, row)
   }
 }
+
+// Typed declarations change no word's readings, and no spelling of any parts.
+// - That they leave the rest of the grammar alone, and how a word is tidied, is only tested.
+pub proof fn swaps_are_ignored(
+  loaded: Grammar,
+  others: List<Swap>,
+  parts: [Int],
+  word: [u8],
+  codes: [Int],
+  limit: Int,
+) {
+  spec changed = Grammar { ..loaded, swaps: others }
+  claim is_reading(changed, parts, word, limit) == is_reading(loaded, parts, word, limit)
+  claim generation.is_written_as(changed, parts, codes, limit)
+    == generation.is_written_as(loaded, parts, codes, limit)
+
+  rule_order_is_ignored(changed, loaded, parts, word, codes, limit)
+}

@@ -9,7 +9,7 @@ import ./grammar { Grammar }
 import ./lexicon { ClassId, Lexicon, end_class, start_class }
 import ./monitors
 import ./pairs { PairId, Under }
-import ./swaps { Word }
+import ./swaps { Swap, Word }
 
 // A word's pairs, from after its first edge up to and including its last.
 pub spec data Row { pairs: List<PairId> }
@@ -131,15 +131,19 @@ pub proof fn row_suffices(loaded: Grammar, parts: [Int], row: Row, limit: Int) {
 
 // This piece of the word is what the pair writes, or a way to type that letter.
 pub spec fn is_typed_as(loaded: Grammar, id: PairId, word: Word, from: Size, to: Size) -> Bool {
-  pair = loaded.pairs.all.get(id) else return false
-  (from <= to <= word.text.size and word.text.bytes[from..to] == written_by(loaded, id))
-    or any stretch in word.stretches_at(from) {
-      pair.written == stretch.letter and stretch.end == to
-    }
+  from <= to <= word.text.size
+    and (word.text.bytes[from..to] == written_by(loaded, id)
+      or any stretch in word.stretches_at(from) {
+        loaded.pairs.all.get(id) is some(pair)
+          and pair.written == stretch.letter
+          and stretch.end == to
+      })
 }
 
 // From `from` on, the word is made of one such piece for each pair.
 pub spec fn could_be_typed(loaded: Grammar, row: [PairId], word: Word, from: Size) -> Bool {
+  claim if result { from <= word.text.size }
+
   first = row.first() else return from == word.text.size
   any to: Size {
     is_typed_as(loaded, first, word, from, to) and could_be_typed(loaded, row[1..], word, to)
@@ -149,5 +153,34 @@ pub spec fn could_be_typed(loaded: Grammar, row: [PairId], word: Word, from: Siz
 pub spec fn is_typed_reading(loaded: Grammar, parts: [Int], word: Word, limit: Int) -> Bool {
   classes_allow(loaded.lexicon, parts) and any row: Row {
     is_spelling(loaded, parts, row.pairs, limit) and could_be_typed(loaded, row.pairs, word, 0)
+  }
+}
+
+// A word with no swaps can only be what's written.
+pub proof fn without_swaps(loaded: Grammar, parts: [Int], word: Word, limit: Int) {
+  require word.stretches.is_empty()
+  claim is_typed_reading(loaded, parts, word, limit) == is_reading(loaded, parts, word.text, limit)
+
+  prove every row: Row {
+    could_be_typed(loaded, row.pairs, word, 0)
+      == (written_form(loaded, row.pairs) == word.text.bytes)
+  } by {
+    typed_as_written(loaded, row.pairs, word, 0)
+  }
+}
+
+proof fn typed_as_written(loaded: Grammar, row: [PairId], word: Word, from: Size) {
+  require word.stretches.is_empty(), from <= word.text.size
+  decreases row.size
+  claim could_be_typed(loaded, row, word, from)
+    == (written_form(loaded, row) == word.text.bytes[from..])
+
+  if row.first() is some(first) {
+    end = from + written_by(loaded, first).size
+    if end <= word.text.size {
+      typed_as_written(loaded, row[1..], word, end)
+      prove is_typed_as(loaded, first, word, from, end)
+        == (word.text.bytes[from..end] == written_by(loaded, first))
+    }
   }
 }

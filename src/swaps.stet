@@ -62,25 +62,39 @@ pub data Stretch { letter: LetterId, end: Size }
 
 // A word to take apart. `stretches` has those that begin at each byte of `text`, and is empty if
 // every letter has to be typed as itself.
-pub data Word { text: Str, stretches: List<List<Stretch>> = [] }
+pub type Word { pub readonly text: Str, pub readonly stretches: List<List<Stretch>> }
+  claim are_within(@stretches, @text.size)
+
+spec fn are_within(stretches: [List<Stretch>], size: Int) -> Bool {
+  every start, all in stretches {
+    every stretch in all { start <= stretch.end <= size }
+  }
+}
+
+pub fn Word.new(text: Str) -> Word { Word { text, stretches: [] } }
 
 // `tidy` has a character for each of the decomposed `typed`. Ways are compared with what was really
 // typed, since tidying only knows the alphabet.
 pub fn find_in(typed: Str, tidy: Str, all: [Swap]) -> Word {
   chars = unicode.nfd(typed).char_list()
   offsets: List<Size> = unicode.char_indices(tidy).map(((offset, _)) => offset) + [tidy.size]
-  var stretches = List.filled(tidy.size + 1, List<Stretch>())
+  var word = Word { text: tidy, stretches: List.filled(tidy.size + 1, List<Stretch>()) }
   for swap in all {
     way = swap.way.char_list()
     for start in 0..=chars.size - way.size {
       if every at, c in way { are_alike(c, chars[start + at]) } {
-        stretch = Stretch { letter: swap.letter, end: offsets[start + way.size] }
-        stretches[offsets[start]].push_unique(stretch)
+        word.add(offsets[start], Stretch { letter: swap.letter, end: offsets[start + way.size] })
       }
     }
   }
 
-  Word { text: tidy, stretches }
+  word
+}
+
+fn Word.add(edit self, start: Size, stretch: Stretch) {
+  require start <= stretch.end <= @text.size
+
+  @stretches[start].push_unique(stretch)
 }
 
 pub const apostrophes: List<Char> = ['\'', '’', 'ʼ', '‘']

@@ -30,6 +30,20 @@ spec fn WordList.is_spelling_move(
     and readings.is_typed_as(@grammar, id, word, offset, to.offset)
 }
 
+spec fn WordList.is_swap_move(
+  self,
+  stretches: [swaps.Stretch],
+  id: PairId,
+  spot: Spot,
+  move: Move<Place>,
+) -> Bool {
+  move.step == :pair(id)
+    and move.to is some(to)
+    and to.spot == spot
+    and @grammar.pairs.all.get(id) is some(pair)
+    and any stretch in stretches { pair.written == stretch.letter and stretch.end == to.offset }
+}
+
 spec fn is_skip_move(
   targets: [ClassId],
   needs_boundary: Bool,
@@ -182,6 +196,23 @@ proof fn move_inside_part(
   }
 }
 
+proof fn move_writes(
+  list: WordList,
+  word: Word,
+  place: Place,
+  step: Step,
+  to: Place,
+  row: [PairId],
+) {
+  require list.is_move(word, place, Move { step, to }), list.writes_rest(word, to.offset, row)
+  claim list.writes_rest(word, place.offset, step.before_row(row))
+
+  if step is :pair(id) {
+    prove readings.is_typed_as(list.grammar, id, word, place.offset, to.offset)
+    prove list.writes_first(word, place.offset, to.offset, step.before_row(row))
+  }
+}
+
 spec fn WordList.ends_reading(self, word: Word, place: Place, steps: [Step], limit: Int) -> Bool {
   @is_rest(place.spot, lattice.parts_of(steps), lattice.row_of(steps), limit, steps.size)
     and @writes_rest(word, place.offset, lattice.row_of(steps))
@@ -204,6 +235,7 @@ proof fn moves_are_reading(list: WordList, word: Word, place: Place, steps: [Ste
     if move.to is some(to) {
       moves_are_reading(list, word, to, rest, limit - step.length())
       (parts, row) = (lattice.parts_of(rest), lattice.row_of(rest))
+      move_writes(list, word, place, step, to, row)
       if place.spot is :inside(_) {
         move_inside_part(list, word, place, step, to, parts, row, limit, rest.size)
       } else {
