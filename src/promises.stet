@@ -104,6 +104,4 @@ pub proof fn swaps_are_ignored(
   claim is_reading(changed, parts, word, limit) == is_reading(loaded, parts, word, limit)
   claim generation.is_written_as(changed, parts, codes, limit)
     == generation.is_written_as(loaded, parts, codes, limit)
-
-  rule_order_is_ignored(changed, loaded, parts, word, codes, limit)
 }

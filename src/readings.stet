@@ -177,10 +177,6 @@ proof fn typed_as_written(loaded: Grammar, row: [PairId], word: Word, from: Size
 
   if row.first() is some(first) {
     end = from + written_by(loaded, first).size
-    if end <= word.text.size {
-      typed_as_written(loaded, row[1..], word, end)
-      prove is_typed_as(loaded, first, word, from, end)
-        == (word.text.bytes[from..end] == written_by(loaded, first))
-    }
+    if end <= word.text.size { typed_as_written(loaded, row[1..], word, end) }
   }
 }

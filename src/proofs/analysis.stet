@@ -196,23 +196,6 @@ proof fn move_inside_part(
   }
 }
 
-proof fn move_writes(
-  list: WordList,
-  word: Word,
-  place: Place,
-  step: Step,
-  to: Place,
-  row: [PairId],
-) {
-  require list.is_move(word, place, Move { step, to }), list.writes_rest(word, to.offset, row)
-  claim list.writes_rest(word, place.offset, step.before_row(row))
-
-  if step is :pair(id) {
-    prove readings.is_typed_as(list.grammar, id, word, place.offset, to.offset)
-    prove list.writes_first(word, place.offset, to.offset, step.before_row(row))
-  }
-}
-
 spec fn WordList.ends_reading(self, word: Word, place: Place, steps: [Step], limit: Int) -> Bool {
   @is_rest(place.spot, lattice.parts_of(steps), lattice.row_of(steps), limit, steps.size)
     and @writes_rest(word, place.offset, lattice.row_of(steps))
@@ -235,7 +218,6 @@ proof fn moves_are_reading(list: WordList, word: Word, place: Place, steps: [Ste
     if move.to is some(to) {
       moves_are_reading(list, word, to, rest, limit - step.length())
       (parts, row) = (lattice.parts_of(rest), lattice.row_of(rest))
-      move_writes(list, word, place, step, to, row)
       if place.spot is :inside(_) {
         move_inside_part(list, word, place, step, to, parts, row, limit, rest.size)
       } else {
