@@ -109,6 +109,17 @@ const slip = """
     akU  root
   """
 
+// w may be written as hu, which is longer. A typed I is read as i, though it's ı's capital too.
+const either = """
+  letters a h i u w
+  pairs w:h 0:u
+  typed w = hu
+  typed a = ı
+  start Root
+  class Root -> end
+    wa  root
+  """
+
 fn with_tool(scene: fn()) {
   files: List<(Str, [u8])> = [
     ("bread", bread),
@@ -118,6 +129,7 @@ fn with_tool(scene: fn()) {
     ("drop", drop),
     ("long", long),
     ("slip", slip),
+    ("either", either),
   ]
   scenarios.run(main.main, autostart: false, files: files, scene)
 }
@@ -289,5 +301,22 @@ test "a rule that stops a word with swaps is blamed, and the limit doesn't matte
         `  with swaps, got as far as puri+kU (walk+REFL), but the rules allow nothing that fits "mo"`,
       ]),
     }
+  })
+}
+
+test "a spelling over the limit gives way to one with more swaps, with no notice" with scenarios {
+  with_tool(() => {
+    expect run_command("lookup either hua --limit 4")
+      == CommandResult { stdout: lines(["hua: 0 swaps", "hua\twa\troot"]) }
+    expect run_command("lookup either hua --limit 3")
+      == CommandResult { stdout: lines(["hua: 1 swap", "wa\twa\troot"]) }
+  })
+}
+
+test "a way matches in capitals, whichever letter the alphabet makes of those" with scenarios {
+  with_tool(() => {
+    expect run_command("lookup either WI")
+      == CommandResult { stdout: lines(["WI: 1 swap", "wa\twa\troot"]) }
+    expect run_command("lookup either wi").exit_code == 1
   })
 }
