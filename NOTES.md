@@ -34,6 +34,7 @@
 - Blank lines of input are skipped, and spaces around a word are ignored. So a word with no written letters can only be analyzed as the argument `""`.
 - In a `typed` declaration, the `=` needs a space on each side, and may be on a later line. It's the first `=` after the first word, so `typed = = 0` is about a letter `=`.
 - A way is matched a character at a time, so the way `ß` doesn't match `SS`. It matches in capitals and with any apostrophe even if the alphabet tells those apart, and that costs a swap.
+- If the limit hides a spelling, but the same parts have a shorter one with more swaps, `lookup` shows that one and says nothing of the limit.
 - Of the parts that swaps get equally far with equally few swaps, the order of the `typed` declarations doesn't choose which are shown.
 - The sample grammar's `I` has no old spelling, so only `lookup` finds `yawarnenqa`.
 - In the sample grammar, `U` may be written `o` wherever `u` may, unless it has to be lowered. It's lowered before `mu` and `chi` in their old spellings too, so `aparqamoq` has a reading, and `aparqomoq` and `aparqumoq` have none.

@@ -23,12 +23,22 @@
     wasikunakama: no reading
       got as far as wasi+kuna (house+PL), but nothing that may follow fits "kama"
 
+    $ tmp/simi lookup examples/quechua.grammar tanta Huasicunapi micunquiz
+    tanta: 1 swap
+    t'anta	t'anta	bread
+    Huasicunapi: 2 swaps
+    wasikunapi	wasi+kuna+pi	house+PL+LOC
+    micunquiz: no reading
+      no root fits the start of the word
+      with swaps, got as far as mikhu+nki (eat+2SG), but nothing that may follow fits "z"
+
     $ tmp/simi check examples/quechua.grammar
     36 letters, 69 roots and suffixes, 5 rules
 
 - A reading is one line: the word, its parts and their glosses, with tabs between them. No other line has a tab.
-- A word with no reading gets its nearest attempt or, if it has none, how far it could be followed. If following it finds another first part than the attempt's, it gets both, with "got as far as" last.
-- With no words after the grammar, `analyze` and `generate` answer each line of standard input.
+- A word with no reading gets its nearest attempt or, if it has none, how far it could be followed. If following it finds another first part than the attempt's, it gets both, with "got as far as" last. The first part counts as the root, so in a grammar with prefixes, an attempt with the same prefix and another root gets no such line.
+- `lookup` takes a word [as a reader types it](#looking-up-a-word), with the swaps that the grammar declares.
+- With no words after the grammar, `analyze`, `lookup` and `generate` answer each line of standard input.
 - `generate` takes each part's form, its gloss or `form=gloss`. A `*` stands for any one part.
 - `--limit N` sets the length limit, which is otherwise 100. A reading's length is its underlying letters, plus its inserted letters, plus one for each part. If the limit hides a reading, a line says so.
 - The exit code is 0 if a reading was shown for every word, 1 if not or if `check` has a warning, and 2 for a mistake in the grammar or the command line, or a file that can't be read. If the output can't be written, it's 101, or 141 for a closed pipe.
@@ -62,6 +72,7 @@ A declaration begins in the first column, and goes on over the indented lines be
 | `start Noun Verb` | The classes that can begin a word. |
 | `class Noun -> Number end` | A class, and what may follow its entries. `end` is the end of the word. |
 | `optional class Number -> end` | The same, but a word may pass over it. |
+| `typed k k' = c qu` | For `lookup`, a reader may type any letter on the left in any way on the right. |
 
 Each line of a class has a form, a gloss and, if it differs from the rest of its class, its own `->`. A form is split into the longest letters that fit, and a dot keeps two letters apart, as in `q.hina`. The form `0` has no letters, and the rules don't see it.
 
@@ -90,31 +101,48 @@ The first three also declare their pairs. A set before the colon, as in `Vowel:0
 
 In rules, patterns and pairs, write `%` before a sign that's part of a letter, as in `a%:` for the letter `a:`.
 
+## Looking up a word
+A `typed` declaration has letters from `letters` on its left. A way may have any characters that a letter may have, and needn't be in the alphabet. The way `0` leaves the letter out. Declarations add up, and never change what `analyze` and `generate` find.
+
+Each use of a way is one *swap*, and a word may have any number.
+- A swap replaces one whole written letter, even one that a rule changed or inserted. `typed h = j` doesn't touch `qh`, but does touch the `h` of `puriq+hina`. The rules see the right spelling, and all have to hold.
+- Swaps go one way, and don't chain: `typed q = k` and `typed k = c` don't let `c` stand for `q`.
+- A letter that's typed as itself is free, and is read as `analyze` reads it. A way matches in capitals or small letters, with any apostrophe, and with accents in either form.
+
+`lookup` shows each sequence of parts once, with the spelling that takes the fewest swaps, or of several such, the one that `generate` prints first. The lines are grouped by swaps, fewest first, and then follow the word list. Only spellings within the length limit count, and the length is that of the right spelling. The line about the limit comes last, and only if a sequence of parts has no such spelling.
+
+If nothing fits, whatever the limit, it prints what `analyze` does. If swaps let whole parts get further into the word, a last line says so, for parts that take the fewest swaps to get there.
+
 ## What can be slow
 - **The nearest attempt's cost doubles with each long-distance rule that a word breaks,** such as one whose context is `_ ?* z`. A word that breaks 16 of them takes about 0.2 s and 50 MB, and one that breaks 20 about 5 s and 900 MB.
 - **A pattern is copied wherever it's used,** in a rule or in another pattern. A chain of 20 patterns, each of which uses the one before it twice, takes about 370 MB.
+- **A lookup's cost grows with the square of the places where a swap makes the spelling shorter** than another spelling of the same parts. That only shows under a raised limit: a word with 1,000 of them takes about 0.6 s and 170 MB.
 
 ## What's proved, and what's tested
-**Proved,** for every grammar once it has been read. [src/readings.stet](src/readings.stet) defines a reading: parts that the classes allow, with a row of pairs that spells the word, is within the length limit and is accepted by each rule. [src/promises.stet](src/promises.stet) has the round trip and the order of the rules, and src/proofs/ has the lemmas.
+**Proved,** for every grammar once it has been read. [src/readings.stet](src/readings.stet) defines a reading: parts that the classes allow, with a row of pairs that spells the word, is within the length limit and is accepted by each rule. [src/promises.stet](src/promises.stet) has the round trip, the order of the rules and that swaps are ignored, and src/proofs/ has the lemmas.
 - Analysis finds every reading of a word that's within the limit, once, and nothing else. If the limit hides one, it reports that.
 - Generation finds just the sequences of parts that have a request's names, that the classes allow and that have a spelling within the limit. For each it finds every such spelling, once, and nothing else. Both searches report anything that the limit hides.
 - A generated word analyzes back to its parts, under the same limit. Analysis doesn't change its capitals or apostrophes. This supposes that its accents, which are composed for printing, come apart into the same letters again.
 - The same rules in another order, or with other names, give the same readings and spellings.
+- A grammar's swaps change no reading that analysis finds for a word, once its capitals and apostrophes are understood, and no spelling of any parts.
+- Lookup counts just the sequences of parts that have a spelling within the limit which could be typed as the word, once each. If the limit hides one, it reports that. This takes as given which pieces of the word are ways to type which letters. The lines that it shows come from a second search, which is only tested.
 - When a form, or a piece of one between dots, is split into letters, they spell it exactly, none ends between a character and its accent, and each is the longest such letter at its place. So `ch` in a form never becomes `c` and `h`. A piece that can be split in that way is never refused.
 
 The proofs don't say that a run ends, or that it doesn't crash or run out of memory.
 
 **Checked at run time:**
 - Before a nearest attempt is shown, the rules are applied to it again in a second way, which has to find as many faulty places as the search did.
+- After a lookup's readings are shown, there have to have been as many as the proved search counts.
 - The proofs rely on a few checks that only a bug could fail, such as that the class `end` has no entries, and that a class's or a pair's number is in range.
 
-**Only tested,** by examples and against a separate brute-force model on thousands of small made-up grammars. Those have accents, capitals and apostrophes, sets, patterns, bare letters and `?`, forms with and without dots, shared parts, forms and glosses, and one or two start classes.
+**Only tested,** by examples and against a separate brute-force model on thousands of small made-up grammars. Those have accents, capitals and apostrophes, sets, patterns, bare letters and `?`, forms with and without dots, shared parts, forms and glosses, one or two start classes, and swaps.
 - **What one rule means.** The proofs take each rule's own verdict on a row as given. That it follows the tables above, for operators and contexts, is only tested.
-- **Reading the grammar's file,** including a form's dots, declarations over several lines, accents in either form and the slips that are refused, and that moving rules around in it leaves the same letters, word list and rules.
+- **Reading the grammar's file,** including a form's dots, declarations over several lines, accents in either form and the slips that are refused, and that moving rules around in it leaves the same letters, word list and rules. So is reading `typed` declarations, and that they change nothing that `analyze` and `generate` print.
 - **What's typed and printed:** passing `--limit` to both directions, splitting a request into names, understanding a reader's capitals and apostrophes, handing a request's sequences of parts from the first search to the second and joining their reports about the limit, and printing what's found, in order. The whole round trip is also tried on 100,000 roots.
+- **What `lookup` shows:** matching ways to pieces of a word, each reading's fewest swaps and its spelling, and their order. So is that `generate` builds each word that's shown, and that the readings with 0 swaps are those of `analyze`. It's also tried on 100,000 roots, and on a word with 50,000 swaps.
 - **That composed accents come apart again.** That's tried with every assigned character that can begin a letter.
 - **That a notice about the limit is true,** so that a higher limit really shows more.
 - **The nearest attempt** is the nearest, and the rules that are named are broken at the places shown.
-- **How far a word with no reading is followed,** whether the rules or the word list stopped it, and that an attempt with another first part doesn't hide that.
-- **The sample grammar's old spellings.**
+- **How far a word with no reading is followed,** whether the rules or the word list stopped it, and that an attempt with another first part doesn't hide that. The same goes for how far swaps get, and with how few.
+- **The sample grammar's old spellings and swaps.**
 - **That a request with many stars and no word to show is answered quickly.**
