@@ -1,7 +1,7 @@
 # Notes
 
 ## Open questions
-- **Should `check` warn of an `=` among a declaration's ways?** A way may have any characters that a letter may have, so it's allowed. But then `q = k`, indented under `typed k = c`, quietly gives `k` three more ways.
+- **Should a grammar be able to say that a mark is never punctuation?** A mark may be a letter or part of one, as in `t'`. Ignoring it would break rules 1, 2 and 8 for a word such as `mat'`, and keeping it would break rule 11 for `'mat'`. So both are tried, and `mat'` gets the readings of `mat` too. If it has no reading either way, it's explained as `mat`, as the ticket says, though its reader may have meant the letter.
 
 ## Rules that must always hold
 1. Every word that's generated analyzes back to the parts that made it.
@@ -14,6 +14,8 @@
 8. `lookup` shows every reading that the declared swaps reach within the limit, once, with its fewest swaps. Each word that it shows is one that `generate` builds from those parts.
 9. The readings with 0 swaps are just those that `analyze` shows.
 10. `typed` declarations never change what `analyze` and `generate` find.
+11. Punctuation around a word never costs it a reading.
+12. Nothing inside a word is ever ignored.
 
 ## Other rules
 - A reading's length is its underlying letters, plus the letters that rules insert, plus one for each part. The limit is the same in both directions, and is 100 unless `--limit` says otherwise.
@@ -32,7 +34,11 @@
 - If a request to `generate` fits several sequences of parts, those that the rules block are only explained if none gives a word.
 - The nearest attempt may be longer than the length limit. It isn't shown if there's a reading, even one that the limit hides.
 - Blank lines of input are skipped, and spaces around a word are ignored. So a word with no written letters can only be analyzed as the argument `""`.
-- In a `typed` declaration, the `=` needs a space on each side, and may be on a later line. It's the first `=` after the first word, so `typed = = 0` is about a letter `=`.
+- `analyze` and `lookup` ignore the marks that README.md lists, and spaces among them, at both ends of a word. They also show the readings in which the nearest of those marks belong to the word, as letters or, for `lookup`, as ways.
+- Such a reading is shown with the marks that it needs. Parts that fit with more marks or fewer are shown once, with their fewest swaps, and then with the fewest marks at the start, and then at the end. The order of readings doesn't depend on their marks, and `lookup` prints a heading whenever the marks change.
+- The line about the limit chooses its marks in the same way, from all the readings of any length. "No reading" and its explanation never have any.
+- Input that's all marks and spaces prints nothing, unless some of its marks spell a word. It's never read as the word with no letters.
+- In a `typed` declaration, the `=` needs a space on each side, and may be on a later line. It's the first `=` after the first word, so `typed = = 0` is about a letter `=`. A later `=` is a way, and `check` warns once of each line that has one.
 - A way is matched a character at a time, so the way `ß` doesn't match `SS`. It matches in capitals and with any apostrophe even if the alphabet tells those apart, and that costs a swap.
 - If the limit hides a spelling, but the same parts have a shorter one with more swaps, `lookup` shows that one and says nothing of the limit.
 - Of the parts that swaps get equally far with equally few swaps, the order of the `typed` declarations doesn't choose which are shown.
