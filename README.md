@@ -102,7 +102,7 @@ The first three also declare their pairs. A set before the colon, as in `Vowel:0
 In rules, patterns and pairs, write `%` before a sign that's part of a letter, as in `a%:` for the letter `a:`.
 
 ## Looking up a word
-A `typed` declaration has letters from `letters` on its left. A way may have any characters that a letter may have, and needn't be in the alphabet. The way `0` leaves the letter out. Declarations add up, and never change what `analyze` and `generate` find.
+A `typed` declaration has letters from `letters` on its left. A way may have any characters that a letter may have, and needn't be in the alphabet. The way `0` leaves the letter out. `check` warns of the way `=`, which is usually a second declaration that lacks its `typed`. Declarations add up, and never change what `analyze` and `generate` find.
 
 Each use of a way is one *swap*, and a word may have any number.
 - A swap replaces one whole written letter, even one that a rule changed or inserted. `typed h = j` doesn't touch `qh`, but does touch the `h` of `puriq+hina`. The rules see the right spelling, and all have to hold.

@@ -13,6 +13,7 @@ pub data Grammar {
   pairs: Pairs,
   rules: List<Rule>,
   swaps: List<Swap>,
+  lines_with_equals_way: List<Int>,
 }
 
 pub fn read(text: Str) -> Grammar {
@@ -20,12 +21,15 @@ pub fn read(text: Str) -> Grammar {
   letters = read_alphabet(declarations)
   spelling = notation.read(declarations, letters)
   check_abstract_letters(declarations, letters, spelling.pairs)
+  words = lexicon.read(declarations, letters)
+  typing = swaps.read(declarations, letters)
   Grammar {
     alphabet: letters,
-    lexicon: lexicon.read(declarations, letters),
+    lexicon: words,
     pairs: spelling.pairs,
     rules: spelling.rules,
-    swaps: swaps.read(declarations, letters),
+    swaps: typing.swaps,
+    lines_with_equals_way: typing.lines_with_equals_way,
   }
 }
 

@@ -6,19 +6,22 @@ import ./source { Declaration, Line }
 // `way` is decomposed, as letters are. It's empty if the letter is left out.
 pub data Swap { letter: LetterId, way: Text }
 
-// The result doesn't depend on the order of the declarations.
-pub fn read(declarations: [Declaration], letters: Alphabet) -> List<Swap> {
-  var all = List<Swap>()
+// The swaps don't depend on the order of the declarations.
+pub data Typing { swaps: List<Swap> = [], lines_with_equals_way: List<Int> = [] }
+
+pub fn read(declarations: [Declaration], letters: Alphabet) -> Typing {
+  var typing = Typing {}
   for declaration in declarations {
-    if declaration.keyword is :typed { all.append(read_declaration(declaration, letters)) }
+    if declaration.keyword is :typed { typing.add(declaration, letters) }
   }
 
-  all.sort_by(swap => (swap.letter, swap.way[..]))
-  all.dedup()
-  all
+  typing.swaps.sort_by(swap => (swap.letter, swap.way[..]))
+  typing.swaps.dedup()
+  typing.lines_with_equals_way.dedup()
+  typing
 }
 
-fn read_declaration(declaration: Declaration, letters: Alphabet) -> List<Swap> {
+fn Typing.add(edit self, declaration: Declaration, letters: Alphabet) {
   var left = List<LetterId>(), ways = List<Text>(), has_sign = false
   lines = declaration.lines()
   words = lines.flat_map(line => line.words)
@@ -32,6 +35,7 @@ fn read_declaration(declaration: Declaration, letters: Alphabet) -> List<Swap> {
     for word in line.words {
       if has_sign {
         ways.push(read_way(word, line))
+        if word == "=" { @lines_with_equals_way.push(line.number) }
       } else if word == "=" and not left.is_empty() {
         has_sign = true
       } else {
@@ -40,7 +44,7 @@ fn read_declaration(declaration: Declaration, letters: Alphabet) -> List<Swap> {
     }
   }
 
-  left.flat_map(letter => ways.map(way => Swap { letter, way }))
+  @swaps.append(left.flat_map(letter => ways.map(way => Swap { letter, way })))
 }
 
 fn read_letter(word: Str, line: Line, letters: Alphabet) -> LetterId {

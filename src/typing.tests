@@ -120,6 +120,17 @@ const either = """
     wa  root
   """
 
+const signs = """
+  letters a i k q
+  typed k = c
+    q = k
+  typed a = e
+  typed i = = y =
+  start Noun
+  class Noun -> end
+    kaqi  thing
+  """
+
 fn with_tool(scene: fn()) {
   files: List<(Str, [u8])> = [
     ("bread", bread),
@@ -130,6 +141,7 @@ fn with_tool(scene: fn()) {
     ("long", long),
     ("slip", slip),
     ("either", either),
+    ("signs", signs),
   ]
   scenarios.run(main.main, autostart: false, files: files, scene)
 }
@@ -254,6 +266,22 @@ test "a mistake in a typed declaration gives exit code 2" with scenarios {
       exit_code: 2,
       stderr: "simi: slip:5: `U` isn't from `letters`, so it's never typed\n",
     }
+  })
+}
+
+test "check warns of = as a way, and it's still one" with scenarios {
+  with_tool(() => {
+    expect run_command("check signs") == CommandResult {
+      exit_code: 1,
+      stdout: lines([
+        "signs:3: warning: `=` is read as a way here",
+        "signs:5: warning: `=` is read as a way here",
+        "4 letters, 1 root or suffix, 0 rules",
+      ]),
+    }
+
+    expect run_command("lookup signs =aq=")
+      == CommandResult { stdout: lines(["=aq=: 2 swaps", "kaqi\tkaqi\tthing"]) }
   })
 }
 

@@ -5,7 +5,8 @@ import ./lexicon { Lexicon, end_class, start_class }
 import ./source { Mistake }
 
 pub fn find(loaded: Grammar) -> List<Mistake> {
-  (about_classes(loaded.lexicon) + about_rules(loaded)).sorted_by(warning => warning.line)
+  found = about_classes(loaded.lexicon) + about_rules(loaded) + about_ways(loaded)
+  found.sorted_by(warning => warning.line)
 }
 
 fn about_classes(words: Lexicon) -> List<Mistake> {
@@ -43,4 +44,9 @@ fn about_rules(loaded: Grammar) -> List<Mistake> {
   }
 
   found
+}
+
+// Such a line is probably a declaration of its own that lacks its keyword.
+fn about_ways(loaded: Grammar) -> List<Mistake> {
+  loaded.lines_with_equals_way.map(line => Mistake { line, message: "`=` is read as a way here" })
 }

@@ -18,3 +18,18 @@ test "two rules that restrict the same pair are pointed out" {
   found = warnings_for("rule z\n  a:0 => k _\nrule y\n  a:0 <=> _ k\nrule x\n  a:0 <= _ a")
   expect found.size == 1 and found[0].starts_with("7: the rule at line 5 also restricts a:0,")
 }
+
+test "each line that has = as a way is pointed out once, in its place among the other warnings" {
+  expect warnings_for("typed k = = c =\n  q\n  =\nclass Lost -> end\n  a x\ntyped a = e =") == [
+    "5: `=` is read as a way here",
+    "7: `=` is read as a way here",
+    "8: no word can reach the class `Lost`",
+    "10: `=` is read as a way here",
+  ]
+}
+
+test "an = that's the sign, a letter, a comment or only part of a way isn't pointed out" {
+  declaration =
+    each("typed k\n  = c", "letters =\ntyped = = 0", "typed k = c // =", "typed k = == ≠")
+  expect warnings_for(declaration).is_empty()
+}
