@@ -12,7 +12,8 @@ import ./lexicon { ClassId, Entry, Lexicon, PartId, end_class, start_class }
 import ./monitors { Monitors }
 import ./network { Node }
 import ./pairs { PairId, Under }
-import ./ranking { Cost, SwapNetwork }
+import ./punctuation { Margins }
+import ./ranking { Cost, Ranked, SwapNetwork }
 import ./readings
 import ./swaps { Word, apostrophes }
 
@@ -22,7 +23,7 @@ data Branch { children: List<(LetterId, Size)> = [], entries: List<Entry> = [] }
 // A boundary goes before a part only if some letters came before it.
 type Spot = before(class: ClassId, needs_boundary: Bool) | inside(branch: Size)
 
-// `offset` is how many bytes of the word have been matched.
+// `offset` is how many bytes of the word have been matched, with any marks before them.
 data Place { spot: Spot, offset: Size }
 
 type WordList {
@@ -141,7 +142,7 @@ fn WordList.moves(self, word: Word, place: Place) -> List<Move<Place>> {
   offset = place.offset
   match place.spot {
     :before(class, _) if class == end_class => {
-      if offset == word.text.size { moves.push(lattice.end_word()) }
+      if word.may_end_at(offset) { moves.push(lattice.end_word()) }
       @add_spellings(edit moves, word, offset, :nothing, place.spot)
     }
     :before(class, needs_boundary) => {
@@ -239,21 +240,39 @@ fn WordList.add_spellings(
             and ids[..done].has(id)))
     }
 
-    text = @grammar.written(pair)
-    if word.text.bytes[offset..].starts_with(text) {
-      moves.push(Move { step: :pair(pair), to: Place { spot, offset: offset + text.size } })
+    for start in offset..word.last_start(offset) + 1 {
+      // Only a step that matches something can pass over marks.
+      least_end = if start == offset { start } else { start + 1 }
+      @add_matches(edit moves, word, pair, start, least_end, spot)
+    }
+  }
+}
+
+// Adds a move for each piece of the word from `start` that's what the pair writes, or a way to type
+// that.
+fn WordList.add_matches(
+  self,
+  edit moves: List<Move<Place>>,
+  word: Word,
+  pair: PairId,
+  start: Size,
+  least_end: Size,
+  spot: Spot,
+) {
+  text = @grammar.written(pair)
+  if word.text.bytes[start..].starts_with(text) and start + text.size >= least_end {
+    moves.push(Move { step: :pair(pair), to: Place { spot, offset: start + text.size } })
+  }
+
+  stretches = word.stretches_at(start)
+  spec before = moves
+  for count, stretch in stretches {
+    invariant every move: Move<Place> {
+      moves.has(move) == (before.has(move) or @is_swap_move(stretches[..count], pair, spot, move))
     }
 
-    stretches = word.stretches_at(offset)
-    spec before = moves
-    for count, stretch in stretches {
-      invariant every move: Move<Place> {
-        moves.has(move) == (before.has(move) or @is_swap_move(stretches[..count], pair, spot, move))
-      }
-
-      if @grammar.pairs.all[pair].written == stretch.letter {
-        moves.push(Move { step: :pair(pair), to: Place { spot, offset: stretch.end } })
-      }
+    if @grammar.pairs.all[pair].written == stretch.letter and stretch.end >= least_end {
+      moves.push(Move { step: :pair(pair), to: Place { spot, offset: stretch.end } })
     }
   }
 }

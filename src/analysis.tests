@@ -45,3 +45,49 @@ test "a part that's reached in two ways gives one reading" {
   text = "letters a\nstart A B\nclass A -> end\n  a one\nclass B -> end\n  a one\n  a one"
   expect readings(text, "a") == "one"
 }
+
+const marked = """
+  letters a ' t t'
+  pairs t':t
+  start Root
+  class Root -> end
+    ta    plain
+    'ta   before
+    ta'   after
+    at'   either
+    '     alone
+    0     silence
+  """
+
+// Each reading of a word with margins, and how many bytes it leaves out at each end.
+fn readings_within(text: Str, margins: Margins) -> Text {
+  loaded = grammar.read(marked)
+  var analyzer = Analyzer(loaded), shown = List<Text>()
+  word = Word(text, margins)
+  found = analyzer.readings_of(word)
+  walks = Walks(loaded, found, word)
+  _ = lattice.each_parts(found.parts(), 100, parts => {
+    ignored = walks.ignored_by(parts, 100)
+    shown.push("{ignored.before} {loaded.lexicon.glosses(parts)} {ignored.after}")
+  })
+
+  shown.join(", ")
+}
+
+test "a reading may leave out any of a word's margins, and nothing else" {
+  expect readings_within(".'ta'.", Margins { before: 2, after: 2 })
+    == "2 plain 2, 1 before 2, 2 after 1"
+  expect readings_within(".'ta'.", Margins { before: 1, after: 2 }) == "1 before 2"
+  expect readings_within(".'ta'.", Margins { before: 2, after: 1 }) == "2 after 1"
+  expect readings_within("'.ta.'", Margins { before: 2, after: 2 }) == "2 plain 2"
+}
+
+test "parts that fit with or without a mark are one reading, which leaves it out" {
+  expect readings_within("at'", Margins { after: 1 }) == "0 either 1"
+}
+
+test "a reading never leaves out the whole word" {
+  expect readings_within(".'.", Margins { before: 3, after: 3 }) == "1 alone 1"
+  expect readings_within("..", Margins { before: 2, after: 2 }) == ""
+  expect readings_within("", Margins {}) == "0 silence 0"
+}

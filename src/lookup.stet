@@ -30,11 +30,11 @@ fn Analyzer.each_match<E>(edit self, word: Word, limit: Int, visit: fn(Match) fa
   } except [visit]
 
   found = @readings_of(word)
-  walks = Walks(@grammar, found, word.text)
+  walks = Walks(@grammar, found, word)
   var count = 0
   walks.parts().each_sequence(limit, ranked => {
     parts = ranked.labels.map(label => PartId(label))
-    best = walks.spellings(parts).first_sequence(limit) else panic("a reading has a spelling")
+    best = walks.best_spelling(parts, walks.ignored_by(parts, limit), limit)
     visit(Match { spelling: generation.text_of(best.labels), parts, swaps: best.swaps })
     count += 1
   })
@@ -56,7 +56,7 @@ pub fn Analyzer.dead_end_with_swaps(edit self, typed: Str) -> DeadEnd? {
 
   word = swaps.find_in(typed, tidy, @grammar.swaps)
   allowed = @words.explore(word, edit @rules)
-  paths = cheapest_paths(@grammar, allowed, tidy)
+  paths = cheapest_paths(@grammar, allowed, word)
   (node, offset) =
     furthest(allowed, tidy, edit @rules, to => paths.cost(to) else panic("the node was reached"))
   if offset <= plain_offset { return none }
@@ -73,7 +73,7 @@ pub fn Analyzer.dead_end_with_swaps(edit self, typed: Str) -> DeadEnd? {
 }
 
 // The walks from the start that take the fewest swaps.
-fn cheapest_paths(loaded: Grammar, found: Lattice<Place>, word: [u8]) -> graph.ShortestPaths {
+fn cheapest_paths(loaded: Grammar, found: Lattice<Place>, word: Word) -> graph.ShortestPaths {
   ends = found.edges.map(edge => (Int(edge.from), Int(edge.to)))
   net = graph.Network.from_edges(found.positions.size, ends)
     else panic("edges join nodes of the lattice")
@@ -85,33 +85,44 @@ fn part_on(edge: Edge) -> PartId? {
 }
 
 // A step takes a swap if the word doesn't have just what it writes.
-fn swaps_on(edge: Edge, loaded: Grammar, found: Lattice<Place>, word: [u8]) -> u32 {
+fn swaps_on(edge: Edge, loaded: Grammar, found: Lattice<Place>, word: Word) -> u32 {
   (:pair(pair), some(from), some(to)) =
     (edge.step, found.positions[edge.from], found.positions[edge.to]) else return 0
-  if word[from.place.offset..to.place.offset] == loaded.written(pair) { 0 } else { 1 }
+  start = ignored_on(edge, loaded, found, word) else from.place.offset
+  if word.text.bytes[start..to.place.offset] == loaded.written(pair) { 0 } else { 1 }
+}
+
+// The bytes before a walk's first letter, or after its end. It's none for any other step.
+fn ignored_on(edge: Edge, loaded: Grammar, found: Lattice<Place>, word: Word) -> Size? {
+  (:pair(pair), some(from)) = (edge.step, found.positions[edge.from]) else return none
+  to = found.positions[edge.to] else return word.text.size - from.place.offset
+  if from.place.offset > 0 or to.place.offset == 0 { return none }
+  letter = loaded.pairs.all[pair].written else panic("only a letter matches anything")
+  word.start_of(letter, loaded.written(pair), to.place.offset)
 }
 
 // A word's lattice, with what each edge costs. `into` files the edges by where they lead, and by
 // the part that they take, if any.
 type Walks {
   grammar: read Grammar,
-  node_count: Size,
+  found: read Lattice<Place>,
+  word: read Word,
   into: Map<(Node, PartId?), List<(Edge, Cost)>>,
 }
 
-fn Walks.new(loaded: Grammar, found: Lattice<Place>, word: [u8]) -> Walks {
+fn Walks.new(loaded: Grammar, found: Lattice<Place>, word: Word) -> Walks {
   var into = Map<(Node, PartId?), List<(Edge, Cost)>>()
   for edge in found.edges {
     cost = Cost { swaps: swaps_on(edge, loaded, found, word), length: edge.step.length() }
     into.get_or_insert((edge.to, part_on(edge)), []).push((edge, cost))
   }
 
-  Walks { grammar: loaded, node_count: found.positions.size, into }
+  Walks { grammar: loaded, found, word, into }
 }
 
 // The network's labels are the parts of the word's readings.
 fn Walks.parts(self) -> SwapNetwork {
-  var net = SwapNetwork(@node_count)
+  var net = SwapNetwork(@found.positions.size)
   for (_, part), edges in @into {
     labels: List<Int> = if part is some(id) { [id] } else { [] }
     for (edge, cost) in edges { net.link(edge.from, edge.to, cost, labels) }
@@ -120,10 +131,39 @@ fn Walks.parts(self) -> SwapNetwork {
   net
 }
 
-// The network's labels are the characters of these parts' spellings. Each of its nodes is one of
-// the lattice's, with the number of parts before it. They're found from the end, since a part's
-// edge comes after its letters, and going forward would try the letters of every other reading.
-fn Walks.spellings(self, parts: [PartId]) -> SwapNetwork {
+// What a reading leaves out of the word: as much as it can with its fewest swaps, first at the
+// start and then at the end.
+fn Walks.ignored_by(self, parts: [PartId], limit: Int) -> Margins {
+  if @word.margins.is_empty() { return Margins {} }
+  widest_margins(@along(parts, edge => @margin_labels(edge)), limit)
+}
+
+// These are negated, since a network's first sequence has the lowest labels.
+fn Walks.margin_labels(self, edge: Edge) -> List<Int> {
+  if ignored_on(edge, @grammar, @found, @word) is some(size) { [-size] } else { [] }
+}
+
+fn widest_margins(net: SwapNetwork, limit: Int) -> Margins {
+  best = net.first_sequence(limit) else panic("a reading has a walk")
+  [before, after] = best.labels else panic("a walk has a first letter and an end")
+  Margins { before: -before, after: -after }
+}
+
+// The labels are the spelling's characters.
+fn Walks.best_spelling(self, parts: [PartId], ignored: Margins, limit: Int) -> Ranked {
+  net = @along(parts, edge => {
+    wanted = if edge.to == network.finish { ignored.after } else { ignored.before }
+    if ignored_on(edge, @grammar, @found, @word) is some(size) and size != wanted { return none }
+    generation.written_chars(@grammar, edge.step)
+  })
+
+  net.first_sequence(limit) else panic("a reading has a spelling")
+}
+
+// The walks that have these parts, less the edges whose labels are none. Each node is one of the
+// lattice's, with the number of parts before it. They're found from the end, since a part's edge
+// comes after its letters, and going forward would try the letters of every other reading.
+fn Walks.along(self, parts: [PartId], labels_of: fn(Edge) -> List<Int>?) -> SwapNetwork {
   last = (network.finish, parts.size)
   var net = SwapNetwork(2), pending: List<((Node, Size), Node)> = [(last, network.finish)]
   var nodes: Map<(Node, Size), Node> =
@@ -133,6 +173,7 @@ fn Walks.spellings(self, parts: [PartId]) -> SwapNetwork {
     if count > 0 { ways_in.push((parts[count - 1], count - 1)) }
     for (part, count_before) in ways_in {
       for (edge, cost) in @into.get((node, part)) else [] {
+        labels = labels_of(edge) else continue
         before = (edge.from, count_before)
         from = nodes.get_or_insert_by(before, () => {
           added = net.add_node()
@@ -140,7 +181,7 @@ fn Walks.spellings(self, parts: [PartId]) -> SwapNetwork {
           added
         })
 
-        net.link(from, to, cost, generation.written_chars(@grammar, edge.step))
+        net.link(from, to, cost, labels)
       }
     }
   }

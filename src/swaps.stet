@@ -1,6 +1,7 @@
 // The ways in which a reader may type a letter, from the grammar's `typed` declarations.
 import unicode
 import ./alphabet { Alphabet, LetterId }
+import ./punctuation { Margins }
 import ./source { Declaration, Line }
 
 // `way` is decomposed, as letters are. It's empty if the letter is left out.
@@ -65,9 +66,14 @@ fn read_way(word: Str, line: Line) -> Text {
 pub data Stretch { letter: LetterId, end: Size }
 
 // A word to take apart. `stretches` has those that begin at each byte of `text`, and is empty if
-// every letter has to be typed as itself.
-pub type Word { pub readonly text: Str, pub readonly stretches: List<List<Stretch>> }
-  claim are_within(@stretches, @text.size)
+// every letter has to be typed as itself. A reading may leave out as much as `margins` at each end,
+// so long as it leaves something.
+pub type Word {
+  pub readonly text: Str,
+  pub readonly stretches: List<List<Stretch>>,
+  pub readonly margins: Margins,
+}
+  claim are_within(@stretches, @text.size) and @margins.before <= @text.size
 
 spec fn are_within(stretches: [List<Stretch>], size: Int) -> Bool {
   every start, all in stretches {
@@ -75,14 +81,43 @@ spec fn are_within(stretches: [List<Stretch>], size: Int) -> Bool {
   }
 }
 
-pub fn Word.new(text: Str) -> Word { Word { text, stretches: [] } }
+pub fn Word.new(text: Str, margins: Margins = Margins {}) -> Word {
+  require margins.before <= text.size
+
+  Word { text, stretches: [], margins }
+}
+
+// The last place where a letter may begin, once `offset` bytes have been matched. The first letter
+// takes the marks before it along, so a search stays at 0 until it has matched something.
+pub fn Word.last_start(self, offset: Size) -> Size {
+  if offset == 0 { @margins.before } else { offset }
+}
+
+pub fn Word.may_end_at(self, offset: Size) -> Bool {
+  offset == @text.size or (0 < offset < @text.size and @text.size - offset <= @margins.after)
+}
+
+// Where a first letter that ends here begins. It's read as itself if it can be, and otherwise as
+// its shortest way.
+pub fn Word.start_of(self, letter: LetterId, written: Str, end: Size) -> Size {
+  if @text.bytes[..end].ends_with(written) and end - written.size <= @margins.before {
+    return end - written.size
+  }
+
+  for start in reverse 0..min(@margins.before + 1, end) {
+    if @stretches_at(start).has(Stretch { letter, end }) { return start }
+  }
+
+  panic("the letter was matched")
+}
 
 // `tidy` has a character for each of the decomposed `typed`. Ways are compared with what was really
 // typed, since tidying only knows the alphabet.
 pub fn find_in(typed: Str, tidy: Str, all: [Swap]) -> Word {
   chars = unicode.nfd(typed).char_list()
   offsets: List<Size> = unicode.char_indices(tidy).map(((offset, _)) => offset) + [tidy.size]
-  var word = Word { text: tidy, stretches: List.filled(tidy.size + 1, List<Stretch>()) }
+  var word = Word(tidy)
+  word.stretches = List.filled(tidy.size + 1, List<Stretch>())
   for swap in all {
     way = swap.way.char_list()
     for start in 0..=chars.size - way.size {
