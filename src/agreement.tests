@@ -35,6 +35,28 @@ fn readings(all: [Attempt], length: Int) -> List<(List<PartId>, Text)> {
   different.sorted_by(((parts, word)) => (parts, unicode.nfd(word)))
 }
 
+// The readings of every word that may have been pasted as this text, each with the first such word.
+fn pasted_readings(
+  language: Language,
+  by_word: Map<Text, List<Attempt>>,
+  pasted: Str,
+  length: Int,
+) -> List<(List<PartId>, Text)> {
+  var word_for = Map<List<PartId>, Text>()
+  for word in model.words_in(pasted) {
+    for (parts, _) in readings(by_word.get(language.meant_by(word)) else [], length) {
+      _ = word_for.get_or_insert(parts, word)
+    }
+  }
+
+  word_for.map((parts, word) => (parts, word)).sorted()
+}
+
+// An alphabet's apostrophes may be at the ends of a word.
+fn has_no_marks_around(word: Str) -> Bool {
+  model.words_in(word).size == 1 and not model.marks.has(word)
+}
+
 // `all` has the model's attempts at the same word or request.
 fn check_nearest(language: Language, loaded: Grammar, nearest: attempts.Attempt, all: [Attempt]) {
   best = all.map(attempt => (attempt.broken.size, attempt.length)).min() else panic("no attempts")
@@ -78,21 +100,24 @@ test "analysis gives the model's readings, or its nearest attempt" (seed: Int) {
   by_word = language.attempts(limit + 1).group_by(attempt => attempt.word)
   for word, all in by_word {
     var found = List<(List<PartId>, Text)>()
-    has_longer = analyzer.each_reading(word, limit, parts => found.push((parts, word)))
-    expect found == readings(all, limit)
+    has_longer = analyzer.each_reading(word, limit, (shown, parts) => found.push((parts, shown)))
+    expect found == pasted_readings(language, by_word, word, limit)
     var left = found.size
-    _ = analyzer.each_reading(word, high_limit, _ => count_down(edit left)) catch _ { true }
+    _ = analyzer.each_reading(word, high_limit, (_, _) => count_down(edit left)) catch _ { true }
     expect has_longer == (left < 0)
-    if readings(all, limit + 1).size > found.size { expect has_longer }
+    if pasted_readings(language, by_word, word, limit + 1).size > found.size { expect has_longer }
 
     nearest = analyzer.explain(word).nearest else panic("the model has an attempt")
     check_nearest(language, loaded, nearest, all)
-    expect (nearest.score.0 == 0) == (has_longer or not found.is_empty())
+    is_faultless = model.words_in(word).any(one => analyzer.explain(one).nearest?.score.0 == 0)
+    expect is_faultless == (has_longer or not found.is_empty())
   }
 
   for word in language.short_words(3) {
     if not by_word.has(word) {
-      _ = analyzer.each_reading(word, limit, _ => panic("a false reading"))
+      var found = List<(List<PartId>, Text)>()
+      _ = analyzer.each_reading(word, limit, (shown, parts) => found.push((parts, shown)))
+      expect found == pasted_readings(language, by_word, word, limit)
     }
   }
 }
@@ -106,7 +131,8 @@ test "a word with a stray ending is followed up to it, unless a rule is in the w
   with_letters =
     language.attempts(limit).filter(attempt => attempt.parts.any(id => listed[id].form != "0"))
   for word, all in with_letters.group_by(attempt => attempt.word) {
-    if word.is_empty() { continue }  // There's nothing to follow.
+    if word.is_empty() { continue }                      // There's nothing to follow.
+    if not has_no_marks_around(word + "z") { continue }  // It's explained as its bare word.
     var said = ""
     _ = report.analyze(edit analyzer, word + "z", limit, line => said.add(line))
     if all.all(attempt => not attempt.broken.is_empty()) and said.contains("the rules allow no") {
@@ -123,6 +149,7 @@ test "an attempt with another root never hides how far a word can be followed" (
   loaded = grammar.read(language.source())
   var analyzer = Analyzer(loaded)
   for word in Set.of(language.attempts(limit).map(attempt => attempt.word)) {
+    if not has_no_marks_around(word) { continue }  // It's explained as its bare word.
     var said = List<Text>()
     _ = report.analyze(edit analyzer, word, limit, line => said.push(line))
     if not said[0].ends_with(": no reading") { continue }
@@ -167,10 +194,9 @@ test "a word is understood with capitals, other apostrophes or loose accents" (s
   var analyzer = Analyzer(loaded)
   by_word = language.attempts(limit).group_by(attempt => attempt.word)
   for typed in by_word.keys().flat_map(word => ways_to_type(word)) {
-    meant = language.meant_by(typed)
     var found = List<(List<PartId>, Text)>()
-    _ = analyzer.each_reading(typed, limit, parts => found.push((parts, meant)))
-    expect (typed, found) == (typed, readings(by_word.get(meant) else [], limit))
+    _ = analyzer.each_reading(typed, limit, (shown, parts) => found.push((parts, shown)))
+    expect (typed, found) == (typed, pasted_readings(language, by_word, typed, limit))
   }
 }
 
@@ -201,7 +227,10 @@ test "generation gives the model's words, and each analyzes back to its parts" (
     has_longer = generator.each_reading(request, limit, (word, parts) => {
       found.push((parts, word))
       var comes_back = false
-      _ = analyzer.each_reading(word, limit, others => if others == parts { comes_back = true })
+      _ = analyzer.each_reading(word, limit, (_, others) => if others == parts {
+        comes_back = true
+      })
+
       expect comes_back
     })
 
@@ -274,18 +303,33 @@ fn mistyped_words(language: Language, all: [Attempt], seed: Int) -> Set<Text> {
   words
 }
 
-// The best of the attempts at each sequence of parts that keep every rule and could be typed as the
-// word, up to a length. They're in the order in which they should be shown.
-fn looked_up(language: Language, all: [Attempt], typed: Str, length: Int) -> List<Match> {
+// The best of the attempts at each sequence of parts that keep every rule and could be typed as one
+// of the words, up to a length. They're in the order in which they should be shown.
+fn best_matches(language: Language, all: [Attempt], words: [Text], length: Int) -> List<Match> {
   good = all.filter(attempt => attempt.broken.is_empty() and attempt.length <= length)
   var fitting = List<Match>(), shown = Set<List<PartId>>()
   for letters, group in good.group_by(attempt => attempt.letters) {
-    swaps = language.fewest_swaps(letters, typed) else continue
-    fitting.append(group.map(one => Match { spelling: one.word, parts: one.parts, swaps }))
+    for word in words {
+      swaps = language.fewest_swaps(letters, word) else continue
+      fitting.append(group.map(one => Match {
+        typed: word,
+        spelling: one.word,
+        parts: one.parts,
+        swaps,
+      }))
+    }
   }
 
-  fitting.sort_by(found => (found.swaps, found.parts, unicode.nfd(found.spelling)))
+  fitting.sort_by(found => {
+    rank = words.find(found.typed) else panic("it's one of the words")
+    (found.swaps, found.parts, rank, unicode.nfd(found.spelling))
+  })
+
   fitting.filter(found => shown.add(found.parts))
+}
+
+fn looked_up(language: Language, all: [Attempt], typed: Str, length: Int) -> List<Match> {
+  best_matches(language, all, model.words_in(typed), length)
 }
 
 test "lookup gives the model's readings, each with its best spelling" (seed: Int) {
@@ -321,7 +365,7 @@ test "lookup shows only words that generate builds, and analyze's with 0 swaps" 
       expect is_built
     })
 
-    _ = analyzer.each_reading(typed, limit, parts => analyzed.push(parts))
+    _ = analyzer.each_reading(typed, limit, (_, parts) => analyzed.push(parts))
     expect (typed, free) == (typed, analyzed)
   }
 }
@@ -385,10 +429,13 @@ test "a word that nothing fits gets what analyze prints, and at most one more li
     for word in [typed, typed + "z"] {
       var said = List<Text>(), analyzed = List<Text>()
       _ = report.look_up(edit analyzer, word, limit, line => said.push(line))
-      if not said[0].ends_with(": no reading") { continue }
+      if said.first() is some(first) and not first.ends_with(": no reading") { continue }
 
       _ = report.analyze(edit analyzer, word, limit, line => analyzed.push(line))
-      if said[said.size - 1].starts_with("  with swaps, got as far as ") { _ = said.pop() }
+      if said.last() is some(last) and last.starts_with("  with swaps, got as far as ") {
+        _ = said.pop()
+      }
+
       expect said == analyzed
     }
   }
@@ -409,7 +456,7 @@ test "swaps follow a word up to a stray ending, with as few as can be" (seed: In
   var analyzer = Analyzer(loaded)
   all = language.attempts(limit)
   for typed in mistyped_words(language, all, seed) {
-    best = copy looked_up(language, all, typed, limit).first() else continue
+    best = copy best_matches(language, all, [typed], limit).first() else continue
     further = analyzer.dead_end_with_swaps(typed + "z")
     if typed.is_empty() or analyzer.explain(typed + "z").dead_end.rest == "z" {
       expect further is none

@@ -317,12 +317,13 @@ fn Analyzer.readings_of(edit self, word: Word) -> Lattice<Place> {
   @words.explore(word, edit @rules)
 }
 
-// Visits the parts of each reading that's within the limit. Returns true if there are others.
+// Visits each reading that's within the limit, with the word less the marks that it ignores.
+// Returns true if there are others.
 pub fn Analyzer.each_reading<E>(
   edit self,
   typed: Str,
   limit: Int,
-  visit: fn([PartId]) fails E,
+  visit: fn(Str, [PartId]) fails E,
 ) -> Bool {
   spec word = (old self).tidy(typed)
 
@@ -352,7 +353,16 @@ pub fn Analyzer.each_reading<E>(
     readings.without_swaps(@grammar, parts, Word(text), length)
   }
 
-  lattice.each_parts(@readings_of(Word(text)).parts(), limit, visit)
+  pasted = Word(text, punctuation.margins(typed, text))
+  found = @readings_of(pasted)
+  if pasted.margins.is_empty() {
+    return lattice.each_parts(found.parts(), limit, parts => visit(typed, parts))
+  }
+
+  walks = Walks(@grammar, found, pasted)
+  lattice.each_parts(found.parts(), limit, parts => {
+    visit(punctuation.without(typed, text, walks.ignored_by(parts, limit)), parts)
+  })
 }
 
 // The whole parts that get furthest into a word, and what's left of it after them. It's blocked if

@@ -4,7 +4,7 @@ fn readings(text: Str, word: Str, limit: Int = 100) -> Text {
   loaded = grammar.read(text)
   var analyzer = Analyzer(loaded), found = List<Text>()
   has_longer =
-    analyzer.each_reading(word, limit, parts => { found.push(loaded.lexicon.glosses(parts)) })
+    analyzer.each_reading(word, limit, (_, parts) => { found.push(loaded.lexicon.glosses(parts)) })
   if has_longer { found.push("...") }
   found.join(", ")
 }

@@ -1,17 +1,25 @@
 // Finds the readings of a word whose letters may be typed in the grammar's other ways.
 part of analysis
 
-// A reading, with the spelling that takes the fewest swaps.
-pub data Match { spelling: Text, parts: List<PartId>, swaps: Int }
+// A reading, with the spelling that takes the fewest swaps. `typed` lacks the marks that it
+// ignores.
+pub data Match { typed: Text, spelling: Text, parts: List<PartId>, swaps: Int }
 
 // Visits each sequence of parts that has a spelling within the limit which could be typed as the
 // word, fewest swaps first. Returns true if the limit hides another.
 pub fn Analyzer.look_up<E>(edit self, typed: Str, limit: Int, visit: fn(Match) fails E) -> Bool {
   tidy = @tidy(typed)
-  @each_match(swaps.find_in(typed, tidy, @grammar.swaps), limit, visit)
+  word = swaps.find_in(typed, tidy, @grammar.swaps, punctuation.margins(typed, tidy))
+  @each_match(typed, word, limit, visit)
 }
 
-fn Analyzer.each_match<E>(edit self, word: Word, limit: Int, visit: fn(Match) fails E) -> Bool {
+fn Analyzer.each_match<E>(
+  edit self,
+  typed: Str,
+  word: Word,
+  limit: Int,
+  visit: fn(Match) fails E,
+) -> Bool {
   // Whatever is counted is a reading within the limit, and hasn't been counted before.
   claim before network.pass_on(parts, _) {
     readings.is_typed_reading(old @grammar, parts, word, limit)
@@ -34,8 +42,15 @@ fn Analyzer.each_match<E>(edit self, word: Word, limit: Int, visit: fn(Match) fa
   var count = 0
   walks.parts().each_sequence(limit, ranked => {
     parts = ranked.labels.map(label => PartId(label))
-    best = walks.best_spelling(parts, walks.ignored_by(parts, limit), limit)
-    visit(Match { spelling: generation.text_of(best.labels), parts, swaps: best.swaps })
+    ignored = walks.ignored_by(parts, limit)
+    best = walks.best_spelling(parts, ignored, limit)
+    visit(Match {
+      typed: punctuation.without(typed, word.text, ignored),
+      spelling: generation.text_of(best.labels),
+      parts,
+      swaps: best.swaps,
+    })
+
     count += 1
   })
 
@@ -46,6 +61,15 @@ fn Analyzer.each_match<E>(edit self, word: Word, limit: Int, visit: fn(Match) fa
   }
 
   has_longer
+}
+
+// The word less the marks that its best reading ignores, however long that is. It has to have one.
+pub fn Analyzer.word_read(edit self, typed: Str, ways: [swaps.Swap]) -> Text {
+  if punctuation.bare(typed) == typed { return typed }
+  tidy = @tidy(typed)
+  word = swaps.find_in(typed, tidy, ways, punctuation.margins(typed, tidy))
+  found = @readings_of(word)
+  punctuation.without(typed, tidy, Walks(@grammar, found, word).ignored_by_any())
 }
 
 // Returns none unless swaps let whole parts get further into the word than they get without.
@@ -136,6 +160,18 @@ fn Walks.parts(self) -> SwapNetwork {
 fn Walks.ignored_by(self, parts: [PartId], limit: Int) -> Margins {
   if @word.margins.is_empty() { return Margins {} }
   widest_margins(@along(parts, edge => @margin_labels(edge)), limit)
+}
+
+// The same, of all the readings and with no limit.
+fn Walks.ignored_by_any(self) -> Margins {
+  var net = SwapNetwork(@found.positions.size)
+  for _, edges in @into {
+    for (edge, cost) in edges {
+      net.link(edge.from, edge.to, Cost { swaps: cost.swaps }, @margin_labels(edge))
+    }
+  }
+
+  widest_margins(net, limit: 0)
 }
 
 // These are negated, since a network's first sequence has the lowest labels.

@@ -394,6 +394,28 @@ pub fn Language.fewest_swaps(self, letters: [Text], typed: Str) -> Int? {
   counts.min()
 }
 
+pub const marks: List<Text> =
+  `. , ; : ! ? ¡ ¿ … — ( ) [ ] « » " “ ” ' ‘ ’`.words().map(mark => "{mark}")
+
+fn is_punctuation(chars: [Text]) -> Bool { chars.all(c => c == " " or marks.has(c)) }
+
+// Each word that may have been pasted as this text, with only marks and spaces around it. Those
+// that start latest come first, and of those the shortest. Punctuation alone isn't the empty word.
+pub fn words_in(pasted: Str) -> List<Text> {
+  if pasted.is_empty() { return [""] }
+  chars = pasted.char_list().map(c => "{c}")
+  var words = List<Text>()
+  for start in reverse 0..chars.size {
+    for end in start + 1..=chars.size {
+      if is_punctuation(chars[..start]) and is_punctuation(chars[end..]) {
+        words.push(chars[start..end].join(""))
+      }
+    }
+  }
+
+  words
+}
+
 // Every word of up to `count` written letters, whether or not it has a reading.
 pub fn Language.short_words(self, count: Int) -> List<Text> {
   if count == 0 { return [""] }

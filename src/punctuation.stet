@@ -12,6 +12,12 @@ fn is_ignorable(c: Char) -> Bool { marks.has(c) or c.is_space() }
 // The word with no marks or spaces at either end.
 pub fn bare(typed: Str) -> Str { unicode.trim_where(typed, is_ignorable) }
 
+// The bare word, or none if there are only marks. An empty argument is the word with no letters.
+pub fn word_in(typed: Str) -> Str? {
+  word = bare(typed)
+  if word.is_empty() and not typed.is_empty() { none } else { word }
+}
+
 // A number of bytes at each end of a tidy word.
 pub data Margins { before: Size = 0, after: Size = 0 }
 

@@ -7,7 +7,7 @@ import ./samples { quechua }
 fn forms_of(word: Str) -> Text {
   loaded = grammar.read(quechua)
   var analyzer = Analyzer(loaded), found = List<Text>()
-  _ = analyzer.each_reading(word, 100, parts => found.push(loaded.lexicon.forms(parts)))
+  _ = analyzer.each_reading(word, 100, (_, parts) => found.push(loaded.lexicon.forms(parts)))
   found.join(", ")
 }
 

@@ -8,6 +8,7 @@ import ./generation { Generator, Misfit }
 import ./grammar { Grammar }
 import ./lexicon { PartId }
 import ./pairs { PairId, Under }
+import ./punctuation
 import ./rules { Fault, Rule }
 
 fn reading_line(loaded: Grammar, word: Str, parts: [PartId]) -> Text {
@@ -118,18 +119,19 @@ fn misfit_text(misfit: Misfit) -> Text {
   }
 }
 
-// Returns true if a reading was printed.
-pub fn analyze(edit analyzer: Analyzer, word: Str, limit: Int, print: fn(Str)) -> Bool {
+// Returns true if a reading was printed, or there's no word but only punctuation.
+pub fn analyze(edit analyzer: Analyzer, typed: Str, limit: Int, print: fn(Str)) -> Bool {
   loaded = analyzer.grammar
   var count = 0
-  has_longer = analyzer.each_reading(word, limit, parts => {
+  has_longer = analyzer.each_reading(typed, limit, (word, parts) => {
     print(reading_line(loaded, word, parts))
     count += 1
   })
 
   if has_longer {
-    print(limit_line(word, count, limit))
+    print(limit_line(analyzer.word_read(typed, ways: []), count, limit))
   } else if count == 0 {
+    word = punctuation.word_in(typed) else return true
     print("{printable(word)}: no reading")
     for line in explain_analysis(edit analyzer, word) { print(line) }
   }
@@ -137,23 +139,24 @@ pub fn analyze(edit analyzer: Analyzer, word: Str, limit: Int, print: fn(Str)) -
   count > 0
 }
 
-// Returns true if a reading was printed.
-pub fn look_up(edit analyzer: Analyzer, word: Str, limit: Int, print: fn(Str)) -> Bool {
+// Returns true if a reading was printed, or there's no word but only punctuation.
+pub fn look_up(edit analyzer: Analyzer, typed: Str, limit: Int, print: fn(Str)) -> Bool {
   loaded = analyzer.grammar
-  var count = 0, heading: Int? = none
-  has_longer = analyzer.look_up(word, limit, found => {
-    if heading != found.swaps {
-      print("{printable(word)}: {found.swaps} {if found.swaps == 1 { "swap" } else { "swaps" }}")
-      heading = found.swaps
-    }
+  var count = 0, last_heading = ""
+  has_longer = analyzer.look_up(typed, limit, found => {
+    heading =
+      "{printable(found.typed)}: {found.swaps} {if found.swaps == 1 { "swap" } else { "swaps" }}"
+    if heading != last_heading { print(heading) }
+    last_heading = heading
 
     print(reading_line(loaded, found.spelling, found.parts))
     count += 1
   })
 
   if has_longer {
-    print(limit_line(word, count, limit))
+    print(limit_line(analyzer.word_read(typed, loaded.swaps), count, limit))
   } else if count == 0 {
+    word = punctuation.word_in(typed) else return true
     print("{printable(word)}: no reading")
     for line in explain_analysis(edit analyzer, word) { print(line) }
     if analyzer.dead_end_with_swaps(word) is some(dead_end) {

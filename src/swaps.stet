@@ -113,10 +113,10 @@ pub fn Word.start_of(self, letter: LetterId, written: Str, end: Size) -> Size {
 
 // `tidy` has a character for each of the decomposed `typed`. Ways are compared with what was really
 // typed, since tidying only knows the alphabet.
-pub fn find_in(typed: Str, tidy: Str, all: [Swap]) -> Word {
+pub fn find_in(typed: Str, tidy: Str, all: [Swap], margins: Margins = Margins {}) -> Word {
   chars = unicode.nfd(typed).char_list()
   offsets: List<Size> = unicode.char_indices(tidy).map(((offset, _)) => offset) + [tidy.size]
-  var word = Word(tidy)
+  var word = Word(tidy, margins)
   word.stretches = List.filled(tidy.size + 1, List<Stretch>())
   for swap in all {
     way = swap.way.char_list()
