@@ -37,6 +37,13 @@ cmp generated analyzed
 cut -f 1 generated | sed 's/chh/ch/g; s/[kq]/c/g' | "$PROGRAM" lookup large.grammar > found
 grep -v ' swaps*$' found | cmp generated -
 
+# Punctuation changes neither answer.
+head -n 10000 generated > some
+cut -f 1 some | sed 's/.*/« ¿&? »./' > pasted
+"$PROGRAM" analyze large.grammar < pasted | cmp some -
+head -n 20000 found > some
+sed 's/chh/ch/g; s/[kq]/c/g' pasted | "$PROGRAM" lookup large.grammar | cmp some -
+
 # A star costs only the parts that can stand in its place, and not the whole dictionary.
 sed 's/+.*/+*/' requests | timeout 60 "$PROGRAM" generate large.grammar > starred
 test "$(wc -l < starred)" -eq 200000
@@ -69,6 +76,24 @@ optional class Silent -> end
 END
 test "$("$PROGRAM" analyze endless.grammar a | head -n 1000 | sort -u | wc -l)" -eq 1000
 test "$("$PROGRAM" lookup endless.grammar a | head -n 1000 | sort -u | wc -l)" -eq 1000
+test "$("$PROGRAM" analyze endless.grammar '(a)' | head -n 1000 | sort -u | wc -l)" -eq 1000
+
+# A word has 100,000 marks at each end, of which any number could be its letters.
+cat > quotes.grammar <<'END'
+letters a '
+start Quote
+optional class Quote -> Root
+  '  OPEN -> Quote
+class Root -> Suffix
+  a  root
+optional class Suffix -> end
+  '  CLOSE -> Suffix
+END
+awk 'BEGIN { for (i = 0; i <= 200000; i++) printf "%s", i == 100000 ? "a" : "\047"; print "" }' > quoted
+for command in analyze lookup; do
+  timeout 60 "$PROGRAM" "$command" quotes.grammar --limit 4 < quoted > out
+  test "$(grep -v ' swaps$' out | cut -f 1 | cut -d ' ' -f 1 | tr '\n' ' ')" = "'a a a' a: "
+done
 
 cat > alike.grammar <<'END'
 letters a e i k o q t
