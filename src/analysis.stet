@@ -240,7 +240,23 @@ fn WordList.add_spellings(
             and ids[..done].has(id)))
     }
 
+    spec before = moves
     for start in offset..word.last_start(offset) + 1 {
+      invariant every move: Move<Place> {
+        moves.has(move)
+          == (before.has(move) or any earlier: Size {
+            offset <= earlier < start
+              and @is_match_move(
+                word,
+                pair,
+                earlier,
+                if earlier == offset { earlier } else { earlier + 1 },
+                spot,
+                move,
+              )
+          })
+      }
+
       // Only a step that matches something can pass over marks.
       least_end = if start == offset { start } else { start + 1 }
       @add_matches(edit moves, word, pair, start, least_end, spot)
@@ -259,6 +275,11 @@ fn WordList.add_matches(
   least_end: Size,
   spot: Spot,
 ) {
+  claim every move: Move<Place> {
+    moves.has(move)
+      == ((old moves).has(move) or @is_match_move(word, pair, start, least_end, spot, move))
+  }
+
   text = @grammar.written(pair)
   if word.text.bytes[start..].starts_with(text) and start + text.size >= least_end {
     moves.push(Move { step: :pair(pair), to: Place { spot, offset: start + text.size } })
@@ -268,7 +289,8 @@ fn WordList.add_matches(
   spec before = moves
   for count, stretch in stretches {
     invariant every move: Move<Place> {
-      moves.has(move) == (before.has(move) or @is_swap_move(stretches[..count], pair, spot, move))
+      moves.has(move)
+        == (before.has(move) or @is_swap_move(stretches[..count], pair, least_end, spot, move))
     }
 
     if @grammar.pairs.all[pair].written == stretch.letter and stretch.end >= least_end {
@@ -326,17 +348,19 @@ pub fn Analyzer.each_reading<E>(
   visit: fn(Str, [PartId]) fails E,
 ) -> Bool {
   spec word = (old self).tidy(typed)
+  spec margins = punctuation.margins(typed, word)
 
   // Whatever is visited is a reading within the limit, and hasn't been visited before.
   claim before network.pass_on(parts, _) {
-    readings.is_reading(old @grammar, parts, word, limit) and not network.pass_on(parts) called
+    readings.is_pasted_reading(old @grammar, parts, word, margins, limit)
+      and not network.pass_on(parts) called
   } except [visit]
 
   // Every reading is visited, unless it's over the limit and the caller is told.
   claim if succeeds {
     every parts: List<Int> {
       every length: Int {
-        if readings.is_reading(old @grammar, parts, word, length) {
+        if readings.is_pasted_reading(old @grammar, parts, word, margins, length) {
           network.pass_on(parts) called or (length > limit and result)
         }
       }
@@ -344,16 +368,16 @@ pub fn Analyzer.each_reading<E>(
   } except [visit]
 
   text = @tidy(typed)
+  pasted = Word(text, punctuation.margins(typed, text))
   prove every parts: List<Int> {
     every length: Int {
-      readings.is_typed_reading(@grammar, parts, Word(text), length)
-        == readings.is_reading(@grammar, parts, text, length)
+      readings.is_typed_reading(@grammar, parts, pasted, length)
+        == readings.is_pasted_reading(@grammar, parts, text, pasted.margins, length)
     }
   } by {
-    readings.without_swaps(@grammar, parts, Word(text), length)
+    readings.without_swaps(@grammar, parts, pasted, length)
   }
 
-  pasted = Word(text, punctuation.margins(typed, text))
   found = @readings_of(pasted)
   if pasted.margins.is_empty() {
     return lattice.each_parts(found.parts(), limit, parts => visit(typed, parts))

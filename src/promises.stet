@@ -2,7 +2,8 @@
 // just what readings.stet defines, so these only have to reason about those definitions.
 part of readings
 
-// A generated word analyzes back to the parts that made it, under the same limit.
+// A generated word analyzes back to the parts that made it, under the same limit, even if its ends
+// look like punctuation.
 // - That composing its accents can be undone, which is the last `require`, is only tested.
 pub proof fn round_trip(
   analyzer: Analyzer,
@@ -18,6 +19,18 @@ pub proof fn round_trip(
   require analyzer.tidy(word) returns _, analyzer.tidy(word) == tidied
   require utf8_chars(unicode.nfd(word)) == codes
   claim is_reading(analyzer.grammar, parts, tidied, limit)
+  claim every margins: Margins {
+    is_pasted_reading(analyzer.grammar, parts, tidied, margins, limit)
+  } by {
+    piece_suffices(
+      analyzer.grammar,
+      parts,
+      tidied,
+      margins,
+      Piece { start: 0, end: tidied.size },
+      limit,
+    )
+  }
 
   loaded = analyzer.grammar
   prove every row: Row {
@@ -39,6 +52,50 @@ proof fn has_written_chars(analyzer: Analyzer, row: [PairId]) {
     has_written_chars(analyzer, row[1..])
     rest = written_form(analyzer.grammar, row[1..])
     utf8_join(written_by(analyzer.grammar, first), rest)
+  }
+}
+
+// Punctuation around a word never costs it a reading, even if the word's own ends look like more.
+// - That the margins cover the marks that README.md lists, and nothing else, is only tested.
+pub proof fn punctuation_costs_no_reading(
+  loaded: Grammar,
+  parts: [Int],
+  text: [u8],
+  margins: Margins,
+  before: [u8],
+  word: [u8],
+  after: [u8],
+  limit: Int,
+) {
+  require text == before + word + after, not word.is_empty(), text.size <= 1 << 48
+  require before.size <= margins.before, after.size <= margins.after
+  require is_reading(loaded, parts, word, limit)
+  claim is_pasted_reading(loaded, parts, text, margins, limit)
+
+  piece_suffices(
+    loaded,
+    parts,
+    text,
+    margins,
+    Piece { start: before.size, end: before.size + word.size },
+    limit,
+  )
+}
+
+// Nothing but the margins is ever ignored.
+pub proof fn inside_is_kept(
+  loaded: Grammar,
+  parts: [Int],
+  text: [u8],
+  margins: Margins,
+  limit: Int,
+) {
+  require is_pasted_reading(loaded, parts, text, margins, limit)
+  claim if margins.is_empty() { is_reading(loaded, parts, text, limit) }
+  claim any piece: Piece {
+    piece.start <= piece.end <= text.size
+      and is_reading(loaded, parts, text[piece.start..piece.end], limit)
+      and every at in margins.before..text.size - margins.after { piece.start <= at < piece.end }
   }
 }
 

@@ -9,6 +9,7 @@ import ./grammar { Grammar }
 import ./lexicon { ClassId, Lexicon, end_class, start_class }
 import ./monitors
 import ./pairs { PairId, Under }
+import ./punctuation { Margins }
 import ./swaps { Swap, Word }
 
 // A word's pairs, from after its first edge up to and including its last.
@@ -129,8 +130,30 @@ pub proof fn row_suffices(loaded: Grammar, parts: [Int], row: Row, limit: Int) {
   claim is_reading(loaded, parts, written_form(loaded, row.pairs), limit)
 }
 
+pub spec data Piece { start: Size, end: Size }
+
+// All but some of the margins, and not nothing unless that's the whole text.
+pub spec fn is_within(piece: Piece, text: [u8], margins: Margins) -> Bool {
+  piece.start <= margins.before
+    and text.size - margins.after <= piece.end <= text.size
+    and (piece.start < piece.end or (piece.start == 0 and text.is_empty()))
+}
+
+pub spec fn is_pasted_reading(
+  loaded: Grammar,
+  parts: [Int],
+  text: [u8],
+  margins: Margins,
+  limit: Int,
+) -> Bool {
+  any piece: Piece {
+    is_within(piece, text, margins)
+      and is_reading(loaded, parts, text[piece.start..piece.end], limit)
+  }
+}
+
 // This piece of the word is what the pair writes, or a way to type that letter.
-pub spec fn is_typed_as(loaded: Grammar, id: PairId, word: Word, from: Size, to: Size) -> Bool {
+pub spec fn matches_at(loaded: Grammar, id: PairId, word: Word, from: Size, to: Size) -> Bool {
   from <= to <= word.text.size
     and (word.text.bytes[from..to] == written_by(loaded, id)
       or any stretch in word.stretches_at(from) {
@@ -140,14 +163,26 @@ pub spec fn is_typed_as(loaded: Grammar, id: PairId, word: Word, from: Size, to:
       })
 }
 
-// From `from` on, the word is made of one such piece for each pair.
+// The same, but the first piece that isn't empty may come after some of the margin.
+pub spec fn is_typed_as(loaded: Grammar, id: PairId, word: Word, from: Size, to: Size) -> Bool {
+  matches_at(loaded, id, word, from, to)
+    or (from == 0 and any start: Size {
+      start <= word.margins.before and start < to and matches_at(loaded, id, word, start, to)
+    })
+}
+
+// From `from` on, the word is made of one such piece for each pair, and then some of its margin.
 pub spec fn could_be_typed(loaded: Grammar, row: [PairId], word: Word, from: Size) -> Bool {
   claim if result { from <= word.text.size }
 
-  first = row.first() else return from == word.text.size
+  first = row.first() else return is_end(word, from)
   any to: Size {
     is_typed_as(loaded, first, word, from, to) and could_be_typed(loaded, row[1..], word, to)
   }
+}
+
+pub spec fn is_end(word: Word, at: Int) -> Bool {
+  word.text.size - word.margins.after <= at <= word.text.size and (at > 0 or word.text.is_empty())
 }
 
 pub spec fn is_typed_reading(loaded: Grammar, parts: [Int], word: Word, limit: Int) -> Bool {
@@ -156,27 +191,123 @@ pub spec fn is_typed_reading(loaded: Grammar, parts: [Int], word: Word, limit: I
   }
 }
 
-// A word with no swaps can only be what's written.
+// A word with no swaps can only be what's written, within its margins.
 pub proof fn without_swaps(loaded: Grammar, parts: [Int], word: Word, limit: Int) {
   require word.stretches.is_empty()
-  claim is_typed_reading(loaded, parts, word, limit) == is_reading(loaded, parts, word.text, limit)
+  claim is_typed_reading(loaded, parts, word, limit)
+    == is_pasted_reading(loaded, parts, word.text, word.margins, limit)
 
+  text = word.text.bytes
   prove every row: Row {
-    could_be_typed(loaded, row.pairs, word, 0)
-      == (written_form(loaded, row.pairs) == word.text.bytes)
+    if classes_allow(loaded.lexicon, parts)
+        and is_spelling(loaded, parts, row.pairs, limit)
+        and could_be_typed(loaded, row.pairs, word, 0) {
+      is_pasted_reading(loaded, parts, text, word.margins, limit)
+    }
   } by {
-    typed_as_written(loaded, row.pairs, word, 0)
+    typed_is_written(loaded, row.pairs, word, 0)
+    row_suffices(loaded, parts, row, limit)
+    written = written_form(loaded, row.pairs)
+    prove every start: Size {
+      if may_begin(word, 0, start, written) and ends_word(word, start, written) {
+        is_pasted_reading(loaded, parts, text, word.margins, limit)
+      }
+    } by {
+      piece_suffices(
+        loaded,
+        parts,
+        text,
+        word.margins,
+        Piece { start, end: start + written.size },
+        limit,
+      )
+    }
+  }
+
+  prove every piece: Piece {
+    every row: Row {
+      if is_within(piece, text, word.margins)
+          and written_form(loaded, row.pairs) == text[piece.start..piece.end] {
+        could_be_typed(loaded, row.pairs, word, 0)
+      }
+    }
+  } by {
+    written_is_typed(loaded, row.pairs, word, 0, piece.start)
   }
 }
 
-proof fn typed_as_written(loaded: Grammar, row: [PairId], word: Word, from: Size) {
-  require word.stretches.is_empty(), from <= word.text.size
+pub proof fn piece_suffices(
+  loaded: Grammar,
+  parts: [Int],
+  text: [u8],
+  margins: Margins,
+  piece: Piece,
+  limit: Int,
+) {
+  require is_within(piece, text, margins),
+    is_reading(loaded, parts, text[piece.start..piece.end], limit)
+  claim is_pasted_reading(loaded, parts, text, margins, limit)
+}
+
+spec fn may_begin(word: Word, from: Size, start: Size, written: [u8]) -> Bool {
+  start == from or (from == 0 and start <= word.margins.before and not written.is_empty())
+}
+
+spec fn ends_word(word: Word, start: Size, written: [u8]) -> Bool {
+  is_end(word, start + written.size) and word.text.bytes[start..start + written.size] == written
+}
+
+proof fn written_is_typed(loaded: Grammar, row: [PairId], word: Word, from: Size, start: Size) {
+  require may_begin(word, from, start, written_form(loaded, row)),
+    ends_word(word, start, written_form(loaded, row))
   decreases row.size
   claim could_be_typed(loaded, row, word, from)
-    == (written_form(loaded, row) == word.text.bytes[from..])
 
   if row.first() is some(first) {
-    end = from + written_by(loaded, first).size
-    if end <= word.text.size { typed_as_written(loaded, row[1..], word, end) }
+    end = start + written_by(loaded, first).size
+    if end == start {
+      written_is_typed(loaded, row[1..], word, from, start)
+      prove is_typed_as(loaded, first, word, from, from)
+    } else {
+      written_is_typed(loaded, row[1..], word, end, end)
+      prove matches_at(loaded, first, word, start, end)
+      prove is_typed_as(loaded, first, word, from, end)
+    }
+  }
+}
+
+spec fn has_written(word: Word, from: Size, written: [u8]) -> Bool {
+  any start: Size {
+    may_begin(word, from, start, written) and ends_word(word, start, written)
+  }
+}
+
+proof fn typed_is_written(loaded: Grammar, row: [PairId], word: Word, from: Size) {
+  spec written = written_form(loaded, row)
+
+  require word.stretches.is_empty(), could_be_typed(loaded, row, word, from)
+  decreases row.size
+
+  claim has_written(word, from, written)
+
+  first = row.first() else {
+    prove may_begin(word, from, from, written) and ends_word(word, from, written)
+    return
+  }
+
+  rest = written_form(loaded, row[1..])
+  prove every to: Size {
+    if is_typed_as(loaded, first, word, from, to) and could_be_typed(loaded, row[1..], word, to) {
+      has_written(word, from, written)
+    }
+  } by {
+    typed_is_written(loaded, row[1..], word, to)
+    if to > 0 {
+      start = to - written_by(loaded, first).size
+      prove matches_at(loaded, first, word, start, to) and ends_word(word, to, rest)
+      prove may_begin(word, from, start, written) and ends_word(word, start, written)
+    } else {
+      prove written == rest
+    }
   }
 }

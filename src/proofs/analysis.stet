@@ -30,16 +30,35 @@ spec fn WordList.is_spelling_move(
     and readings.is_typed_as(@grammar, id, word, offset, to.offset)
 }
 
-spec fn WordList.is_swap_move(
+// The move matches a piece of the word that begins at `start`.
+spec fn WordList.is_match_move(
   self,
-  stretches: [swaps.Stretch],
+  word: Word,
   id: PairId,
+  start: Size,
+  least_end: Size,
   spot: Spot,
   move: Move<Place>,
 ) -> Bool {
   move.step == :pair(id)
     and move.to is some(to)
     and to.spot == spot
+    and to.offset >= least_end
+    and readings.matches_at(@grammar, id, word, start, to.offset)
+}
+
+spec fn WordList.is_swap_move(
+  self,
+  stretches: [swaps.Stretch],
+  id: PairId,
+  least_end: Size,
+  spot: Spot,
+  move: Move<Place>,
+) -> Bool {
+  move.step == :pair(id)
+    and move.to is some(to)
+    and to.spot == spot
+    and to.offset >= least_end
     and @grammar.pairs.all.get(id) is some(pair)
     and any stretch in stretches { pair.written == stretch.letter and stretch.end == to.offset }
 }
@@ -84,7 +103,7 @@ spec fn WordList.is_move(self, word: Word, place: Place, move: Move<Place>) -> B
   offset = place.offset
   classes = @grammar.lexicon.classes
   match place.spot {
-    :before(class, _) if class == end_class => (offset == word.text.size
+    :before(class, _) if class == end_class => (readings.is_end(word, offset)
         and move == lattice.end_word<Place>())
       or @is_spelling_move(word, offset, :nothing, place.spot, move)
     :before(class, needs_boundary) => class < classes.size
