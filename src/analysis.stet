@@ -286,13 +286,7 @@ fn WordList.add_matches(
   }
 
   stretches = word.stretches_at(start)
-  spec before = moves
-  for count, stretch in stretches {
-    invariant every move: Move<Place> {
-      moves.has(move)
-        == (before.has(move) or @is_swap_move(stretches[..count], pair, least_end, spot, move))
-    }
-
+  for stretch in stretches {
     if @grammar.pairs.all[pair].written == stretch.letter and stretch.end >= least_end {
       moves.push(Move { step: :pair(pair), to: Place { spot, offset: stretch.end } })
     }

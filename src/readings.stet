@@ -267,11 +267,8 @@ proof fn written_is_typed(loaded: Grammar, row: [PairId], word: Word, from: Size
     end = start + written_by(loaded, first).size
     if end == start {
       written_is_typed(loaded, row[1..], word, from, start)
-      prove is_typed_as(loaded, first, word, from, from)
     } else {
       written_is_typed(loaded, row[1..], word, end, end)
-      prove matches_at(loaded, first, word, start, end)
-      prove is_typed_as(loaded, first, word, from, end)
     }
   }
 }
@@ -295,19 +292,11 @@ proof fn typed_is_written(loaded: Grammar, row: [PairId], word: Word, from: Size
     return
   }
 
-  rest = written_form(loaded, row[1..])
   prove every to: Size {
     if is_typed_as(loaded, first, word, from, to) and could_be_typed(loaded, row[1..], word, to) {
       has_written(word, from, written)
     }
   } by {
     typed_is_written(loaded, row[1..], word, to)
-    if to > 0 {
-      start = to - written_by(loaded, first).size
-      prove matches_at(loaded, first, word, start, to) and ends_word(word, to, rest)
-      prove may_begin(word, from, start, written) and ends_word(word, start, written)
-    } else {
-      prove written == rest
-    }
   }
 }

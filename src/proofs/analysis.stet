@@ -47,22 +47,6 @@ spec fn WordList.is_match_move(
     and readings.matches_at(@grammar, id, word, start, to.offset)
 }
 
-spec fn WordList.is_swap_move(
-  self,
-  stretches: [swaps.Stretch],
-  id: PairId,
-  least_end: Size,
-  spot: Spot,
-  move: Move<Place>,
-) -> Bool {
-  move.step == :pair(id)
-    and move.to is some(to)
-    and to.spot == spot
-    and to.offset >= least_end
-    and @grammar.pairs.all.get(id) is some(pair)
-    and any stretch in stretches { pair.written == stretch.letter and stretch.end == to.offset }
-}
-
 spec fn is_skip_move(
   targets: [ClassId],
   needs_boundary: Bool,
