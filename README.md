@@ -38,6 +38,7 @@
 - A reading is one line: the word, its parts and their glosses, with tabs between them. No other line has a tab.
 - A word with no reading gets its nearest attempt or, if it has none, how far it could be followed. If following it finds another first part than the attempt's, it gets both, with "got as far as" last. The first part counts as the root, so in a grammar with prefixes, an attempt with the same prefix and another root gets no such line.
 - `lookup` takes a word [as a reader types it](#looking-up-a-word), with the swaps that the grammar declares.
+- `analyze` and `lookup` ignore [the punctuation around a word](#punctuation).
 - With no words after the grammar, `analyze`, `lookup` and `generate` answer each line of standard input.
 - `generate` takes each part's form, its gloss or `form=gloss`. A `*` stands for any one part.
 - `--limit N` sets the length limit, which is otherwise 100. A reading's length is its underlying letters, plus its inserted letters, plus one for each part. If the limit hides a reading, a line says so.
@@ -113,16 +114,27 @@ Each use of a way is one *swap*, and a word may have any number.
 
 If nothing fits, whatever the limit, it prints what `analyze` does. If swaps let whole parts get further into the word, a last line says so, for parts that take the fewest swaps to get there.
 
+## Punctuation
+`analyze` and `lookup` ignore any number of these marks, and spaces among them, at the start and at the end of a word:
+
+    . , ; : ! ? ¡ ¿ … — ( ) [ ] « » " “ ” ' ‘ ’
+
+So `¿Wasichu?` is answered as `Wasichu` is. That takes no swap and adds no length. Nothing inside a word is ignored, and nor is any other character, not even a hyphen. An argument or a line with only marks and spaces prints nothing, and doesn't affect the exit code.
+
+A mark can also be a letter or part of one, or for `lookup`, part of a way. A reading that needs such a mark is shown too, with that mark, even if the word has nothing else. If a grammar has the roots `mat` and `mat'`, then `mat'` and `'mat'.` each get both readings. A word with no reading either way is explained without its marks.
+
 ## What can be slow
 - **The nearest attempt's cost doubles with each long-distance rule that a word breaks,** such as one whose context is `_ ?* z`. A word that breaks 16 of them takes about 0.2 s and 50 MB, and one that breaks 20 about 5 s and 900 MB.
 - **A pattern is copied wherever it's used,** in a rule or in another pattern. A chain of 20 patterns, each of which uses the one before it twice, takes about 370 MB.
 - **A lookup's cost grows with the square of the places where a swap makes the spelling shorter** than another spelling of the same parts. That only shows under a raised limit: a word with 1,000 of them takes about 0.6 s and 170 MB.
+- **If a word can begin with any number of a mark,** each reading costs a pass over the marks that were typed there. With `'` as a prefix and a suffix that both repeat, a root with 1,000 of them on each side has over 1,000 readings, which take about 40 s.
 
 ## What's proved, and what's tested
-**Proved,** for every grammar once it has been read. [src/readings.stet](src/readings.stet) defines a reading: parts that the classes allow, with a row of pairs that spells the word, is within the length limit and is accepted by each rule. [src/promises.stet](src/promises.stet) has the round trip, the order of the rules and that swaps are ignored, and src/proofs/ has the lemmas.
+**Proved,** for every grammar once it has been read. [src/readings.stet](src/readings.stet) defines a reading: parts that the classes allow, with a row of pairs that spells the word, is within the length limit and is accepted by each rule. [src/promises.stet](src/promises.stet) has the round trip, punctuation, the order of the rules and that swaps are ignored, and src/proofs/ has the lemmas.
 - Analysis finds every reading of a word that's within the limit, once, and nothing else. If the limit hides one, it reports that.
+- Punctuation around a word costs it no reading in analysis, even if the word's own ends look like punctuation, and nothing between the punctuation is left out. This takes as given how much of each end is punctuation, which is only tested. Where there's some, a word's readings, here and for lookup, are those of each piece that leaves out some or all of it.
 - Generation finds just the sequences of parts that have a request's names, that the classes allow and that have a spelling within the limit. For each it finds every such spelling, once, and nothing else. Both searches report anything that the limit hides.
-- A generated word analyzes back to its parts, under the same limit. Analysis doesn't change its capitals or apostrophes. This supposes that its accents, which are composed for printing, come apart into the same letters again.
+- A generated word analyzes back to its parts, under the same limit, even if it begins or ends with a mark. Analysis doesn't change its capitals or apostrophes. This supposes that its accents, which are composed for printing, come apart into the same letters again.
 - The same rules in another order, or with other names, give the same readings and spellings.
 - A grammar's swaps change no reading that analysis finds for a word, once its capitals and apostrophes are understood, and no spelling of any parts.
 - Lookup counts just the sequences of parts that have a spelling within the limit which could be typed as the word, once each. If the limit hides one, it reports that. This takes as given which pieces of the word are ways to type which letters. The lines that it shows come from a second search, which is only tested.
@@ -140,6 +152,7 @@ The proofs don't say that a run ends, or that it doesn't crash or run out of mem
 - **Reading the grammar's file,** including a form's dots, declarations over several lines, accents in either form and the slips that are refused, and that moving rules around in it leaves the same letters, word list and rules. So is reading `typed` declarations, and that they change nothing that `analyze` and `generate` print.
 - **What's typed and printed:** passing `--limit` to both directions, splitting a request into names, understanding a reader's capitals and apostrophes, handing a request's sequences of parts from the first search to the second and joining their reports about the limit, and printing what's found, in order. The whole round trip is also tried on 100,000 roots.
 - **What `lookup` shows:** matching ways to pieces of a word, each reading's fewest swaps and its spelling, and their order. So is that `generate` builds each word that's shown, and that the readings with 0 swaps are those of `analyze`. It's also tried on 100,000 roots, and on a word with 50,000 swaps.
+- **Which characters are punctuation,** which is tried on every character, which marks each line shows, and that marks alone print nothing. So is that punctuation costs `lookup` no reading and no swap. A word with 100,000 marks at each end is tried too.
 - **That composed accents come apart again.** That's tried with every assigned character that can begin a letter.
 - **That a notice about the limit is true,** so that a higher limit really shows more.
 - **The nearest attempt** is the nearest, and the rules that are named are broken at the places shown.
