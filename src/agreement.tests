@@ -552,6 +552,7 @@ test "a mark inside a word is never ignored" (seed: Int) {
 
 // The comparisons would still pass if the marks were seldom letters.
 test "the made-up pasted words often need some of their marks" {
+  set_time_limit(120s)
   var at_start = 0, at_end = 0, both_ways = 0
   for seed in 0..300 {
     language = make_up_with_swaps(seed)
