@@ -130,15 +130,19 @@ A mark can also be a letter or part of one, or for `lookup`, part of a way. A re
 - **If a word can begin with any number of a mark,** each reading costs a pass over the marks that were typed there. With `'` as a prefix and a suffix that both repeat, a root with 1,000 of them on each side has over 1,000 readings, which take about 40 s.
 
 ## What's proved, and what's tested
-**Proved,** for every grammar once it has been read. [src/readings.stet](src/readings.stet) defines a reading: parts that the classes allow, with a row of pairs that spells the word, is within the length limit and is accepted by each rule. [src/promises.stet](src/promises.stet) has the round trip, punctuation, the order of the rules and that swaps are ignored, and src/proofs/ has the lemmas.
-- Analysis finds every reading of a word that's within the limit, once, and nothing else. If the limit hides one, it reports that.
-- Punctuation around a word costs it no reading in analysis, even if the word's own ends look like punctuation, and nothing between the punctuation is left out. This takes as given how much of each end is punctuation, which is only tested. Where there's some, a word's readings, here and for lookup, are those of each piece that leaves out some or all of it.
-- Generation finds just the sequences of parts that have a request's names, that the classes allow and that have a spelling within the limit. For each it finds every such spelling, once, and nothing else. Both searches report anything that the limit hides.
-- A generated word analyzes back to its parts, under the same limit, even if it begins or ends with a mark. Analysis doesn't change its capitals or apostrophes. This supposes that its accents, which are composed for printing, come apart into the same letters again.
+**Proved,** for every grammar once it has been read. A *reading* is a sequence of parts that the classes allow, with a row of pairs that spells the word and that every rule accepts.
+- Analysis finds every reading of a word that's within the length limit, once, and nothing else. If the limit hides one, it reports that.
+- Punctuation around a word costs it no reading in analysis, even if the word itself begins or ends with a mark. The search may leave out some or all of that punctuation, and leaves out nothing else.
+- Generation finds every sequence of parts that fits a request and makes a word within the limit. For each, it finds every spelling within the limit. It finds each once, finds nothing else, and reports anything that the limit hides.
+- A generated word analyzes back to its parts under the same limit, even if it begins or ends with a mark. This supposes that the accents in a printed word come apart into the same letters again, which is only tested.
 - The same rules in another order, or with other names, give the same readings and spellings.
-- A grammar's swaps change no reading that analysis finds for a word, once its capitals and apostrophes are understood, and no spelling of any parts.
-- Lookup counts just the sequences of parts that have a spelling within the limit which could be typed as the word, once each. If the limit hides one, it reports that. This takes as given which pieces of the word are ways to type which letters. The lines that it shows come from a second search, which is only tested.
-- When a form, or a piece of one between dots, is split into letters, they spell it exactly, none ends between a character and its accent, and each is the longest such letter at its place. So `ch` in a form never becomes `c` and `h`. A piece that can be split in that way is never refused.
+- A grammar's swaps change no reading that analysis finds, and no spelling that generation finds.
+- For `lookup`, only the number of readings is proved. It counts each sequence of parts once if a spelling of it within the limit could be typed as the word, and reports any that the limit hides. Finding the ways in the word, and choosing the lines to show, are only tested.
+- A form is split into the longest letters that fit, from the left, and never between a character and its accent. The letters spell it exactly, and a form that can be split in that way is never refused. So if `ch` is a letter, it doesn't become `c` and `h`. In a form with dots, this is proved of each piece between them.
+
+Before it searches, the program prepares the word: it adapts capitals and apostrophes to the alphabet, and measures the punctuation at each end. The proofs about analysis and `lookup` start from that prepared word. It's proved that a word with only the alphabet's own characters keeps them all. The rest of preparing is only tested, including that it drops nothing from inside any other word, such as the comma in `wasi,pi`.
+
+[src/readings.stet](src/readings.stet) defines a reading. [src/promises.stet](src/promises.stet) has the claims about the round trip, punctuation, the order of the rules and swaps, and src/proofs/ has the lemmas.
 
 The proofs don't say that a run ends, or that it doesn't crash or run out of memory.
 
@@ -150,7 +154,7 @@ The proofs don't say that a run ends, or that it doesn't crash or run out of mem
 **Only tested,** by examples and against a separate brute-force model on thousands of small made-up grammars. Those have accents, capitals and apostrophes, sets, patterns, bare letters and `?`, forms with and without dots, shared parts, forms and glosses, one or two start classes, and swaps.
 - **What one rule means.** The proofs take each rule's own verdict on a row as given. That it follows the tables above, for operators and contexts, is only tested.
 - **Reading the grammar's file,** including a form's dots, declarations over several lines, accents in either form and the slips that are refused, and that moving rules around in it leaves the same letters, word list and rules. So is reading `typed` declarations, and that they change nothing that `analyze` and `generate` print.
-- **What's typed and printed:** passing `--limit` to both directions, splitting a request into names, understanding a reader's capitals and apostrophes, handing a request's sequences of parts from the first search to the second and joining their reports about the limit, and printing what's found, in order. The whole round trip is also tried on 100,000 roots.
+- **What's typed and printed:** passing `--limit` to both directions, splitting a request into names, understanding a reader's capitals and apostrophes, joining generation's two searches (for parts, and then for their spellings) and their reports about the limit, and printing what's found, in order. The whole round trip is also tried on 100,000 roots.
 - **What `lookup` shows:** matching ways to pieces of a word, each reading's fewest swaps and its spelling, and their order. So is that `generate` builds each word that's shown, and that the readings with 0 swaps are those of `analyze`. It's also tried on 100,000 roots, and on a word with 50,000 swaps.
 - **Which characters are punctuation,** which is tried on every character, which marks each line shows, and that marks alone print nothing. So is that punctuation costs `lookup` no reading and no swap. A word with 100,000 marks at each end is tried too.
 - **That composed accents come apart again.** That's tried with every assigned character that can begin a letter.
