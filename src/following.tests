@@ -1,5 +1,8 @@
 // How far a word with no reading is followed, in scripts whose characters join up on the screen.
+import unicode
 import server/scenarios { CommandResult, run_command }
+import ./analysis { Analyzer }
+import ./grammar
 import ./main
 
 const joined = """
@@ -56,4 +59,43 @@ test "swaps get up to a non-joiner too" with scenarios {
       ]),
     }
   })
+}
+
+// The first character of each run that has one category and one script.
+fn characters_of_every_kind() -> List<Char> {
+  var found = List<Char>(), last = (unicode.category('a'), unicode.script('a'))
+  for code in 0..0x20000 {
+    c = Char.of(u32(code)) else continue
+    kind = (unicode.category(c), unicode.script(c))
+    if kind != last and kind.0 is not :unassigned { found.push(c) }
+    last = kind
+  }
+
+  found + ['\u{200d}', '\u{1161}', '\u{11af}', '🇪', '🌽', '\u{1f3fd}']
+}
+
+// Each of these letters is displayed as one with some characters that aren't marks.
+test "a word is followed to the end of any part, unless a combining mark comes next" {
+  letter = each("b", "त्", "\u{1100}", "가", "\u{600}", "🇵", "🌽\u{200d}")
+  loaded = grammar.read("""
+    letters 中 {letter}
+    typed 中 = 文
+    start Root
+    class Root -> Suffix
+      中.{letter}  root
+    optional class Suffix -> end
+      中.{letter}  suffix
+    """)
+  var analyzer = Analyzer(loaded)
+  count = each(1, 2)
+  for c in characters_of_every_kind() {
+    is_mark = unicode.category(c) is :nonspacing_mark | :spacing_mark | :enclosing_mark
+    plain = analyzer.explain("中{letter}".repeat(count) + "{c}").dead_end
+    swapped = analyzer.dead_end_with_swaps("文{letter}".repeat(count) + "{c}")
+    expected = if is_mark { count - 1 } else { count }
+    expect (c, plain.parts.size, swapped?.parts.size else 0) == (c, expected, expected)
+    if not is_mark and unicode.lower_char(c) == c {
+      expect plain.rest == unicode.nfc("{c}") and swapped?.rest == plain.rest
+    }
+  }
 }
