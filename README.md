@@ -36,7 +36,7 @@
     36 letters, 69 roots and suffixes, 5 rules
 
 - A reading is one line: the word, its parts and their glosses, with tabs between them. No other line has a tab.
-- A word with no reading gets its nearest attempt or, if it has none, how far it could be followed. If following it finds another first part than the attempt's, it gets both, with "got as far as" last. The first part counts as the root, so in a grammar with prefixes, an attempt with the same prefix and another root gets no such line.
+- A word with no reading gets its nearest attempt or, if it has none, how far it could be followed. That's to the end of any part, unless a combining mark comes next, so `wasíkuna` has no root. If following it finds another first part than the attempt's, it gets both, with "got as far as" last. The first part counts as the root, so in a grammar with prefixes, an attempt with the same prefix and another root gets no such line.
 - `lookup` takes a word [as a reader types it](#looking-up-a-word), with the swaps that the grammar declares.
 - `analyze` and `lookup` ignore [the punctuation around a word](#punctuation).
 - With no words after the grammar, `analyze`, `lookup` and `generate` answer each line of standard input.

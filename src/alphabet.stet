@@ -29,7 +29,7 @@ pub data NotALetter { rest: Text }
 pub fn Alphabet.new() -> Alphabet { Alphabet {} }
 
 // Says whether a combining mark, such as an accent, begins at this byte.
-fn has_mark_at(text: [u8], at: Int) -> Bool {
+pub fn has_mark_at(text: [u8], at: Int) -> Bool {
   text.decode_char(at) is some((c, _))
     and unicode.category(c) is :nonspacing_mark | :spacing_mark | :enclosing_mark
 }

@@ -418,9 +418,8 @@ fn furthest(
   var best_node = network.start, best: (Size, Int, Bool) = (0, 0, true)
   for node, position in explored.positions {
     some(Position { place, standing }) = position else continue
-    is_between_letters = unicode.grapheme_start(word, place.offset) == place.offset
     has_root = place.spot is :before(_, true)  // Inserted letters alone don't make one.
-    if not has_root or not is_between_letters { continue }
+    if not has_root or alphabet.has_mark_at(word, place.offset) { continue }
 
     // Of the walks that get equally far, prefer the fewest swaps, and then one whose spelling
     // doesn't count on what follows.
