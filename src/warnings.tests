@@ -33,3 +33,24 @@ test "an = that's the sign, a letter, a comment or only part of a way isn't poin
     each("typed k\n  = c", "letters =\ntyped = = 0", "typed k = c // =", "typed k = == ≠")
   expect warnings_for(declaration).is_empty()
 }
+
+const long_vowels = """
+  letters a a: i i: t
+  pattern Long = i: | a:
+  rule t drops after a long vowel
+    t:0 <=> a: _ a: ;
+            i%: _ ;
+            i:? _ a%:
+  start Root
+  class Root -> end
+    at   short
+    a:t  long
+  """
+
+test "a long vowel that's read as a pair is pointed out, once for each line" {
+  expect find(grammar.read(long_vowels)).map(warning => "{warning.line}: {warning.message}") == [
+    "2: `i:` isn't the letter here, which is written `i%:`",
+    "2: `a:` isn't the letter here, which is written `a%:`",
+    "4: `a:` isn't the letter here, which is written `a%:`",
+  ]
+}
