@@ -1,3 +1,4 @@
+import unicode
 import ./samples
 
 fn warnings_for(more: Str) -> List<Text> {
@@ -53,4 +54,50 @@ test "a long vowel that's read as a pair is pointed out, once for each line" {
     "2: `a:` isn't the letter here, which is written `a%:`",
     "4: `a:` isn't the letter here, which is written `a%:`",
   ]
+}
+
+// The context is on line 5 if it's in a pattern, and on line 8 otherwise.
+fn with_context(letters: Str, context: Str, is_pattern: Bool) -> Grammar {
+  grammar.read("""
+    letters a a: ñ t {letters}
+    set V = a ñ
+    pairs V:0 V:a V:ñ 0:a 0:ñ a%::0 a%::a a%::ñ
+    start Root
+    pattern P = {if is_pattern { context } else { "a" }}
+    rule r
+      t:0 <=> P _ ;
+        {if is_pattern { "a" } else { context }} _
+    class Root -> end
+      t root
+    """)
+}
+
+test "any term with a colon is pointed out just if it's a letter, and the advice names that letter" {
+  term = "{each("", "a", "n\u{303}", "V", "?", "0", "a%:")}:{each("", "a", "ñ", "V", "?")}"
+  if term == ":" { return }  // That's a stray sign.
+  letter = unicode.nfc(term)
+  declared = if letter == "a:" { "" } else { letter }
+  (is_pattern, line) = each((true, 5), (false, 8))
+  for context in [term, "t [{term}|a]*", "\\{term} ({term})"] {
+    if letter != "a:" {
+      expect find(with_context("", context, is_pattern)).is_empty()
+    }
+
+    [warning] = find(with_context(declared, context, is_pattern)) else panic("expected a warning")
+    advice = warning.message.split('`').get(3) else panic("expected advice")
+    expect warning
+      == Mistake { line, message: "`{letter}` isn't the letter here, which is written `{advice}`" }
+
+    mended = with_context(declared, advice, is_pattern)
+    expect find(mended).is_empty()
+    for id, pair in mended.pairs.all {
+      contexts = mended.rules[0].contexts
+      holds = contexts.hold(contexts.read_left(contexts.left_at_start(), id), [])
+      expect holds == ["a:a", "{letter}:{letter}"].has(pair.text(mended.alphabet))
+    }
+  }
+}
+
+test "a letter with a colon isn't pointed out outside contexts and patterns" {
+  expect warnings_for("letters a: k:0\nset S = a:\npairs k:0\nrule r\n  k:0 => S _").is_empty()
 }
