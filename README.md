@@ -100,7 +100,7 @@ The first three also declare their pairs. A set before the colon, as in `Vowel:0
 | `?` and `\X` | Any one pair, and any one that `X` doesn't match. Neither matches `#`. |
 | `X Y`, `X \| Y`, `X*`, `(X)`, `[X]` | One after the other, either, any number, optional, and grouping. |
 
-In rules, patterns and pairs, write `%` before a sign that's part of a letter, as in `a%:` for the letter `a:`.
+In rules, patterns and pairs, write `%` before a sign that's part of a letter, as in `a%:` for the letter `a:`. A plain `a:` still means an underlying `a`, so `check` warns of each term in a context or a pattern that has a colon and looks like a declared letter. If you do mean the underlying `a`, write `a:?`.
 
 ## Looking up a word
 A `typed` declaration has letters from `letters` on its left. A way may have any characters that a letter may have, and needn't be in the alphabet. The way `0` leaves the letter out. `check` warns of the way `=`, which is usually a second declaration that lacks its `typed`. Declarations add up, and never change what `analyze` and `generate` find.

@@ -6,12 +6,14 @@ import ./pairs { PairId, Pairs }
 import ./rules { Rule }
 import ./source { Declaration }
 import ./swaps { Swap }
+import ./tokens { Term }
 
 pub data Grammar {
   alphabet: Alphabet,
   lexicon: Lexicon,
   pairs: Pairs,
   rules: List<Rule>,
+  letter_lookalikes: List<Term>,
   swaps: List<Swap>,
   lines_with_equals_way: List<Int>,
 }
@@ -28,6 +30,7 @@ pub fn read(text: Str) -> Grammar {
     lexicon: words,
     pairs: spelling.pairs,
     rules: spelling.rules,
+    letter_lookalikes: spelling.letter_lookalikes,
     swaps: typing.swaps,
     lines_with_equals_way: typing.lines_with_equals_way,
   }

@@ -67,12 +67,26 @@ fn read_token(edit input: Scanner, line: Line) -> Kind {
 fn read_side(edit input: Scanner, line: Line) -> Side {
   if input.eat("?") { return :anything }
   var name = ""
-  while input.peek_byte() is some(byte) {
-    if not input.eat("%") and (marks.has(byte) or others.has(byte)) { break }
+  while input.peek() is some(c) {
+    if not input.eat("%") and is_sign(c) { break }
     name.push_char(input.next() else fail line.mistake("expected a character after %"))
   }
 
   if name.is_empty() { :anything } else if name == "0" { :zero } else { :name(name) }
+}
+
+// How a letter's name is written in a term.
+pub fn escaped(name: Str) -> Text {
+  name.char_list().map(c => if is_sign(c) { "%{c}" } else { "{c}" }).join("")
+}
+
+fn is_sign(c: Char) -> Bool {
+  u8.of(Int(c)) is some(byte) and (marks.has(byte) or others.has(byte))
+}
+
+// The terms that have yet to be read.
+pub fn Tokens.terms_left(self) -> List<Term> {
+  @all[@at..].filter_map(token => if token.kind is :term(term) { term } else { none })
 }
 
 pub fn Tokens.is_at_end(self) -> Bool { @at == @all.size }

@@ -3,9 +3,11 @@ import graph
 import ./grammar { Grammar }
 import ./lexicon { Lexicon, end_class, start_class }
 import ./source { Mistake }
+import ./tokens
 
 pub fn find(loaded: Grammar) -> List<Mistake> {
-  found = about_classes(loaded.lexicon) + about_rules(loaded) + about_ways(loaded)
+  found =
+    about_classes(loaded.lexicon) + about_rules(loaded) + about_terms(loaded) + about_ways(loaded)
   found.sorted_by(warning => warning.line)
 }
 
@@ -44,6 +46,15 @@ fn about_rules(loaded: Grammar) -> List<Mistake> {
   }
 
   found
+}
+
+// With the letters `a` and `a:`, the term `a:` is still an underlying `a`, however it's written.
+fn about_terms(loaded: Grammar) -> List<Mistake> {
+  var warned = Set<(Int, Text)>()
+  firsts = loaded.letter_lookalikes.filter(term => warned.add((term.line, term.text)))
+  firsts.map(term => {
+    term.mistake("isn't the letter here, which is written `{tokens.escaped(term.text)}`")
+  })
 }
 
 // Such a line is probably a declaration of its own that lacks its keyword.
