@@ -1,0 +1,102 @@
+// Runs simi on words with accented capitals, on a simulated machine.
+import server/scenarios { CommandResult, run_command }
+import ./main
+
+const names = """
+  letters a Á i u k ll n N ñ p q s sh w
+  typed q = c
+  start Noun
+  class Noun -> Case
+    ñan     road
+    nina    fire
+    Nasqa   Nazca
+    allqu   dog
+    Ánkash  Ancash
+  optional class Case -> end
+    pi      LOC
+  """
+
+const work = """
+  letters i ı k ş
+  typed k = q
+  typed ı = y
+  start Noun
+  class Noun -> end
+    iş    work
+    şiş   skewer
+    ışık  light
+    iki   two
+  """
+
+fn with_tool(scene: fn()) {
+  files: List<(Str, [u8])> = [("names", names), ("work", work)]
+  scenarios.run(main.main, autostart: false, files: files, scene)
+}
+
+fn lines(all: [Str]) -> Text { all.join("\n") + "\n" }
+
+test "a capital only stays one if a letter has it with the same accents" with scenarios {
+  with_tool(() => {
+    expect run_command("analyze names Ñanpi Ñan ¿Allqupi? Ánkashpi Nasqa NASQAPI Nina")
+      == CommandResult {
+        exit_code: 1,
+        stdout: lines([
+          "Ñanpi\tñan+pi\troad+LOC",
+          "Ñan\tñan\troad",
+          "Allqupi\tallqu+pi\tdog+LOC",
+          "Ánkashpi\tÁnkash+pi\tAncash+LOC",
+          "Nasqa\tNasqa\tNazca",
+          "NASQAPI\tNasqa+pi\tNazca+LOC",
+          "Nina: no reading",
+          "  no root fits the start of the word",
+        ]),
+      }
+  })
+}
+
+test "reading a capital as its small letter takes no swap" with scenarios {
+  with_tool(() => {
+    expect run_command("lookup names Ñanpi Allcu Nasca") == CommandResult {
+      stdout: lines([
+        "Ñanpi: 0 swaps",
+        "ñanpi\tñan+pi\troad+LOC",
+        "Allcu: 1 swap",
+        "allqu\tallqu\tdog",
+        "Nasca: 1 swap",
+        "Nasqa\tNasqa\tNazca",
+      ]),
+    }
+  })
+}
+
+test "İ is read as i, and I is never read as ı" with scenarios {
+  with_tool(() => {
+    expect run_command("analyze work İş ŞİŞ ışık Işık") == CommandResult {
+      exit_code: 1,
+      stdout: lines([
+        "İş\tiş\twork",
+        "ŞİŞ\tşiş\tskewer",
+        "ışık\tışık\tlight",
+        "Işık: no reading",
+        "  got as far as iş (work), but nothing that may follow fits \"ık\"",
+      ]),
+    }
+  })
+}
+
+test "swaps and punctuation are found in their places after an İ" with scenarios {
+  with_tool(() => {
+    expect run_command("lookup work «İş», İQİ. İqiz") == CommandResult {
+      exit_code: 1,
+      stdout: lines([
+        "İş: 0 swaps",
+        "iş\tiş\twork",
+        "İQİ: 1 swap",
+        "iki\tiki\ttwo",
+        "İqiz: no reading",
+        "  no root fits the start of the word",
+        "  with swaps, got as far as iki (two), but nothing that may follow fits \"z\"",
+      ]),
+    }
+  })
+}
