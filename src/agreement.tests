@@ -178,6 +178,7 @@ fn ways_to_type(word: Str) -> List<Text> {
   var ways: List<Text> = [
     unicode.nfd(word),
     unicode.upper(word),
+    unicode.upper(word.replace("i", "İ")),
     unicode.lower(word),
     unicode.upper(first) + word[first.size..],
   ]

@@ -1,6 +1,10 @@
-// Runs simi on words with accented capitals, on a simulated machine.
+// How a reader's capitals are understood.
+import unicode
 import server/scenarios { CommandResult, run_command }
+import ./analysis { Analyzer }
+import ./grammar
 import ./main
+import ./model
 
 const names = """
   letters a Á i u k ll n N ñ p q s sh w
@@ -99,4 +103,46 @@ test "swaps and punctuation are found in their places after an İ" with scenario
       ]),
     }
   })
+}
+
+fn with_letters(letters: [Text]) -> grammar.Grammar {
+  grammar.read("letters {letters.join(" ")}\nstart Root\nclass Root -> end\n  0 root")
+}
+
+test "any two letters that differ in case or accents leave each of the others as the model does" {
+  all: List<Text> = ["i", "I", "ı", "n", "N"].flat_map(base => {
+    ["", "\u{301}", "\u{307}", "\u{323}\u{307}"].map(accents => base + accents)
+  })
+
+  for index, first in all {
+    for second in all[..index] {
+      letters: List<Text> = [first, "k{second}'"]
+      loaded = with_letters(letters)
+      analyzer = Analyzer(loaded)
+      for typed in all + [all.join("")] {
+        expect (letters, typed, unicode.nfc(analyzer.tidy(unicode.nfc(typed))))
+          == (letters, typed, model.meant_by(letters, typed))
+      }
+    }
+  }
+}
+
+test "every capital is read as its small letter, unless a letter has it with just its accents" {
+  var tried = 0
+  for code in 0..0x20000 {
+    c = Char.of(u32(code)) else continue
+    (capital, small) = ("{c}", "{unicode.lower_char(c)}")
+    if capital == small { continue }
+
+    // The alphabet has the capital with more accents, and with none if it has some.
+    bare = unicode.nfd(capital).first_chars(1)
+    var letters: List<Text> = [small, capital + "\u{345}"]
+    if bare != unicode.nfd(capital) { letters.push(bare) }
+    (without, with_it) = (with_letters(letters), with_letters(letters + [capital]))
+    expect Analyzer(without).tidy(capital) == unicode.nfd(small)
+    expect Analyzer(with_it).tidy(capital) == unicode.nfd(capital)
+    tried += 1
+  }
+
+  expect tried > 1400
 }

@@ -73,6 +73,10 @@ const alphabets: List<Text> = [
   "ạ́ a ạ á",
   "É e é E",
   "İ i ı I",
+  "N ñ n Ñ",
+  "Á a ạ A",
+  "i ı í İ",
+  "I i\u{307} i İ",
   "ᄀ ᅡ 각 가",  // The first two join up to look like the last.
 ]
 
@@ -340,19 +344,33 @@ pub fn Language.source(self) -> Text {
 
 pub const apostrophes: List<Text> = ["'", "’", "ʼ", "‘"]
 
-// The word that a reader means by what they typed.
-pub fn Language.meant_by(self, typed: Str) -> Text {
-  written = unicode.nfd(@letters.join(""))
-  meant = unicode.nfd(typed).char_list().map(c => {
-    same = "{c}"
-    if written.contains(same) { return same }
-    if written.contains(unicode.lower(same)) { return unicode.lower(same) }
-    if not apostrophes.has(same) { return same }
-    apostrophes.first_where(other => written.contains(other)) else same
-  })
+// Each character of a text, decomposed, together with its accents.
+fn accented(text: Str) -> List<Text> {
+  var all = List<Text>()
+  for c in unicode.nfd(text).chars {
+    if c is not '\u{300}'..='\u{36f}' or all.is_empty() { all.push("") }
+    all[all.size - 1].push_char(c)
+  }
 
-  unicode.nfc(meant.join(""))
+  all
 }
+
+// What a reader means by one character and its accents.
+fn meant_among(letters: [Text], typed: Text) -> Text {
+  written = letters.flat_map(letter => accented(letter))
+  small = unicode.lower(typed)
+  if written.has(typed) { return typed }
+  if typed.starts_with("I") and not written.has(small) { return small.replace("\u{307}", "") }
+  if not apostrophes.has(typed) { return small }
+  apostrophes.first_where(other => written.has(other)) else typed
+}
+
+// The word that a reader means by what they typed, if these are the written letters.
+pub fn meant_by(letters: [Text], typed: Str) -> Text {
+  unicode.nfc(accented(typed).map(one => meant_among(letters, one)).join(""))
+}
+
+pub fn Language.meant_by(self, typed: Str) -> Text { meant_by(@letters, typed) }
 
 fn Language.ways_for(self, letter: Text) -> List<Text> {
   @swaps.filter(swap => swap.0 == letter).map(swap => swap.1.replace("0", ""))
@@ -363,16 +381,18 @@ pub fn Language.mistype(self, letters: [Text], edit rng: Rng) -> Text {
   letters.map(letter => pick(edit rng, [letter] + @ways_for(letter))).join("")
 }
 
-// A character in either case, or any apostrophe for an apostrophe.
-fn look_alikes(c: Char) -> List<Text> {
-  same = "{c}"
+// A character and its accents in either case, or any apostrophe for an apostrophe.
+fn look_alikes(same: Text) -> List<Text> {
   if apostrophes.has(same) { apostrophes } else { [same, unicode.lower(same), unicode.upper(same)] }
 }
 
-fn matches_way(way: Str, piece: Str) -> Bool {
-  (wanted, typed) = (unicode.nfd(way).char_list(), piece.char_list())
-  wanted.size == typed.size and every at, c in wanted {
-    look_alikes(c).has("{typed[at]}") or look_alikes(typed[at]).has("{c}")
+// An İ that's read as i matches whatever an i does, too.
+fn Language.matches_way(self, way: Str, piece: Str) -> Bool {
+  (wanted, typed) = (accented(way), accented(piece))
+  wanted.size == typed.size and every at, one in wanted {
+    [typed[at], meant_among(@letters, typed[at])].any(other => {
+      look_alikes(one).has(other) or look_alikes(other).has(one)
+    })
   }
 }
 
@@ -385,7 +405,7 @@ pub fn Language.fewest_swaps(self, letters: [Text], typed: Str) -> Int? {
   for cut in 0..=chars.size {
     piece = chars[..cut].join("")
     is_free = @meant_by(piece) == letter
-    is_way = @ways_for(letter).any(way => matches_way(way, piece))
+    is_way = @ways_for(letter).any(way => @matches_way(way, piece))
     if (is_free or is_way) and @fewest_swaps(letters[1..], chars[cut..].join("")) is some(rest) {
       counts.push(if is_free { rest } else { rest + 1 })
     }
