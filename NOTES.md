@@ -16,6 +16,7 @@
 10. `typed` declarations never change what `analyze` and `generate` find.
 11. Punctuation around a word never costs it a reading.
 12. Nothing inside a word is ever ignored.
+13. A capital that no written letter has, accents and all, is read as its small letter.
 
 ## Other rules
 - A reading's length is its underlying letters, plus the letters that rules insert, plus one for each part. The limit is the same in both directions, and is 100 unless `--limit` says otherwise.
@@ -25,7 +26,9 @@
 - A word that breaks a rule and also has an unlisted suffix needn't be told which rule. If it has no whole attempt, it's only said that the rules stopped it.
 - Readings come in the order of the word list, and the spellings of one reading in the order of their characters, where an accent counts as a character after its letter.
 - Entries with the same form and gloss are one part, even in different classes.
-- In a word to analyze, a capital that no written letter has is read as its small letter, and an apostrophe that none has is read as one that the alphabet does have. `generate` takes its names exactly.
+- In a word to analyze, an apostrophe that no written letter has is read as one that the alphabet does have. `generate` takes its names exactly.
+- The rest of a word that an explanation quotes is as it was read. So `wasiZ` leaves "z", even if there's no letter `z`.
+- An `İ` with more accents is read as an `i` with those, unless a written letter has `i` with the dot and just those.
 - An accented letter is the same letter whether it's one character or a letter and a combining mark. A form is never split between a character and its accent, so there's no `nn` in `anña`.
 - A letter can't be `0`, begin with a combining mark, or contain `.`, `+` or a space. A gloss can't contain `+`.
 - A class's name counts wherever the class is declared, and whatever it looks like. So in a grammar with a class named `2`, the gloss `1->2` is a mistake.
@@ -39,7 +42,7 @@
 - The line about the limit chooses its marks in the same way, from all the readings of any length. "No reading" and its explanation never have any.
 - Input that's all marks and spaces prints nothing, unless some of its marks spell a word. It's never read as the word with no letters.
 - In a `typed` declaration, the `=` needs a space on each side, and may be on a later line. It's the first `=` after the first word, so `typed = = 0` is about a letter `=`. A later `=` is a way, and `check` warns once of each line that has one.
-- A way is matched a character at a time, so the way `ß` doesn't match `SS`. It matches in capitals and with any apostrophe even if the alphabet tells those apart, and that costs a swap.
+- A way is matched a character at a time, so the way `ß` doesn't match `SS`. An `İ` that's read as `i` matches the ways that `i` does, and the way `İ`. A way matches in capitals and with any apostrophe even if the alphabet tells those apart, and that costs a swap.
 - If the limit hides a spelling, but the same parts have a shorter one with more swaps, `lookup` shows that one and says nothing of the limit.
 - Of the parts that swaps get equally far with equally few swaps, the order of the `typed` declarations doesn't choose which are shown.
 - The sample grammar's `I` has no old spelling, so only `lookup` finds `yawarnenqa`.

@@ -114,6 +114,11 @@ Each use of a way is one *swap*, and a word may have any number.
 
 If nothing fits, whatever the limit, it prints what `analyze` does. If swaps let whole parts get further into the word, a last line says so, for parts that take the fewest swaps to get there.
 
+## Capitals
+`analyze` and `lookup` read a capital as its small letter, with no swap. A capital counts together with its accents, in either form, and stays a capital only if a written letter has it with just those accents. So with the letters `N` and `ñ`, `Ñan` is read as `ñan`.
+
+`İ` is read as `i`, unless a written letter has `İ`, or `i` with a combining dot above. A plain `I` is never read as `ı`, so `Işık` isn't found as `ışık`.
+
 ## Punctuation
 `analyze` and `lookup` ignore any number of these marks, and spaces among them, at the start and at the end of a word:
 
@@ -140,7 +145,7 @@ A mark can also be a letter or part of one, or for `lookup`, part of a way. A re
 - For `lookup`, only the number of readings is proved. It counts each sequence of parts once if a spelling of it within the limit could be typed as the word, and reports any that the limit hides. Finding the ways in the word, and choosing the lines to show, are only tested.
 - A form is split into the longest letters that fit, from the left, and never between a character and its accent. The letters spell it exactly, and a form that can be split in that way is never refused. So if `ch` is a letter, it doesn't become `c` and `h`. In a form with dots, this is proved of each piece between them.
 
-Before it searches, the program prepares the word: it adapts capitals and apostrophes to the alphabet, and measures the punctuation at each end. The proofs about analysis and `lookup` start from that prepared word. It's proved that a word with only the alphabet's own characters keeps them all. The rest of preparing is only tested, including that it drops nothing from inside any other word, such as the comma in `wasi,pi`.
+Before it searches, the program prepares the word: it adapts capitals and apostrophes to the alphabet, and measures the punctuation at each end. The proofs about analysis and `lookup` start from that prepared word. It's proved that a word with only the alphabet's own characters, each with accents that it has there, keeps them all. The rest of preparing is only tested, including that it drops nothing from inside any other word, such as the comma in `wasi,pi`.
 
 [src/readings.stet](src/readings.stet) defines a reading. [src/promises.stet](src/promises.stet) has the claims about the round trip, punctuation, the order of the rules and swaps, and src/proofs/ has the lemmas.
 

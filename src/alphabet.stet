@@ -4,6 +4,7 @@
 // A letter's text is kept decomposed (NFD), and never begins with a combining mark. Joining letters
 // therefore gives decomposed text, which can be compared byte for byte with a decomposed word.
 import unicode
+import ./characters { is_mark }
 
 pub type LetterId = Size
 
@@ -14,7 +15,7 @@ pub type Alphabet { pub readonly letters: List<Letter> = [] }
   claim every j in 0..@letters.size {
     every i in 0..j { @letters[i].text != @letters[j].text }
   }
-  claim every letter in @letters { not has_mark_at(letter.text, 0) }
+  claim every letter in @letters { not characters.begins_with_mark(utf8_chars(letter.text)) }
 
 pub table BadLetter | message: Str {
   repeated          | "is declared twice"
@@ -30,15 +31,14 @@ pub fn Alphabet.new() -> Alphabet { Alphabet {} }
 
 // Says whether a combining mark, such as an accent, begins at this byte.
 pub fn has_mark_at(text: [u8], at: Int) -> Bool {
-  text.decode_char(at) is some((c, _))
-    and unicode.category(c) is :nonspacing_mark | :spacing_mark | :enclosing_mark
+  text.decode_char(at) is some((c, _)) and is_mark(c)
 }
 
 // Why no alphabet can have this decomposed text as a letter.
 pub fn flaw_in(text: Str) -> BadLetter? {
   if text == "0" { return :zero }
   if text.has('.') or text.has('+') { return :reserved }
-  if has_mark_at(text, 0) { :bare_mark } else { none }
+  if text.char_list().first() is some(c) and is_mark(c) { :bare_mark } else { none }
 }
 
 pub fn Alphabet.add(edit self, spelling: Str, is_abstract: Bool) {

@@ -5,6 +5,7 @@ import graph
 import unicode
 import ./alphabet { LetterId }
 import ./attempts { Attempt }
+import ./characters { Character }
 import ./generation
 import ./grammar { Grammar }
 import ./lattice { Edge, Lattice, Move, Position, Step }
@@ -15,7 +16,7 @@ import ./pairs { PairId, Under }
 import ./punctuation { Margins }
 import ./ranking { Cost, Ranked, SwapNetwork }
 import ./readings
-import ./swaps { Word, apostrophes }
+import ./swaps { Word }
 
 // Each class is a tree of its forms, whose root has the class's own number.
 data Branch { children: List<(LetterId, Size)> = [], entries: List<Entry> = [] }
@@ -37,35 +38,31 @@ pub type Analyzer {
   pub readonly grammar: read Grammar,
   words: WordList,
   rules: Monitors,
-  written_chars: Set<Char>,
+  written: Set<Character>,
 }
   claim identical(@rules.rules, @grammar.rules)
   claim identical(@words.grammar, @grammar) and @words.is_complete()
   claim every id in 0..@grammar.pairs.all.size {
-    has_codes(@written_chars, utf8_chars(readings.written_by(@grammar, id)))
+    characters.are_among(utf8_chars(readings.written_by(@grammar, id)), @written)
   }
 
-spec fn has_codes(chars: Set<Char>, codes: [Int]) -> Bool {
-  every code in codes {
-    any c in chars { Int(c) == code }
-  }
+pub spec fn Analyzer.are_written(self, codes: [Int]) -> Bool {
+  characters.are_among(codes, @written)
 }
 
-pub spec fn Analyzer.are_written(self, codes: [Int]) -> Bool { has_codes(@written_chars, codes) }
-
 pub fn Analyzer.new(loaded: Grammar) -> Analyzer {
-  var written_chars = Set<Char>()
+  var written = Set<Character>()
   for id, _ in loaded.pairs.all {
     invariant every done in 0..id {
-      has_codes(written_chars, utf8_chars(readings.written_by(loaded, done)))
+      characters.are_among(utf8_chars(readings.written_by(loaded, done)), written)
     }
 
-    written_chars.extend(loaded.written(id).char_list())
+    written.extend(characters.split(loaded.written(id)))
   }
 
   Analyzer {
     grammar: loaded,
-    written_chars,
+    written,
     rules: Monitors(loaded.rules, loaded.pairs.all.size),
     words: WordList(loaded),
   }
@@ -294,29 +291,13 @@ fn WordList.add_matches(
 }
 
 // A reader may type a capital, or whichever apostrophe their keyboard has. A character that the
-// alphabet has is never changed, so a generated word is read just as it was written.
+// alphabet has, accents and all, is never changed, so a generated word is read as it was written.
 pub fn Analyzer.tidy(self, typed: Str) -> Text {
   spec codes = utf8_chars(unicode.nfd(typed))
   claim if @are_written(codes) { utf8_chars(result) == codes }
 
-  var word = ""
-  for done, c in unicode.nfd(typed).char_list() {
-    invariant if @are_written(codes) { utf8_chars(word) == codes[..done] }
-
-    meant = @meant_by(c)
-    proof utf8_push(word, Int(meant))
-    word.push_char(meant)
-  }
-
-  word
-}
-
-fn Analyzer.meant_by(self, c: Char) -> Char {
-  claim if @written_chars.has(c) { result == c }
-
-  var choices: List<Char> = [c, unicode.lower_char(c)]
-  if apostrophes.has(c) { choices.extend(apostrophes) }
-  choices.first_where(choice => @written_chars.has(choice)) else c
+  proof characters.groups_join_up(codes)
+  characters.join(characters.split(unicode.nfd(typed)).map(one => one.meant_among(@written)))
 }
 
 // The lattice's walks are the word's readings.

@@ -47,11 +47,15 @@ pub proof fn round_trip(
 proof fn has_written_chars(analyzer: Analyzer, row: [PairId]) {
   spec word = written_form(analyzer.grammar, row)
   claim is_utf8(word) and analyzer.are_written(utf8_chars(word))
+  claim not characters.begins_with_mark(utf8_chars(word))
 
   if row.first() is some(first) {
     has_written_chars(analyzer, row[1..])
     rest = written_form(analyzer.grammar, row[1..])
-    utf8_join(written_by(analyzer.grammar, first), rest)
+    letter = written_by(analyzer.grammar, first)
+    utf8_join(letter, rest)
+    utf8_chars_join(letter, rest)
+    characters.groups_stay_apart(utf8_chars(letter), utf8_chars(rest))
   }
 }
 

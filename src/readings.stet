@@ -4,6 +4,7 @@ part promises
 
 import unicode
 import ./analysis { Analyzer }
+import ./characters
 import ./generation
 import ./grammar { Grammar }
 import ./lexicon { ClassId, Lexicon, end_class, start_class }

@@ -1,6 +1,7 @@
 // The ways in which a reader may type a letter, from the grammar's `typed` declarations.
 import unicode
 import ./alphabet { Alphabet, LetterId }
+import ./characters { Character, apostrophes }
 import ./punctuation { Margins }
 import ./source { Declaration, Line }
 
@@ -111,17 +112,19 @@ pub fn Word.start_of(self, letter: LetterId, written: Str, end: Size) -> Size {
   panic("the letter was matched")
 }
 
-// `tidy` has a character for each of the decomposed `typed`. Ways are compared with what was really
-// typed, since tidying only knows the alphabet.
+// `tidy` has a Character for each of `typed`. Ways are compared with what was really typed, since
+// tidying only knows the alphabet.
 pub fn find_in(typed: Str, tidy: Str, all: [Swap], margins: Margins = Margins {}) -> Word {
-  chars = unicode.nfd(typed).char_list()
-  offsets: List<Size> = unicode.char_indices(tidy).map(((offset, _)) => offset) + [tidy.size]
+  (chars, meant) = (characters.split(unicode.nfd(typed)), characters.split(tidy))
+  var offsets: List<Size> = [0]
+  for at, one in meant { offsets.push(offsets[at] + one.size()) }
+
   var word = Word(tidy, margins)
   word.stretches = List.filled(tidy.size + 1, List<Stretch>())
   for swap in all {
-    way = swap.way.char_list()
+    way = characters.split(swap.way)
     for start in 0..=chars.size - way.size {
-      if every at, c in way { are_alike(c, chars[start + at]) } {
+      if every at, one in way { is_typed_as(one, chars[start + at], meant[start + at]) } {
         word.add(offsets[start], Stretch { letter: swap.letter, end: offsets[start + way.size] })
       }
     }
@@ -136,7 +139,11 @@ fn Word.add(edit self, start: Size, stretch: Stretch) {
   @stretches[start].push_unique(stretch)
 }
 
-pub const apostrophes: List<Char> = ['\'', '’', 'ʼ', '‘']
+// An İ that's read as i has lost its dot, and matches whatever an i does too.
+fn is_typed_as(way: Character, typed: Character, meant: Character) -> Bool {
+  if way.accents == typed.accents { return are_alike(way.base, typed.base) }
+  way.accents == meant.accents and are_alike(way.base, meant.base)
+}
 
 // Some small letters share a capital, as σ and ς do, so lowering both isn't enough.
 fn are_alike(way: Char, typed: Char) -> Bool {
@@ -162,6 +169,12 @@ test "a way matches in either case, with any apostrophe and with accents in eith
   tidy = unicode.nfd(typed)
   word = find_in(typed, tidy, [Swap { letter: 7, way: unicode.nfd(way) }])
   expect word.stretches_at(0) == [Stretch { letter: 7, end: tidy.size }]
+}
+
+test "an İ that's read as i matches the ways that i does, and its own" {
+  (way, count) = each(("ik", 1), ("Ik", 1), ("İk", 1), ("ık", 0), ("ík", 0))
+  word = find_in("İK", "ik", [Swap { letter: 7, way: unicode.nfd(way) }])
+  expect word.stretches_at(0) == List.filled(count, Stretch { letter: 7, end: 2 })
 }
 
 test "a stretch is measured in the tidy word, whose apostrophes may be shorter" {

@@ -1,0 +1,73 @@
+// What a reader means by the characters that they type. Each counts together with its accents, so
+// an alphabet that has `N` needn't have `Ñ`.
+part proofs/characters
+
+import unicode
+
+// A character of decomposed text, and the combining marks that follow it.
+pub data Character { base: Char, accents: List<Char> = [] }
+
+pub const apostrophes: List<Char> = ['\'', '’', 'ʼ', '‘']
+
+const dot_above = '\u{307}'
+
+pub fn is_mark(c: Char) -> Bool {
+  unicode.category(c) is :nonspacing_mark | :spacing_mark | :enclosing_mark
+}
+
+pub fn split(decomposed: Str) -> List<Character> {
+  spec codes = utf8_chars(decomposed)
+  claim are_groups_of(result, codes)
+
+  var all = List<Character>()
+  for done, c in decomposed.char_list() {
+    invariant are_groups_of(all, codes[..done])
+
+    if is_mark(c) and not all.is_empty() {
+      all[all.size - 1].accents.push(c)
+    } else {
+      all.push(Character { base: c })
+    }
+  }
+
+  all
+}
+
+pub fn join(all: [Character]) -> Text {
+  claim utf8_chars(result) == joined(all.map(one => one.codes()))
+
+  var text = ""
+  for done, one in all {
+    invariant utf8_chars(text) == joined(all[..done].map(earlier => earlier.codes()))
+
+    spec before = utf8_chars(text)
+    proof utf8_push(text, Int(one.base))
+    text.push_char(one.base)
+    for count, accent in one.accents {
+      invariant utf8_chars(text) == before + one.codes()[..count + 1]
+
+      proof utf8_push(text, Int(accent))
+      text.push_char(accent)
+    }
+  }
+
+  text
+}
+
+// The number of bytes.
+pub fn Character.size(self) -> Size { @base.utf8_size() + @accents.sum(c => c.utf8_size()) }
+
+// `written` has the characters of the written letters.
+pub fn Character.meant_among(self, written: Set<Character>) -> Character {
+  claim if written.has(self) { result == self }
+
+  if written.has(self) { return self }
+  if apostrophes.has(@base) {
+    others = apostrophes.map(base => Character { ..self, base })
+    return others.first_where(other => written.has(other)) else self
+  }
+
+  var small = Character { ..self, base: unicode.lower_char(@base) }
+  if @base == 'I' and not written.has(small) { small.accents.retain(c => c != dot_above) }
+  small
+}
