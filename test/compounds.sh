@@ -1,0 +1,33 @@
+#!/bin/sh
+# Runs the built program, $PROGRAM, on large word lists in which a noun may follow a noun.
+set -e
+
+sample=$(dirname "$0")/../examples/quechua.grammar
+
+# The sample with this many more nouns, each of three syllables. They may be followed by $2 as well.
+with_nouns() {
+  awk -v count="$1" -v more="$2" '
+    !/^class Noun ->/ { print; next }
+    {
+      print $0, more
+      split("ch chh ch\047 k kh k\047 p ph p\047 q qh q\047 t th t\047 h l ll m n ñ r s sh w y", c, " ")
+      split("a i u", v, " ")
+      for (seed = 1; made < count;) {
+        root = ""
+        for (i = 0; i < 3; i++) {
+          seed = seed * 16807 % 2147483647
+          root = root c[seed % 26 + 1] v[int(seed / 26) % 3 + 1]
+        }
+        if (!seen[root]++) print "  " root " n" made++
+      }
+    }' "$sample"
+}
+
+# The limit hides every compound but those of the sample's shortest nouns.
+with_nouns 47413 Noun > compounds.grammar
+with_nouns 47413 "" > plain.grammar
+timeout 60 "$PROGRAM" generate compounds.grammar '*+*' --limit 10 > short
+"$PROGRAM" generate plain.grammar '*+*' --limit 10 > plain
+noun='(dog|bridge|foot|moon|town|road|eye|man|money|person|word|bread|woman|house|blood)'
+test "$(grep -cE "[+]$noun\$" short)" -eq 142
+grep -vE "[+]$noun\$" short | cmp plain -
