@@ -59,3 +59,23 @@ test "the sequences are those of all the paths" (links: [SmallLink; 7]) {
   // If there is a longer sequence, a few more links are enough to reach it.
   expect has_longer == (sequences(net, limit + 8).0 != found or sequences(net, 30).0 != found)
 }
+
+// Each of many first labels may end the sequence, or be followed by any of as many others that the
+// limit hides. Those come at once, or after a link with no label, as a part follows its letters.
+// This times out if they are looked at for each first label.
+test "what the limit hides isn't tried again for each sequence that's shown" {
+  count = 50_000
+  (is_label_last, is_end_first, is_hidden_late) =
+    (each(false, true), each(false, true), each(false, true))
+  var net = Network(3 + count)
+  if is_end_first { net.link(2, finish, 1, []) }
+  for label in 0..count {
+    net.link(start, 2, 1, [label])
+    (near, far): (List<Int>, List<Int>) = if is_label_last { ([], [label]) } else { ([label], []) }
+    net.link(2, 3 + label, if is_hidden_late { 0 } else { 2 }, near)
+    net.link(3 + label, finish, if is_hidden_late { 2 } else { 0 }, far)
+  }
+
+  if not is_end_first { net.link(2, finish, 1, []) }
+  expect sequences(net, 2) == (List.filled_by<List<Int>>(count, label => [label]), true)
+}

@@ -31,3 +31,19 @@ timeout 60 "$PROGRAM" generate compounds.grammar '*+*' --limit 10 > short
 noun='(dog|bridge|foot|moon|town|road|eye|man|money|person|word|bread|woman|house|blood)'
 test "$(grep -cE "[+]$noun\$" short)" -eq 142
 grep -vE "[+]$noun\$" short | cmp plain -
+
+# Any of 65,536 roots may lose all its letters, so each is a reading, and the limit hides each pair.
+awk 'BEGIN {
+  print "letters a i k n t\npairs a:0 i:0 k:0 n:0\nstart Root\nclass Root -> Root End"
+  for (i = 0; i < 65536; i++) {
+    root = ""
+    for (rest = i + 65536; rest > 1; rest = int(rest / 4)) root = root substr("aikn", rest % 4 + 1, 1)
+    print "  " root " root" i
+  }
+  print "class End -> end\n  t END"
+}' > silent.grammar
+for command in analyze lookup; do
+  timeout 60 "$PROGRAM" "$command" silent.grammar --limit 11 t > out
+  test "$(grep -c END out)" -eq 65536
+  grep -q 'other readings are longer' out
+done
