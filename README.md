@@ -130,6 +130,7 @@ A mark can also be a letter or part of one, or for `lookup`, part of a way. A re
 
 ## What can be slow
 - **The nearest attempt's cost doubles with each long-distance rule that a word breaks,** such as one whose context is `_ ?* z`. A word that breaks 16 of them takes about 0.2 s and 50 MB, and one that breaks 20 about 5 s and 900 MB.
+- **Each `*` in a request costs time and memory for every part that can stand there,** even if the limit hides its words. With 47,000 nouns that may follow each other, `generate '*+*' --limit 10` takes about 4 s and 650 MB. That grows in step with the word list.
 - **A pattern is copied wherever it's used,** in a rule or in another pattern. A chain of 20 patterns, each of which uses the one before it twice, takes about 370 MB.
 - **A lookup's cost grows with the square of the places where a swap makes the spelling shorter** than another spelling of the same parts. That only shows under a raised limit: a word with 1,000 of them takes about 0.6 s and 170 MB.
 - **If a word can begin with any number of a mark,** each reading costs a pass over the marks that were typed there. With `'` as a prefix and a suffix that both repeat, a root with 1,000 of them on each side has over 1,000 readings, which take about 40 s.

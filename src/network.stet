@@ -79,8 +79,40 @@ pub fn Network.link(edit self, from: Node, to: Node, length: u32, labels: [Int])
   @links.push(closing)
 }
 
-// The links that can lead to the finish, and the least length that it takes from each node.
-type Trimmed { links_from: List<List<Link>>, remaining: List<Int?>, all: ProofOnly<List<Link>> }
+// The links that can lead to the finish, and the least length that it takes from each node. A
+// node's links are in order, with the shortest way to the finish first.
+//
+// A path over the limit only matters until one sequence is known to be hidden. Then the limit
+// becomes the `cutoff`, and links that can only lead past it are no longer looked at.
+type Trimmed {
+  links_from: List<List<Link>>,
+  remaining: List<Int?>,
+  cutoff: Int? = none,
+  all: ProofOnly<List<Link>>,
+}
+
+// The least length from the start of a link to the finish.
+fn Link.least_length(self, remaining: [Int?]) -> Int {
+  claim least_from(remaining, @to) is some(rest) and result == @length + rest
+
+  @length + (remaining[@to] else panic("the link can lead to the finish"))
+}
+
+// The links to try from a node, once it has been reached with this length.
+fn Trimmed.open_links(self, node: Node, length: Int) -> [Link] {
+  proved require @is_faithful()
+  claim result.size <= @exits(node).size and result == @exits(node)[..result.size]
+  claim every index, link in @exits(node) {
+    if @is_open(link, length) { index < result.size }
+  }
+
+  links = @links_from[node][..]
+  cutoff = @cutoff else return links
+  count = links.partition_point(link => length + link.least_length(@remaining) <= cutoff)
+  prove are_in_order(links, @remaining)
+  prove if count < links.size { not @is_open(links[count], length) }
+  links[..count]
+}
 
 fn Network.remaining(self) -> List<Int?> {
   claim result.size == @node_count and never_overestimates(result, @links)
@@ -101,7 +133,7 @@ fn Network.remaining(self) -> List<Int?> {
 }
 
 fn Network.trimmed(self) -> Trimmed {
-  claim result.all == @links and result.is_faithful()
+  claim result.all == @links and result.is_faithful() and result.cutoff is none
 
   remaining = @remaining()
   var links_from = List.filled(@node_count, List<Link>())
@@ -112,6 +144,7 @@ fn Network.trimmed(self) -> Trimmed {
     if remaining[link.to] is not none { links_from[link.from].push(link) }
   }
 
+  for edit links in links_from { links.sort_by(link => link.least_length(remaining)) }
   Trimmed { links_from, remaining, all: proof_only(@links) }
 }
 
@@ -155,7 +188,7 @@ fn Trimmed.follow_from(
   }
 
   length = reach.get(node) else panic("a pending node was reached")
-  for link in @links_from[node] {
+  for link in @open_links(node, length) {
     invariant is_reached(@all, labels, reach) and improves(reach, old reach)
 
     proof leads_further(@all, labels, length, link)
@@ -191,23 +224,24 @@ fn offer_under(edit by_label: Map<Int, Reach>, label: Int, node: Node, length: I
 fn Trimmed.reach_by_label(self, reach: Reach, labels: ProofOnly<List<Int>>) -> Map<Int, Reach> {
   proved require @is_faithful(), is_reached(@all, labels, reach)
   claim every label, next in result { is_reached(@all, labels + [label], next) }
-  claim every node, length in reach { are_offered(result, @exits(node), length) }
+  claim every node, length in reach { @has_offered(result, node, length) }
 
   var by_label = Map<Int, Reach>()
   for node, length in reach {
     invariant every label, next in by_label { is_reached(@all, labels + [label], next) }
     invariant every other, known in reach {
-      _rest.has(other) or are_offered(by_label, @exits(other), known)
+      _rest.has(other) or @has_offered(by_label, other, known)
     }
 
     spec before = by_label
-    for index, link in @links_from[node] {
+    links = @open_links(node, length)
+    for index, link in links {
       invariant every label, next in by_label { is_reached(@all, labels + [label], next) }
       invariant every label, next in before {
         by_label.get(label) is some(now) and improves(now, next)
       }
 
-      invariant are_offered(by_label, @links_from[node][..index], length)
+      invariant are_offered(by_label, links[..index], length)
 
       proof leads_further(@all, labels, length, link)
       label = link.label else continue
@@ -235,9 +269,10 @@ fn Trimmed.can_finish(self, reach: Reach, limit: Int) -> Bool {
   reach.any((node, length) => @remaining[node] is some(rest) and length + rest <= limit)
 }
 
-// The branches that can finish within the limit, and whether there are others.
+// The branches that can finish within the limit, and whether there may be others.
 fn Trimmed.branches_within(self, reach: Reach, labels: [Int], limit: Int) -> (List<Branch>, Bool) {
   proved require @is_faithful(), is_reached(@all, labels, reach), @is_settled(reach)
+  proved require @is_before_cutoff(limit)
   claim are_branches(@all, labels, result.0)
   claim hands_over(@all, labels, reach, result.0, result.1, limit)
 
@@ -246,8 +281,8 @@ fn Trimmed.branches_within(self, reach: Reach, labels: [Int], limit: Int) -> (Li
   count = kept.size
   kept.retain(branch => @can_finish(branch.reach, limit))
 
-  proof branches_take_over(self, labels, reach, all, kept, kept.size < count, limit)
-  has_others = kept.size < count
+  has_others = kept.size < count or @cutoff is not none
+  proof branches_take_over(self, labels, reach, all, kept, has_others, limit)
   (kept, has_others)
 }
 
@@ -271,11 +306,14 @@ pub fn Network.each_sequence<E>(self, limit: Int, visit: fn([Int]) fails E) -> B
     }
   } except [visit]
 
-  trimmed = @trimmed()
+  var trimmed = @trimmed()
   var labels = List<Int>(), pending = List<Branch>(), has_longer = false
   var reach: Reach = Map.of_pairs([(start, 0)])
   spec var visited: List<List<Int>> = []
   loop {
+    invariant trimmed.all == @links and trimmed.is_faithful()
+    invariant trimmed.cutoff == if has_longer { limit } else { none }
+
     // The labels really lead to these nodes, so whatever is visited has a path.
     invariant is_reached(@links, labels, reach)
     invariant is_stack(@links, visited, labels, pending) and is_new(visited, labels, pending)
@@ -308,6 +346,7 @@ pub fn Network.each_sequence<E>(self, limit: Int, visit: fn([Int]) fails E) -> B
       )
     }
 
+    if has_longer { trimmed.cutoff = limit }
     pending.append(branches)
     spec stack = pending
     next = pending.pop() else {

@@ -63,17 +63,36 @@ spec fn is_kept(link: Link, links_from: [List<Link>], remaining: [Int?]) -> Bool
 spec fn Trimmed.is_faithful(self) -> Bool {
   never_overestimates(@remaining, @all)
     and has_only_exits(@links_from, @all)
-    and every link in @all { is_kept(link, @links_from, @remaining) }
+    and (every link in @all { is_kept(link, @links_from, @remaining) })
+    and every exits in @links_from { are_in_order(exits, @remaining) }
+}
+
+spec fn Link.least(self, remaining: [Int?]) -> Int { @length + (least_from(remaining, @to) else 0) }
+
+spec fn are_in_order(exits: [Link], remaining: [Int?]) -> Bool {
+  every j in 0..exits.size {
+    every i in 0..j { exits[i].least(remaining) <= exits[j].least(remaining) }
+  }
+}
+
+spec fn Trimmed.is_before_cutoff(self, length: Int) -> Bool {
+  if @cutoff is some(cutoff) { length <= cutoff } else { true }
 }
 
 spec fn Trimmed.exits(self, node: Node) -> [Link] {
   if node < @links_from.size { @links_from[node] } else { [] }
 }
 
+spec fn Trimmed.is_open(self, link: Link, length: Int) -> Bool {
+  @is_before_cutoff(length + link.least(@remaining))
+}
+
 proof fn trimming_keeps(trimmed: Trimmed, all: [Link], from: Node, links: [Link]) {
   require trimmed.is_faithful(), all == trimmed.all, is_route(all, from, links)
   claim least_from(trimmed.remaining, from) is some(least) and least <= length_of(links)
-  claim if links.first() is some(first) { trimmed.exits(from).has(first) }
+  claim if links.first() is some(first) {
+    trimmed.exits(from).has(first) and first.least(trimmed.remaining) <= length_of(links)
+  }
 
   if links.first() is some(first) { trimming_keeps(trimmed, all, first.to, links[1..]) }
 }
@@ -145,14 +164,16 @@ spec fn is_within(reach: Reach, node: Node, length: Int) -> Bool {
 
 spec fn Trimmed.has_followed(self, reach: Reach, node: Node, length: Int) -> Bool {
   every link in @exits(node) {
-    if link.label is none { is_within(reach, link.to, length + link.length) }
+    if link.label is none and @is_open(link, length) {
+      is_within(reach, link.to, length + link.length)
+    }
   }
 }
 
 spec fn Trimmed.has_branched(self, reach: Reach, branches: [Branch]) -> Bool {
   every node, length in reach {
     every link in @exits(node) {
-      if link.label is some(label) {
+      if link.label is some(label) and @is_open(link, length) {
         any branch in branches {
           branch.label == label and is_within(branch.reach, link.to, length + link.length)
         }
@@ -172,7 +193,7 @@ proof fn route_goes_on(
 ) {
   require trimmed.is_faithful(), all == trimmed.all, spells_from(all, reach, route, total)
   require every node, length in reach { trimmed.has_followed(reach, node, length) }
-  require trimmed.has_branched(reach, branches)
+  require trimmed.has_branched(reach, branches), trimmed.is_before_cutoff(total)
   decreases route.links.size
   claim goes_on(all, reach, branches, labels_on(route.links), total)
 
@@ -230,6 +251,14 @@ spec fn are_offered(by_label: Map<Int, Reach>, links: [Link], length: Int) -> Bo
   }
 }
 
+spec fn Trimmed.has_offered(self, by_label: Map<Int, Reach>, node: Node, length: Int) -> Bool {
+  every link in @exits(node) {
+    if link.label is some(label) and @is_open(link, length) {
+      is_offered(by_label, label, link.to, length + link.length)
+    }
+  }
+}
+
 spec fn are_branches(all: [Link], labels: [Int], branches: [Branch]) -> Bool {
   (every branch in branches {
     branch.depth == labels.size
@@ -281,6 +310,7 @@ proof fn goal_goes_on(
 ) {
   require trimmed.is_faithful(), trimmed.is_settled(reach), trimmed.has_branched(reach, branches)
   require are_branches(trimmed.all, labels, branches), is_ahead(trimmed.all, labels, reach, goal)
+  require trimmed.is_before_cutoff(goal.length)
   claim (goal.labels == labels and is_within(reach, finish, goal.length))
     or any branch in branches {
       is_ahead(trimmed.all, branch.labels, branch.reach, goal)
@@ -320,6 +350,7 @@ proof fn branches_take_over(
 ) {
   require trimmed.is_faithful(), trimmed.is_settled(reach), trimmed.has_branched(reach, branches)
   require are_branches(trimmed.all, labels, branches)
+  require trimmed.is_before_cutoff(limit), has_others or trimmed.cutoff is none
   require every branch in branches {
     (any other in kept { identical(other, branch) })
       or (has_others and not trimmed.might_finish(branch.reach, limit))
@@ -334,7 +365,9 @@ proof fn branches_take_over(
         or is_pending(trimmed.all, kept, goal)
     }
   } by {
-    goal_goes_on(trimmed, labels, reach, branches, goal)
+    if trimmed.is_before_cutoff(goal.length) {
+      goal_goes_on(trimmed, labels, reach, branches, goal)
+    }
   }
 }
 
