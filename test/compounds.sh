@@ -47,3 +47,20 @@ for command in analyze lookup; do
   test "$(grep -c END out)" -eq 65536
   grep -q 'other readings are longer' out
 done
+
+# Rules delete letters, so almost any root fits anywhere in an attempt at these unknown words.
+with_nouns 19610 Noun > deleting.grammar
+awk '$2 ~ /^n[0-9]*00$/ && count++ < 99 { print $1 "kunamantakama" }' deleting.grammar > unknown
+cat >> deleting.grammar <<'END'
+set Vowel = a i u
+rule hiatus
+  Vowel:0 <=> _ + Vowel
+rule cluster
+  Consonant:0 <=> Consonant _ + Consonant
+END
+code=0
+timeout 60 "$PROGRAM" analyze deleting.grammar < unknown > out || code=$?
+test "$code" -eq 1
+
+# These are the attempts that a search of every root gives, when nothing is shared.
+test "$(grep 'nearest attempt' out | cksum)" = "1192729804 8404"
