@@ -64,3 +64,17 @@ test "$code" -eq 1
 
 # These are the attempts that a search of every root gives, when nothing is shared.
 test "$(grep 'nearest attempt' out | cksum)" = "1192729804 8404"
+
+# However letters come to be deleted, and whichever line explains a word, its cost goes by the
+# different endings in the word list. These 65,536 roots have only a few.
+awk 'BEGIN { for (i = 0; i < 200; i++) print "aiknaiknttaiknaiknt" }' > blocked
+sed 's/$/z/' blocked > stray
+sed 's/k/c/g' stray > swapped
+for rule in '=> _ + t' '=> t + _' '<=> # t ?* _' '/<= _'; do
+  cp silent.grammar ruled.grammar
+  printf 'pairs 0:t\ntyped k = c\nrule drop\n  a:0 i:0 k:0 n:0 %s\n' "$rule" >> ruled.grammar
+  printf 'rule add\n  0:t /<= _\n' >> ruled.grammar
+  timeout 60 "$PROGRAM" analyze ruled.grammar < blocked | grep -c 'nearest attempt' | grep -qx 200
+  timeout 60 "$PROGRAM" analyze ruled.grammar < stray | grep -c 'got as far' | grep -qx 200
+  timeout 60 "$PROGRAM" lookup ruled.grammar < swapped | grep -c 'with swaps' | grep -qx 200
+done
