@@ -129,7 +129,8 @@ So `¿Wasichu?` is answered as `Wasichu` is. That takes no swap and adds no leng
 A mark can also be a letter or part of one, or for `lookup`, part of a way. A reading that needs such a mark is shown too, with that mark, even if the word has nothing else. If a grammar has the roots `mat` and `mat'`, then `mat'` and `'mat'.` each get both readings. A word with no reading either way is explained without its marks.
 
 ## What can be slow
-- **The nearest attempt's cost doubles with each long-distance rule that a word breaks,** such as one whose context is `_ ?* z`. A word that breaks 16 of them takes about 0.2 s and 50 MB, and one that breaks 20 about 5 s and 900 MB.
+- **The nearest attempt's cost doubles with each long-distance rule that a word breaks,** such as one whose context is `_ ?* z`. A word that breaks 16 of them takes about 0.1 s and 50 MB, and one that breaks 20 about 1 s and 900 MB.
+- **If rules delete a root's letters, explaining an unknown word can cost a pass over the word list for each of its letters,** since almost any root then fits an attempt. Roots that end alike share the work. With 19,600 nouns that may follow each other, and rules that delete any vowel or consonant, a word of 20 letters takes about 0.06 s and 75 MB, in `analyze` or `lookup`.
 - **Each `*` in a request costs time and memory for every part that can stand there,** even if the limit hides its words. With 47,000 nouns that may follow each other, `generate '*+*' --limit 10` takes about 4 s and 650 MB. That grows in step with the word list.
 - **A pattern is copied wherever it's used,** in a rule or in another pattern. A chain of 20 patterns, each of which uses the one before it twice, takes about 370 MB.
 - **A lookup's cost grows with the square of the places where a swap makes the spelling shorter** than another spelling of the same parts. That only shows under a raised limit: a word with 1,000 of them takes about 0.6 s and 170 MB.

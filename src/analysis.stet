@@ -12,6 +12,7 @@ import ./lattice { Edge, Lattice, Move, Position, Step }
 import ./lexicon { ClassId, Entry, Lexicon, PartId, end_class, start_class }
 import ./monitors { Monitors }
 import ./network { Node }
+import ./outline { Outline }
 import ./pairs { PairId, Under }
 import ./punctuation { Margins }
 import ./ranking { Cost, Ranked, SwapNetwork }
@@ -39,6 +40,7 @@ pub type Analyzer {
   words: WordList,
   rules: Monitors,
   written: Set<Character>,
+  shapes: List<Size> = [],  // of the branches, once a word has needed explaining
 }
   claim identical(@rules.rules, @grammar.rules)
   claim identical(@words.grammar, @grammar) and @words.is_complete()
@@ -161,6 +163,7 @@ fn WordList.moves(self, word: Word, place: Place) -> List<Move<Place>> {
       is_root = branch < @grammar.lexicon.classes.size
       if not is_root { @add_entries(edit moves, branch, true, offset) }
       children = @branches[branch].children
+      moves.reserve(2 * children.size)
       spec before = moves
       for done, (letter, child) in children {
         invariant every move: Move<Place> {
@@ -374,19 +377,62 @@ pub data Explanation { nearest: Attempt?, dead_end: DeadEnd }
 
 // The walk without the rules is the costly one, so the attempt and the dead end share it.
 pub fn Analyzer.explain(edit self, typed: Str) -> Explanation {
-  word = @tidy(typed)
-  var no_rules = Monitors.without_rules()
-  free = @words.explore(Word(word), edit no_rules)
-  allowed = @words.explore(Word(word), edit @rules)
-  (_, free_offset) = furthest(free, word, edit no_rules, _ => 0)
-  (node, offset) = furthest(allowed, word, edit @rules, _ => 0)
+  tidy = @tidy(typed)
+  word = Word(tidy)
+  free = @outline(word)
+  allowed = @words.explore(word, edit @rules)
+  (node, offset) = furthest(allowed, tidy, edit @rules, _ => 0)
   dead_end = DeadEnd {
     parts: allowed.parts_before(node),
-    rest: unicode.nfc(word[offset..]),
-    is_blocked: free_offset > offset,
+    rest: unicode.nfc(tidy[offset..]),
+    is_blocked: gets_past(free, tidy, offset),
   }
 
-  Explanation { nearest: attempts.nearest(free, edit @rules), dead_end }
+  nearest = attempts.nearest(free, edit @rules, place => @words.moves(word, place))
+  Explanation { nearest, dead_end }
+}
+
+// Branches have the same shape if the same letters lead from them to the same classes, in the same
+// order. Each shape is named by one of its branches. A class's root has a shape of its own.
+fn WordList.shapes(self) -> List<Size> {
+  var shapes: List<Size> = List.filled_by(@branches.size, id => id)
+  var named = Map<(List<(LetterId, Size)>, List<ClassId>), Size>()
+
+  // A branch comes before its children.
+  for id in reverse @grammar.lexicon.classes.size..@branches.size {
+    children = @branches[id].children.map(((letter, child)) => (letter, shapes[child]))
+    followers = @branches[id].entries.flat_map(entry => entry.next)
+    shapes[id] = named.get_or_insert((children, followers), id)
+  }
+
+  shapes
+}
+
+// Without the rules, any root fits anywhere if its letters can be deleted. Most of a large tree is
+// the same few endings, so each shape is only walked once at each offset.
+fn Analyzer.outline(edit self, word: Word) -> Outline<Place> {
+  if @shapes.is_empty() { @shapes = @words.shapes() }
+  outline.explore(first_place, place => @words.moves(word, place), place => place.key(@shapes))
+}
+
+// It's two numbers, since that's much quicker to look up than a Place.
+fn Place.key(self, shapes: [Size]) -> (i32, u32) {
+  match @spot {
+    :inside(branch) => (i32(shapes[branch]), u32(@offset))
+    :before(class, needs_boundary) => (i32(-1 - 2 * class - Int(needs_boundary)), u32(@offset))
+  }
+}
+
+// Says whether whole parts end here. Inserted letters alone don't make one.
+fn Place.is_after_part(self, word: Str) -> Bool {
+  @spot is :before(_, true) and not alphabet.has_mark_at(word, @offset)
+}
+
+// Says whether whole parts match more of a word than this many bytes.
+fn gets_past(free: Outline<Place>, word: Str, offset: Size) -> Bool {
+  free.places.any(
+    found => found is some(place) and place.offset > offset and place.is_after_part(word)
+  )
 }
 
 // Returns the node where whole parts get furthest into a word, and how many bytes they match.
@@ -399,8 +445,7 @@ fn furthest(
   var best_node = network.start, best: (Size, Int, Bool) = (0, 0, true)
   for node, position in explored.positions {
     some(Position { place, standing }) = position else continue
-    has_root = place.spot is :before(_, true)  // Inserted letters alone don't make one.
-    if not has_root or alphabet.has_mark_at(word, place.offset) { continue }
+    if not place.is_after_part(word) { continue }
 
     // Of the walks that get equally far, prefer the fewest swaps, and then one whose spelling
     // doesn't count on what follows.

@@ -9,6 +9,7 @@ import ./lattice { Lattice, Move, Step }
 import ./lexicon { ClassId, Lexicon, PartId, end_class, start_class }
 import ./monitors { Monitors }
 import ./network { Network }
+import ./outline
 import ./pairs { PairId, Pairs, Under }
 import ./readings
 
@@ -362,9 +363,9 @@ pub fn Generator.each_reading<E>(
 
 // Returns none if the classes allow no parts with these names.
 pub fn Generator.nearest_attempt(edit self, request: Str) -> Attempt? {
-  var no_rules = Monitors.without_rules()
-  all = @index.explore(@grammar.pairs, split_request(request), edit no_rules)
-  attempts.nearest(all, edit @speller.rules)
+  (possible, names) = (@grammar.pairs, split_request(request))
+  all = outline.explore(first_place, place => @index.moves(possible, names, place), place => place)
+  attempts.nearest(all, edit @speller.rules, place => @index.moves(possible, names, place))
 }
 
 // Why the classes allow no parts with a request's names.

@@ -85,14 +85,11 @@ pub fn Analyzer.dead_end_with_swaps(edit self, typed: Str) -> DeadEnd? {
     furthest(allowed, tidy, edit @rules, to => paths.cost(to) else panic("the node was reached"))
   if offset <= plain_offset { return none }
 
-  var no_rules = Monitors.without_rules()
-  free = @words.explore(word, edit no_rules)
-  (_, free_offset) = furthest(free, tidy, edit no_rules, _ => 0)
   path = paths.path(node) else panic("the node was reached")
   DeadEnd {
     parts: path.edges.filter_map(index => part_on(allowed.edges[index])),
     rest: unicode.nfc(tidy[offset..]),
-    is_blocked: free_offset > offset,
+    is_blocked: gets_past(@outline(word), tidy, offset),
   }
 }
 

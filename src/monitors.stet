@@ -125,8 +125,6 @@ pub fn Monitors.new(all: [Rule], pair_count: Size) -> Monitors {
   Monitors { all: all.map(rule => Monitor(rule, pair_count)), rules: proof_only(all) }
 }
 
-pub fn Monitors.without_rules() -> Monitors { Monitors { all: [], rules: proof_only([]) } }
-
 // The standing after the word's first edge. Its last edge is passed to `advance`, as any pair is.
 pub fn Monitors.start(self) -> Standing {
   claim @means(result, first_states(@rules))
