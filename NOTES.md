@@ -1,7 +1,7 @@
 # Notes
 
 ## Open questions
-- **Should a grammar be able to say that a mark is never punctuation?** A mark may be a letter or part of one, as in `t'`. Ignoring it would break rules 1, 2 and 8 for a word such as `mat'`, and keeping it would break rule 11 for `'mat'`. So both are tried, and `mat'` gets the readings of `mat` too. If it has no reading either way, it's explained as `mat`, as the ticket says, though its reader may have meant the letter.
+None.
 
 ## Rules that must always hold
 1. Every word that's generated analyzes back to the parts that made it.

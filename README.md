@@ -102,6 +102,13 @@ The first three also declare their pairs. A set before the colon, as in `Vowel:0
 
 In rules, patterns and pairs, write `%` before a sign that's part of a letter, as in `a%:` for the letter `a:`. A plain `a:` still means an underlying `a`, so `check` warns of each term in a context or a pattern that has a colon and looks like a declared letter. If you do mean the underlying `a`, write `a:?`.
 
+### What's easy to get wrong
+`check` says nothing of these.
+- **A capital that's declared for one name is no longer read as a small letter.** With the letter `Q` for `Qusqu`, `Qhari` isn't found as `qhari`. So names are best listed in small letters.
+- **`a:\e` is two pairs,** `a:` and then `\e`. It doesn't mean an `a` that's written as anything but `e`.
+- **An empty choice, as in `s |`, always matches.** So `a:i <=> t _ s |` changes every `a` after `t`.
+- **`Nasal:m` includes `m:m`, if `m` is in the set.** So `Nasal:m <=> _ p` also bans every plain `m` that isn't before `p`.
+
 ## Looking up a word
 A `typed` declaration has letters from `letters` on its left. A way may have any characters that a letter may have, and needn't be in the alphabet. The way `0` leaves the letter out. `check` warns of the way `=`, which is usually a second declaration that lacks its `typed`. Declarations add up, and never change what `analyze` and `generate` find.
 
@@ -161,12 +168,13 @@ The proofs don't say that a run ends, or that it doesn't crash or run out of mem
 **Only tested,** by examples and against a separate brute-force model on thousands of small made-up grammars. Those have accents, capitals and apostrophes, sets, patterns, bare letters and `?`, forms with and without dots, shared parts, forms and glosses, one or two start classes, and swaps.
 - **What one rule means.** The proofs take each rule's own verdict on a row as given. That it follows the tables above, for operators and contexts, is only tested.
 - **Reading the grammar's file,** including a form's dots, declarations over several lines, accents in either form and the slips that are refused, and that moving rules around in it leaves the same letters, word list and rules. So is reading `typed` declarations, and that they change nothing that `analyze` and `generate` print.
-- **What's typed and printed:** passing `--limit` to both directions, splitting a request into names, understanding a reader's capitals and apostrophes, joining generation's two searches (for parts, and then for their spellings) and their reports about the limit, and printing what's found, in order. The whole round trip is also tried on 100,000 roots.
+- **What's typed and printed:** passing `--limit` to both directions, splitting a request into names, understanding a reader's capitals (each of Unicode's is tried) and apostrophes, joining generation's two searches (for parts, and then for their spellings) and their reports about the limit, and printing what's found, in order. The whole round trip is also tried on 100,000 roots.
 - **What `lookup` shows:** matching ways to pieces of a word, each reading's fewest swaps and its spelling, and their order. So is that `generate` builds each word that's shown, and that the readings with 0 swaps are those of `analyze`. It's also tried on 100,000 roots, and on a word with 50,000 swaps.
 - **Which characters are punctuation,** which is tried on every character, which marks each line shows, and that marks alone print nothing. So is that punctuation costs `lookup` no reading and no swap. A word with 100,000 marks at each end is tried too.
 - **That composed accents come apart again.** That's tried with every assigned character that can begin a letter.
 - **That a notice about the limit is true,** so that a higher limit really shows more.
-- **The nearest attempt** is the nearest, and the rules that are named are broken at the places shown.
+- **The nearest attempt** is the nearest, and the rules that are named are broken at the places shown. So is that sharing work among roots changes no attempt, even in a tie.
 - **How far a word with no reading is followed,** whether the rules or the word list stopped it, and that an attempt with another first part doesn't hide that. The same goes for how far swaps get, and with how few.
 - **The sample grammar's old spellings and swaps.**
-- **That a request with many stars and no word to show is answered quickly.**
+- **The warnings of `check`.**
+- **Speed:** that a request with many stars and no word to show is answered quickly, and so are unknown words and low limits with tens of thousands of roots that form compounds.
