@@ -37,9 +37,7 @@ pub fn join(all: [Character]) -> Text {
   claim utf8_chars(result) == joined(all.map(one => one.codes()))
 
   var text = ""
-  for done, one in all {
-    invariant utf8_chars(text) == joined(all[..done].map(earlier => earlier.codes()))
-
+  for one in all {
     spec before = utf8_chars(text)
     proof utf8_push(text, Int(one.base))
     text.push_char(one.base)

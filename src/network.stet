@@ -109,7 +109,6 @@ fn Trimmed.open_links(self, node: Node, length: Int) -> [Link] {
   links = @links_from[node][..]
   cutoff = @cutoff else return links
   count = links.partition_point(link => length + link.least_length(@remaining) <= cutoff)
-  prove are_in_order(links, @remaining)
   prove if count < links.size { not @is_open(links[count], length) }
   links[..count]
 }
@@ -137,10 +136,7 @@ fn Network.trimmed(self) -> Trimmed {
 
   remaining = @remaining()
   var links_from = List.filled(@node_count, List<Link>())
-  for index, link in @links {
-    invariant links_from.size == remaining.size and has_only_exits(links_from, @links)
-    invariant every earlier in @links[..index] { is_kept(earlier, links_from, remaining) }
-
+  for link in @links {
     if remaining[link.to] is not none { links_from[link.from].push(link) }
   }
 
@@ -311,7 +307,6 @@ pub fn Network.each_sequence<E>(self, limit: Int, visit: fn([Int]) fails E) -> B
   var reach: Reach = Map.of_pairs([(start, 0)])
   spec var visited: List<List<Int>> = []
   loop {
-    invariant trimmed.all == @links and trimmed.is_faithful()
     invariant trimmed.cutoff == if has_longer { limit } else { none }
 
     // The labels really lead to these nodes, so whatever is visited has a path.

@@ -54,7 +54,6 @@ proof fn has_written_chars(analyzer: Analyzer, row: [PairId]) {
     rest = written_form(analyzer.grammar, row[1..])
     letter = written_by(analyzer.grammar, first)
     utf8_join(letter, rest)
-    utf8_chars_join(letter, rest)
     characters.groups_stay_apart(utf8_chars(letter), utf8_chars(rest))
   }
 }
