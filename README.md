@@ -154,7 +154,7 @@ A mark can also be a letter or part of one, or for `lookup`, part of a way. A re
 - For `lookup`, only the number of readings is proved. It counts each sequence of parts once if a spelling of it within the limit could be typed as the word, and reports any that the limit hides. Finding the ways in the word, and choosing the lines to show, are only tested.
 - A form is split into the longest letters that fit, from the left, and never between a character and its accent. The letters spell it exactly, and a form that can be split in that way is never refused. So if `ch` is a letter, it doesn't become `c` and `h`. In a form with dots, this is proved of each piece between them.
 
-Before it searches, the program prepares the word: it adapts capitals and apostrophes to the alphabet, and measures the punctuation at each end. The proofs about analysis and `lookup` start from that prepared word. It's proved that a word with only the alphabet's own characters, each with accents that it has there, keeps them all. The rest of preparing is only tested, including that it drops nothing from inside any other word, such as the comma in `wasi,pi`.
+Before it searches, the program prepares the word: it adapts capitals and apostrophes to the alphabet, and measures the punctuation at each end. The proofs about analysis and `lookup` start from that prepared word. It's proved that a word with only the alphabet's own characters, each with just the accents that it has in some letter, keeps them all. The rest of preparing is only tested, including that it drops nothing from inside any other word, such as the comma in `wasi,pi`.
 
 [src/readings.stet](src/readings.stet) defines a reading. [src/promises.stet](src/promises.stet) has the claims about the round trip, punctuation, the order of the rules and swaps, and src/proofs/ has the lemmas.
 
