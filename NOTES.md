@@ -12,38 +12,37 @@ None.
 6. When I'm told that a rule blocked a word, that rule really is broken at the place shown, and no attempt goes wrong in fewer places.
 7. A nearest attempt with another root never hides how far my word could be followed. The root is taken to be the first part.
 8. `lookup` shows every reading that the declared swaps reach within the limit, once, with its fewest swaps. Each word that it shows is one that `generate` builds from those parts.
-9. The readings with 0 swaps are just those that `analyze` shows.
-10. `typed` declarations never change what `analyze` and `generate` find.
-11. Punctuation around a word never costs it a reading.
-12. Nothing inside a word is ever ignored.
-13. A capital that no written letter has, accents and all, is read as its small letter.
+9. Swaps only add readings to `lookup`. Its readings with 0 swaps are just those that `analyze` shows, and `typed` declarations never change what `analyze` and `generate` find.
+10. Punctuation around a word never costs it a reading, and nothing inside a word is ever ignored.
+11. A capital that no written letter has, accents and all, is read as its small letter.
 
 ## Other rules
-- A reading's length is its underlying letters, plus the letters that rules insert, plus one for each part. The limit is the same in both directions, and is 100 unless `--limit` says otherwise.
+### Letters and grammars
+- A letter can't be `0`, begin with a combining mark, or contain `.`, `+` or a space. A gloss can't contain `+`.
+- An accented letter is the same letter whether it's one character or a letter and a combining mark.
 - Two letters that meet stay two, even if they look like a third, and even if a rule writes or inserts one of them. So `puriq+hina` has `q` and `h`, and a rule about `qh` doesn't touch them. Analysis tries both ways of reading the characters.
 - A form isn't split another way if its longest letters lead nowhere. With the letters `c`, `ch` and `hu`, the form `chu` is refused, and has to be written `c.hu`.
-- One nearest attempt is shown. It's the one that breaks rules in the fewest places, and of those the shortest. A tie is settled by the word list and the pairs, and never by the order of the rules.
-- A word that breaks a rule and also has an unlisted suffix needn't be told which rule. If it has no whole attempt, it's only said that the rules stopped it.
-- Readings come in the order of the word list, and the spellings of one reading in the order of their characters, where an accent counts as a character after its letter.
 - Entries with the same form and gloss are one part, even in different classes.
-- In a word to analyze, an apostrophe that no written letter has is read as one that the alphabet does have. `generate` takes its names exactly.
-- The rest of a word that an explanation quotes is as it was read. So `wasiZ` leaves "z", even if there's no letter `z`.
-- An `İ` with more accents is read as an `i` with those, unless a written letter has `i` with the dot and just those.
-- An accented letter is the same letter whether it's one character or a letter and a combining mark. A form is never split between a character and its accent, so there's no `nn` in `anña`.
-- A letter can't be `0`, begin with a combining mark, or contain `.`, `+` or a space. A gloss can't contain `+`.
 - A class's name counts wherever the class is declared, and whatever it looks like. So in a grammar with a class named `2`, the gloss `1->2` is a mistake.
 - Two `=>` rules for the same pair both have to hold, and their contexts aren't joined. `check` warns of that, and of classes that no word can use.
+- In a `typed` declaration, the `=` needs a space on each side, and may be on a later line. It's the first `=` after the first word, so `typed = = 0` is about a letter `=`.
 - Only a grammar's first mistake is reported. A term that matches no allowed pair is a mistake, and so are brackets nested 500 deep or more.
+
+### What's typed
+- Blank lines of input are skipped, spaces around a word or a request are ignored, and punctuation alone is never read as the word with no letters. So that word can only be analyzed as the argument `""`.
+- In a word to analyze, an apostrophe that no written letter has is read as one that the alphabet does have.
+- An `İ` with more accents is read as an `i` with those, unless a written letter has `i` with the dot and just those. An `İ` that's read as `i` matches the ways that `i` does, and the way `İ`.
+- A way is matched a character at a time, so the way `ß` doesn't match `SS`. It matches in capitals and with any apostrophe even if the alphabet tells those apart, and that costs a swap.
+
+### What's shown
+- Readings come in the order of the word list, whatever marks they need. The spellings of one reading come in the order of their characters, where an accent counts as a character after its letter.
+- Parts that fit with more marks or fewer are shown once, with their fewest swaps, and then with the fewest marks at the start, and then at the end. The line about the limit chooses its marks in the same way, from all the readings of any length. `lookup` prints a heading whenever the marks change.
+- One nearest attempt is shown, unless there's a reading, even one that the limit hides. It's the one that breaks rules in the fewest places, and of those the shortest, and it may be longer than the limit.
+- In an explanation, a tie is settled by the word list and the pairs, and never by the order of the rules or of the `typed` declarations.
+- A word that breaks a rule and also has an unlisted suffix needn't be told which rule. If it has no whole attempt, it's only said that the rules stopped it.
+- The rest of a word that an explanation quotes is as it was read. So `wasiZ` leaves "z", even if there's no letter `z`.
 - If a request to `generate` fits several sequences of parts, those that the rules block are only explained if none gives a word.
-- The nearest attempt may be longer than the length limit. It isn't shown if there's a reading, even one that the limit hides.
-- Blank lines of input are skipped, and spaces around a word are ignored. So a word with no written letters can only be analyzed as the argument `""`.
-- `analyze` and `lookup` ignore the marks that README.md lists, and spaces among them, at both ends of a word. They also show the readings in which the nearest of those marks belong to the word, as letters or, for `lookup`, as ways.
-- Such a reading is shown with the marks that it needs. Parts that fit with more marks or fewer are shown once, with their fewest swaps, and then with the fewest marks at the start, and then at the end. The order of readings doesn't depend on their marks, and `lookup` prints a heading whenever the marks change.
-- The line about the limit chooses its marks in the same way, from all the readings of any length. "No reading" and its explanation never have any.
-- Input that's all marks and spaces prints nothing, unless some of its marks spell a word. It's never read as the word with no letters.
-- In a `typed` declaration, the `=` needs a space on each side, and may be on a later line. It's the first `=` after the first word, so `typed = = 0` is about a letter `=`. A later `=` is a way, and `check` warns once of each line that has one.
-- A way is matched a character at a time, so the way `ß` doesn't match `SS`. An `İ` that's read as `i` matches the ways that `i` does, and the way `İ`. A way matches in capitals and with any apostrophe even if the alphabet tells those apart, and that costs a swap.
-- If the limit hides a spelling, but the same parts have a shorter one with more swaps, `lookup` shows that one and says nothing of the limit.
-- Of the parts that swaps get equally far with equally few swaps, the order of the `typed` declarations doesn't choose which are shown.
-- The sample grammar's `I` has no old spelling, so only `lookup` finds `yawarnenqa`.
-- In the sample grammar, `U` may be written `o` wherever `u` may, unless it has to be lowered. It's lowered before `mu` and `chi` in their old spellings too, so `aparqamoq` has a reading, and `aparqomoq` and `aparqumoq` have none.
+
+### The sample grammar
+- `I` has no old spelling, so only `lookup` finds `yawarnenqa`.
+- `U` may be written `o` wherever `u` may, unless it has to be lowered. It's lowered before `mu` and `chi` in their old spellings too, so `aparqamoq` has a reading, and `aparqomoq` and `aparqumoq` have none.

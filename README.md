@@ -40,8 +40,8 @@
 - `lookup` takes a word [as a reader types it](#looking-up-a-word), with the swaps that the grammar declares.
 - `analyze` and `lookup` ignore [the punctuation around a word](#punctuation).
 - With no words after the grammar, `analyze`, `lookup` and `generate` answer each line of standard input.
-- `generate` takes each part's form, its gloss or `form=gloss`. A `*` stands for any one part.
-- `--limit N` sets the length limit, which is otherwise 100. A reading's length is its underlying letters, plus its inserted letters, plus one for each part. If the limit hides a reading, a line says so.
+- `generate` takes each part's form, its gloss or `form=gloss`, with just the grammar's capitals, apostrophes and punctuation. A `*` stands for any one part.
+- `--limit N` sets the length limit, which is the same in both directions, and is otherwise 100. A reading's length is its underlying letters, plus its inserted letters, plus one for each part. If the limit hides a reading, a line says so.
 - The exit code is 0 if a reading was shown for every word, 1 if not or if `check` has a warning, and 2 for a mistake in the grammar or the command line, or a file that can't be read. If the output can't be written, it's 101, or 141 for a closed pipe.
 
 ## Writing a grammar
@@ -110,7 +110,7 @@ In rules, patterns and pairs, write `%` before a sign that's part of a letter, a
 - **`Nasal:m` includes `m:m`, if `m` is in the set.** So `Nasal:m <=> _ p` also bans every plain `m` that isn't before `p`.
 
 ## Looking up a word
-A `typed` declaration has letters from `letters` on its left. A way may have any characters that a letter may have, and needn't be in the alphabet. The way `0` leaves the letter out. `check` warns of the way `=`, which is usually a second declaration that lacks its `typed`. Declarations add up, and never change what `analyze` and `generate` find.
+A `typed` declaration has letters from `letters` on its left. A way may have any characters that a letter may have, and needn't be in the alphabet. The way `0` leaves the letter out. `check` warns once of each line that has the way `=`, which is usually a second declaration that lacks its `typed`. Declarations add up, and never change what `analyze` and `generate` find.
 
 Each use of a way is one *swap*, and a word may have any number.
 - A swap replaces one whole written letter, even one that a rule changed or inserted. `typed h = j` doesn't touch `qh`, but does touch the `h` of `puriq+hina`. The rules see the right spelling, and all have to hold.
