@@ -3,8 +3,8 @@ import unicode
 import server/scenarios { CommandResult, run_command }
 import ./analysis { Analyzer }
 import ./grammar
-import ./main
 import ./model
+import ./tool { lines, with_tool }
 
 const names = """
   letters a Á i u k ll n N ñ p q s sh w
@@ -32,15 +32,8 @@ const work = """
     iki   two
   """
 
-fn with_tool(scene: fn()) {
-  files: List<(Str, [u8])> = [("names", names), ("work", work)]
-  scenarios.run(main.main, autostart: false, files: files, scene)
-}
-
-fn lines(all: [Str]) -> Text { all.join("\n") + "\n" }
-
 test "a capital only stays one if a letter has it with the same accents" with scenarios {
-  with_tool(() => {
+  with_tool([("names", names)], () => {
     expect run_command("analyze names Ñanpi Ñan ¿Allqupi? Ánkashpi Nasqa NASQAPI Nina")
       == CommandResult {
         exit_code: 1,
@@ -59,7 +52,7 @@ test "a capital only stays one if a letter has it with the same accents" with sc
 }
 
 test "reading a capital as its small letter takes no swap" with scenarios {
-  with_tool(() => {
+  with_tool([("names", names)], () => {
     expect run_command("lookup names Ñanpi Allcu Nasca") == CommandResult {
       stdout: lines([
         "Ñanpi: 0 swaps",
@@ -74,7 +67,7 @@ test "reading a capital as its small letter takes no swap" with scenarios {
 }
 
 test "İ is read as i, and I is never read as ı" with scenarios {
-  with_tool(() => {
+  with_tool([("work", work)], () => {
     expect run_command("analyze work İş ŞİŞ ışık Işık") == CommandResult {
       exit_code: 1,
       stdout: lines([
@@ -89,7 +82,7 @@ test "İ is read as i, and I is never read as ı" with scenarios {
 }
 
 test "swaps and punctuation are found in their places after an İ" with scenarios {
-  with_tool(() => {
+  with_tool([("work", work)], () => {
     expect run_command("lookup work «İş», İQİ. İqiz") == CommandResult {
       exit_code: 1,
       stdout: lines([

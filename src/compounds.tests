@@ -1,6 +1,6 @@
 // Runs simi on a grammar in which a noun may follow a noun. test/compounds.sh has the large ones.
 import server/scenarios { CommandResult, run_command }
-import ./main
+import ./tool { lines, with_tool }
 
 const compound = """
   letters a i u k m n p r s t w y
@@ -17,15 +17,8 @@ const compound = """
     Vowel:0 <=> _ + Vowel
   """
 
-fn with_tool(scene: fn()) {
-  files: List<(Str, [u8])> = [("compound", compound)]
-  scenarios.run(main.main, autostart: false, files: files, scene)
-}
-
-fn lines(all: [Str]) -> Text { all.join("\n") + "\n" }
-
 test "the compounds within the limit are listed, and the others are reported" with scenarios {
-  with_tool(() => {
+  with_tool([("compound", compound)], () => {
     expect run_command("generate compound *+* --limit 9") == CommandResult {
       stdout: lines([
         "wasuma\twasi+uma\thouse+head",
@@ -43,7 +36,7 @@ test "the compounds within the limit are listed, and the others are reported" wi
 }
 
 test "a compound with no reading is explained with its own roots" with scenarios {
-  with_tool(() => {
+  with_tool([("compound", compound)], () => {
     expect run_command("analyze compound yakuwasimantakama wasiumapi") == CommandResult {
       exit_code: 1,
       stdout: lines([

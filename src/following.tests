@@ -3,7 +3,7 @@ import unicode
 import server/scenarios { CommandResult, run_command }
 import ./analysis { Analyzer }
 import ./grammar
-import ./main
+import ./tool { lines, with_tool }
 
 const joined = """
   letters a i u k n p s w ک ت ا ب ه \u{200c} स त् व \u{1100} \u{1161} \u{11af}
@@ -18,15 +18,8 @@ const joined = """
     kuna  PL
   """
 
-fn with_tool(scene: fn()) {
-  files: List<(Str, [u8])> = [("joined", joined)]
-  scenarios.run(main.main, autostart: false, files: files, scene)
-}
-
-fn lines(all: [Str]) -> Text { all.join("\n") + "\n" }
-
 test "a part is found though it's displayed as one with what follows" with scenarios {
-  with_tool(() => {
+  with_tool([("joined", joined)], () => {
     words = "wasi\u{200c}kuna wasikuna\u{200c}pi کتاب\u{200c}ها सत्व 갈 wasíkuna"
     expect run_command("analyze joined {words}") == CommandResult {
       exit_code: 1,
@@ -49,7 +42,7 @@ test "a part is found though it's displayed as one with what follows" with scena
 }
 
 test "swaps get up to a non-joiner too" with scenarios {
-  with_tool(() => {
+  with_tool([("joined", joined)], () => {
     expect run_command("lookup joined huasi\u{200c}kuna") == CommandResult {
       exit_code: 1,
       stdout: lines([

@@ -1,6 +1,9 @@
 // These tests run the real main on a simulated machine.
 import server/scenarios { CommandResult, run_command }
 import ./samples
+import ./tool { lines, with_tool }
+
+const tiny = "letters a k\nstart Root\nclass Root -> end\n  ka be\n"
 
 const awkward = """
   letters a n nn ñ Q q’ ' -
@@ -57,35 +60,15 @@ fn with_context(context: Str) -> Text {
     """
 }
 
-fn with_tool(scene: fn()) {
-  (arrow, note) = (with_entry("ice frozen ->end"), with_entry("wasi house// note"))
-  (group, spaced) = (with_context("[a | i]:0"), with_context("[a | i] :0"))
-  files: List<(Str, [u8])> = [
-    ("quechua", samples.quechua),
-    ("endless", samples.endless),
-    ("tiny", "letters a k\nstart Root\nclass Root -> end\n  ka be\n"),
-    ("awkward", awkward),
-    ("long", long),
-    ("marks", marks),
-    ("odd", "letters a\nstart end\n"),
-    ("bad", "letters a k\nstart Root\nclass Root -> end\n  ki be\n"),
-    ("arrow", arrow),
-    ("note", note),
-    ("group", group),
-    ("spaced", spaced),
-  ]
-  scenarios.run(main, autostart: false, files: files, scene)
-}
-
 test "check sums up a good grammar" with scenarios {
-  with_tool(() => {
+  with_tool([("tiny", tiny)], () => {
     expect run_command("check tiny")
       == CommandResult { stdout: "2 letters, 1 root or suffix, 0 rules\n" }
   })
 }
 
 test "check gives exit code 1 for a warning" with scenarios {
-  with_tool(() => {
+  with_tool([("odd", "letters a\nstart end\n")], () => {
     expect run_command("check odd") == CommandResult {
       exit_code: 1,
       stdout: lines([
@@ -97,7 +80,7 @@ test "check gives exit code 1 for a warning" with scenarios {
 }
 
 test "a grammar that can't be used gives exit code 2" with scenarios {
-  with_tool(() => {
+  with_tool([("bad", "letters a k\nstart Root\nclass Root -> end\n  ki be\n")], () => {
     expect run_command("check bad") == CommandResult {
       exit_code: 2,
       stderr: "simi: bad:4: in `ki`, no declared letter begins `i`\n",
@@ -110,7 +93,8 @@ test "a grammar that can't be used gives exit code 2" with scenarios {
 }
 
 test "a slip in a gloss is refused, with its line and how to write it" with scenarios {
-  with_tool(() => {
+  (arrow, note) = (with_entry("ice frozen ->end"), with_entry("wasi house// note"))
+  with_tool([("arrow", arrow), ("note", note)], () => {
     expect run_command("analyze arrow ices") == CommandResult {
       exit_code: 2,
       stderr: "simi: arrow:4: the gloss has an arrow in `->end`. Write a space on each side of `->`\n",
@@ -124,7 +108,7 @@ test "a slip in a gloss is refused, with its line and how to write it" with scen
 }
 
 test "a colon that touches a group is refused, and one after a space isn't" with scenarios {
-  with_tool(() => {
+  with_tool([("group", with_context("[a | i]:0")), ("spaced", with_context("[a | i] :0"))], () => {
     expect run_command("check group") == CommandResult {
       exit_code: 2,
       stderr: "simi: group:4: a colon can't join a group. Name a set, as in `Vowel:0`, or for two "
@@ -136,10 +120,8 @@ test "a colon that touches a group is refused, and one after a space isn't" with
   })
 }
 
-fn lines(all: [Str]) -> Text { all.join("\n") + "\n" }
-
 test "analyze finds a root under many suffixes, and gives every reading" with scenarios {
-  with_tool(() => {
+  with_tool([("quechua", samples.quechua)], () => {
     expect run_command("analyze quechua yachachikamuchkarqankichikraqsi wasin Qollqeyoq")
       == CommandResult {
         stdout: lines([
@@ -154,7 +136,7 @@ test "analyze finds a root under many suffixes, and gives every reading" with sc
 }
 
 test "start classes and pairs may be on the lines below their keyword" with scenarios {
-  with_tool(() => {
+  with_tool([("long", long)], () => {
     expect run_command("analyze long wasi puriku purika") == CommandResult {
       stdout: lines(["wasi\twasi\thouse", "puriku\tpurikU\tstroll", "purika\tpurikU\tstroll"]),
     }
@@ -162,7 +144,7 @@ test "start classes and pairs may be on the lines below their keyword" with scen
 }
 
 test "analyze reads lines, and goes on after a word with no reading" with scenarios {
-  with_tool(() => {
+  with_tool([("tiny", tiny)], () => {
     expect run_command("analyze tiny", input: concat(["a\tb\r\n\n", [0xff], "\n ka "]))
       == CommandResult {
         exit_code: 1,
@@ -178,7 +160,7 @@ test "analyze reads lines, and goes on after a word with no reading" with scenar
 }
 
 test "analyze says when the limit hides readings" with scenarios {
-  with_tool(() => {
+  with_tool([("endless", samples.endless), ("tiny", tiny)], () => {
     expect run_command("analyze endless a --limit 3") == CommandResult {
       stdout: lines([
         "a\ta\troot",
@@ -197,7 +179,7 @@ test "analyze says when the limit hides readings" with scenarios {
 }
 
 test "generate has the same limit, and one argument that fails gives exit code 1" with scenarios {
-  with_tool(() => {
+  with_tool([("long", long)], () => {
     hidden = "every reading is longer than the limit of 5, which --limit can raise"
     expect run_command("generate long house stroll --limit 5")
       == CommandResult { exit_code: 1, stdout: lines(["wasi\twasi\thouse", "stroll: {hidden}"]) }
@@ -209,7 +191,7 @@ test "generate has the same limit, and one argument that fails gives exit code 1
 // The root counts for 2, and each silent suffix for 1.
 test "both directions stop at the same length, whether it's raised or not" with scenarios {
   (option, limit) = each(("--limit 4", 4), ("", 100), ("--limit 120", 120))
-  with_tool(() => {
+  with_tool([("endless", samples.endless)], () => {
     request = "root" + "+AGAIN".repeat(limit - 2)
     longest = "a\ta{"+0".repeat(limit - 2)}\t{request}"
     expect run_command("generate endless {request} {option}").stdout.lines()[0] == longest
@@ -220,7 +202,7 @@ test "both directions stop at the same length, whether it's raised or not" with 
 }
 
 test "every line that generate prints, analyze prints for the same word" with scenarios {
-  with_tool(() => {
+  with_tool([("quechua", samples.quechua)], () => {
     generated = run_command("generate quechua", input: "qullqi+*+*\npuri+*+*+*\n*+3.POSS\n")
     expect generated.exit_code == 0 and generated.stdout.lines().size > 2000
     expect generated.stdout.contains("puriqhinachu\tpuri+q+hina+chu\twalk+AGENT+LIKE+QUESTION\n")
@@ -232,7 +214,7 @@ test "every line that generate prints, analyze prints for the same word" with sc
 }
 
 test "words that are awkward to type come back through the command line" with scenarios {
-  with_tool(() => {
+  with_tool([("awkward", awkward)], () => {
     found = CommandResult {
       stdout: lines(["anña\tanña\taccent", "Qaq’'\tQaq’'\tmarks", "-a\t-a\tdash"]),
     }
@@ -248,7 +230,7 @@ test "words that are awkward to type come back through the command line" with sc
 }
 
 test "generate finds names that the grammar's file has with combining marks" with scenarios {
-  with_tool(() => {
+  with_tool([("marks", marks)], () => {
     found = CommandResult { stdout: "ñawi\tñawi\tojo pequeño\n".repeat(2) }
     expect run_command(`generate marks ñawi "ojo pequeño"`) == found
     expect run_command("generate marks", input: "n\u{303}awi\nojo pequen\u{303}o\n") == found

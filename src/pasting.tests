@@ -1,6 +1,6 @@
 // Runs simi on words that are pasted with their punctuation, on a simulated machine.
 import server/scenarios { CommandResult, run_command }
-import ./main
+import ./tool { lines, with_tool }
 
 const wasi = """
   letters a i u ch k m n ñ p s t t' w y
@@ -44,15 +44,8 @@ const marked = """
     0      silence
   """
 
-fn with_tool(scene: fn()) {
-  files: List<(Str, [u8])> = [("wasi", wasi), ("marked", marked)]
-  scenarios.run(main.main, autostart: false, files: files, scene)
-}
-
-fn lines(all: [Str]) -> Text { all.join("\n") + "\n" }
-
 test "marks at the ends of an argument are ignored, and capitals stay" with scenarios {
-  with_tool(() => {
+  with_tool([("wasi", wasi)], () => {
     expect run_command(
       `analyze wasi wasipi, ¿Wasichu? «Ñanpi», (wasikuna). “t’antata” ¡wasi!… [ñan]; '"wasita":'`
     )
@@ -73,7 +66,7 @@ test "marks at the ends of an argument are ignored, and capitals stay" with scen
 
 test "marks and spaces around a line are ignored, and a line of marks prints nothing"
     with scenarios {
-  with_tool(() => {
+  with_tool([("wasi", wasi)], () => {
     expect run_command(
       `analyze wasi`,
       input: "« wasipi » .\n—\n—¿ñanchu ?\n\n. . .\n‘t'anta’\n'wasikuna',\n",
@@ -90,7 +83,7 @@ test "marks and spaces around a line are ignored, and a line of marks prints not
 }
 
 test "lookup leaves marks out of its headings, and they aren't swaps" with scenarios {
-  with_tool(() => {
+  with_tool([("wasi", wasi)], () => {
     expect run_command(`lookup wasi ¿Huasicunapi? ‘tanta’, … ñanta.`) == CommandResult {
       stdout: lines([
         "Huasicunapi: 2 swaps",
@@ -106,7 +99,7 @@ test "lookup leaves marks out of its headings, and they aren't swaps" with scena
 
 test "marks inside a word stay, other characters do too, and explanations have no marks"
     with scenarios {
-  with_tool(() => {
+  with_tool([("wasi", wasi)], () => {
     expect run_command(`analyze wasi wasi,pi. (wasikunakama) wasi- *wasi ¿misi? 'wasi, ñan.' ñana!`)
       == CommandResult {
         exit_code: 1,
@@ -135,7 +128,7 @@ test "marks inside a word stay, other characters do too, and explanations have n
 }
 
 test "marks add nothing to a reading's length" with scenarios {
-  with_tool(() => {
+  with_tool([("wasi", wasi)], () => {
     expect run_command(`lookup wasi --limit 8 «huasipi», ¡huasikunapi! (huasicunaz)`)
       == CommandResult {
         exit_code: 1,
@@ -152,7 +145,7 @@ test "marks add nothing to a reading's length" with scenarios {
 }
 
 test "generate takes its names exactly" with scenarios {
-  with_tool(() => {
+  with_tool([("wasi", wasi)], () => {
     expect run_command(`generate wasi wasi+LOC. wasi+LOC`) == CommandResult {
       exit_code: 1,
       stdout: lines([
@@ -166,7 +159,7 @@ test "generate takes its names exactly" with scenarios {
 
 test "a word keeps the marks that spell it, and punctuation that looks the same costs it nothing"
     with scenarios {
-  with_tool(() => {
+  with_tool([("marked", marked)], () => {
     expect run_command("analyze marked", input: "tit'\n‘tit’’.\nMa::\n¡!i!\n'mat'\nmat '\n")
       == CommandResult {
         stdout: lines([
@@ -183,7 +176,7 @@ test "a word keeps the marks that spell it, and punctuation that looks the same 
 }
 
 test "lookup shows parts once, and keeps a mark that saves a swap or is a way" with scenarios {
-  with_tool(() => {
+  with_tool([("marked", marked)], () => {
     expect run_command("lookup marked", input: "‘mat’\n¿?im?\ntit.'\n") == CommandResult {
       stdout: lines([
         "mat: 0 swaps",
@@ -202,7 +195,7 @@ test "lookup shows parts once, and keeps a mark that saves a swap or is a way" w
 test "marks alone print nothing unless they spell a word, and aren't the empty word"
     with scenarios {
   command = each("analyze", "lookup")
-  with_tool(() => {
+  with_tool([("marked", marked)], () => {
     expect run_command("{command} marked — '. . .' ’") == CommandResult {}
     expect run_command("{command} marked (!)").stdout.lines().last() == "!\t!\talone"
     expect run_command("{command} marked \"\"").stdout.lines().last() == "\t0\tsilence"
@@ -212,7 +205,7 @@ test "marks alone print nothing unless they spell a word, and aren't the empty w
 test "the limit's line has the marks that a reading needs, and no reading has none" with scenarios {
   command = each("analyze", "lookup")
   hidden = "every reading is longer than the limit of 1, which --limit can raise"
-  with_tool(() => {
+  with_tool([("marked", marked)], () => {
     expect run_command("{command} marked --limit 1", input: "'tit''\n'mat'\n(!)\n'at'\n")
       == CommandResult {
         exit_code: 1,

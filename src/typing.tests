@@ -1,6 +1,6 @@
 // Runs `simi lookup` on a simulated machine.
 import server/scenarios { CommandResult, run_command }
-import ./main
+import ./tool { lines, with_tool }
 
 const bread = """
   letters a i u k k' l ll m n ñ p s t t' th w
@@ -131,25 +131,8 @@ const signs = """
     kaqi  thing
   """
 
-fn with_tool(scene: fn()) {
-  files: List<(Str, [u8])> = [
-    ("bread", bread),
-    ("whole", whole),
-    ("rules", changing),
-    ("old", older),
-    ("drop", drop),
-    ("long", long),
-    ("slip", slip),
-    ("either", either),
-    ("signs", signs),
-  ]
-  scenarios.run(main.main, autostart: false, files: files, scene)
-}
-
-fn lines(all: [Str]) -> Text { all.join("\n") + "\n" }
-
 test "readings are grouped by their swaps, under the word as it was typed" with scenarios {
-  with_tool(() => {
+  with_tool([("bread", bread)], () => {
     expect run_command("lookup bread tantata Huasicunapi nyanpi T’anta llamcani") == CommandResult {
       stdout: lines([
         "tantata: 0 swaps",
@@ -171,7 +154,7 @@ test "readings are grouped by their swaps, under the word as it was typed" with 
 }
 
 test "a swap replaces one whole letter, goes one way and doesn't chain" with scenarios {
-  with_tool(() => {
+  with_tool([("whole", whole)], () => {
     expect run_command("lookup whole purikjina cjaki qjari puric chaqi chaci") == CommandResult {
       exit_code: 1,
       stdout: lines([
@@ -194,7 +177,7 @@ test "a swap replaces one whole letter, goes one way and doesn't chain" with sce
 
 test "a letter that a rule changed or inserted can be swapped, and the rules still hold"
     with scenarios {
-  with_tool(() => {
+  with_tool([("rules", changing)], () => {
     expect run_command("lookup rules yawarey purico puricamo purikumu") == CommandResult {
       exit_code: 1,
       stdout: lines([
@@ -216,7 +199,7 @@ test "a letter that a rule changed or inserted can be swapped, and the rules sti
 }
 
 test "a reading has its spelling with the fewest swaps, and of those the first" with scenarios {
-  with_tool(() => {
+  with_tool([("old", older)], () => {
     expect run_command("lookup old collque qullqy qollqi") == CommandResult {
       stdout: lines([
         "collque: 2 swaps",
@@ -231,7 +214,7 @@ test "a reading has its spelling with the fewest swaps, and of those the first" 
 }
 
 test "a letter may be left out, and still counts toward the limit" with scenarios {
-  with_tool(() => {
+  with_tool([("drop", drop)], () => {
     expect run_command("lookup drop ima imaina himahina --limit 9") == CommandResult {
       exit_code: 1,
       stdout: lines([
@@ -249,7 +232,7 @@ test "a letter may be left out, and still counts toward the limit" with scenario
 }
 
 test "a word with 31 swaps is answered" with scenarios {
-  with_tool(() => {
+  with_tool([("long", long)], () => {
     word = "ka".repeat(31)
     expect run_command("lookup long {word}") == CommandResult {
       stdout: lines([
@@ -261,7 +244,7 @@ test "a word with 31 swaps is answered" with scenarios {
 }
 
 test "a mistake in a typed declaration gives exit code 2" with scenarios {
-  with_tool(() => {
+  with_tool([("slip", slip)], () => {
     expect run_command(each("check slip", "lookup slip aku")) == CommandResult {
       exit_code: 2,
       stderr: "simi: slip:5: `U` isn't from `letters`, so it's never typed\n",
@@ -270,7 +253,7 @@ test "a mistake in a typed declaration gives exit code 2" with scenarios {
 }
 
 test "check warns of = as a way, and it's still one" with scenarios {
-  with_tool(() => {
+  with_tool([("signs", signs)], () => {
     expect run_command("check signs") == CommandResult {
       exit_code: 1,
       stdout: lines([
@@ -286,7 +269,7 @@ test "check warns of = as a way, and it's still one" with scenarios {
 }
 
 test "a word that nothing fits is told if swaps get further into it" with scenarios {
-  with_tool(() => {
+  with_tool([("bread", bread)], () => {
     expect run_command(
       "lookup bread",
       input: "llamka\nhuasicunapuni\nwasicunapuni\nwasipuni\nmisi\n",
@@ -313,14 +296,14 @@ test "a word that nothing fits is told if swaps get further into it" with scenar
 }
 
 test "of the parts that get equally far, those with the fewest swaps are shown" with scenarios {
-  with_tool(() => {
+  with_tool([("bread", bread)], () => {
     expect run_command("lookup bread tantacunaz").stdout.lines().last()
       == `  with swaps, got as far as tanta+kuna (gathering+PL), but nothing that may follow fits "z"`
   })
 }
 
 test "a rule that stops a word with swaps is blamed, and the limit doesn't matter" with scenarios {
-  with_tool(() => {
+  with_tool([("rules", changing)], () => {
     expect run_command("lookup rules puricomo --limit {each(0, 100)}") == CommandResult {
       exit_code: 1,
       stdout: lines([
@@ -333,7 +316,7 @@ test "a rule that stops a word with swaps is blamed, and the limit doesn't matte
 }
 
 test "a spelling over the limit gives way to one with more swaps, with no notice" with scenarios {
-  with_tool(() => {
+  with_tool([("either", either)], () => {
     expect run_command("lookup either hua --limit 4")
       == CommandResult { stdout: lines(["hua: 0 swaps", "hua\twa\troot"]) }
     expect run_command("lookup either hua --limit 3")
@@ -342,7 +325,7 @@ test "a spelling over the limit gives way to one with more swaps, with no notice
 }
 
 test "a way matches in capitals, whichever letter the alphabet makes of those" with scenarios {
-  with_tool(() => {
+  with_tool([("either", either)], () => {
     expect run_command("lookup either WI")
       == CommandResult { stdout: lines(["WI: 1 swap", "wa\twa\troot"]) }
     expect run_command("lookup either wi").exit_code == 1
