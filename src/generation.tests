@@ -1,5 +1,7 @@
+import server/scenarios { CommandResult, run_command }
 import ./alphabet { Alphabet }
-import ./samples { endless, english, quechua }
+import ./samples { compound, endless, english, quechua }
+import ./tool { lines, with_tool }
 
 fn words(text: Str, request: Str, limit: Int = 100) -> Text {
   loaded = grammar.read(text)
@@ -64,4 +66,22 @@ test "a word decomposes into its letters again, whichever character begins a let
   }
 
   expect tried > 150_000
+}
+
+test "the compounds within the limit are listed, and the others are reported" with scenarios {
+  with_tool([("compound", compound)], () => {
+    expect run_command("generate compound *+* --limit 9") == CommandResult {
+      stdout: lines([
+        "wasuma\twasi+uma\thouse+head",
+        "wasipi\twasi+pi\thouse+LOC",
+        "umawasi\tuma+wasi\thead+house",
+        "umuma\tuma+uma\thead+head",
+        "umayaku\tuma+yaku\thead+water",
+        "umapi\tuma+pi\thead+LOC",
+        "yakuma\tyaku+uma\twater+head",
+        "yakupi\tyaku+pi\twater+LOC",
+        "*+*: other readings are longer than the limit of 9, which --limit can raise",
+      ]),
+    }
+  })
 }

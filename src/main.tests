@@ -120,6 +120,26 @@ test "a colon that touches a group is refused, and one after a space isn't" with
   })
 }
 
+const slip = """
+  letters a k u
+  abstract U
+  pairs U:u
+  typed k = c
+  typed U = o
+  start Root
+  class Root -> end
+    akU  root
+  """
+
+test "a mistake in a typed declaration gives exit code 2" with scenarios {
+  with_tool([("slip", slip)], () => {
+    expect run_command(each("check slip", "lookup slip aku")) == CommandResult {
+      exit_code: 2,
+      stderr: "simi: slip:5: `U` isn't from `letters`, so it's never typed\n",
+    }
+  })
+}
+
 test "analyze finds a root under many suffixes, and gives every reading" with scenarios {
   with_tool([("quechua", samples.quechua)], () => {
     expect run_command("analyze quechua yachachikamuchkarqankichikraqsi wasin Qollqeyoq")

@@ -41,3 +41,19 @@ pub const endless = """
   optional class Again -> end
     0  AGAIN -> Again
   """
+
+// A noun may follow a noun. test/compounds.sh has large grammars of this kind.
+pub const compound = """
+  letters a i u k m n p r s t w y
+  set Vowel = a i u
+  start Noun
+  class Noun -> Noun Case
+    wasi  house
+    uma   head
+    yaku  water
+  optional class Case -> end
+    pi    LOC
+    manta ABL
+  rule hiatus
+    Vowel:0 <=> _ + Vowel
+  """

@@ -1,5 +1,7 @@
 import unicode
+import server/scenarios { CommandResult, run_command }
 import ./samples
+import ./tool { lines, with_tool }
 
 fn warnings_for(more: Str) -> List<Text> {
   loaded = grammar.read("letters a k\nstart Root\nclass Root -> end\n  ka be\n{more}")
@@ -33,6 +35,33 @@ test "an = that's the sign, a letter, a comment or only part of a way isn't poin
   declaration =
     each("typed k\n  = c", "letters =\ntyped = = 0", "typed k = c // =", "typed k = == ≠")
   expect warnings_for(declaration).is_empty()
+}
+
+const signs = """
+  letters a i k q
+  typed k = c
+    q = k
+  typed a = e
+  typed i = = y =
+  start Noun
+  class Noun -> end
+    kaqi  thing
+  """
+
+test "check warns of = as a way, and it's still one" with scenarios {
+  with_tool([("signs", signs)], () => {
+    expect run_command("check signs") == CommandResult {
+      exit_code: 1,
+      stdout: lines([
+        "signs:3: warning: `=` is read as a way here",
+        "signs:5: warning: `=` is read as a way here",
+        "4 letters, 1 root or suffix, 0 rules",
+      ]),
+    }
+
+    expect run_command("lookup signs =aq=")
+      == CommandResult { stdout: lines(["=aq=: 2 swaps", "kaqi\tkaqi\tthing"]) }
+  })
 }
 
 const long_vowels = """

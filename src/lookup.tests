@@ -98,17 +98,6 @@ const long = """
     k'a   AGAIN -> Suffix
   """
 
-const slip = """
-  letters a k u
-  abstract U
-  pairs U:u
-  typed k = c
-  typed U = o
-  start Root
-  class Root -> end
-    akU  root
-  """
-
 // w may be written as hu, which is longer. A typed I is read as i, though it's ı's capital too.
 const either = """
   letters a h i u w
@@ -118,17 +107,6 @@ const either = """
   start Root
   class Root -> end
     wa  root
-  """
-
-const signs = """
-  letters a i k q
-  typed k = c
-    q = k
-  typed a = e
-  typed i = = y =
-  start Noun
-  class Noun -> end
-    kaqi  thing
   """
 
 test "readings are grouped by their swaps, under the word as it was typed" with scenarios {
@@ -240,31 +218,6 @@ test "a word with 31 swaps is answered" with scenarios {
         "qa{"k'a".repeat(30)}\tqa{"+k'a".repeat(30)}\troot{"+AGAIN".repeat(30)}",
       ]),
     }
-  })
-}
-
-test "a mistake in a typed declaration gives exit code 2" with scenarios {
-  with_tool([("slip", slip)], () => {
-    expect run_command(each("check slip", "lookup slip aku")) == CommandResult {
-      exit_code: 2,
-      stderr: "simi: slip:5: `U` isn't from `letters`, so it's never typed\n",
-    }
-  })
-}
-
-test "check warns of = as a way, and it's still one" with scenarios {
-  with_tool([("signs", signs)], () => {
-    expect run_command("check signs") == CommandResult {
-      exit_code: 1,
-      stdout: lines([
-        "signs:3: warning: `=` is read as a way here",
-        "signs:5: warning: `=` is read as a way here",
-        "4 letters, 1 root or suffix, 0 rules",
-      ]),
-    }
-
-    expect run_command("lookup signs =aq=")
-      == CommandResult { stdout: lines(["=aq=: 2 swaps", "kaqi\tkaqi\tthing"]) }
   })
 }
 

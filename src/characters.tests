@@ -1,5 +1,4 @@
 // How a reader's capitals are understood.
-import unicode
 import server/scenarios { CommandResult, run_command }
 import ./analysis { Analyzer }
 import ./grammar

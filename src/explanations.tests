@@ -1,10 +1,30 @@
-// How far a word with no reading is followed, in scripts whose characters join up on the screen.
+// How a word with no reading is explained. report.tests has the wording of each kind of line.
 import unicode
 import server/scenarios { CommandResult, run_command }
 import ./analysis { Analyzer }
 import ./grammar
+import ./samples { compound }
 import ./tool { lines, with_tool }
 
+test "a compound with no reading is explained with its own roots" with scenarios {
+  with_tool([("compound", compound)], () => {
+    expect run_command("analyze compound yakuwasimantakama wasiumapi") == CommandResult {
+      exit_code: 1,
+      stdout: lines([
+        "yakuwasimantakama: no reading",
+        "  got as far as yaku+wasi+manta (water+house+ABL), but nothing that may follow fits \"kama\"",
+        "wasiumapi: no reading",
+        "  nearest attempt: wasi+uma+pi (house+head+LOC)",
+        "  underlying  # w a s i + u m a + p i #",
+        "  written     # w a s i 0 u m a 0 p i #",
+        "                      ^",
+        "  blocked by rule \"hiatus\" (line 11): i:i has to be i:0 here",
+      ]),
+    }
+  })
+}
+
+// These scripts have characters that join up on the screen.
 const joined = """
   letters a i u k n p s w ک ت ا ب ه \u{200c} स त् व \u{1100} \u{1161} \u{11af}
   typed w = hu
