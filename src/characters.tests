@@ -97,6 +97,33 @@ test "swaps and punctuation are found in their places after an İ" with scenario
   })
 }
 
+const dotted = """
+  letters i k n ş
+  typed k = q
+  typed ş = si
+  start Noun
+  class Noun -> end
+    şik  smart
+    iki  two
+  """
+
+test "an İ may be part of a way, and the rest of a word is quoted as it was read" with scenarios {
+  with_tool([("dotted", dotted)], () => {
+    expect run_command("lookup dotted «SİİQ» ikiZ İQİZ.") == CommandResult {
+      exit_code: 1,
+      stdout: lines([
+        "SİİQ: 2 swaps",
+        "şik\tşik\tsmart",
+        "ikiZ: no reading",
+        "  got as far as iki (two), but nothing that may follow fits \"z\"",
+        "İQİZ: no reading",
+        "  no root fits the start of the word",
+        "  with swaps, got as far as iki (two), but nothing that may follow fits \"z\"",
+      ]),
+    }
+  })
+}
+
 fn with_letters(letters: [Text]) -> grammar.Grammar {
   grammar.read("letters {letters.join(" ")}\nstart Root\nclass Root -> end\n  0 root")
 }

@@ -24,6 +24,108 @@ test "a compound with no reading is explained with its own roots" with scenarios
   })
 }
 
+const fox = """
+  letters a b c e f i o s t x
+  pairs o:a
+  set Hiss = s x
+  rule e after a hiss
+    0:e <=> Hiss + _ s #
+  rule no double s
+    s:s /<= s _
+  rule o stays
+    o:a /<= _
+  start Noun
+  class Noun -> Number
+    cat   cat
+    fox   fox
+    boss  boss
+  class Number -> end
+    0     SG
+    s     PL
+  """
+
+test "each request that gives no word is told why, and the others are answered" with scenarios {
+  with_tool([("fox", fox)], () => {
+    expect run_command("generate fox fox+s=PL PL+cat cat+PL+PL cat boss+SG") == CommandResult {
+      exit_code: 1,
+      stdout: lines([
+        "foxes\tfox+s\tfox+PL",
+        "PL+cat: no reading",
+        "  PL can't begin a word",
+        "cat+PL+PL: no reading",
+        "  PL can't follow cat+PL",
+        "cat: no reading",
+        "  the word can't end there",
+        "boss+SG: no reading",
+        "  nearest attempt: boss+0 (boss+SG)",
+        "  underlying  # b o s s #",
+        "  written     # b o s s #",
+        "                      ^",
+        "  blocked by rule \"no double s\" (line 6): s:s is forbidden here",
+      ]),
+    }
+  })
+}
+
+test "a word is told of each rule that it breaks, or that the rules allow no root" with scenarios {
+  with_tool([("fox", fox)], () => {
+    expect run_command("analyze fox faxs faxi") == CommandResult {
+      exit_code: 1,
+      stdout: lines([
+        "faxs: no reading",
+        "  nearest attempt: fox+s (fox+PL)",
+        "  underlying  # f o x + s #",
+        "  written     # f a x 0 s #",
+        "                  ^     ^",
+        "  blocked by rule \"o stays\" (line 8): o:a is forbidden here",
+        "  blocked by rule \"e after a hiss\" (line 4): 0:e is missing before s:s",
+        "faxi: no reading",
+        "  the rules allow no root that fits the start of the word",
+      ]),
+    }
+  })
+}
+
+const bread = """
+  letters a i u k m n p r t t' th
+  abstract U
+  pairs U:u
+  typed t' th = t
+  typed k = c
+  typed u = o
+  rule lowering
+    U:a <=> _ + m
+  start Noun Verb
+  class Noun -> Number
+    thanta  rag
+    t'anta  bread
+    tanta   gathering
+  optional class Number -> end
+    kuna    PL
+  class Verb -> Reflexive
+    puri    walk
+  class Reflexive -> Hither
+    kU      REFL
+  optional class Hither -> end
+    mu      HITHER
+  """
+
+test "a word is followed without swaps, and then further with them" with scenarios {
+  with_tool([("bread", bread)], () => {
+    expect run_command("lookup bread tantacunaz puricomo") == CommandResult {
+      exit_code: 1,
+      stdout: lines([
+        "tantacunaz: no reading",
+        "  got as far as tanta (gathering), but nothing that may follow fits \"cunaz\"",
+        "  with swaps, got as far as tanta+kuna (gathering+PL), but nothing that may follow fits \"z\"",
+        "puricomo: no reading",
+        "  got as far as puri (walk), but nothing that may follow fits \"como\"",
+        "  with swaps, got as far as puri+kU (walk+REFL), but the rules allow nothing that fits \"mo\"",
+      ]),
+    }
+  })
+}
+
 // These scripts have characters that join up on the screen.
 const joined = """
   letters a i u k n p s w ک ت ا ب ه \u{200c} स त् व \u{1100} \u{1161} \u{11af}

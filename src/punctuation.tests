@@ -256,3 +256,50 @@ test "the limit's line has the marks that a reading needs, and no reading has no
       }
   })
 }
+
+test "capitals, apostrophes and marks are all understood in one word" with scenarios {
+  with_tool([("marked", marked)], () => {
+    expect run_command("analyze marked", input: "'mat'.\n‘tit’’\nMa::\n(!)\n…\n") == CommandResult {
+      stdout: lines([
+        "mat\tmat\tgourd",
+        "mat'\tmat'\ttight",
+        "tit’\ttit'\tlead",
+        "Ma:\tma:\tlong",
+        "!\t!\talone",
+      ]),
+    }
+  })
+}
+
+test "lookup's headings have the capitals and apostrophes that were typed" with scenarios {
+  with_tool([("marked", marked)], () => {
+    expect run_command("lookup marked «Mat’» ¿?im? tit.") == CommandResult {
+      stdout: lines([
+        "Mat: 0 swaps",
+        "mat\tmat\tgourd",
+        "Mat’: 0 swaps",
+        "mat'\tmat'\ttight",
+        "?im: 1 swap",
+        "ʔim\tʔim\tstop",
+        "tit: 1 swap",
+        "tit'\ttit'\tlead",
+      ]),
+    }
+  })
+}
+
+test "the limit's line has the marks that a reading with swaps needs" with scenarios {
+  with_tool([("marked", marked)], () => {
+    expect run_command(`lookup marked --limit 2 "(tit')" ¿?im? "'at'" (!)`) == CommandResult {
+      exit_code: 1,
+      stdout: lines([
+        "tit': every reading is longer than the limit of 2, which --limit can raise",
+        "?im: every reading is longer than the limit of 2, which --limit can raise",
+        "at: no reading",
+        "  no root fits the start of the word",
+        "!: 0 swaps",
+        "!\t!\talone",
+      ]),
+    }
+  })
+}

@@ -130,3 +130,36 @@ test "any term with a colon is pointed out just if it's a letter, and the advice
 test "a letter with a colon isn't pointed out outside contexts and patterns" {
   expect warnings_for("letters a: k:0\nset S = a:\npairs k:0\nrule r\n  k:0 => S _").is_empty()
 }
+
+const odd = """
+  pattern Long = a:
+  letters a a: k
+  typed k = c
+    a = e
+  start Root
+  class Lost -> end
+    a   x
+  rule one
+    k:0 => Long _
+  rule two
+    k:0 => _ a:
+  optional class Root -> end
+    ka  be
+  """
+
+test "check prints every kind of warning in the order of their lines" with scenarios {
+  with_tool([("odd", odd)], () => {
+    expect run_command("check odd") == CommandResult {
+      exit_code: 1,
+      stdout: lines([
+        "odd:1: warning: a word can skip every class, and have no parts",
+        "odd:1: warning: `a:` isn't the letter here, which is written `a%:`",
+        "odd:4: warning: `=` is read as a way here",
+        "odd:6: warning: no word can reach the class `Lost`",
+        "odd:10: warning: the rule at line 8 also restricts k:0, so it needs a context of each. If either will do, put both in one rule",
+        "odd:11: warning: `a:` isn't the letter here, which is written `a%:`",
+        "3 letters, 2 roots and suffixes, 2 rules",
+      ]),
+    }
+  })
+}
