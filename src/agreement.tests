@@ -3,6 +3,7 @@ import random
 import unicode
 import ./analysis { Analyzer, Match }
 import ./attempts
+import ./features { Feature, expect_each_often }
 import ./generation { Generator }
 import ./grammar { Grammar }
 import ./lexicon { PartId }
@@ -17,9 +18,18 @@ const high_limit = 60
 
 data OneMore {}
 
-fn count_down(edit left: Int) {
-  left -= 1
-  if left < 0 { fail OneMore {} }
+// Says whether a search finds more than `count` things. It calls its argument for each, and is
+// stopped at the first one too many, since there may be no end to them.
+fn finds_more_than(count: Int, search: fn(fn() fails OneMore) -> Bool fails OneMore) -> Bool {
+  var found = 0
+  _ = search(() => {
+    found += 1
+    if found > count { fail OneMore {} }
+  }) catch _ {
+    return true
+  }
+
+  false
 }
 
 fn make_up(seed: Int) -> Language {
@@ -102,9 +112,10 @@ test "analysis gives the model's readings, or its nearest attempt" (seed: Int) {
     var found = List<(List<PartId>, Text)>()
     has_longer = analyzer.each_reading(word, limit, (shown, parts) => found.push((parts, shown)))
     expect found == pasted_readings(language, by_word, word, limit)
-    var left = found.size
-    _ = analyzer.each_reading(word, high_limit, (_, _) => count_down(edit left)) catch _ { true }
-    expect has_longer == (left < 0)
+    expect has_longer == finds_more_than(found.size, count => {
+      analyzer.each_reading(word, high_limit, (_, _) => count())
+    })
+
     if pasted_readings(language, by_word, word, limit + 1).size > found.size { expect has_longer }
 
     nearest = analyzer.explain(word).nearest else panic("the model has an attempt")
@@ -236,12 +247,10 @@ test "generation gives the model's words, and each analyzes back to its parts" (
     })
 
     expect (request, found) == (request, readings(all, limit))
-    var left = found.size
-    _ = generator.each_reading(request, high_limit, (_, _) => count_down(edit left)) catch _ {
-      true
-    }
+    expect has_longer == finds_more_than(found.size, count => {
+      generator.each_reading(request, high_limit, (_, _) => count())
+    })
 
-    expect has_longer == (left < 0)
     if readings(all, limit + 1).size > found.size { expect has_longer }
 
     expect generator.misfit(request) is none
@@ -342,9 +351,9 @@ test "lookup gives the model's readings, each with its best spelling" (seed: Int
     var found = List<Match>()
     has_longer = analyzer.look_up(typed, limit, one => found.push(one))
     expect (typed, found) == (typed, looked_up(language, all, typed, limit))
-    var left = found.size
-    _ = analyzer.look_up(typed, high_limit, _ => count_down(edit left)) catch _ { true }
-    expect has_longer == (left < 0)
+    expect has_longer
+      == finds_more_than(found.size, count => { analyzer.look_up(typed, high_limit, _ => count()) })
+
     if looked_up(language, all, typed, limit + 1).size > found.size { expect has_longer }
   }
 }
@@ -371,40 +380,33 @@ test "lookup shows only words that generate builds, and analyze's with 0 swaps" 
   }
 }
 
+fn lookup_features(language: Language, all: [Attempt], typed: Str) -> List<Feature> {
+  found = looked_up(language, all, typed, limit)
+  shorter = looked_up(language, all, typed, limit - 1)
+  not_shown = all.filter(one => not found.any(best => best.spelling == one.word))
+  others = looked_up(language, not_shown, typed, limit)
+  [
+    ("several swaps", found.any(one => one.swaps > 1)),
+    ("several groups", Set.of(found.map(one => one.swaps)).size > 1),
+    (
+      "a cheaper spelling over the limit",
+      shorter.any(one => found.any(best => best.parts == one.parts and best.swaps < one.swaps)),
+    ),
+    (
+      "a tie",
+      others.any(one => found.any(best => best.parts == one.parts and best.swaps == one.swaps)),
+    ),
+  ]
+}
+
 // The comparisons would still pass if the made-up swaps seldom did anything.
 test "the made-up lookups often have each thing that's easy to get wrong" {
-  var counts = Map<Text, Int>()
-  for seed in 0..300 {
+  expect_each_often(seed => {
     language = make_up_with_swaps(seed)
     all = language.attempts(limit)
-    for typed in mistyped_words(language, all, seed) {
-      found = looked_up(language, all, typed, limit)
-      shorter = looked_up(language, all, typed, limit - 1)
-      others = looked_up(
-        language,
-        all.filter(one => not found.any(best => best.spelling == one.word)),
-        typed,
-        limit,
-      )
-      features: List<(Text, Bool)> = [
-        ("several swaps", found.any(one => one.swaps > 1)),
-        ("several groups", Set.of(found.map(one => one.swaps)).size > 1),
-        (
-          "a cheaper spelling over the limit",
-          shorter.any(one => found.any(best => best.parts == one.parts and best.swaps < one.swaps)),
-        ),
-        (
-          "a tie",
-          others.any(one => found.any(best => best.parts == one.parts and best.swaps == one.swaps)),
-        ),
-      ]
-      for (feature, is_there) in features {
-        counts.get_or_insert(feature, 0) += if is_there { 1 } else { 0 }
-      }
-    }
-  }
-
-  expect counts.filter((_, count) => count < 15).is_empty()
+    words = mistyped_words(language, all, seed).keys()
+    words.flat_map(typed => lookup_features(language, all, typed))
+  })
 }
 
 test "typed declarations change nothing that analyze and generate print" (seed: Int) {
@@ -551,20 +553,22 @@ test "a mark inside a word is never ignored" (seed: Int) {
   }
 }
 
+fn mark_features(language: Language, all: [Attempt], pasted: Str) -> List<Feature> {
+  shown = Set.of(looked_up(language, all, pasted, limit).map(one => one.typed))
+  [
+    ("a mark at the start", shown.any(word => model.marks.any(mark => word.starts_with(mark)))),
+    ("a mark at the end", shown.any(word => model.marks.any(mark => word.ends_with(mark)))),
+    ("readings with different marks", shown.size > 1),
+  ]
+}
+
 // The comparisons would still pass if the marks were seldom letters.
 test "the made-up pasted words often need some of their marks" {
   set_time_limit(120s)
-  var at_start = 0, at_end = 0, both_ways = 0
-  for seed in 0..300 {
+  expect_each_often(seed => {
     language = make_up_with_swaps(seed)
     all = language.attempts(limit)
-    for (_, pasted) in pasted_words(language, all, seed) {
-      shown = Set.of(looked_up(language, all, pasted, limit).map(one => one.typed))
-      if shown.any(word => model.marks.any(mark => word.starts_with(mark))) { at_start += 1 }
-      if shown.any(word => model.marks.any(mark => word.ends_with(mark))) { at_end += 1 }
-      if shown.size > 1 { both_ways += 1 }
-    }
-  }
-
-  expect at_start >= 15 and at_end >= 15 and both_ways >= 15
+    words = pasted_words(language, all, seed)
+    words.flat_map(((_, pasted)) => mark_features(language, all, pasted))
+  })
 }

@@ -2,6 +2,7 @@
 // writes out every attempt and judges each one. It uses none of the program's code.
 import random { Rng }
 import unicode
+import ./features { expect_each_often }
 
 // Either side may be "0". The boundary is ("+", "0"), and an edge is ("#", "#").
 pub type Pair = (Text, Text)
@@ -562,8 +563,7 @@ pub fn Language.attempts(self, limit: Int) -> List<Attempt> {
 
 // The comparisons would still pass if a change here made the grammars tame.
 test "the made-up grammars often have each thing that's easy to get wrong" {
-  var counts = Map<Text, Int>()
-  for seed in 0..300 {
+  expect_each_often(seed => {
     var rng = random.new(seed)
     language = make_up(edit rng)
     parts = language.parts()
@@ -572,7 +572,8 @@ test "the made-up grammars often have each thing that's easy to get wrong" {
     sides =
       language.rules.flat_map(rule => rule.contexts).flat_map(((left, right)) => [left, right])
     (first, second) = (language.classes[0].entries, language.classes[1].entries)
-    features: List<(Text, Bool)> = [
+
+    [
       ("an accent", unicode.nfd(words).char_list().any(c => c is '\u{300}'..='\u{36f}')),
       ("a capital", unicode.lower(words) != words),
       ("an apostrophe", apostrophes.any(apostrophe => words.contains(apostrophe))),
@@ -587,10 +588,5 @@ test "the made-up grammars often have each thing that's easy to get wrong" {
       ("a shared form", Set.of(parts.map(part => part.form)).size < parts.size),
       ("two start classes", language.starts.size > 1),
     ]
-    for (feature, is_there) in features {
-      counts.get_or_insert(feature, 0) += if is_there { 1 } else { 0 }
-    }
-  }
-
-  expect counts.filter((_, count) => count < 15).is_empty()
+  })
 }
