@@ -14,10 +14,10 @@ import ./monitors { Monitors }
 import ./network { Node }
 import ./outline { Outline }
 import ./pairs { PairId, Under }
-import ./punctuation { Margins }
+import ./preparation { Margins, Word }
 import ./ranking { Cost, Ranked, SwapNetwork }
 import ./readings
-import ./swaps { Word }
+import ./swaps { Swap }
 
 // Each class is a tree of its forms, whose root has the class's own number.
 data Branch { children: List<(LetterId, Size)> = [], entries: List<Entry> = [] }
@@ -293,14 +293,14 @@ fn WordList.add_matches(
   }
 }
 
-// A reader may type a capital, or whichever apostrophe their keyboard has. A character that the
-// alphabet has, accents and all, is never changed, so a generated word is read as it was written.
-pub fn Analyzer.tidy(self, typed: Str) -> Text {
+// Every search begins here. Only `lookup` passes any swaps.
+pub fn Analyzer.prepare(self, typed: Str, all: [Swap] = []) -> Word {
+  from typed
   spec codes = utf8_chars(unicode.nfd(typed))
-  claim if @are_written(codes) { utf8_chars(result) == codes }
+  claim if @are_written(codes) { utf8_chars(result.text) == codes }
+  claim if all.is_empty() { result.stretches.is_empty() }
 
-  proof characters.groups_join_up(codes)
-  characters.join(characters.split(unicode.nfd(typed)).map(one => one.meant_among(@written)))
+  Word(typed, @written, all)
 }
 
 // The lattice's walks are the word's readings.
@@ -321,16 +321,15 @@ fn Analyzer.readings_of(edit self, word: Word) -> Lattice<Place> {
 // Returns true if there are others.
 pub fn Analyzer.each_reading<E>(
   edit self,
-  typed: Str,
+  word: Word,
   limit: Int,
   visit: fn(Str, [PartId]) fails E,
 ) -> Bool {
-  spec word = (old self).tidy(typed)
-  spec margins = punctuation.margins(typed, word)
+  proved require word.stretches.is_empty()
 
   // Whatever is visited is a reading within the limit, and hasn't been visited before.
   claim before network.pass_on(parts, _) {
-    readings.is_pasted_reading(old @grammar, parts, word, margins, limit)
+    readings.is_pasted_reading(old @grammar, parts, word.text, word.margins, limit)
       and not network.pass_on(parts) called
   } except [visit]
 
@@ -338,32 +337,30 @@ pub fn Analyzer.each_reading<E>(
   claim if succeeds {
     every parts: List<Int> {
       every length: Int {
-        if readings.is_pasted_reading(old @grammar, parts, word, margins, length) {
+        if readings.is_pasted_reading(old @grammar, parts, word.text, word.margins, length) {
           network.pass_on(parts) called or (length > limit and result)
         }
       }
     }
   } except [visit]
 
-  text = @tidy(typed)
-  pasted = Word(text, punctuation.margins(typed, text))
   prove every parts: List<Int> {
     every length: Int {
-      readings.is_typed_reading(@grammar, parts, pasted, length)
-        == readings.is_pasted_reading(@grammar, parts, text, pasted.margins, length)
+      readings.is_typed_reading(@grammar, parts, word, length)
+        == readings.is_pasted_reading(@grammar, parts, word.text, word.margins, length)
     }
   } by {
-    readings.without_swaps(@grammar, parts, pasted, length)
+    readings.without_swaps(@grammar, parts, word, length)
   }
 
-  found = @readings_of(pasted)
-  if pasted.margins.is_empty() {
-    return lattice.each_parts(found.parts(), limit, parts => visit(typed, parts))
+  found = @readings_of(word)
+  if word.margins.is_empty() {
+    return lattice.each_parts(found.parts(), limit, parts => visit(word.typed, parts))
   }
 
-  walks = Walks(@grammar, found, pasted)
+  walks = Walks(@grammar, found, word)
   lattice.each_parts(found.parts(), limit, parts => {
-    visit(punctuation.without(typed, text, walks.ignored_by(parts, limit)), parts)
+    visit(word.typed_without(walks.ignored_by(parts, limit)), parts)
   })
 }
 
@@ -376,16 +373,16 @@ pub data DeadEnd { parts: List<PartId>, rest: Text, is_blocked: Bool }
 pub data Explanation { nearest: Attempt?, dead_end: DeadEnd }
 
 // The walk without the rules is the costly one, so the attempt and the dead end share it.
-pub fn Analyzer.explain(edit self, typed: Str) -> Explanation {
-  tidy = @tidy(typed)
-  word = Word(tidy)
+pub fn Analyzer.explain(edit self, word: Word) -> Explanation {
+  require word.margins.is_empty()
+
   free = @outline(word)
   allowed = @words.explore(word, edit @rules)
-  (node, offset) = furthest(allowed, tidy, edit @rules, _ => 0)
+  (node, offset) = furthest(allowed, word, edit @rules, _ => 0)
   dead_end = DeadEnd {
     parts: allowed.parts_before(node),
-    rest: unicode.nfc(tidy[offset..]),
-    is_blocked: gets_past(free, tidy, offset),
+    rest: unicode.nfc(word.text[offset..]),
+    is_blocked: gets_past(free, word, offset),
   }
 
   nearest = attempts.nearest(free, edit @rules, place => @words.moves(word, place))
@@ -424,12 +421,12 @@ fn Place.key(self, shapes: [Size]) -> (i32, u32) {
 }
 
 // Says whether whole parts end here. Inserted letters alone don't make one.
-fn Place.is_after_part(self, word: Str) -> Bool {
-  @spot is :before(_, true) and not alphabet.has_mark_at(word, @offset)
+fn Place.is_after_part(self, word: Word) -> Bool {
+  @spot is :before(_, true) and not alphabet.has_mark_at(word.text, @offset)
 }
 
 // Says whether whole parts match more of a word than this many bytes.
-fn gets_past(free: Outline<Place>, word: Str, offset: Size) -> Bool {
+fn gets_past(free: Outline<Place>, word: Word, offset: Size) -> Bool {
   free.places.any(
     found => found is some(place) and place.offset > offset and place.is_after_part(word)
   )
@@ -438,7 +435,7 @@ fn gets_past(free: Outline<Place>, word: Str, offset: Size) -> Bool {
 // Returns the node where whole parts get furthest into a word, and how many bytes they match.
 fn furthest(
   explored: Lattice<Place>,
-  word: Str,
+  word: Word,
   edit rules: Monitors,
   swaps_to: fn(Node) -> Int,
 ) -> (Node, Size) {

@@ -2,13 +2,44 @@ import random
 import ./model
 import ./samples { endless, english }
 
+// Takes any marks at the ends of a word to be part of it, so that it can be explained as it stands.
+pub fn whole_word(analyzer: Analyzer, typed: Str, all: [Swap] = []) -> Word {
+  from typed
+
+  preparation.with_margins(analyzer.prepare(typed, all), Margins {})
+}
+
+pub fn explain_whole(edit analyzer: Analyzer, typed: Str) -> Explanation {
+  analyzer.explain(whole_word(analyzer, typed))
+}
+
+// Each reading's parts with the word that's shown for it, and whether the limit hides others.
+pub fn list_readings(
+  edit analyzer: Analyzer,
+  typed: Str,
+  limit: Int,
+) -> (List<(List<PartId>, Text)>, Bool) {
+  word = analyzer.prepare(typed)
+  var found = List<(List<PartId>, Text)>()
+  has_longer = analyzer.each_reading(word, limit, (shown, parts) => found.push((parts, shown)))
+  (found, has_longer)
+}
+
+// The same for a lookup, with the grammar's swaps.
+pub fn list_matches(edit analyzer: Analyzer, typed: Str, limit: Int) -> (List<Match>, Bool) {
+  word = analyzer.prepare(typed, analyzer.grammar.swaps)
+  var found = List<Match>()
+  has_longer = analyzer.look_up(word, limit, one => found.push(one))
+  (found, has_longer)
+}
+
 fn readings(text: Str, word: Str, limit: Int = 100) -> Text {
   loaded = grammar.read(text)
-  var analyzer = Analyzer(loaded), found = List<Text>()
-  has_longer =
-    analyzer.each_reading(word, limit, (_, parts) => { found.push(loaded.lexicon.glosses(parts)) })
-  if has_longer { found.push("...") }
-  found.join(", ")
+  var analyzer = Analyzer(loaded)
+  (found, has_longer) = list_readings(edit analyzer, word, limit)
+  var shown = found.map(((parts, _)) => loaded.lexicon.glosses(parts))
+  if has_longer { shown.push("...") }
+  shown.join(", ")
 }
 
 test "every reading is found, in the order of the word list" {
@@ -65,7 +96,7 @@ const marked = """
 fn readings_within(text: Str, margins: Margins) -> Text {
   loaded = grammar.read(marked)
   var analyzer = Analyzer(loaded), shown = List<Text>()
-  word = Word(text, margins)
+  word = preparation.with_margins(analyzer.prepare(text), margins)
   found = analyzer.readings_of(word)
   walks = Walks(loaded, found, word)
   _ = lattice.each_parts(found.parts(), 100, parts => {
@@ -153,12 +184,12 @@ test "an explanation is the one that a search of every branch gives, even in a t
   loaded = grammar.read(language.source())
   var analyzer = Analyzer(loaded), no_rules = Monitors([], 0)
   for _ in 0..6 {
-    word = List.filled_by(rng.below(6), _ => language.letters[rng.below(3)]).join("")
-    tidy = analyzer.tidy(word)
-    free = analyzer.words.explore(Word(tidy), edit no_rules)
-    (_, free_offset) = furthest(free, tidy, edit no_rules, _ => 0)
+    typed = List.filled_by(rng.below(6), _ => language.letters[rng.below(3)]).join("")
+    word = whole_word(analyzer, typed)
+    free = analyzer.words.explore(word, edit no_rules)
+    (_, free_offset) = furthest(free, word, edit no_rules, _ => 0)
     Explanation { nearest, dead_end } = analyzer.explain(word)
     expect nearest == plain_nearest(free, edit analyzer.rules)
-    expect dead_end.is_blocked == (free_offset > tidy.size - unicode.nfd(dead_end.rest).size)
+    expect dead_end.is_blocked == (free_offset > word.text.size - unicode.nfd(dead_end.rest).size)
   }
 }

@@ -1,5 +1,5 @@
-// What a reader means by the characters that they type. Each counts together with its accents, so
-// an alphabet that has `N` needn't have `Ñ`.
+// What a typed character matches, in the alphabet and in a swap's way. Each counts together with
+// its accents, so an alphabet that has `N` needn't have `Ñ`.
 part proofs/characters
 
 import unicode
@@ -7,7 +7,7 @@ import unicode
 // A character of decomposed text, and the combining marks that follow it.
 pub data Character { base: Char, accents: List<Char> = [] }
 
-pub const apostrophes: List<Char> = ['\'', '’', 'ʼ', '‘']
+const apostrophes: List<Char> = ['\'', '’', 'ʼ', '‘']
 
 const dot_above = '\u{307}'
 
@@ -55,7 +55,8 @@ pub fn join(all: [Character]) -> Text {
 // The number of bytes.
 pub fn Character.size(self) -> Size { @base.utf8_size() + @accents.sum(c => c.utf8_size()) }
 
-// `written` has the characters of the written letters.
+// A reader may type a capital, or whichever apostrophe their keyboard has. `written` has the
+// characters of the written letters, which are never changed.
 pub fn Character.meant_among(self, written: Set<Character>) -> Character {
   claim if written.has(self) { result == self }
 
@@ -68,4 +69,20 @@ pub fn Character.meant_among(self, written: Set<Character>) -> Character {
   var small = Character { ..self, base: unicode.lower_char(@base) }
   if @base == 'I' and not written.has(small) { small.accents.retain(c => c != dot_above) }
   small
+}
+
+// Says whether a typed character matches one in a swap's way, in either case and with any
+// apostrophe. `meant` is what `meant_among` made of it: an İ that's read as i has lost its dot, and
+// matches whatever an i does too.
+pub fn Character.matches_way(self, meant: Character, way: Character) -> Bool {
+  if way.accents == @accents { return are_alike(way.base, @base) }
+  way.accents == meant.accents and are_alike(way.base, meant.base)
+}
+
+// Some small letters share a capital, as σ and ς do, so lowering both isn't enough.
+fn are_alike(way: Char, typed: Char) -> Bool {
+  unicode.lower_char(way) == unicode.lower_char(typed)
+    or unicode.upper_char(way) == typed
+    or unicode.upper_char(typed) == way
+    or (apostrophes.has(way) and apostrophes.has(typed))
 }

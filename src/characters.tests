@@ -139,7 +139,7 @@ test "any two letters that differ in case or accents leave each of the others as
       loaded = with_letters(letters)
       analyzer = Analyzer(loaded)
       for typed in all + [all.join("")] {
-        expect (letters, typed, unicode.nfc(analyzer.tidy(unicode.nfc(typed))))
+        expect (letters, typed, unicode.nfc(analyzer.prepare(unicode.nfc(typed)).text))
           == (letters, typed, model.meant_by(letters, typed))
       }
     }
@@ -158,8 +158,8 @@ test "every capital is read as its small letter, unless a letter has it with jus
     var letters: List<Text> = [small, capital + "\u{345}"]
     if bare != unicode.nfd(capital) { letters.push(bare) }
     (without, with_it) = (with_letters(letters), with_letters(letters + [capital]))
-    expect Analyzer(without).tidy(capital) == unicode.nfd(small)
-    expect Analyzer(with_it).tidy(capital) == unicode.nfd(capital)
+    expect Analyzer(without).prepare(capital).text == unicode.nfd(small)
+    expect Analyzer(with_it).prepare(capital).text == unicode.nfd(capital)
     tried += 1
   }
 

@@ -1,7 +1,7 @@
 // How a word with no reading is explained. report.tests has the wording of each kind of line.
 import unicode
 import server/scenarios { CommandResult, run_command }
-import ./analysis { Analyzer }
+import ./analysis { Analyzer, explain_whole, whole_word }
 import ./grammar
 import ./samples { compound }
 import ./tool { lines, with_tool }
@@ -205,8 +205,10 @@ test "a word is followed to the end of any part, unless a combining mark comes n
   count = each(1, 2)
   for c in characters_of_every_kind() {
     is_mark = unicode.category(c) is :nonspacing_mark | :spacing_mark | :enclosing_mark
-    plain = analyzer.explain("中{letter}".repeat(count) + "{c}").dead_end
-    swapped = analyzer.dead_end_with_swaps("文{letter}".repeat(count) + "{c}")
+    plain = explain_whole(edit analyzer, "中{letter}".repeat(count) + "{c}").dead_end
+    swapped = analyzer.dead_end_with_swaps(
+      whole_word(analyzer, "文{letter}".repeat(count) + "{c}", loaded.swaps)
+    )
     expected = if is_mark { count - 1 } else { count }
     expect (c, plain.parts.size, swapped?.parts.size else 0) == (c, expected, expected)
     if not is_mark and unicode.lower_char(c) == c {

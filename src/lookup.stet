@@ -7,19 +7,7 @@ pub data Match { typed: Text, spelling: Text, parts: List<PartId>, swaps: Int }
 
 // Visits each sequence of parts that has a spelling within the limit which could be typed as the
 // word, fewest swaps first. Returns true if the limit hides another.
-pub fn Analyzer.look_up<E>(edit self, typed: Str, limit: Int, visit: fn(Match) fails E) -> Bool {
-  tidy = @tidy(typed)
-  word = swaps.find_in(typed, tidy, @grammar.swaps, punctuation.margins(typed, tidy))
-  @each_match(typed, word, limit, visit)
-}
-
-fn Analyzer.each_match<E>(
-  edit self,
-  typed: Str,
-  word: Word,
-  limit: Int,
-  visit: fn(Match) fails E,
-) -> Bool {
+pub fn Analyzer.look_up<E>(edit self, word: Word, limit: Int, visit: fn(Match) fails E) -> Bool {
   // Whatever is counted is a reading within the limit, and hasn't been counted before.
   claim before network.pass_on(parts, _) {
     readings.is_typed_reading(old @grammar, parts, word, limit)
@@ -45,7 +33,7 @@ fn Analyzer.each_match<E>(
     ignored = walks.ignored_by(parts, limit)
     best = walks.best_spelling(parts, ignored, limit)
     visit(Match {
-      typed: punctuation.without(typed, word.text, ignored),
+      typed: word.typed_without(ignored),
       spelling: generation.text_of(best.labels),
       parts,
       swaps: best.swaps,
@@ -64,32 +52,30 @@ fn Analyzer.each_match<E>(
 }
 
 // The word less the marks that its best reading ignores, however long that is. It has to have one.
-pub fn Analyzer.word_read(edit self, typed: Str, ways: [swaps.Swap]) -> Text {
-  if punctuation.bare(typed) == typed { return typed }
-  tidy = @tidy(typed)
-  word = swaps.find_in(typed, tidy, ways, punctuation.margins(typed, tidy))
+pub fn Analyzer.word_read(edit self, word: Word) -> Text {
+  if word.margins.is_empty() { return word.typed }
   found = @readings_of(word)
-  punctuation.without(typed, tidy, Walks(@grammar, found, word).ignored_by_any())
+  word.typed_without(Walks(@grammar, found, word).ignored_by_any())
 }
 
 // Returns none unless swaps let whole parts get further into the word than they get without.
-pub fn Analyzer.dead_end_with_swaps(edit self, typed: Str) -> DeadEnd? {
-  tidy = @tidy(typed)
-  plain = @words.explore(Word(tidy), edit @rules)
-  (_, plain_offset) = furthest(plain, tidy, edit @rules, _ => 0)
+pub fn Analyzer.dead_end_with_swaps(edit self, word: Word) -> DeadEnd? {
+  require word.margins.is_empty()
 
-  word = swaps.find_in(typed, tidy, @grammar.swaps)
+  plain = @words.explore(word.without_swaps(), edit @rules)
+  (_, plain_offset) = furthest(plain, word, edit @rules, _ => 0)
+
   allowed = @words.explore(word, edit @rules)
   paths = cheapest_paths(@grammar, allowed, word)
   (node, offset) =
-    furthest(allowed, tidy, edit @rules, to => paths.cost(to) else panic("the node was reached"))
+    furthest(allowed, word, edit @rules, to => paths.cost(to) else panic("the node was reached"))
   if offset <= plain_offset { return none }
 
   path = paths.path(node) else panic("the node was reached")
   DeadEnd {
     parts: path.edges.filter_map(index => part_on(allowed.edges[index])),
-    rest: unicode.nfc(tidy[offset..]),
-    is_blocked: gets_past(@outline(word), tidy, offset),
+    rest: unicode.nfc(word.text[offset..]),
+    is_blocked: gets_past(@outline(word), word, offset),
   }
 }
 

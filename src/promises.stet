@@ -16,7 +16,7 @@ pub proof fn round_trip(
 ) {
   require generation.is_candidate(analyzer.grammar.lexicon, names, parts)
   require generation.is_written_as(analyzer.grammar, parts, codes, limit)
-  require analyzer.tidy(word) returns _, analyzer.tidy(word) == tidied
+  require analyzer.prepare(word) returns _, analyzer.prepare(word).text == tidied
   require utf8_chars(unicode.nfd(word)) == codes
   claim is_reading(analyzer.grammar, parts, tidied, limit)
   claim every margins: Margins {

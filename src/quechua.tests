@@ -1,14 +1,14 @@
 // Tests of what the sample grammar, examples/quechua.grammar, says about Quechua.
-import ./analysis { Analyzer }
+import ./analysis { Analyzer, list_matches, list_readings }
 import ./generation { Generator }
 import ./grammar
 import ./samples { quechua }
 
 fn forms_of(word: Str) -> Text {
   loaded = grammar.read(quechua)
-  var analyzer = Analyzer(loaded), found = List<Text>()
-  _ = analyzer.each_reading(word, 100, (_, parts) => found.push(loaded.lexicon.forms(parts)))
-  found.join(", ")
+  var analyzer = Analyzer(loaded)
+  (found, _) = list_readings(edit analyzer, word, 100)
+  found.map(((parts, _)) => loaded.lexicon.forms(parts)).join(", ")
 }
 
 test "U may be written o near q" {
@@ -59,9 +59,9 @@ test "the old spellings have o for any u near q, and otherwise only e for i" {
 
 fn looked_up(word: Str) -> Text {
   loaded = grammar.read(quechua)
-  var analyzer = Analyzer(loaded), found = List<Text>()
-  _ = analyzer.look_up(word, 100, one => found.push("{one.spelling} {one.swaps}"))
-  found.join(", ")
+  var analyzer = Analyzer(loaded)
+  (found, _) = list_matches(edit analyzer, word, 100)
+  found.map(one => "{one.spelling} {one.swaps}").join(", ")
 }
 
 test "words are found as readers type them, though analysis has no reading for them" {
@@ -80,11 +80,8 @@ test "every word of three parts is found without its apostrophes and tildes" {
   loaded = grammar.read(quechua)
   var generator = Generator(loaded), analyzer = Analyzer(loaded), count = 0
   _ = generator.each_reading("*+*+*", 100, (word, parts) => {
-    var is_found = false
-    _ = analyzer.look_up(word.replace("'", "").replace("ñ", "n"), 100, one => {
-      if one.parts == parts and one.spelling == word { is_found = true }
-    })
-
+    (found, _) = list_matches(edit analyzer, word.replace("'", "").replace("ñ", "n"), 100)
+    is_found = found.any(one => one.parts == parts and one.spelling == word)
     expect (word, is_found) == (word, true)
     count += 1
   })

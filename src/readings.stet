@@ -10,8 +10,8 @@ import ./grammar { Grammar }
 import ./lexicon { ClassId, Lexicon, end_class, start_class }
 import ./monitors
 import ./pairs { PairId, Under }
-import ./punctuation { Margins }
-import ./swaps { Swap, Word }
+import ./preparation { Margins, Word }
+import ./swaps { Swap }
 
 // A word's pairs, from after its first edge up to and including its last.
 pub spec data Row { pairs: List<PairId> }

@@ -8,6 +8,7 @@ import ./generation { Generator, Misfit }
 import ./grammar { Grammar }
 import ./lexicon { PartId }
 import ./pairs { PairId, Under }
+import ./preparation { Word }
 import ./punctuation
 import ./rules { Fault, Rule }
 
@@ -90,7 +91,7 @@ fn dead_end_text(loaded: Grammar, dead_end: DeadEnd) -> Text {
   "got as far as {glossed(loaded, dead_end.parts)}, but {problem}"
 }
 
-fn explain_analysis(edit analyzer: Analyzer, word: Str) -> List<Text> {
+fn explain_analysis(edit analyzer: Analyzer, word: Word) -> List<Text> {
   loaded = analyzer.grammar
   Explanation { nearest, dead_end } = analyzer.explain(word)
   attempt = nearest else return ["  {dead_end_text(loaded, dead_end)}"]
@@ -122,18 +123,19 @@ fn misfit_text(misfit: Misfit) -> Text {
 // Returns true if a reading was printed, or there's no word but only punctuation.
 pub fn analyze(edit analyzer: Analyzer, typed: Str, limit: Int, print: fn(Str)) -> Bool {
   loaded = analyzer.grammar
+  word = analyzer.prepare(typed)
   var count = 0
-  has_longer = analyzer.each_reading(typed, limit, (word, parts) => {
-    print(reading_line(loaded, word, parts))
+  has_longer = analyzer.each_reading(word, limit, (shown, parts) => {
+    print(reading_line(loaded, shown, parts))
     count += 1
   })
 
   if has_longer {
-    print(limit_line(analyzer.word_read(typed, ways: []), count, limit))
+    print(limit_line(analyzer.word_read(word), count, limit))
   } else if count == 0 {
-    word = punctuation.word_in(typed) else return true
-    print("{printable(word)}: no reading")
-    for line in explain_analysis(edit analyzer, word) { print(line) }
+    bare = punctuation.word_in(typed) else return true
+    print("{printable(bare)}: no reading")
+    for line in explain_analysis(edit analyzer, analyzer.prepare(bare)) { print(line) }
   }
 
   count > 0
@@ -142,8 +144,9 @@ pub fn analyze(edit analyzer: Analyzer, typed: Str, limit: Int, print: fn(Str)) 
 // Returns true if a reading was printed, or there's no word but only punctuation.
 pub fn look_up(edit analyzer: Analyzer, typed: Str, limit: Int, print: fn(Str)) -> Bool {
   loaded = analyzer.grammar
+  word = analyzer.prepare(typed, loaded.swaps)
   var count = 0, last_heading = ""
-  has_longer = analyzer.look_up(typed, limit, found => {
+  has_longer = analyzer.look_up(word, limit, found => {
     heading =
       "{printable(found.typed)}: {found.swaps} {if found.swaps == 1 { "swap" } else { "swaps" }}"
     if heading != last_heading { print(heading) }
@@ -154,12 +157,12 @@ pub fn look_up(edit analyzer: Analyzer, typed: Str, limit: Int, print: fn(Str)) 
   })
 
   if has_longer {
-    print(limit_line(analyzer.word_read(typed, loaded.swaps), count, limit))
+    print(limit_line(analyzer.word_read(word), count, limit))
   } else if count == 0 {
-    word = punctuation.word_in(typed) else return true
-    print("{printable(word)}: no reading")
-    for line in explain_analysis(edit analyzer, word) { print(line) }
-    if analyzer.dead_end_with_swaps(word) is some(dead_end) {
+    bare = punctuation.word_in(typed) else return true
+    print("{printable(bare)}: no reading")
+    for line in explain_analysis(edit analyzer, analyzer.prepare(bare)) { print(line) }
+    if analyzer.dead_end_with_swaps(analyzer.prepare(bare, loaded.swaps)) is some(dead_end) {
       print("  with swaps, {dead_end_text(loaded, dead_end)}")
     }
   }

@@ -1,8 +1,7 @@
 // Compares analysis and its explanations with the model, on made-up grammars.
 import unicode
-import ../analysis { Analyzer }
+import ../analysis { Analyzer, explain_whole, list_readings }
 import ../grammar
-import ../lexicon { PartId }
 import ../model
 import ../report
 import ./helpers {
@@ -28,25 +27,24 @@ test "analysis gives the model's readings, or its nearest attempt" (seed: Int) {
   var analyzer = Analyzer(loaded)
   by_word = language.attempts(limit + 1).group_by(attempt => attempt.word)
   for word, all in by_word {
-    var found = List<(List<PartId>, Text)>()
-    has_longer = analyzer.each_reading(word, limit, (shown, parts) => found.push((parts, shown)))
+    (found, has_longer) = list_readings(edit analyzer, word, limit)
     expect found == pasted_readings(language, by_word, word, limit)
     expect has_longer == finds_more_than(found.size, count => {
-      analyzer.each_reading(word, high_limit, (_, _) => count())
+      analyzer.each_reading(analyzer.prepare(word), high_limit, (_, _) => count())
     })
 
     if pasted_readings(language, by_word, word, limit + 1).size > found.size { expect has_longer }
 
-    nearest = analyzer.explain(word).nearest else panic("the model has an attempt")
+    nearest = explain_whole(edit analyzer, word).nearest else panic("the model has an attempt")
     check_nearest(language, loaded, nearest, all)
-    is_faultless = model.words_in(word).any(one => analyzer.explain(one).nearest?.score.0 == 0)
+    is_faultless =
+      model.words_in(word).any(one => explain_whole(edit analyzer, one).nearest?.score.0 == 0)
     expect is_faultless == (has_longer or not found.is_empty())
   }
 
   for word in language.short_words(3) {
     if not by_word.has(word) {
-      var found = List<(List<PartId>, Text)>()
-      _ = analyzer.each_reading(word, limit, (shown, parts) => found.push((parts, shown)))
+      (found, _) = list_readings(edit analyzer, word, limit)
       expect found == pasted_readings(language, by_word, word, limit)
     }
   }
@@ -58,8 +56,7 @@ test "a word is understood with capitals, other apostrophes or loose accents" (s
   var analyzer = Analyzer(loaded)
   by_word = language.attempts(limit).group_by(attempt => attempt.word)
   for typed in by_word.keys().flat_map(word => ways_to_type(word)) {
-    var found = List<(List<PartId>, Text)>()
-    _ = analyzer.each_reading(typed, limit, (shown, parts) => found.push((parts, shown)))
+    (found, _) = list_readings(edit analyzer, typed, limit)
     expect (typed, found) == (typed, pasted_readings(language, by_word, typed, limit))
   }
 }
@@ -96,8 +93,8 @@ test "an attempt with another root never hides how far a word can be followed" (
     _ = report.analyze(edit analyzer, word, limit, line => said.push(line))
     if not said[0].ends_with(": no reading") { continue }
 
-    attempt = analyzer.explain(word).nearest else panic("the model has an attempt")
-    followed = analyzer.explain(word + "z").dead_end.parts
+    attempt = explain_whole(edit analyzer, word).nearest else panic("the model has an attempt")
+    followed = explain_whole(edit analyzer, word + "z").dead_end.parts
     last = said[said.size - 1]
     if followed.is_empty() or attempt.parts.first() == followed.first() {
       expect last.starts_with("  blocked by")

@@ -1,6 +1,6 @@
 // Compares generation with the model and with analysis, on made-up grammars.
 import random
-import ../analysis { Analyzer }
+import ../analysis { Analyzer, list_readings }
 import ../generation { Generator }
 import ../grammar
 import ../lexicon { PartId }
@@ -35,12 +35,8 @@ test "generation gives the model's words, and each analyzes back to its parts" (
     var found = List<(List<PartId>, Text)>()
     has_longer = generator.each_reading(request, limit, (word, parts) => {
       found.push((parts, word))
-      var comes_back = false
-      _ = analyzer.each_reading(word, limit, (_, others) => if others == parts {
-        comes_back = true
-      })
-
-      expect comes_back
+      (back, _) = list_readings(edit analyzer, word, limit)
+      expect back.any(((others, _)) => others == parts)
     })
 
     expect (request, found) == (request, readings(all, limit))

@@ -1,9 +1,8 @@
 // Compares lookup with the model and with the other commands, on made-up grammars with swaps.
-import ../analysis { Analyzer, Match }
+import ../analysis { Analyzer, explain_whole, list_matches, list_readings, whole_word }
 import ../features { Feature, expect_each_often }
 import ../generation { Generator }
 import ../grammar
-import ../lexicon { PartId }
 import ../model { Attempt, Language }
 import ../report
 import ./helpers {
@@ -17,11 +16,11 @@ test "lookup gives the model's readings, each with its best spelling" (seed: Int
   var analyzer = Analyzer(loaded)
   all = language.attempts(limit + 1)
   for typed in mistyped_words(language, all, seed) {
-    var found = List<Match>()
-    has_longer = analyzer.look_up(typed, limit, one => found.push(one))
+    (found, has_longer) = list_matches(edit analyzer, typed, limit)
     expect (typed, found) == (typed, looked_up(language, all, typed, limit))
-    expect has_longer
-      == finds_more_than(found.size, count => { analyzer.look_up(typed, high_limit, _ => count()) })
+    expect has_longer == finds_more_than(found.size, count => {
+      analyzer.look_up(analyzer.prepare(typed, loaded.swaps), high_limit, _ => count())
+    })
 
     if looked_up(language, all, typed, limit + 1).size > found.size { expect has_longer }
   }
@@ -32,20 +31,20 @@ test "lookup shows only words that generate builds, and analyze's with 0 swaps" 
   loaded = grammar.read(language.source())
   var analyzer = Analyzer(loaded), generator = Generator(loaded)
   for typed in mistyped_words(language, language.attempts(limit), seed) {
-    var free = List<List<PartId>>(), analyzed = List<List<PartId>>()
-    _ = analyzer.look_up(typed, limit, found => {
-      if found.swaps == 0 { free.push(found.parts) }
-      if found.parts.is_empty() { return }  // A request can't name no parts.
+    (matches, _) = list_matches(edit analyzer, typed, limit)
+    for found in matches {
+      if found.parts.is_empty() { continue }  // A request can't name no parts.
       var is_built = false
       _ = generator.each_reading(loaded.lexicon.glosses(found.parts), limit, (word, parts) => {
         if word == found.spelling and parts == found.parts { is_built = true }
       })
 
       expect is_built
-    })
+    }
 
-    _ = analyzer.each_reading(typed, limit, (_, parts) => analyzed.push(parts))
-    expect (typed, free) == (typed, analyzed)
+    free = matches.filter(found => found.swaps == 0).map(found => found.parts)
+    (analyzed, _) = list_readings(edit analyzer, typed, limit)
+    expect (typed, free) == (typed, analyzed.map(((parts, _)) => parts))
   }
 }
 
@@ -129,8 +128,8 @@ test "swaps follow a word up to a stray ending, with as few as can be" (seed: In
   all = language.attempts(limit)
   for typed in mistyped_words(language, all, seed) {
     best = copy best_matches(language, all, [typed], limit).first() else continue
-    further = analyzer.dead_end_with_swaps(typed + "z")
-    if typed.is_empty() or analyzer.explain(typed + "z").dead_end.rest == "z" {
+    further = analyzer.dead_end_with_swaps(whole_word(analyzer, typed + "z", loaded.swaps))
+    if typed.is_empty() or explain_whole(edit analyzer, typed + "z").dead_end.rest == "z" {
       expect further is none
       continue
     }

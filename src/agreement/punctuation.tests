@@ -1,10 +1,9 @@
 // Compares analysis and lookup with the model, on made-up words that are pasted with punctuation.
 import random
 import unicode
-import ../analysis { Analyzer, Match }
+import ../analysis { Analyzer, list_matches, list_readings }
 import ../features { Feature, expect_each_often }
 import ../grammar
-import ../lexicon { PartId }
 import ../model { Attempt, Language }
 import ../report
 import ./helpers {
@@ -31,10 +30,9 @@ test "a pasted word has the model's readings, each with the marks that it needs"
   all = language.attempts(limit)
   by_word = all.group_by(attempt => attempt.word)
   for (_, pasted) in pasted_words(language, all, seed) {
-    var analyzed = List<(List<PartId>, Text)>(), found = List<Match>()
-    _ = analyzer.each_reading(pasted, limit, (shown, parts) => analyzed.push((parts, shown)))
+    (analyzed, _) = list_readings(edit analyzer, pasted, limit)
     expect (pasted, analyzed) == (pasted, pasted_readings(language, by_word, pasted, limit))
-    _ = analyzer.look_up(pasted, limit, one => found.push(one))
+    (found, _) = list_matches(edit analyzer, pasted, limit)
     expect (pasted, found) == (pasted, looked_up(language, all, pasted, limit))
   }
 }
