@@ -1,5 +1,5 @@
 // Takes written words apart, by walking the word list along the word while the rules watch.
-part lookup, proofs/analysis, proofs/trees
+part explanations, lookup, proofs/analysis, proofs/trees
 
 import graph
 import unicode
@@ -364,31 +364,6 @@ pub fn Analyzer.each_reading<E>(
   })
 }
 
-// The whole parts that get furthest into a word, and what's left of it after them. It's blocked if
-// the word list would get further without the rules. This lets a reader find the root even if a
-// suffix is misspelled, or isn't in the grammar.
-pub data DeadEnd { parts: List<PartId>, rest: Text, is_blocked: Bool }
-
-// `nearest` is none if no sequence of parts could spell the word, even without the rules.
-pub data Explanation { nearest: Attempt?, dead_end: DeadEnd }
-
-// The walk without the rules is the costly one, so the attempt and the dead end share it.
-pub fn Analyzer.explain(edit self, word: Word) -> Explanation {
-  require word.margins.is_empty()
-
-  free = @outline(word)
-  allowed = @words.explore(word, edit @rules)
-  (node, offset) = furthest(allowed, word, edit @rules, _ => 0)
-  dead_end = DeadEnd {
-    parts: allowed.parts_before(node),
-    rest: unicode.nfc(word.text[offset..]),
-    is_blocked: gets_past(free, word, offset),
-  }
-
-  nearest = attempts.nearest(free, edit @rules, place => @words.moves(word, place))
-  Explanation { nearest, dead_end }
-}
-
 // Branches have the same shape if the same letters lead from them to the same classes, in the same
 // order. Each shape is named by one of its branches. A class's root has a shape of its own.
 fn WordList.shapes(self) -> List<Size> {
@@ -405,53 +380,10 @@ fn WordList.shapes(self) -> List<Size> {
   shapes
 }
 
-// Without the rules, any root fits anywhere if its letters can be deleted. Most of a large tree is
-// the same few endings, so each shape is only walked once at each offset.
-fn Analyzer.outline(edit self, word: Word) -> Outline<Place> {
-  if @shapes.is_empty() { @shapes = @words.shapes() }
-  outline.explore(first_place, place => @words.moves(word, place), place => place.key(@shapes))
-}
-
 // It's two numbers, since that's much quicker to look up than a Place.
 fn Place.key(self, shapes: [Size]) -> (i32, u32) {
   match @spot {
     :inside(branch) => (i32(shapes[branch]), u32(@offset))
     :before(class, needs_boundary) => (i32(-1 - 2 * class - Int(needs_boundary)), u32(@offset))
   }
-}
-
-// Says whether whole parts end here. Inserted letters alone don't make one.
-fn Place.is_after_part(self, word: Word) -> Bool {
-  @spot is :before(_, true) and not alphabet.has_mark_at(word.text, @offset)
-}
-
-// Says whether whole parts match more of a word than this many bytes.
-fn gets_past(free: Outline<Place>, word: Word, offset: Size) -> Bool {
-  free.places.any(
-    found => found is some(place) and place.offset > offset and place.is_after_part(word)
-  )
-}
-
-// Returns the node where whole parts get furthest into a word, and how many bytes they match.
-fn furthest(
-  explored: Lattice<Place>,
-  word: Word,
-  edit rules: Monitors,
-  swaps_to: fn(Node) -> Int,
-) -> (Node, Size) {
-  var best_node = network.start, best: (Size, Int, Bool) = (0, 0, true)
-  for node, position in explored.positions {
-    some(Position { place, standing }) = position else continue
-    if not place.is_after_part(word) { continue }
-
-    // Of the walks that get equally far, prefer the fewest swaps, and then one whose spelling
-    // doesn't count on what follows.
-    rank = (place.offset, -swaps_to(node), rules.advance(standing, pairs.edge) is not none)
-    if rank > best {
-      best_node = node
-      best = rank
-    }
-  }
-
-  (best_node, best.0)
 }

@@ -1,16 +1,8 @@
-import random
-import ./model
 import ./samples { endless, english }
 
 // Takes any marks at the ends of a word to be part of it, so that it can be explained as it stands.
-pub fn whole_word(analyzer: Analyzer, typed: Str, all: [Swap] = []) -> Word {
-  from typed
-
-  preparation.with_margins(analyzer.prepare(typed, all), Margins {})
-}
-
-pub fn explain_whole(edit analyzer: Analyzer, typed: Str) -> Explanation {
-  analyzer.explain(whole_word(analyzer, typed))
+pub fn explain_whole(edit analyzer: Analyzer, typed: Str, all: [Swap] = []) -> Explanation {
+  analyzer.explain(preparation.with_margins(analyzer.prepare(typed, all), Margins {}))
 }
 
 // Each reading's parts with the word that's shown for it, and whether the limit hides others.
@@ -123,73 +115,4 @@ test "a reading never leaves out the whole word" {
   expect readings_within(".'.", Margins { before: 3, after: 3 }) == "1 alone 1"
   expect readings_within("..", Margins { before: 2, after: 2 }) == ""
   expect readings_within("", Margins {}) == "0 silence 0"
-}
-
-// The nearest attempt, by a search that shares nothing between branches and drops nothing early.
-// Attempts are extended in the order of their scores, and then in the order that they were made.
-fn plain_nearest(free: Lattice<Place>, edit rules: Monitors) -> Attempt? {
-  exits = free.edges.group_by(edge => edge.from)
-  first = Attempt { parts: [], row: [pairs.edge], score: (0, 0) }
-  var made: List<(Node, monitors.Standing, Attempt)> = [(network.start, rules.start(), first)]
-  var queue = Heap<(attempts.Score, Size)>()
-  queue.push((first.score, 0), (a, b) => a < b)
-  var visited = Set<(Node, monitors.Standing)>()
-  while queue.pop((a, b) => a < b) is some((_, index)) {
-    (node, before, attempt) = copy made[index]
-    if node == network.finish { return attempt }
-    if not visited.add((node, before)) { continue }
-    for edge in exits.get(node) else [] {
-      var next = copy attempt, ways: List<monitors.Standing?> = [before]
-      next.score.1 += edge.step.length()
-      if edge.step is :part(part) { next.parts.push(part) }
-      if edge.step is :pair(pair) {
-        next.row.push(pair)
-        ways = [rules.advance(before, pair, :judged), rules.advance(before, pair, :let_off)]
-      }
-
-      for way in ways {
-        if way is some(standing) {
-          queue.push((next.score, made.size), (a, b) => a < b)
-          made.push((edge.to, standing, next))
-        }
-
-        next.score.0 += 1
-      }
-    }
-  }
-
-  none
-}
-
-// A made-up grammar with many more entries, so that they share their endings and their scores.
-fn crowded(edit rng: random.Rng) -> model.Language {
-  var language = model.make_up(edit rng)
-  language.pairs.append(language.letters.filter(_ => rng.chance(0.6)).map(letter => (letter, "0")))
-  for edit class in language.classes {
-    for number in 0..10 {
-      letters = List.filled_by(1 + rng.below(3), _ => language.letters[rng.below(3)])
-      part = model.Part { form: letters.join("."), gloss: "{class.name}{number}", letters }
-      other: List<Text> = if rng.chance(0.5) { ["C0", "end"] } else { ["end", "C0"] }
-      next = if rng.chance(0.7) { class.next } else { other }
-      class.entries.push(model.Entry { part, next })
-    }
-  }
-
-  language
-}
-
-test "an explanation is the one that a search of every branch gives, even in a tie" (seed: Int) {
-  var rng = random.new(seed)
-  language = crowded(edit rng)
-  loaded = grammar.read(language.source())
-  var analyzer = Analyzer(loaded), no_rules = Monitors([], 0)
-  for _ in 0..6 {
-    typed = List.filled_by(rng.below(6), _ => language.letters[rng.below(3)]).join("")
-    word = whole_word(analyzer, typed)
-    free = analyzer.words.explore(word, edit no_rules)
-    (_, free_offset) = furthest(free, word, edit no_rules, _ => 0)
-    Explanation { nearest, dead_end } = analyzer.explain(word)
-    expect nearest == plain_nearest(free, edit analyzer.rules)
-    expect dead_end.is_blocked == (free_offset > word.text.size - unicode.nfd(dead_end.rest).size)
-  }
 }

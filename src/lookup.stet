@@ -58,33 +58,23 @@ pub fn Analyzer.word_read(edit self, word: Word) -> Text {
   word.typed_without(Walks(@grammar, found, word).ignored_by_any())
 }
 
-// Returns none unless swaps let whole parts get further into the word than they get without.
-pub fn Analyzer.dead_end_with_swaps(edit self, word: Word) -> DeadEnd? {
-  require word.margins.is_empty()
-
-  plain = @words.explore(word.without_swaps(), edit @rules)
-  (_, plain_offset) = furthest(plain, word, edit @rules, _ => 0)
-
-  allowed = @words.explore(word, edit @rules)
-  paths = cheapest_paths(@grammar, allowed, word)
-  (node, offset) =
-    furthest(allowed, word, edit @rules, to => paths.cost(to) else panic("the node was reached"))
-  if offset <= plain_offset { return none }
-
-  path = paths.path(node) else panic("the node was reached")
-  DeadEnd {
-    parts: path.edges.filter_map(index => part_on(allowed.edges[index])),
-    rest: unicode.nfc(word.text[offset..]),
-    is_blocked: gets_past(@outline(word), word, offset),
-  }
-}
-
-// The walks from the start that take the fewest swaps.
-fn cheapest_paths(loaded: Grammar, found: Lattice<Place>, word: Word) -> graph.ShortestPaths {
+// The parts on the walk that takes the fewest swaps to any of these nodes. In a tie, it goes to the
+// first of them.
+fn parts_with_fewest_swaps(
+  loaded: Grammar,
+  found: Lattice<Place>,
+  word: Word,
+  nodes: [Node],
+) -> List<PartId> {
   ends = found.edges.map(edge => (Int(edge.from), Int(edge.to)))
   net = graph.Network.from_edges(found.positions.size, ends)
     else panic("edges join nodes of the lattice")
-  net.shortest_paths([network.start], found.edges.map(edge => swaps_on(edge, loaded, found, word)))
+  costs = found.edges.map(edge => swaps_on(edge, loaded, found, word))
+  paths = net.shortest_paths([network.start], costs)
+  node = nodes.min_by(node => paths.cost(node) else panic("the node was reached"))
+    else panic("there's a node")
+  path = paths.path(node) else panic("the node was reached")
+  path.edges.filter_map(index => part_on(found.edges[index]))
 }
 
 fn part_on(edge: Edge) -> PartId? {

@@ -93,15 +93,13 @@ fn dead_end_text(loaded: Grammar, dead_end: DeadEnd) -> Text {
 
 fn explain_analysis(edit analyzer: Analyzer, word: Word) -> List<Text> {
   loaded = analyzer.grammar
-  Explanation { nearest, dead_end } = analyzer.explain(word)
-  attempt = nearest else return ["  {dead_end_text(loaded, dead_end)}"]
-  var lines = attempt_lines(loaded, attempt)
+  Explanation { nearest, dead_end, with_swaps } = analyzer.explain(word)
+  var lines: List<Text> = if nearest is some(attempt) { attempt_lines(loaded, attempt) } else { [] }
 
   // Where rules delete letters, almost any word has an attempt, whose root may be unrelated.
-  if dead_end.parts.first() is some(root) and attempt.parts.first() != root {
-    lines.push("  {dead_end_text(loaded, dead_end)}")
-  }
-
+  has_other_root = dead_end.parts.first() is some(root) and nearest?.parts.first() != root
+  if nearest is none or has_other_root { lines.push("  {dead_end_text(loaded, dead_end)}") }
+  if with_swaps is some(further) { lines.push("  with swaps, {dead_end_text(loaded, further)}") }
   lines
 }
 
@@ -161,9 +159,8 @@ pub fn look_up(edit analyzer: Analyzer, typed: Str, limit: Int, print: fn(Str)) 
   } else if count == 0 {
     bare = punctuation.word_in(typed) else return true
     print("{printable(bare)}: no reading")
-    for line in explain_analysis(edit analyzer, analyzer.prepare(bare)) { print(line) }
-    if analyzer.dead_end_with_swaps(analyzer.prepare(bare, loaded.swaps)) is some(dead_end) {
-      print("  with swaps, {dead_end_text(loaded, dead_end)}")
+    for line in explain_analysis(edit analyzer, analyzer.prepare(bare, loaded.swaps)) {
+      print(line)
     }
   }
 

@@ -1,5 +1,5 @@
 // Compares lookup with the model and with the other commands, on made-up grammars with swaps.
-import ../analysis { Analyzer, explain_whole, list_matches, list_readings, whole_word }
+import ../analysis { Analyzer, explain_whole, list_matches, list_readings }
 import ../features { Feature, expect_each_often }
 import ../generation { Generator }
 import ../grammar
@@ -128,7 +128,7 @@ test "swaps follow a word up to a stray ending, with as few as can be" (seed: In
   all = language.attempts(limit)
   for typed in mistyped_words(language, all, seed) {
     best = copy best_matches(language, all, [typed], limit).first() else continue
-    further = analyzer.dead_end_with_swaps(whole_word(analyzer, typed + "z", loaded.swaps))
+    further = explain_whole(edit analyzer, typed + "z", loaded.swaps).with_swaps
     if typed.is_empty() or explain_whole(edit analyzer, typed + "z").dead_end.rest == "z" {
       expect further is none
       continue
