@@ -40,7 +40,7 @@ fn Analyzer.dead_end_with_swaps(edit self, word: Word, beyond: Size) -> DeadEnd?
 // The parts match `offset` bytes of the word. `free` has its walks, whatever the rules say.
 fn DeadEnd.new(parts: [PartId], word: Word, offset: Size, free: Outline<Place>) -> DeadEnd {
   is_blocked = free.places.any(
-    found => found is some(place) and place.offset > offset and place.is_after_part(word)
+    found => found is some(place) and place.offset > offset and is_after_part(place, word)
   )
   DeadEnd { parts, rest: unicode.nfc(word.text[offset..]), is_blocked }
 }
@@ -52,7 +52,7 @@ fn furthest(explored: Lattice<Place>, word: Word, edit rules: Monitors) -> (List
   var best = List<(Bool, Node)>(), offset: Size = 0
   for node, position in explored.positions {
     some(Position { place, standing }) = position else continue
-    if place.offset < offset or not place.is_after_part(word) { continue }
+    if place.offset < offset or not is_after_part(place, word) { continue }
     if place.offset > offset { best.clear() }
     offset = place.offset
     needs_more = rules.advance(standing, pairs.edge) is none
@@ -64,13 +64,11 @@ fn furthest(explored: Lattice<Place>, word: Word, edit rules: Monitors) -> (List
 }
 
 // Says whether whole parts end here. Inserted letters alone don't make one.
-fn Place.is_after_part(self, word: Word) -> Bool {
-  @spot is :before(_, true) and not alphabet.has_mark_at(word.text, @offset)
+fn is_after_part(place: Place, word: Word) -> Bool {
+  place.spot is :before(_, true) and not alphabet.has_mark_at(word.text, place.offset)
 }
 
-// Without the rules, any root fits anywhere if its letters can be deleted. Most of a large tree is
-// the same few endings, so each shape is only walked once at each offset.
 fn Analyzer.outline(edit self, word: Word) -> Outline<Place> {
   if @shapes.is_empty() { @shapes = @words.shapes() }
-  outline.explore(first_place, place => @words.moves(word, place), place => place.key(@shapes))
+  @words.outline(word, @shapes)
 }

@@ -1,5 +1,5 @@
 // Why each class's tree has just that class's entries, each at the end of its own letters.
-part of analysis
+part of word_list
 
 // The class whose tree has a branch, and the letters that lead there from its root.
 spec data Origin { class: ClassId, letters: List<LetterId> }
@@ -54,7 +54,7 @@ spec fn has_entries(words: Lexicon, branches: [Branch], root: Size, entries: [En
   }
 }
 
-spec fn WordList.is_complete(self) -> Bool {
+pub spec fn WordList.is_complete(self) -> Bool {
   every root, class in @grammar.lexicon.classes {
     has_entries(@grammar.lexicon, @branches, root, class.entries)
   }

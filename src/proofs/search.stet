@@ -1,5 +1,5 @@
-// Why analysis finds just the readings that readings.stet defines.
-part of analysis
+// Why the search finds just the readings that readings.stet defines.
+part of word_list
 
 spec fn is_entry_move(
   entries: [Entry],
@@ -530,7 +530,7 @@ proof fn end_has_moves(
   }
 }
 
-proof fn labels_are_readings(
+pub proof fn labels_are_readings(
   list: WordList,
   word: Word,
   found: Lattice<Place>,
