@@ -1,23 +1,22 @@
 // Takes written words apart, by walking the word list along the word while the rules watch.
 part explanations, lookup
 
-import graph
 import unicode
 import ./alphabet
 import ./attempts { Attempt }
 import ./characters { Character }
 import ./generation
 import ./grammar { Grammar }
-import ./lattice { Edge, Lattice, Position }
+import ./lattice { Lattice, Position }
 import ./lexicon { PartId }
 import ./monitors { Monitors }
 import ./network { Node }
 import ./outline { Outline }
 import ./pairs
-import ./preparation { Margins, Word }
-import ./ranking { Cost, Ranked, SwapNetwork }
+import ./preparation { Word }
 import ./readings
 import ./swaps { Swap }
+import ./walks { Walks, parts_with_fewest_swaps }
 import ./word_list { Place, WordList }
 
 pub type Analyzer {
@@ -56,13 +55,13 @@ pub fn Analyzer.new(loaded: Grammar) -> Analyzer {
 }
 
 // Every search begins here. Only `lookup` passes any swaps.
-pub fn Analyzer.prepare(self, typed: Str, all: [Swap] = []) -> Word {
+pub fn Analyzer.prepare(self, typed: Str, swaps: [Swap] = []) -> Word {
   from typed
   spec codes = utf8_chars(unicode.nfd(typed))
   claim if @are_written(codes) { utf8_chars(result.text) == codes }
-  claim if all.is_empty() { result.stretches.is_empty() }
+  claim if swaps.is_empty() { result.stretches.is_empty() }
 
-  Word(typed, @written, all)
+  Word(typed, @written, swaps)
 }
 
 // The lattice's walks are the word's readings.
@@ -124,4 +123,11 @@ pub fn Analyzer.each_reading<E>(
   lattice.each_parts(found.parts(), limit, parts => {
     visit(word.typed_without(walks.ignored_by(parts, limit)), parts)
   })
+}
+
+// The word less the marks that its best reading ignores, however long that is. It has to have one.
+pub fn Analyzer.word_read(edit self, word: Word) -> Text {
+  if word.margins.is_empty() { return word.typed }
+  found = @readings_of(word)
+  word.typed_without(Walks(@grammar, found, word).ignored_by_any())
 }

@@ -1,8 +1,9 @@
+import ./preparation { Margins }
 import ./samples { endless, english }
 
 // Takes any marks at the ends of a word to be part of it, so that it can be explained as it stands.
-pub fn explain_whole(edit analyzer: Analyzer, typed: Str, all: [Swap] = []) -> Explanation {
-  analyzer.explain(preparation.with_margins(analyzer.prepare(typed, all), Margins {}))
+pub fn explain_whole(edit analyzer: Analyzer, typed: Str, swaps: [Swap] = []) -> Explanation {
+  analyzer.explain(preparation.with_margins(analyzer.prepare(typed, swaps), Margins {}))
 }
 
 // Each reading's parts with the word that's shown for it, and whether the limit hides others.

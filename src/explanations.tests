@@ -2,6 +2,7 @@
 import random
 import server/scenarios { CommandResult, run_command }
 import ./model
+import ./preparation { Margins }
 import ./samples { compound }
 import ./tool { lines, with_tool }
 

@@ -34,11 +34,11 @@ spec fn are_within(stretches: [List<Stretch>], size: Int) -> Bool {
 
 // `written` has the characters of the written letters. A word that has no others keeps them all, so
 // a generated word is read as it was written.
-pub fn Word.new(typed: Str, written: Set<Character>, all: [Swap]) -> Word {
+pub fn Word.new(typed: Str, written: Set<Character>, swaps: [Swap]) -> Word {
   from typed
   spec codes = utf8_chars(unicode.nfd(typed))
   claim if characters.are_among(codes, written) { utf8_chars(result.text) == codes }
-  claim if all.is_empty() { result.stretches.is_empty() }
+  claim if swaps.is_empty() { result.stretches.is_empty() }
 
   proof characters.groups_join_up(codes)
   chars = characters.split(unicode.nfd(typed))
@@ -46,7 +46,7 @@ pub fn Word.new(typed: Str, written: Set<Character>, all: [Swap]) -> Word {
   text = characters.join(meant)
   margins = margins_of(typed, text)
   var word = Word { typed, text, margins }
-  if not all.is_empty() { word.find_stretches(chars, meant, all) }
+  if not swaps.is_empty() { word.find_stretches(chars, meant, swaps) }
   word
 }
 
@@ -65,12 +65,12 @@ fn without_last(text: Str, count: Int) -> Str {
 }
 
 // Ways are compared with what was really typed, since what's meant only goes by the alphabet.
-fn Word.find_stretches(edit self, chars: [Character], meant: [Character], all: [Swap]) {
+fn Word.find_stretches(edit self, chars: [Character], meant: [Character], swaps: [Swap]) {
   var offsets: List<Size> = [0]
   for at, one in meant { offsets.push(offsets[at] + one.size()) }
 
   @stretches = List.filled(@text.size + 1, List<Stretch>())
-  for swap in all {
+  for swap in swaps {
     way = characters.split(swap.way)
     for start in 0..=chars.size - way.size {
       if every at, one in way { chars[start + at].matches_way(meant[start + at], one) } {
