@@ -1,11 +1,9 @@
 // A linguist's typing mistake, or anything that a reader types, has to get an answer and not a
 // panic. A space that's left out mustn't quietly change what a grammar means.
 import random
-import ./analysis { Analyzer }
-import ./generation { Generator }
 import ./grammar
 import ./model
-import ./report
+import ./report { Command, Reporter, answer_to }
 import ./samples { english, quechua }
 import ./warnings
 
@@ -46,14 +44,13 @@ test "a damaged grammar is refused at one of its lines, or else can be used" (se
   }
 
   _ = warnings.find(loaded)
-  var analyzer = Analyzer(loaded), generator = Generator(loaded)
-  for word in ["flies", "flys", "foxs", "mishapx", ""] {
-    _ = report.analyze(edit analyzer, word, 9, _ => {})
-    _ = report.look_up(edit analyzer, word, 9, _ => {})
-  }
-
-  for request in ["*+*", "boss+SG", "PL", ""] {
-    _ = report.generate(edit generator, request, 9, _ => {})
+  words: List<Text> = ["flies", "flys", "foxs", "mishapx", ""]
+  requests: List<Text> = ["*+*", "boss+SG", "PL", ""]
+  for command in Command.all {
+    var reporter = Reporter(loaded, command, 9)
+    for input in if command is :generate { requests } else { words } {
+      _ = reporter.answer(input, _ => {})
+    }
   }
 }
 
@@ -82,15 +79,10 @@ test "an entry that lacks a space by its arrow or before its comment is refused"
 
 test "whatever is typed gets an answer, in which only readings have tabs" (typed: Text) {
   loaded = grammar.read(quechua)
-  var analyzer = Analyzer(loaded), generator = Generator(loaded), lines = List<Text>()
-  is_word = report.analyze(edit analyzer, "wasi{typed}", 100, line => lines.push(line))
-  expect not lines.is_empty() and is_word == lines.any(line => line.has('\t'))
-
-  lines.clear()
-  is_found = report.look_up(edit analyzer, "huasi{typed}", 100, line => lines.push(line))
-  expect not lines.is_empty() and is_found == lines.any(line => line.has('\t'))
-
-  lines.clear()
-  is_request = report.generate(edit generator, "wasi+{typed}", 100, line => lines.push(line))
-  expect not lines.is_empty() and is_request == lines.any(line => line.has('\t'))
+  starts: List<(Command, Str)> = [(:analyze, "wasi"), (:lookup, "huasi"), (:generate, "wasi+")]
+  for (command, start) in starts {
+    var reporter = Reporter(loaded, command, 100)
+    (lines, is_success) = answer_to(edit reporter, "{start}{typed}")
+    expect not lines.is_empty() and is_success == lines.any(line => line.has('\t'))
+  }
 }

@@ -4,10 +4,8 @@ import io
 import printf
 import system
 import unicode
-import ./analysis { Analyzer }
-import ./generation { Generator }
 import ./grammar { Grammar }
-import ./report
+import ./report { Reporter }
 import ./source { Mistake }
 import ./warnings
 
@@ -52,48 +50,32 @@ fn check(file: cli.File) -> u8 {
 }
 
 // Answers each argument, or each line of standard input if there are none. Returns the exit code.
-fn answer_each(arguments: [Text], has_reading: fn(Str) -> Bool) -> u8 {
-  var failures = arguments.count(argument => not has_reading(unicode.trim(argument)))
+fn answer_each(command: report.Command, file: cli.File, arguments: [Text], search: Search) -> u8 {
+  loaded = load(file)
+  var reporter = Reporter(loaded, command, search.limit)
+  var failures =
+    arguments.count(argument => not print_answer(edit reporter, unicode.trim(argument)))
   if arguments.is_empty() {
     io.each_stdin_line(line => {
       text = line.utf8_lossy()
       input = unicode.trim(text)
-      if not input.is_empty() and not has_reading(input) { failures += 1 }
+      if not input.is_empty() and not print_answer(edit reporter, input) { failures += 1 }
     })
   }
 
   if failures == 0 { 0 } else { 1 }
 }
 
-fn analyze(loaded: Grammar, words: [Text], limit: Limit) -> u8 {
-  var analyzer = Analyzer(loaded)
-  answer_each(
-    words,
-    word => report.analyze(edit analyzer, word, limit, line => Console.print(line)),
-  )
-}
-
-fn look_up(loaded: Grammar, words: [Text], limit: Limit) -> u8 {
-  var analyzer = Analyzer(loaded)
-  answer_each(
-    words,
-    word => report.look_up(edit analyzer, word, limit, line => Console.print(line)),
-  )
-}
-
-fn generate(loaded: Grammar, requests: [Text], limit: Limit) -> u8 {
-  var generator = Generator(loaded)
-  answer_each(
-    requests,
-    request => report.generate(edit generator, request, limit, line => Console.print(line)),
-  )
+// Returns true for a success.
+fn print_answer(edit reporter: Reporter, input: Str) -> Bool {
+  reporter.answer(input, line => Console.print(line))
 }
 
 fn run(options: Options) -> u8 {
   match options.command {
-    :analyze(file, words, search) => analyze(load(file), words, search.limit)
-    :lookup(file, words, search) => look_up(load(file), words, search.limit)
-    :generate(file, requests, search) => generate(load(file), requests, search.limit)
+    :analyze(file, words, search) => answer_each(:analyze, file, words, search)
+    :lookup(file, words, search) => answer_each(:lookup, file, words, search)
+    :generate(file, requests, search) => answer_each(:generate, file, requests, search)
     :check(file) => check(file)
   }
 }

@@ -1,8 +1,8 @@
-// What's printed for each word. A reading is one line, with tabs between the word, its parts and
-// their glosses. No other line has a tab.
+// What's printed for each word or request. A reading is one line, with tabs between the word, its
+// parts and their glosses. No other line has a tab.
 import printf
 import unicode
-import ./analysis { Analyzer, DeadEnd, Explanation }
+import ./analysis { Analyzer, DeadEnd, Explanation, Match }
 import ./attempts { Attempt }
 import ./generation { Generator, Misfit }
 import ./grammar { Grammar }
@@ -11,6 +11,91 @@ import ./pairs { PairId, Under }
 import ./preparation { Word }
 import ./punctuation
 import ./rules { Fault, Rule }
+
+pub type Command = analyze | lookup | generate
+
+// What a command keeps from one word or request to the next.
+type Searcher = analyze(Analyzer) | lookup(Analyzer) | generate(Generator)
+
+pub type Reporter { grammar: read Grammar, limit: Int, searcher: Searcher }
+
+pub fn Reporter.new(loaded: Grammar, command: Command, limit: Int) -> Reporter {
+  searcher: Searcher = match command {
+    :analyze => :analyze(Analyzer(loaded))
+    :lookup => :lookup(Analyzer(loaded))
+    :generate => :generate(Generator(loaded))
+  }
+
+  Reporter { grammar: loaded, limit, searcher }
+}
+
+// Prints the answer to one word or request. Returns true for a success, which is that a reading was
+// printed, or that there's no word but only punctuation.
+pub fn Reporter.answer(edit self, input: Str, print: fn(Str)) -> Bool {
+  loaded = @grammar
+  var count = 0, last_heading = ""
+  over_limit = @each_reading(input, (heading, word, parts) => {
+    if heading != last_heading {
+      print(heading)
+      last_heading = heading
+    }
+
+    print(reading_line(loaded, word, parts))
+    count += 1
+  })
+
+  if over_limit is some(name) {
+    print(limit_line(name, count, @limit))
+  } else if count == 0 {
+    name = if @searcher is :generate(_) {
+      input
+    } else {
+      punctuation.word_in(input) else return true
+    }
+
+    print("{printable(name)}: no reading")
+    for line in @explanation(name) { print(line) }
+  }
+
+  count > 0
+}
+
+// Visits each reading with its heading, its word and its parts. Only `lookup` has headings. If the
+// limit hides other readings, returns the input as the line about the limit names it.
+fn Reporter.each_reading(edit self, input: Str, visit: fn(Str, Str, [PartId])) -> Text? {
+  match edit @searcher {
+    :analyze(analyzer) => {
+      word = analyzer.prepare(input)
+      has_longer = analyzer.each_reading(word, @limit, (shown, parts) => visit("", shown, parts))
+      if has_longer { analyzer.word_read(word) } else { none }
+    }
+    :lookup(analyzer) => {
+      word = analyzer.prepare(input, @grammar.swaps)
+      has_longer = analyzer.look_up(word, @limit, found => {
+        visit(heading_of(found), found.spelling, found.parts)
+      })
+
+      if has_longer { analyzer.word_read(word) } else { none }
+    }
+    :generate(generator) => {
+      has_longer = generator.each_reading(input, @limit, (word, parts) => visit("", word, parts))
+      if has_longer { input } else { none }
+    }
+  }
+}
+
+// The lines below "no reading".
+fn Reporter.explanation(edit self, name: Str) -> List<Text> {
+  match edit @searcher {
+    :analyze(analyzer) => explain_analysis(edit analyzer, analyzer.prepare(name))
+    :lookup(analyzer) => explain_analysis(edit analyzer, analyzer.prepare(name, @grammar.swaps))
+    :generate(generator) => explain_generation(edit generator, name)
+  }
+}
+
+fn heading_of(found: Match) -> Text {
+  "{printable(found.typed)}: {found.swaps} {if found.swaps == 1 { "swap" } else { "swaps" }}"
+}
 
 fn reading_line(loaded: Grammar, word: Str, parts: [PartId]) -> Text {
   "{word}\t{loaded.lexicon.forms(parts)}\t{loaded.lexicon.glosses(parts)}"
@@ -116,72 +201,4 @@ fn misfit_text(misfit: Misfit) -> Text {
     :misplaced(name, after) => "{name} can't follow {after.join("+")}"
     :unfinished => "the word can't end there"
   }
-}
-
-// Returns true if a reading was printed, or there's no word but only punctuation.
-pub fn analyze(edit analyzer: Analyzer, typed: Str, limit: Int, print: fn(Str)) -> Bool {
-  loaded = analyzer.grammar
-  word = analyzer.prepare(typed)
-  var count = 0
-  has_longer = analyzer.each_reading(word, limit, (shown, parts) => {
-    print(reading_line(loaded, shown, parts))
-    count += 1
-  })
-
-  if has_longer {
-    print(limit_line(analyzer.word_read(word), count, limit))
-  } else if count == 0 {
-    bare = punctuation.word_in(typed) else return true
-    print("{printable(bare)}: no reading")
-    for line in explain_analysis(edit analyzer, analyzer.prepare(bare)) { print(line) }
-  }
-
-  count > 0
-}
-
-// Returns true if a reading was printed, or there's no word but only punctuation.
-pub fn look_up(edit analyzer: Analyzer, typed: Str, limit: Int, print: fn(Str)) -> Bool {
-  loaded = analyzer.grammar
-  word = analyzer.prepare(typed, loaded.swaps)
-  var count = 0, last_heading = ""
-  has_longer = analyzer.look_up(word, limit, found => {
-    heading =
-      "{printable(found.typed)}: {found.swaps} {if found.swaps == 1 { "swap" } else { "swaps" }}"
-    if heading != last_heading { print(heading) }
-    last_heading = heading
-
-    print(reading_line(loaded, found.spelling, found.parts))
-    count += 1
-  })
-
-  if has_longer {
-    print(limit_line(analyzer.word_read(word), count, limit))
-  } else if count == 0 {
-    bare = punctuation.word_in(typed) else return true
-    print("{printable(bare)}: no reading")
-    for line in explain_analysis(edit analyzer, analyzer.prepare(bare, loaded.swaps)) {
-      print(line)
-    }
-  }
-
-  count > 0
-}
-
-// Returns true if a reading was printed.
-pub fn generate(edit generator: Generator, request: Str, limit: Int, print: fn(Str)) -> Bool {
-  loaded = generator.grammar
-  var count = 0
-  has_longer = generator.each_reading(request, limit, (word, parts) => {
-    print(reading_line(loaded, word, parts))
-    count += 1
-  })
-
-  if has_longer {
-    print(limit_line(request, count, limit))
-  } else if count == 0 {
-    print("{printable(request)}: no reading")
-    for line in explain_generation(edit generator, request) { print(line) }
-  }
-
-  count > 0
 }

@@ -1,18 +1,21 @@
 import ./samples { english, quechua }
 
-fn analyzed(text: Str, word: Str) -> Text {
-  loaded = grammar.read(text)
-  var analyzer = Analyzer(loaded), lines = List<Text>()
-  _ = analyze(edit analyzer, word, 100, line => lines.push(line))
-  lines.join("\n")
+// The lines that are printed for a word or a request, and whether that counts as a success.
+pub fn answer_to(edit reporter: Reporter, input: Str) -> (List<Text>, Bool) {
+  var lines = List<Text>()
+  is_success = reporter.answer(input, line => lines.push(line))
+  (lines, is_success)
 }
 
-fn generated(text: Str, request: Str) -> Text {
+fn printed(text: Str, command: Command, input: Str, limit: Int = 100) -> Text {
   loaded = grammar.read(text)
-  var generator = Generator(loaded), lines = List<Text>()
-  _ = generate(edit generator, request, 100, line => lines.push(line))
-  lines.join("\n")
+  var reporter = Reporter(loaded, command, limit)
+  answer_to(edit reporter, input).0.join("\n")
 }
+
+fn analyzed(text: Str, word: Str) -> Text { printed(text, :analyze, word) }
+
+fn generated(text: Str, request: Str) -> Text { printed(text, :generate, request) }
 
 test "a blocked word is shown on both levels, with the rule and the place" {
   expect analyzed(quechua, "llamk'akumun") == """
@@ -139,9 +142,7 @@ test "a word that breaks many rules is explained without trying every set of rul
 }
 
 test "a request with many stars is answered at once if the limit hides all its words" {
-  loaded = grammar.read(quechua)
-  var generator = Generator(loaded), said = ""
-  _ = generate(edit generator, "*" + "+*".repeat(11), 20, line => said.add(line))
+  said = printed(quechua, :generate, "*" + "+*".repeat(11), limit: 20)
   expect said.ends_with("*: every reading is longer than the limit of 20, which --limit can raise")
 }
 

@@ -3,7 +3,7 @@ import unicode
 import ../analysis { Analyzer, explain_whole, list_readings }
 import ../grammar
 import ../model
-import ../report
+import ../report { Reporter, answer_to }
 import ./helpers {
   check_nearest, finds_more_than, has_no_marks_around, high_limit, limit, make_up, pasted_readings,
   ways_to_type,
@@ -65,15 +65,14 @@ test "a word is understood with capitals, other apostrophes or loose accents" (s
 test "a word with a stray ending is followed up to it, unless a rule is in the way" (seed: Int) {
   language = make_up(seed)
   loaded = grammar.read(language.source())
-  var analyzer = Analyzer(loaded)
+  var analyze = Reporter(loaded, :analyze, limit)
   listed = language.parts()
   with_letters =
     language.attempts(limit).filter(attempt => attempt.parts.any(id => listed[id].form != "0"))
   for word, all in with_letters.group_by(attempt => attempt.word) {
     if word.is_empty() { continue }                      // There's nothing to follow.
     if not has_no_marks_around(word + "z") { continue }  // It's explained as its bare word.
-    var said = ""
-    _ = report.analyze(edit analyzer, word + "z", limit, line => said.add(line))
+    said = answer_to(edit analyze, word + "z").0.join("")
     if all.all(attempt => not attempt.broken.is_empty()) and said.contains("the rules allow no") {
       continue
     }
@@ -86,11 +85,10 @@ test "a word with a stray ending is followed up to it, unless a rule is in the w
 test "an attempt with another root never hides how far a word can be followed" (seed: Int) {
   language = make_up(seed)
   loaded = grammar.read(language.source())
-  var analyzer = Analyzer(loaded)
+  var analyzer = Analyzer(loaded), analyze = Reporter(loaded, :analyze, limit)
   for word in Set.of(language.attempts(limit).map(attempt => attempt.word)) {
     if not has_no_marks_around(word) { continue }  // It's explained as its bare word.
-    var said = List<Text>()
-    _ = report.analyze(edit analyzer, word, limit, line => said.push(line))
+    (said, _) = answer_to(edit analyze, word)
     if not said[0].ends_with(": no reading") { continue }
 
     attempt = explain_whole(edit analyzer, word).nearest else panic("the model has an attempt")

@@ -2,13 +2,12 @@
 // grammars. These helpers make up their words, and work out what the model expects.
 import random
 import unicode
-import ../analysis { Analyzer, Match }
+import ../analysis { Match }
 import ../attempts
-import ../generation { Generator }
 import ../grammar { Grammar }
 import ../lexicon { PartId }
 import ../model { Attempt, Language }
-import ../report
+import ../report { Reporter }
 
 // The model looks one further than the program, to see what the limit hides.
 pub const limit = 5
@@ -120,14 +119,15 @@ pub fn ways_to_type(word: Str) -> List<Text> {
 // All that's printed for some words and requests, apart from the lines that name a rule.
 pub fn transcript(language: Language) -> List<Text> {
   loaded = grammar.read(language.source())
-  var generator = Generator(loaded), analyzer = Analyzer(loaded), lines = List<Text>()
+  var analyze = Reporter(loaded, :analyze, 6), generate = Reporter(loaded, :generate, 6)
+  var lines = List<Text>()
   [a, b, c] = language.letters else panic("a language has three written letters")
   for word in [a, b, a + b, c, c + a, a + b + a + b] {
-    _ = report.analyze(edit analyzer, word, 6, line => lines.push(line))
+    _ = analyze.answer(word, line => lines.push(line))
   }
 
   for request in ["*", "*+*", "g10", "g00+g11+g10"] {
-    _ = report.generate(edit generator, request, 6, line => lines.push(line))
+    _ = generate.answer(request, line => lines.push(line))
   }
 
   lines.filter(line => not line.starts_with("  blocked by"))

@@ -4,7 +4,7 @@ import ../features { Feature, expect_each_often }
 import ../generation { Generator }
 import ../grammar
 import ../model { Attempt, Language }
-import ../report
+import ../report { Reporter, answer_to }
 import ./helpers {
   best_matches, finds_more_than, high_limit, limit, looked_up, make_up_with_swaps, mistyped_words,
   transcript,
@@ -83,26 +83,22 @@ test "typed declarations change nothing that analyze and generate print" (seed: 
   expect transcript(language) == transcript(without)
 
   (loaded, plain) = (grammar.read(language.source()), grammar.read(without.source()))
-  var analyzer = Analyzer(loaded), plain_analyzer = Analyzer(plain)
+  var analyze = Reporter(loaded, :analyze, limit), analyze_plain = Reporter(plain, :analyze, limit)
   for typed in mistyped_words(language, language.attempts(limit), seed) {
-    var said = "", expected = ""
-    _ = report.analyze(edit analyzer, typed, limit, line => said.add(line))
-    _ = report.analyze(edit plain_analyzer, typed, limit, line => expected.add(line))
-    expect said == expected
+    expect answer_to(edit analyze, typed) == answer_to(edit analyze_plain, typed)
   }
 }
 
 test "a word that nothing fits gets what analyze prints, and at most one more line" (seed: Int) {
   language = make_up_with_swaps(seed)
   loaded = grammar.read(language.source())
-  var analyzer = Analyzer(loaded)
+  var lookup = Reporter(loaded, :lookup, limit), analyze = Reporter(loaded, :analyze, limit)
   for typed in mistyped_words(language, language.attempts(limit), seed) {
     for word in [typed, typed + "z"] {
-      var said = List<Text>(), analyzed = List<Text>()
-      _ = report.look_up(edit analyzer, word, limit, line => said.push(line))
+      var said = answer_to(edit lookup, word).0
       if said.first() is some(first) and not first.ends_with(": no reading") { continue }
 
-      _ = report.analyze(edit analyzer, word, limit, line => analyzed.push(line))
+      (analyzed, _) = answer_to(edit analyze, word)
       if said.last() is some(last) and last.starts_with("  with swaps, got as far as ") {
         _ = said.pop()
       }

@@ -3,9 +3,9 @@ import random
 import unicode
 import ../analysis { Analyzer, list_matches, list_readings }
 import ../features { Feature, expect_each_often }
-import ../grammar
+import ../grammar { Grammar }
 import ../model { Attempt, Language }
-import ../report
+import ../report { Reporter, answer_to }
 import ./helpers {
   has_no_marks_around, limit, looked_up, make_up_with_swaps, mistyped_words, pasted_readings,
 }
@@ -37,16 +37,8 @@ test "a pasted word has the model's readings, each with the marks that it needs"
   }
 }
 
-// What analyze or lookup prints, and whether that counts as success.
-fn answer(edit analyzer: Analyzer, is_lookup: Bool, typed: Str) -> (List<Text>, Bool) {
-  var said = List<Text>()
-  is_success = if is_lookup {
-    report.look_up(edit analyzer, typed, limit, line => said.push(line))
-  } else {
-    report.analyze(edit analyzer, typed, limit, line => said.push(line))
-  }
-
-  (said, is_success)
+fn analyze_and_lookup(loaded: Grammar) -> List<Reporter> {
+  [Reporter(loaded, :analyze, limit), Reporter(loaded, :lookup, limit)]
 }
 
 fn parts_shown(said: [Text]) -> Set<Text> {
@@ -56,17 +48,17 @@ fn parts_shown(said: [Text]) -> Set<Text> {
 test "punctuation costs a word no reading, and changes nothing unless it spells one" (seed: Int) {
   language = make_up_with_swaps(seed)
   loaded = grammar.read(language.source())
-  var analyzer = Analyzer(loaded)
+  var reporters = analyze_and_lookup(loaded)
   spelled = language.letters + language.swaps.map(swap => swap.1)
   has_apostrophe = model.apostrophes.any(mark => spelled.join("").contains(mark))
   for (word, pasted) in pasted_words(language, language.attempts(limit), seed) {
-    for is_lookup in [false, true] {
-      plain = answer(edit analyzer, is_lookup, word)
-      (said, is_success) = answer(edit analyzer, is_lookup, pasted)
+    for edit reporter in reporters {
+      plain = answer_to(edit reporter, word)
+      (said, is_success) = answer_to(edit reporter, pasted)
       expect parts_shown(said).has_all(parts_shown(plain.0))
       if not has_apostrophe { expect (said, is_success) == plain }
       if said.first() is some(first) and first.ends_with(": no reading") {
-        expect (said, is_success) == answer(edit analyzer, is_lookup, model.words_in(pasted)[0])
+        expect (said, is_success) == answer_to(edit reporter, model.words_in(pasted)[0])
       }
     }
   }
@@ -76,13 +68,13 @@ test "punctuation costs a word no reading, and changes nothing unless it spells 
 test "a mark inside a word is never ignored" (seed: Int) {
   language = make_up_with_swaps(seed)
   loaded = grammar.read(language.source())
-  var analyzer = Analyzer(loaded), rng = random.new(seed)
+  var reporters = analyze_and_lookup(loaded), rng = random.new(seed)
   for (word, _) in pasted_words(language, language.attempts(limit), seed) {
     cut = unicode.first_graphemes(word, 1 + rng.below(3))
     split = "{cut},{word[cut.size..]}"
     if not has_no_marks_around(split) { continue }
-    for is_lookup in [false, true] {
-      expect answer(edit analyzer, is_lookup, "({split})").0[0] == "{split}: no reading"
+    for edit reporter in reporters {
+      expect answer_to(edit reporter, "({split})").0[0] == "{split}: no reading"
     }
   }
 }
