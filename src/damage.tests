@@ -43,7 +43,7 @@ test "a damaged grammar is refused at one of its lines, or else can be used" (se
     return
   }
 
-  _ = warnings.find(loaded)
+  _ = warnings.check(text)
   words: List<Text> = ["flies", "flys", "foxs", "mishapx", ""]
   requests: List<Text> = ["*+*", "boss+SG", "PL", ""]
   for command in Command.all {

@@ -6,33 +6,27 @@ import ./pairs { PairId, Pairs }
 import ./rules { Rule }
 import ./source { Declaration }
 import ./swaps { Swap }
-import ./tokens { Term }
 
 pub data Grammar {
   alphabet: Alphabet,
   lexicon: Lexicon,
   pairs: Pairs,
   rules: List<Rule>,
-  letter_lookalikes: List<Term>,
   swaps: List<Swap>,
-  lines_with_equals_way: List<Int>,
 }
 
-pub fn read(text: Str) -> Grammar {
-  declarations = source.read_declarations(text)
+pub fn read(text: Str) -> Grammar { from_declarations(source.read_declarations(text)) }
+
+pub fn from_declarations(declarations: [Declaration]) -> Grammar {
   letters = read_alphabet(declarations)
   spelling = notation.read(declarations, letters)
   check_abstract_letters(declarations, letters, spelling.pairs)
-  words = lexicon.read(declarations, letters)
-  typing = swaps.read(declarations, letters)
   Grammar {
     alphabet: letters,
-    lexicon: words,
+    lexicon: lexicon.read(declarations, letters),
     pairs: spelling.pairs,
     rules: spelling.rules,
-    letter_lookalikes: spelling.letter_lookalikes,
-    swaps: typing.swaps,
-    lines_with_equals_way: typing.lines_with_equals_way,
+    swaps: swaps.read(declarations, letters),
   }
 }
 

@@ -4,7 +4,7 @@ import io
 import printf
 import system
 import unicode
-import ./grammar { Grammar }
+import ./grammar
 import ./report { Reporter }
 import ./source { Mistake }
 import ./warnings
@@ -32,26 +32,25 @@ Search is cli.Cli { limit as "--limit N" }
 
 data BadGrammar { file: Text, mistake: Mistake }
 
-fn load(file: cli.File) -> Grammar {
+fn load<T: Owned>(file: cli.File, reader: fn(Str) -> T fails Mistake) -> T {
   text = io.read_text(file.path())
-  grammar.read(text) catch mistake { fail BadGrammar { file: file.text(), mistake } }
+  reader(text) catch mistake { fail BadGrammar { file: file.text(), mistake } }
 }
 
 fn check(file: cli.File) -> u8 {
-  loaded = load(file)
+  checked = load(file, warnings.check)
   name = printf.replace_control_chars(file.text())
-  found = warnings.find(loaded)
-  for warning in found {
+  for warning in checked.warnings {
     Console.print("{name}:{warning.line}: warning: {warning.message}")
   }
 
-  Console.print(loaded.summary())
-  if found.is_empty() { 0 } else { 1 }
+  Console.print(checked.grammar.summary())
+  if checked.warnings.is_empty() { 0 } else { 1 }
 }
 
 // Answers each argument, or each line of standard input if there are none. Returns the exit code.
 fn answer_each(command: report.Command, file: cli.File, arguments: [Text], search: Search) -> u8 {
-  loaded = load(file)
+  loaded = load(file, grammar.read)
   var reporter = Reporter(loaded, command, search.limit)
   var failures =
     arguments.count(argument => not print_answer(edit reporter, unicode.trim(argument)))

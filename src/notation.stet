@@ -8,9 +8,7 @@ import ./source { Declaration, Line }
 import ./tokens { Side, Term, Tokens }
 
 // The rules are sorted by name, so that nothing later can depend on their order in the file.
-// `letter_lookalikes` has the terms in patterns and contexts that have a colon, and look like a
-// letter. Each line's are in order, from left to right.
-pub data Spelling { pairs: Pairs, rules: List<Rule>, letter_lookalikes: List<Term> }
+pub data Spelling { pairs: Pairs, rules: List<Rule> }
 
 // Letters, sets and patterns share one space of names.
 type Names {
@@ -31,17 +29,12 @@ pub fn read(declarations: [Declaration], letters: Alphabet) -> Spelling {
 
   drafts = read_drafts(declarations)
   possible = Pairs(letters, names.declared_pairs(declarations, drafts))
-  var context_terms = drafts.flat_map(draft => draft.rest.terms_left())
   for declaration in declarations {
-    if declaration.keyword is :pattern {
-      context_terms.append(names.define_pattern(declaration, possible))
-    }
+    if declaration.keyword is :pattern { names.define_pattern(declaration, possible) }
   }
 
   all = drafts.map(draft => names.finish_rule(draft, possible))
-  letter_lookalikes =
-    context_terms.filter(term => term.written is not none and letters.find(term.text) is not none)
-  Spelling { pairs: possible, rules: all.sorted_by(rule => rule.name[..]), letter_lookalikes }
+  Spelling { pairs: possible, rules: all.sorted_by(rule => rule.name[..]) }
 }
 
 fn read_terms(edit input: Tokens) -> List<Term> {
@@ -83,7 +76,14 @@ fn Names.read_definition(self, declaration: Declaration) -> (Text, List<Line>) {
     fail head.mistake("the name `{name}` is already taken")
   }
 
-  (name, [Line { number: head.number, words: copy head.words[2..] }] + declaration.body)
+  (name, after_name(declaration))
+}
+
+// The lines of a set or a pattern, less its `NAME =`.
+pub fn after_name(declaration: Declaration) -> List<Line> {
+  require declaration.head.words.size >= 2
+
+  [Line { ..declaration.head, words: copy declaration.head.words[2..] }] + declaration.body
 }
 
 fn Names.letters_named(self, name: Str) -> List<LetterId>? {
@@ -185,15 +185,12 @@ fn Names.pairs_matching(self, term: Term, possible: Pairs) -> BitSet {
   members
 }
 
-// Returns the pattern's terms.
-fn Names.define_pattern(edit self, declaration: Declaration, possible: Pairs) -> List<Term> {
+fn Names.define_pattern(edit self, declaration: Declaration, possible: Pairs) {
   (name, lines) = @read_definition(declaration)
   var input = Tokens(lines)
-  terms = input.terms_left()
   pattern = @read_pattern(edit input, possible)
   if not input.is_at_end() { fail input.expected("the end of the pattern") }
   @patterns[name] = pattern
-  terms
 }
 
 fn Names.finish_rule(self, draft: Draft, possible: Pairs) -> Rule {

@@ -2,6 +2,7 @@
 // indented lines below it belong to it. A comment begins with a word that starts with //.
 import unicode
 
+// What gets a grammar refused.
 pub data Mistake { line: Int, message: Text }
 
 pub data Line { number: Int, words: List<Text> }

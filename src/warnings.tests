@@ -3,12 +3,16 @@ import server/scenarios { CommandResult, run_command }
 import ./samples
 import ./tool { lines, with_tool }
 
-fn warnings_for(more: Str) -> List<Text> {
-  loaded = grammar.read("letters a k\nstart Root\nclass Root -> end\n  ka be\n{more}")
-  find(loaded).map(warning => "{warning.line}: {warning.message}")
+fn warnings_in(text: Str) -> List<Text> {
+  check(text).warnings.map(warning => "{warning.line}: {warning.message}")
 }
 
-test "the sample grammar has no warnings" { expect find(grammar.read(samples.quechua)).is_empty() }
+// Adds to a small grammar that has no warnings, from line 5 on.
+fn warnings_for(more: Str) -> List<Text> {
+  warnings_in("letters a k\nstart Root\nclass Root -> end\n  ka be\n{more}")
+}
+
+test "the sample grammar has no warnings" { expect warnings_in(samples.quechua).is_empty() }
 
 test "a class that no word can use is pointed out" {
   expect warnings_for("class Lost -> end\n  a x") == ["5: no word can reach the class `Lost`"]
@@ -78,7 +82,7 @@ const long_vowels = """
   """
 
 test "a long vowel that's read as a pair is pointed out, once for each line" {
-  expect find(grammar.read(long_vowels)).map(warning => "{warning.line}: {warning.message}") == [
+  expect warnings_in(long_vowels) == [
     "2: `i:` isn't the letter here, which is written `i%:`",
     "2: `a:` isn't the letter here, which is written `a%:`",
     "4: `a:` isn't the letter here, which is written `a%:`",
@@ -86,8 +90,8 @@ test "a long vowel that's read as a pair is pointed out, once for each line" {
 }
 
 // The context is on line 5 if it's in a pattern, and on line 8 otherwise.
-fn with_context(letters: Str, context: Str, is_pattern: Bool) -> Grammar {
-  grammar.read("""
+fn with_context(letters: Str, context: Str, is_pattern: Bool) -> Checked {
+  check("""
     letters a a: ñ t {letters}
     set V = a ñ
     pairs V:0 V:a V:ñ 0:a 0:ñ a%::0 a%::a a%::ñ
@@ -109,16 +113,17 @@ test "any term with a colon is pointed out just if it's a letter, and the advice
   (is_pattern, line) = each((true, 5), (false, 8))
   for context in [term, "t [{term}|a]*", "\\{term} ({term})"] {
     if letter != "a:" {
-      expect find(with_context("", context, is_pattern)).is_empty()
+      expect with_context("", context, is_pattern).warnings.is_empty()
     }
 
-    [warning] = find(with_context(declared, context, is_pattern)) else panic("expected a warning")
+    [warning] =
+      with_context(declared, context, is_pattern).warnings else panic("expected a warning")
     advice = warning.message.split('`').get(3) else panic("expected advice")
     expect warning
-      == Mistake { line, message: "`{letter}` isn't the letter here, which is written `{advice}`" }
+      == Warning { line, message: "`{letter}` isn't the letter here, which is written `{advice}`" }
 
-    mended = with_context(declared, advice, is_pattern)
-    expect find(mended).is_empty()
+    Checked { grammar: mended, warnings } = with_context(declared, advice, is_pattern)
+    expect warnings.is_empty()
     for id, pair in mended.pairs.all {
       contexts = mended.rules[0].contexts
       holds = contexts.hold(contexts.read_left(contexts.left_at_start(), id), [])
