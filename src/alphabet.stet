@@ -1,10 +1,10 @@
 // The letters of a language. Everything after this module works on whole letters, by their ids, so
 // nothing there can take apart a letter that's written with several characters.
 //
-// A letter's text is kept decomposed (NFD), and never begins with a combining mark. Joining letters
+// A letter's text is kept decomposed (NFD), and never begins with an accent. Joining letters
 // therefore gives decomposed text, which can be compared byte for byte with a decomposed word.
 import unicode
-import ./characters { is_mark }
+import ./characters { is_accent }
 
 pub type LetterId = Size
 
@@ -15,13 +15,13 @@ pub type Alphabet { pub readonly letters: List<Letter> = [] }
   claim every j in 0..@letters.size {
     every i in 0..j { @letters[i].text != @letters[j].text }
   }
-  claim every letter in @letters { not characters.begins_with_mark(utf8_chars(letter.text)) }
+  claim every letter in @letters { not characters.begins_with_accent(utf8_chars(letter.text)) }
 
 pub table BadLetter | message: Str {
   repeated          | "is declared twice"
   zero              | "can't be a letter, since it stands for no letter"
   reserved          | "can't be a letter, since . and + separate letters and parts"
-  bare_mark         | "can't be a letter, since it begins with a combining mark"
+  bare_accent       | "can't be a letter, since it begins with a combining mark"
 }
 
 // `rest` is the end of a form, from the first character that doesn't begin a letter.
@@ -29,16 +29,16 @@ pub data NotALetter { rest: Text }
 
 pub fn Alphabet.new() -> Alphabet { Alphabet {} }
 
-// Says whether a combining mark, such as an accent, begins at this byte.
-pub fn has_mark_at(text: [u8], at: Int) -> Bool {
-  text.decode_char(at) is some((c, _)) and is_mark(c)
+// Says whether an accent begins at this byte.
+pub fn has_accent_at(text: [u8], at: Int) -> Bool {
+  text.decode_char(at) is some((c, _)) and is_accent(c)
 }
 
 // Why no alphabet can have this decomposed text as a letter.
 pub fn flaw_in(text: Str) -> BadLetter? {
   if text == "0" { return :zero }
   if text.has('.') or text.has('+') { return :reserved }
-  if text.char_list().first() is some(c) and is_mark(c) { :bare_mark } else { none }
+  if text.char_list().first() is some(c) and is_accent(c) { :bare_accent } else { none }
 }
 
 pub fn Alphabet.add(edit self, spelling: Str, is_abstract: Bool) {
@@ -68,7 +68,7 @@ pub fn Alphabet.split_form(self, form: Str) -> List<LetterId> {
 fn Letter.stands_at(self, text: [u8], at: Int) -> Bool {
   require 0 <= at <= text.size
 
-  text[at..].starts_with(@text) and not has_mark_at(text, at + @text.size)
+  text[at..].starts_with(@text) and not has_accent_at(text, at + @text.size)
 }
 
 spec fn Alphabet.spelled(self, ids: [LetterId]) -> [u8] {
@@ -101,7 +101,7 @@ fn Alphabet.split(self, text: [u8]) -> List<LetterId> {
 
   // No letter is parted from its accent.
   claim if succeeds {
-    every count in 1..=result.size { not has_mark_at(text, @spelled(result[..count]).size) }
+    every count in 1..=result.size { not has_accent_at(text, @spelled(result[..count]).size) }
   }
 
   // A text that can be split in that way is never refused.

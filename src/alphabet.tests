@@ -58,5 +58,5 @@ test "a letter that couldn't be told from something else is refused" {
   expect alphabet.add("n\u{303}", true) fails :repeated
   expect alphabet.add("0", false) fails :zero
   expect alphabet.add(each("a.", "+"), false) fails :reserved
-  expect alphabet.add(each("\u{301}", "\u{93e}", "\u{20dd}"), false) fails :bare_mark
+  expect alphabet.add(each("\u{301}", "\u{93e}", "\u{20dd}"), false) fails :bare_accent
 }

@@ -4,14 +4,15 @@ part proofs/characters
 
 import unicode
 
-// A character of decomposed text, and the combining marks that follow it.
+// A character of decomposed text, and the accents that follow it.
 pub data Character { base: Char, accents: List<Char> = [] }
 
 const apostrophes: List<Char> = ['\'', '’', 'ʼ', '‘']
 
 const dot_above = '\u{307}'
 
-pub fn is_mark(c: Char) -> Bool {
+// Any of Unicode's combining marks counts as an accent. In the code, a plain "mark" is punctuation.
+pub fn is_accent(c: Char) -> Bool {
   unicode.category(c) is :nonspacing_mark | :spacing_mark | :enclosing_mark
 }
 
@@ -23,7 +24,7 @@ pub fn split(decomposed: Str) -> List<Character> {
   for done, c in decomposed.char_list() {
     invariant are_groups_of(all, codes[..done])
 
-    if is_mark(c) and not all.is_empty() {
+    if is_accent(c) and not all.is_empty() {
       all[all.size - 1].accents.push(c)
     } else {
       all.push(Character { base: c })

@@ -65,7 +65,7 @@ fn furthest(explored: Lattice<Place>, word: Word, edit rules: Monitors) -> (List
 
 // Says whether whole parts end here. Inserted letters alone don't make one.
 fn is_after_part(place: Place, word: Word) -> Bool {
-  place.spot is :before(_, true) and not alphabet.has_mark_at(word.text, place.offset)
+  place.spot is :before(_, true) and not alphabet.has_accent_at(word.text, place.offset)
 }
 
 fn Analyzer.outline(edit self, word: Word) -> Outline<Place> {

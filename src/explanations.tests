@@ -189,7 +189,7 @@ fn characters_of_every_kind() -> List<Char> {
   found + ['\u{200d}', '\u{1161}', '\u{11af}', '🇪', '🌽', '\u{1f3fd}']
 }
 
-// Each of these letters is displayed as one with some characters that aren't marks.
+// Each of these letters is displayed as one with some characters that aren't accents.
 test "a word is followed to the end of any part, unless a combining mark comes next" {
   letter = each("b", "त्", "\u{1100}", "가", "\u{600}", "🇵", "🌽\u{200d}")
   loaded = grammar.read("""
@@ -204,13 +204,13 @@ test "a word is followed to the end of any part, unless a combining mark comes n
   var analyzer = Analyzer(loaded)
   count = each(1, 2)
   for c in characters_of_every_kind() {
-    is_mark = unicode.category(c) is :nonspacing_mark | :spacing_mark | :enclosing_mark
+    is_accent = unicode.category(c) is :nonspacing_mark | :spacing_mark | :enclosing_mark
     plain = explain_whole(edit analyzer, "中{letter}".repeat(count) + "{c}").dead_end
     swapped =
       explain_whole(edit analyzer, "文{letter}".repeat(count) + "{c}", loaded.swaps).with_swaps
-    expected = if is_mark { count - 1 } else { count }
+    expected = if is_accent { count - 1 } else { count }
     expect (c, plain.parts.size, swapped?.parts.size else 0) == (c, expected, expected)
-    if not is_mark and unicode.lower_char(c) == c {
+    if not is_accent and unicode.lower_char(c) == c {
       expect plain.rest == unicode.nfc("{c}") and swapped?.rest == plain.rest
     }
   }

@@ -51,7 +51,7 @@ test "two rows of letters that look the same are one word" {
   expect words(text, "x") == "a, al, all, alll, allll"
 }
 
-// `promises.round_trip` counts on this. Decomposing only moves a character past marks of a higher
+// `promises.round_trip` counts on this. Decomposing only moves a character past accents of a higher
 // class, and U+0345 has the highest.
 test "a word decomposes into its letters again, whichever character begins a letter" {
   var tried = 0

@@ -28,7 +28,7 @@ const long = """
     purikU stroll
   """
 
-const marks = """
+const accents = """
   letters a i n n\u{303} w
   start Root
   class Root -> end
@@ -250,9 +250,9 @@ test "words that are awkward to type come back through the command line" with sc
 }
 
 test "generate finds names that the grammar's file has with combining marks" with scenarios {
-  with_tool([("marks", marks)], () => {
+  with_tool([("accents", accents)], () => {
     found = CommandResult { stdout: "ñawi\tñawi\tojo pequeño\n".repeat(2) }
-    expect run_command(`generate marks ñawi "ojo pequeño"`) == found
-    expect run_command("generate marks", input: "n\u{303}awi\nojo pequen\u{303}o\n") == found
+    expect run_command(`generate accents ñawi "ojo pequeño"`) == found
+    expect run_command("generate accents", input: "n\u{303}awi\nojo pequen\u{303}o\n") == found
   })
 }

@@ -200,9 +200,9 @@ fn Names.finish_rule(self, draft: Draft, possible: Pairs) -> Rule {
   var input = copy draft.rest, all = List<Context>()
   loop {
     left = @read_pattern(edit input, possible)
-    input.expect_mark("_")
+    input.expect_sign("_")
     all.push(Context { left, right: @read_pattern(edit input, possible) })
-    if not input.is_at_end() { input.expect_mark(";") }
+    if not input.is_at_end() { input.expect_sign(";") }
     if input.is_at_end() { break }
   }
 
@@ -232,13 +232,13 @@ fn Names.read_item(self, edit input: Tokens, possible: Pairs) -> Pattern? {
   if input.eat("#") { return :one(BitSet.of([pairs.edge])) }
   if input.eat("[") {
     inner = @read_choice(edit input, possible)
-    input.expect_mark("]")
+    input.expect_sign("]")
     return inner
   }
 
   if input.eat("(") {
     inner = @read_choice(edit input, possible)
-    input.expect_mark(")")
+    input.expect_sign(")")
     return :choice([inner, :sequence([])])
   }
 

@@ -47,7 +47,7 @@ pub proof fn round_trip(
 proof fn has_written_chars(analyzer: Analyzer, row: [PairId]) {
   spec word = written_form(analyzer.grammar, row)
   claim is_utf8(word) and analyzer.are_written(utf8_chars(word))
-  claim not characters.begins_with_mark(utf8_chars(word))
+  claim not characters.begins_with_accent(utf8_chars(word))
 
   if row.first() is some(first) {
     has_written_chars(analyzer, row[1..])

@@ -112,25 +112,25 @@ fn glossed(loaded: Grammar, parts: [PartId]) -> Text {
   "{loaded.lexicon.forms(parts)} ({loaded.lexicon.glosses(parts)})"
 }
 
-// Lines up the attempt's two levels, marks where it goes wrong, and names the rules.
+// Lines up the attempt's two levels, points to where it goes wrong, and names the rules.
 fn attempt_lines(loaded: Grammar, attempt: Attempt) -> List<Text> {
   blockages = attempt.blockages(loaded.rules)
-  marked = Set.of(blockages.map(blockage => Int(blockage.violation.column)))
-  var upper = "  underlying ", lower = "  written    ", marks = "             "
+  faulty = Set.of(blockages.map(blockage => Int(blockage.violation.column)))
+  var upper = "  underlying ", lower = "  written    ", carets = "             "
   for column, id in attempt.row {
     under = loaded.pairs.all[id].under_text(loaded.alphabet)
     written = loaded.pairs.all[id].written_text(loaded.alphabet)
     width = max(unicode.display_width(under), unicode.display_width(written))
     upper += " " + unicode.pad_end(under, width)
     lower += " " + unicode.pad_end(written, width)
-    marks += " " + unicode.pad_end(if marked.has(column) { "^" } else { "" }, width)
+    carets += " " + unicode.pad_end(if faulty.has(column) { "^" } else { "" }, width)
   }
 
   var lines: List<Text> = [
     "  nearest attempt: {glossed(loaded, attempt.parts)}",
     upper,
     lower,
-    marks.trim_end(),
+    carets.trim_end(),
   ]
   for blockage in blockages {
     rule = loaded.rules[blockage.rule]

@@ -9,12 +9,14 @@ pub type Side = anything | zero | boundary | name(Text)
 // Something like `u:a`, `u:`, `:a` or `u`. Only the last of those has no `written`.
 pub data Term { text: Text, line: Int, under: Side, written: Side? }
 
-type Kind = term(Term) | operator(Operator) | mark
+type Kind = term(Term) | operator(Operator) | sign
 
 data Token { text: Text, line: Int, kind: Kind }
 
-const marks = ascii_set("[]()|*\\;_#=")
-const others = ascii_set(":+?%<>/")
+// A lone sign is a token by itself, and an inner one belongs to a term or an operator. Either kind
+// ends a name.
+const lone_signs = ascii_set("[]()|*\\;_#=")
+const inner_signs = ascii_set(":+?%<>/")
 
 // A side of a term may be left open, so `[a | i]:0` would otherwise be read as two pairs.
 const colon_by_group = "a colon can't join a group. Name a set, as in `Vowel:0`, or for two pairs "
@@ -45,10 +47,10 @@ fn read_token(edit input: Scanner, line: Line) -> Kind {
     if input.eat(operator.sign) { return :operator(operator) }
   }
 
-  if input.peek_byte() is some(byte) and marks.has(byte) {
+  if input.peek_byte() is some(byte) and lone_signs.has(byte) {
     _ = input.next()
     if byte is ']' | ')' and input.peek() == ':' { fail line.mistake(colon_by_group) }
-    return :mark
+    return :sign
   }
 
   start = input.offset()
@@ -81,7 +83,7 @@ pub fn escaped(name: Str) -> Text {
 }
 
 fn is_sign(c: Char) -> Bool {
-  u8.of(Int(c)) is some(byte) and (marks.has(byte) or others.has(byte))
+  u8.of(Int(c)) is some(byte) and (lone_signs.has(byte) or inner_signs.has(byte))
 }
 
 // The terms that have yet to be read.
@@ -91,8 +93,8 @@ pub fn Tokens.terms_left(self) -> List<Term> {
 
 pub fn Tokens.is_at_end(self) -> Bool { @at == @all.size }
 
-pub fn Tokens.eat(edit self, mark: Str) -> Bool {
-  is_next = @all.get(@at) is some(token) and token.kind is :mark and token.text == mark
+pub fn Tokens.eat(edit self, sign: Str) -> Bool {
+  is_next = @all.get(@at) is some(token) and token.kind is :sign and token.text == sign
   if is_next { @at += 1 }
   is_next
 }
@@ -109,8 +111,8 @@ pub fn Tokens.eat_operator(edit self) -> Operator? {
   operator
 }
 
-pub fn Tokens.expect_mark(edit self, mark: Str) {
-  if not @eat(mark) { fail @expected("`{mark}`") }
+pub fn Tokens.expect_sign(edit self, sign: Str) {
+  if not @eat(sign) { fail @expected("`{sign}`") }
 }
 
 pub fn Tokens.expected(self, what: Str) -> Mistake {

@@ -3,12 +3,12 @@ part of characters
 
 spec fn Character.codes(self) -> List<Int> { [Int(@base)] + @accents.map(c => Int(c)) }
 
-spec fn is_mark_code(code: Int) -> Bool {
-  any c: Char { Int(c) == code and is_mark(c) }
+spec fn is_accent_code(code: Int) -> Bool {
+  any c: Char { Int(c) == code and is_accent(c) }
 }
 
-pub spec fn begins_with_mark(codes: [Int]) -> Bool {
-  codes.first() is some(code) and is_mark_code(code)
+pub spec fn begins_with_accent(codes: [Int]) -> Bool {
+  codes.first() is some(code) and is_accent_code(code)
 }
 
 // The codes of each character with its accents.
@@ -17,7 +17,7 @@ spec fn groups(codes: [Int]) -> [List<Int>] {
 
   last = codes.last() else return []
   before = groups(codes[..codes.size - 1])
-  if is_mark_code(last) and before.last() is some(open) {
+  if is_accent_code(last) and before.last() is some(open) {
     before[..before.size - 1] + [open + [last]]
   } else {
     before + [[last]]
@@ -46,7 +46,7 @@ pub proof fn groups_join_up(codes: [Int]) {
 }
 
 pub proof fn groups_stay_apart(first: [Int], second: [Int]) {
-  require not begins_with_mark(second)
+  require not begins_with_accent(second)
   claim groups(first + second) == groups(first) + groups(second)
 
   if not second.is_empty() { groups_stay_apart(first, second[..second.size - 1]) }
