@@ -1,5 +1,6 @@
-// The promises of SPEC.md that compare two runs. Analysis and generation are each proved to find
-// just what readings.stet defines, so these only have to reason about those definitions.
+// The promises that compare two runs: SPEC.md's about the round trip and the order of the rules,
+// and NOTES.md's about punctuation and swaps. Analysis and generation are each proved to find just
+// what readings.stet defines, so these only have to reason about those definitions.
 part of readings
 
 // A generated word analyzes back to the parts that made it, under the same limit, even if its ends
@@ -41,20 +42,6 @@ pub proof fn round_trip(
   } by {
     has_written_chars(analyzer, row.pairs)
     unicode.utf8_round_trips_text(tidied)
-  }
-}
-
-proof fn has_written_chars(analyzer: Analyzer, row: [PairId]) {
-  spec word = written_form(analyzer.grammar, row)
-  claim is_utf8(word) and analyzer.are_written(utf8_chars(word))
-  claim not characters.begins_with_accent(utf8_chars(word))
-
-  if row.first() is some(first) {
-    has_written_chars(analyzer, row[1..])
-    rest = written_form(analyzer.grammar, row[1..])
-    letter = written_by(analyzer.grammar, first)
-    utf8_join(letter, rest)
-    characters.groups_stay_apart(utf8_chars(letter), utf8_chars(rest))
   }
 }
 
@@ -137,21 +124,8 @@ pub proof fn rule_order_is_ignored(
   }
 }
 
-proof fn shared_rules_are_kept(one: Grammar, other: Grammar, row: [PairId]) {
-  require has_rules_of(one, other)
-  claim if keeps_rules(one, row) { keeps_rules(other, row) }
-
-  prove every own in one.rules {
-    every rule in other.rules {
-      if own.says_the_same_as(rule) { monitors.accepts(own, row) == monitors.accepts(rule, row) }
-    }
-  } by {
-    monitors.same_rule_accepts(own, rule, row)
-  }
-}
-
 // Typed declarations change no word's readings, and no spelling of any parts.
-// - That they leave the rest of the grammar alone, and how a word is tidied, is only tested.
+// - That they leave the rest of the grammar alone, and how a word is prepared, is only tested.
 pub proof fn swaps_are_ignored(
   loaded: Grammar,
   others: List<Swap>,
