@@ -1,10 +1,10 @@
 // Explains a word that has no reading: its nearest attempt, and how far it can be followed.
 part of analysis
 
-// The whole parts that get furthest into a word, and what's left of it after them. It's blocked if
-// the word list would get further without the rules. This lets a reader find the root even if a
-// suffix is misspelled, or isn't in the grammar.
-pub data DeadEnd { parts: List<PartId>, rest: Text, is_blocked: Bool }
+// The whole parts that get furthest into a word, how many bytes they match, and what's left after
+// them. It's blocked if the word list would get further without the rules. This lets a reader find
+// the root even if a suffix is misspelled, or isn't in the grammar.
+pub data DeadEnd { parts: List<PartId>, offset: Size, rest: Text, is_blocked: Bool }
 
 // `nearest` and `dead_end` take no swaps.
 // - `nearest` is none if no sequence of parts could spell the word, even without the rules.
@@ -15,16 +15,18 @@ pub data Explanation { nearest: Attempt?, dead_end: DeadEnd, with_swaps: DeadEnd
 pub fn Analyzer.explain(edit self, word: Word) -> Explanation {
   require word.margins.is_empty()
 
-  plain = word.without_swaps()
-  allowed = @words.explore(plain, edit @rules)
-  (nodes, offset) = furthest(allowed, plain, edit @rules)
-  with_swaps = @dead_end_with_swaps(word, beyond: offset)
+  (nearest, dead_end) = @explain_plain(word.without_swaps())
+  Explanation { nearest, dead_end, with_swaps: @dead_end_with_swaps(word, beyond: dead_end.offset) }
+}
 
-  // The walk without the rules is the costly one, so the attempt and the dead end share it.
-  free = @outline(plain)
-  dead_end = DeadEnd(allowed.parts_before(nodes[0]), plain, offset, free)
-  nearest = attempts.nearest(free, edit @rules, place => @words.moves(plain, place))
-  Explanation { nearest, dead_end, with_swaps }
+// The walk without the rules is the costly one, so the attempt and the dead end share it. It comes
+// first, so that nothing else is held in memory while it's made.
+fn Analyzer.explain_plain(edit self, word: Word) -> (Attempt?, DeadEnd) {
+  free = @outline(word)
+  allowed = @words.explore(word, edit @rules)
+  (nodes, offset) = furthest(allowed, word, edit @rules)
+  dead_end = DeadEnd(allowed.parts_before(nodes[0]), word, offset, free)
+  (attempts.nearest(free, edit @rules, place => @words.moves(word, place)), dead_end)
 }
 
 // Of the parts that get furthest, this has those that take the fewest swaps.
@@ -37,12 +39,12 @@ fn Analyzer.dead_end_with_swaps(edit self, word: Word, beyond: Size) -> DeadEnd?
   DeadEnd(parts_with_fewest_swaps(@grammar, allowed, word, nodes), word, offset, @outline(word))
 }
 
-// The parts match `offset` bytes of the word. `free` has its walks, whatever the rules say.
+// `free` has the word's walks, whatever the rules say.
 fn DeadEnd.new(parts: [PartId], word: Word, offset: Size, free: Outline<Place>) -> DeadEnd {
   is_blocked = free.places.any(
     found => found is some(place) and place.offset > offset and is_after_part(place, word)
   )
-  DeadEnd { parts, rest: unicode.nfc(word.text[offset..]), is_blocked }
+  DeadEnd { parts, offset, rest: unicode.nfc(word.text[offset..]), is_blocked }
 }
 
 // Returns the nodes where whole parts get furthest into a word, and how many bytes they match. If
