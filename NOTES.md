@@ -30,15 +30,23 @@ None.
 
 ### What's typed
 - Blank lines of input are skipped, spaces around a word or a request are ignored, and punctuation alone is never read as the word with no letters. So that word can only be analyzed as the argument `""`.
+- An argument or a line with only marks and spaces prints nothing, and doesn't affect the exit code, unless some of its marks spell a word.
 - In a word to analyze, an apostrophe that no written letter has is read as one that the alphabet does have.
-- An `İ` with more accents is read as an `i` with those, unless a written letter has `i` with the dot and just those. An `İ` that's read as `i` matches the ways that `i` does, and the way `İ`.
-- A way is matched a character at a time, so the way `ß` doesn't match `SS`. It matches in capitals and with any apostrophe even if the alphabet tells those apart, and that costs a swap.
+- `İ` is read as `i`, and keeps any further accents, unless a written letter has `İ` or `i` with the dot and just those accents. An `İ` that's read as `i` matches the ways that `i` does, and the way `İ`.
+- In `lookup`, a letter that's typed as itself is free, and is read as `analyze` reads it. A way matches in capitals or small letters, with any apostrophe and with accents in either form, even if the alphabet tells those apart, and that costs a swap. It's matched a character at a time, so the way `ß` doesn't match `SS`.
 
 ### What's shown
-- Readings come in the order of the word list, whatever marks they need. The spellings of one reading come in the order of their characters, where an accent counts as a character after its letter.
+- Readings come in the order of the word list, whatever marks they need, and in `lookup` that's within each number of swaps. The spellings of one reading come in the order of their characters, where an accent counts as a character after its letter.
+- Of a reading's spellings with the fewest swaps, `lookup` shows the one that `generate` prints first. Only spellings within the limit count, and the length is that of the right spelling. The line about the limit comes last, and only if a sequence of parts has no such spelling.
 - Parts that fit with more marks or fewer are shown once, with their fewest swaps, and then with the fewest marks at the start, and then at the end. The line about the limit chooses its marks in the same way, from all the readings of any length. `lookup` prints a heading whenever the marks change.
-- One nearest attempt is shown, unless there's a reading, even one that the limit hides. It's the one that breaks rules in the fewest places, and of those the shortest, and it may be longer than the limit.
-- In an explanation, a tie is settled by the word list and the pairs, and never by the order of the rules or of the `typed` declarations.
+- If the output can't be written, the exit code is 101, or 141 for a closed pipe.
+
+### Explanations
+- A word is only explained if it has no reading, not even one that the limit hides. It's then named and explained without the marks around it.
+- Of the attempts that are equally near, the shortest is shown. It may be longer than the limit.
+- A word is followed to the end of any part, unless a combining mark comes next, so `wasíkuna` has no root. The "with swaps" line has parts that take the fewest swaps to get as far as they do.
+- "Got as far as" comes after a nearest attempt just if it names another first part. So in a grammar with prefixes, an attempt with the same prefix and another root gets no such line.
+- A tie is settled by the word list and the pairs, and never by the order of the rules or of the `typed` declarations.
 - A word that breaks a rule and also has an unlisted suffix needn't be told which rule. If it has no whole attempt, it's only said that the rules stopped it.
 - The rest of a word that an explanation quotes is as it was read. So `wasiZ` leaves "z", even if there's no letter `z`.
 - If a request to `generate` fits several sequences of parts, those that the rules block are only explained if none gives a word.

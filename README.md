@@ -1,17 +1,28 @@
 # simi
 
-`simi` (Quechua for "word") builds words from roots and suffixes, and takes written words apart again. Both directions use one grammar, which has a word list and two-level spelling rules. Build it with `stet build -o tmp/simi`.
+`simi` (Quechua for "word") helps a dictionary's readers find a root that's buried under many suffixes. Linguists write a *grammar*, which is a text file that lists a language's roots and suffixes, says which may follow which, and gives the spelling rules. Readers then type a word as they met it, and `simi` takes it apart. The same grammar also builds words from their parts, so that linguists can check their work.
 
-    $ tmp/simi analyze examples/quechua.grammar wasin Qollqeyoq rimachikamuchkankichu
+This page uses a few of the linguists' terms:
+- A *part* is a root or a suffix.
+- A part's *underlying* form is how the grammar lists it, before the spelling rules decide how it's written. The suffix `kU` is written `ku` in `purikun`, but `ka` in `purikamun`.
+- A *gloss* is a short label for what a part means, such as `house`, or `PL` for a plural.
+- A *reading* is one way to take a word apart: a sequence of parts that may follow each other, and that the rules allow to be written as that word. A word may have several.
+
+## Getting started
+With the Stet toolchain installed, build the program in this folder:
+
+    $ stet build -o tmp/simi
+
+Then take two words apart with the sample Quechua grammar:
+
+    $ tmp/simi analyze examples/quechua.grammar wasikunapi wasin
+    wasikunapi	wasi+kuna+pi	house+PL+LOC
     wasin	wasi+NIn	house+3.POSS
     wasin	wasi+MI	house+WITNESS
-    Qollqeyoq	qullqi+yuq	money+HAVING
-    rimachikamuchkankichu	rima+chi+kU+mu+chka+nki+chu	speak+CAUS+REFL+HITHER+PROG+2SG+QUESTION
 
-    $ tmp/simi generate examples/quechua.grammar yawar+1SG.POSS+LOC 'wasi+PL+GEN+*' | head -n 3
-    yawarniypi	yawar+NIy+pi	blood+1SG.POSS+LOC
-    wasikunappas	wasi+kuna+pA+pas	house+PL+GEN+ALSO
-    wasikunapraq	wasi+kuna+pA+raq	house+PL+GEN+STILL
+Each line is a reading, with the word, its underlying parts and their glosses. So `wasikunapi` is "in the houses", and belongs under `wasi` in a dictionary. `wasin` has two readings.
+
+If a word has no reading, `simi` shows its *nearest attempt*, which is the one that breaks the rules in the fewest places. If no parts could spell the word at all, it says how far it got.
 
     $ tmp/simi analyze examples/quechua.grammar purikumun wasikunakama
     purikumun: no reading
@@ -23,26 +34,30 @@
     wasikunakama: no reading
       got as far as wasi+kuna (house+PL), but nothing that may follow fits "kama"
 
-    $ tmp/simi lookup examples/quechua.grammar tanta Huasicunapi micunquiz
-    tanta: 1 swap
-    t'anta	t'anta	bread
+Readers don't always spell as the dictionary does. `lookup` also tries the *swaps* that the grammar declares, such as `hu` for `w`.
+
+    $ tmp/simi lookup examples/quechua.grammar Huasicunapi
     Huasicunapi: 2 swaps
     wasikunapi	wasi+kuna+pi	house+PL+LOC
-    micunquiz: no reading
-      no root fits the start of the word
-      with swaps, got as far as mikhu+nki (eat+2SG), but nothing that may follow fits "z"
+
+`generate` builds words from parts, and `check` looks for mistakes in a grammar.
+
+    $ tmp/simi generate examples/quechua.grammar yawar+1SG.POSS+LOC
+    yawarniypi	yawar+NIy+pi	blood+1SG.POSS+LOC
 
     $ tmp/simi check examples/quechua.grammar
     36 letters, 69 roots and suffixes, 5 rules
 
-- A reading is one line: the word, its parts and their glosses, with tabs between them. No other line has a tab.
-- A word with no reading gets its nearest attempt or, if it has none, how far it could be followed. That's to the end of any part, unless a combining mark comes next, so `wasíkuna` has no root. If following it finds another first part than the attempt's, it gets both, with "got as far as" last. The first part counts as the root, so in a grammar with prefixes, an attempt with the same prefix and another root gets no such line.
-- `lookup` takes a word [as a reader types it](#looking-up-a-word), with the swaps that the grammar declares.
-- `analyze` and `lookup` ignore [the punctuation around a word](#punctuation).
-- With no words after the grammar, `analyze`, `lookup` and `generate` answer each line of standard input.
-- `generate` takes each part's form, its gloss or `form=gloss`, with just the grammar's capitals, apostrophes and punctuation. A `*` stands for any one part.
-- `--limit N` sets the length limit, which is the same in both directions, and is otherwise 100. A reading's length is its underlying letters, plus its inserted letters, plus one for each part. If the limit hides a reading, a line says so.
-- The exit code is 0 if a reading was shown for every word, 1 if not or if `check` has a warning, and 2 for a mistake in the grammar or the command line, or a file that can't be read. If the output can't be written, it's 101, or 141 for a closed pipe.
+## What's proved, and what's only tested
+Stet checks a proof for every possible grammar and word, while a test only tries some. Here is the short answer for each of the promises in [SPEC.md](SPEC.md).
+
+- **Every generated word analyzes back to the parts that made it.** This is proved, except that printing a word's accents and reading them back is only tested.
+- **All readings within the length limit are shown.** It's proved that `analyze` finds each one once, finds nothing else, and notices if the limit hides any. Printing them is only tested.
+- **The order of the rules never changes the readings.** This is proved of the rules once they have been read. That moving them in the file gives the same rules is only tested.
+- **A rule never splits a letter that's written with several characters.** It's proved that a form is split into its longest letters. That rules then match only whole letters is only tested.
+- **A word with no reading is shown the rule that blocked its nearest attempt.** This is only tested, though each attempt's faults are counted again before it's shown.
+
+Reading the grammar's file, and what each kind of rule means, are only tested. [The last section](#the-proofs-and-tests-in-detail) has the finer conditions.
 
 ## Writing a grammar
 A declaration begins in the first column, and goes on over the indented lines below it. `//` begins a comment, at the start of a line or after a space. An arrow, `->`, needs a space on each side. Declarations may come in any order, but a set or a pattern can only use the sets or patterns above it. [examples/quechua.grammar](examples/quechua.grammar) is a longer sample.
@@ -80,7 +95,7 @@ Each line of a class has a form, a gloss and, if it differs from the rest of its
 A gloss can't contain `//`. No word of it can begin or end with `->`, or end with `->` and then `end` or a class's name. So `house// note` and `frozen ->end` are mistakes, and `1->2` is a gloss.
 
 ### Rules
-A word is a row of pairs, with `+:0` between its parts and `#` at each end. Every rule looks at that same row, and all of them have to hold. A rule is one or more pairs, an operator, and one or more contexts with `;` between them.
+A *pair* such as `u:o` is an underlying letter and the way that it's written. A word is a row of pairs, with `+:0` between its parts and `#` at each end. Every rule looks at that same row, and all of them have to hold. A rule is one or more pairs, an operator, and one or more contexts with `;` between them.
 
 | Rule | Meaning |
 |-|-|
@@ -109,31 +124,35 @@ In rules, patterns and pairs, write `%` before a sign that's part of a letter, a
 - **An empty choice, as in `s |`, always matches.** So `a:i <=> t _ s |` changes every `a` after `t`.
 - **`Nasal:m` includes `m:m`, if `m` is in the set.** So `Nasal:m <=> _ p` also bans every plain `m` that isn't before `p`.
 
-## Looking up a word
-A `typed` declaration has letters from `letters` on its left. A way may have any characters that a letter may have, and needn't be in the alphabet. The way `0` leaves the letter out. `check` warns once of each line that has the way `=`, which is usually a second declaration that lacks its `typed`. Declarations add up, and never change what `analyze` and `generate` find.
+## Using the commands
+- `analyze`, `lookup` and `generate` answer each argument after the grammar. If there are none, they answer each line of standard input.
+- A reading's line has tabs between its three columns, and no other line has a tab.
+- `generate` takes each part's form, its gloss or `form=gloss`, with just the grammar's capitals, apostrophes and punctuation. A `*` stands for any one part, as in `'wasi+PL+*'`.
+- `--limit N` sets the length limit, which is the same in both directions, and is otherwise 100. A reading's length is its underlying letters, plus its inserted letters, plus one for each part. If the limit hides a reading, a line says so.
+- The exit code is 0 if a reading was shown for every word, and 1 if not or if `check` has a warning. It's 2 for a mistake in the grammar or the command line, or a file that can't be read.
+
+### Looking up a word
+A `typed` declaration has letters from `letters` on its left, and the *ways* to type them on its right. A way may have any characters that a letter may have, and needn't be in the alphabet. The way `0` leaves the letter out. `check` warns once of each line that has the way `=`, which is usually a second declaration that lacks its `typed`. Declarations add up.
 
 Each use of a way is one *swap*, and a word may have any number.
 - A swap replaces one whole written letter, even one that a rule changed or inserted. `typed h = j` doesn't touch `qh`, but does touch the `h` of `puriq+hina`. The rules see the right spelling, and all have to hold.
 - Swaps go one way, and don't chain: `typed q = k` and `typed k = c` don't let `c` stand for `q`.
-- A letter that's typed as itself is free, and is read as `analyze` reads it. A way matches in capitals or small letters, with any apostrophe, and with accents in either form.
 
-`lookup` shows each sequence of parts once, with the spelling that takes the fewest swaps, or of several such, the one that `generate` prints first. The lines are grouped by swaps, fewest first, and then follow the word list. Only spellings within the length limit count, and the length is that of the right spelling. The line about the limit comes last, and only if a sequence of parts has no such spelling.
+`lookup` shows each reading once, with the spelling that takes the fewest swaps, and groups the readings by their swaps, fewest first. If nothing fits, it prints what `analyze` does, and adds a line if swaps get further into the word.
 
-If nothing fits, whatever the limit, it prints what `analyze` does. If swaps let whole parts get further into the word, a last line says so, for parts that take the fewest swaps to get there.
-
-## Capitals
+### Capitals
 `analyze` and `lookup` read a capital as its small letter, with no swap. A capital counts together with its accents, in either form, and stays a capital only if a written letter has it with just those accents. So with the letters `N` and `ñ`, `Ñan` is read as `ñan`.
 
-`İ` is read as `i`, unless a written letter has `İ`, or `i` with a combining dot above. A plain `I` is never read as `ı`, so `Işık` isn't found as `ışık`.
+`İ` is usually read as `i`, but a plain `I` is never read as `ı`, so `Işık` isn't found as `ışık`.
 
-## Punctuation
+### Punctuation
 `analyze` and `lookup` ignore any number of these marks, and spaces among them, at the start and at the end of a word:
 
     . , ; : ! ? ¡ ¿ … — ( ) [ ] « » " “ ” ' ‘ ’
 
-So `¿Wasichu?` is answered as `Wasichu` is. That takes no swap and adds no length. Nothing inside a word is ignored, and nor is any other character, not even a hyphen. An argument or a line with only marks and spaces prints nothing, and doesn't affect the exit code.
+So `¿Wasichu?` is answered as `Wasichu` is. That takes no swap and adds no length. Nothing inside a word is ignored, and nor is any other character, not even a hyphen.
 
-A mark can also be a letter or part of one, or for `lookup`, part of a way. A reading that needs such a mark is shown too, with that mark, even if the word has nothing else. If a grammar has the roots `mat` and `mat'`, then `mat'` and `'mat'.` each get both readings. A word with no reading either way is explained without its marks.
+A mark can also be a letter or part of one, or for `lookup`, part of a way. A reading that needs such a mark is shown too, with that mark, even if the word has nothing else. If a grammar has the roots `mat` and `mat'`, then `mat'` and `'mat'.` each get both readings.
 
 ## What can be slow
 - **The nearest attempt's cost doubles with each long-distance rule that a word breaks,** such as one whose context is `_ ?* z`. A word that breaks 16 of them takes about 0.1 s and 50 MB, and one that breaks 20 about 1 s and 900 MB.
@@ -143,38 +162,24 @@ A mark can also be a letter or part of one, or for `lookup`, part of a way. A re
 - **A lookup's cost grows with the square of the places where a swap makes the spelling shorter** than another spelling of the same parts. That only shows under a raised limit: a word with 1,000 of them takes about 0.6 s and 170 MB.
 - **If a word can begin with any number of a mark,** each reading costs a pass over the marks that were typed there. With `'` as a prefix and a suffix that both repeat, a root with 1,000 of them on each side has over 1,000 readings, which take about 40 s.
 
-## What's proved, and what's tested
-**Proved,** for every grammar once it has been read. A *reading* is a sequence of parts that the classes allow, with a row of pairs that spells the word and that every rule accepts.
-- Analysis finds every reading of a word that's within the length limit, once, and nothing else. If the limit hides one, it reports that.
-- Punctuation around a word costs it no reading in analysis, even if the word itself begins or ends with a mark. The search may leave out some or all of that punctuation, and leaves out nothing else.
-- Generation finds every sequence of parts that fits a request and makes a word within the limit. For each, it finds every spelling within the limit. It finds each once, finds nothing else, and reports anything that the limit hides.
-- A generated word analyzes back to its parts under the same limit, even if it begins or ends with a mark. This supposes that the accents in a printed word come apart into the same letters again, which is only tested.
-- The same rules in another order, or with other names, give the same readings and spellings.
-- A grammar's swaps change no reading that analysis finds, and no spelling that generation finds.
-- For `lookup`, only the number of readings is proved. It counts each sequence of parts once if a spelling of it within the limit could be typed as the word, and reports any that the limit hides. Finding the ways in the word, and choosing the lines to show, are only tested.
-- A form is split into the longest letters that fit, from the left, and never between a character and its accent. The letters spell it exactly, and a form that can be split in that way is never refused. So if `ch` is a letter, it doesn't become `c` and `h`. In a form with dots, this is proved of each piece between them.
+## The proofs and tests in detail
+The proofs hold for every grammar, once it has been read. They don't say that a run ends, or that it doesn't crash or run out of memory. [src/readings.stet](src/readings.stet) defines a reading, [src/promises.stet](src/promises.stet) has the claims that compare two runs, and src/proofs/ has the lemmas. `stet prove` checks them.
 
-Before it searches, the program prepares the word: it adapts capitals and apostrophes to the alphabet, and measures the punctuation at each end. The proofs about analysis and `lookup` start from that prepared word. It's proved that a word with only the alphabet's own characters, each with just the accents that it has in some letter, keeps them all. The rest of preparing is only tested, including that it drops nothing from inside any other word, such as the comma in `wasi,pi`.
+**Some of the short answers have finer conditions.**
+- The round trip holds under the same limit in both directions, even if the word begins or ends with a mark.
+- The proofs start from the prepared word, whose capitals and apostrophes have been adapted to the alphabet and whose punctuation has been measured. It's proved that a word with only the alphabet's own characters, accents and all, keeps them. The rest of preparing is only tested, including that the comma in `wasi,pi` is kept.
+- The proofs take each rule's own verdict on a row of pairs as given.
+- A form is split from the left, and never between a character and its accent. Its letters spell it exactly, and a form that can be split in that way is never refused. In a form with dots, this is proved of each piece between them.
 
-[src/readings.stet](src/readings.stet) defines a reading. [src/promises.stet](src/promises.stet) has the claims about the round trip, punctuation, the order of the rules and swaps, and src/proofs/ has the lemmas.
+**These are proved too.**
+- Generation finds every sequence of parts that fits a request, and every spelling of each, within the limit. It finds each once, finds nothing else, and notices if the limit hides any. Joining those two searches is only tested.
+- Punctuation around a word costs it no reading in analysis, and the search leaves out nothing else.
+- Renaming rules or adding swaps changes nothing that analysis or generation finds.
+- `lookup` counts each reading within the limit once, and notices if the limit hides any. Finding the ways in a word, and choosing the spellings, swaps and order to show, are only tested.
 
-The proofs don't say that a run ends, or that it doesn't crash or run out of memory.
+**These are checked as the program runs.**
+- The rules are applied to a nearest attempt in a second way, which has to find as many faulty places as the search did.
+- `lookup` has to have shown as many readings as it counts.
+- The proofs rely on a few checks that only a bug could fail, such as that a class's number is in range.
 
-**Checked at run time:**
-- Before a nearest attempt is shown, the rules are applied to it again in a second way, which has to find as many faulty places as the search did.
-- After a lookup's readings are shown, there have to have been as many as the proved search counts.
-- The proofs rely on a few checks that only a bug could fail, such as that the class `end` has no entries, and that a class's or a pair's number is in range.
-
-**Only tested,** by examples and against a separate brute-force model on thousands of small made-up grammars. Those have accents, capitals and apostrophes, sets, patterns, bare letters and `?`, forms with and without dots, shared parts, forms and glosses, one or two start classes, and swaps.
-- **What one rule means.** The proofs take each rule's own verdict on a row as given. That it follows the tables above, for operators and contexts, is only tested.
-- **Reading the grammar's file,** including a form's dots, declarations over several lines, accents in either form and the slips that are refused, and that moving rules around in it leaves the same letters, word list and rules. So is reading `typed` declarations, and that they change nothing that `analyze` and `generate` print.
-- **What's typed and printed:** passing `--limit` to both directions, splitting a request into names, understanding a reader's capitals (each of Unicode's is tried) and apostrophes, joining generation's two searches (for parts, and then for their spellings) and their reports about the limit, and printing what's found, in order. The whole round trip is also tried on 100,000 roots.
-- **What `lookup` shows:** matching ways to pieces of a word, each reading's fewest swaps and its spelling, and their order. So is that `generate` builds each word that's shown, and that the readings with 0 swaps are those of `analyze`. It's also tried on 100,000 roots, and on a word with 50,000 swaps.
-- **Which characters are punctuation,** which is tried on every character, which marks each line shows, and that marks alone print nothing. So is that punctuation costs `lookup` no reading and no swap. A word with 100,000 marks at each end is tried too.
-- **That composed accents come apart again.** That's tried with every assigned character that can begin a letter.
-- **That a notice about the limit is true,** so that a higher limit really shows more.
-- **The nearest attempt** is the nearest, and the rules that are named are broken at the places shown. So is that sharing work among roots changes no attempt, even in a tie.
-- **How far a word with no reading is followed,** whether the rules or the word list stopped it, and that an attempt with another first part doesn't hide that. The same goes for how far swaps get, and with how few.
-- **The sample grammar's old spellings and swaps.**
-- **The warnings of `check`.**
-- **Speed:** that a request with many stars and no word to show is answered quickly, and so are unknown words and low limits with tens of thousands of roots that form compounds.
+**Everything else is only tested.** That includes the command line, the explanations, the warnings of `check`, which marks each line shows, and speed. So is that a notice about the limit is true, that `lookup` loses nothing to punctuation, and that it agrees with the other commands. Besides examples, the tests in src/agreement/ compare the program with a separate brute-force model on thousands of made-up grammars. The scripts in test/ try 100,000 roots, and words with 50,000 suffixes. `stet test --thorough --scripts` runs them all.
