@@ -40,7 +40,6 @@ pub fn join(all: [Character]) -> Text {
   var text = ""
   for one in all {
     spec before = utf8_chars(text)
-    proof utf8_push(text, Int(one.base))
     text.push_char(one.base)
     for count, accent in one.accents {
       invariant utf8_chars(text) == before + one.codes()[..count + 1]
